@@ -1,0 +1,115 @@
+// The two headers in front of every message: BACnet/IP's (ASHRAE 135, annex J) and the network
+// layer's (clause 6). What follows them is the APDU, the application layer's message.
+import cursor { Cursor }
+import net
+
+// The largest APDU that BACnet/IP carries.
+pub const max_apdu_size = 1476
+
+const bacnet_ip: u8 = 0x81
+const protocol_version: u8 = 1
+const every_network: u16 = 0xffff
+const max_hop_count: u8 = 255
+
+// The functions of BACnet/IP that this device uses.
+const result_function: u8 = 0x00
+const unicast_function: u8 = 0x0a
+const broadcast_function: u8 = 0x0b
+
+// The parts of the network layer's control byte.
+const network_message_flag: u8 = 0x80
+const destination_flag: u8 = 0x20
+const source_flag: u8 = 0x08
+const priority_mask: u8 = 0x03
+
+pub type Mac = List<u8> where it.size <= 255
+
+// An address on another BACnet network.
+pub data Station { network: u16, mac: Mac }
+
+// If there's a `station`, then `peer` is the router that it's behind.
+pub data Client { peer: net.Peer, station: Station? = none }
+
+pub type Incoming =
+  | message(client: Client, priority: u8, apdu: [u8])
+  | refused(reply: List<u8>)
+  | ignored
+
+// The result code for each function that only a broadcast management device (BBMD) performs.
+table refusal_code(function: u8) -> u16? {
+  0x01 => 0x0010  // Write-Broadcast-Distribution-Table
+  0x02 => 0x0020  // Read-Broadcast-Distribution-Table
+  0x05 => 0x0030  // Register-Foreign-Device
+  0x06 => 0x0040  // Read-Foreign-Device-Table
+  0x08 => 0x0050  // Delete-Foreign-Device-Table-Entry
+  0x09 => 0x0060  // Distribute-Broadcast-To-Network
+  else => none
+}
+
+pub fn parse(sender: net.Peer, datagram: [u8]) -> Incoming {
+  if datagram.size < 4 or datagram[0] != bacnet_ip { return :ignored }
+  if datagram.be16(2) != u16.of(datagram.size) { return :ignored }
+
+  function = datagram[1]
+  if refusal_code(function) is some(code) {
+    return :refused(with_link_header(result_function, code.be_bytes()))
+  }
+
+  if function != unicast_function and function != broadcast_function { return :ignored }
+  parse_network_layer(sender, datagram[4..]) catch _ { :ignored }
+}
+
+fn parse_network_layer(sender: net.Peer, bytes: [u8]) -> Incoming {
+  var input = cursor.new(bytes)
+  if input.u8() != protocol_version { return :ignored }
+  control = input.u8()
+  destination = if (control & destination_flag) != 0 { read_station(edit input) } else { none }
+  source = if (control & source_flag) != 0 { read_station(edit input) } else { none }
+
+  // Network messages, and messages for another network, are the business of routers.
+  if (control & network_message_flag) != 0 { return :ignored }
+  if destination is some(station) {
+    if station.network != every_network { return :ignored }
+    _hop_count = input.u8()
+  }
+
+  // A reply to such a source would be broadcast.
+  if source is some(station) and (station.network == every_network or station.mac.is_empty()) {
+    return :ignored
+  }
+
+  :message(Client { peer: sender, station: source }, control & priority_mask, input.rest)
+}
+
+fn read_station(edit input: Cursor) -> Station {
+  network = input.be16()
+  size = input.u8()
+  Station { network, mac: input.bytes(size) }
+}
+
+pub type Apdu = List<u8> where it.size <= max_apdu_size
+
+// A reply has the network priority of its request.
+pub data Outgoing { client: Client, priority: u8 = 0, apdu: Apdu }
+
+pub fn Outgoing.datagram(self) -> List<u8> {
+  var bytes: List<u8> = [protocol_version]
+  if @client.station is some(station) {
+    bytes.push(@priority | destination_flag)
+    bytes.put_be16(station.network)
+    bytes.push(u8(station.mac.size))
+    bytes.extend(station.mac)
+    bytes.push(max_hop_count)
+  } else {
+    bytes.push(@priority)
+  }
+
+  bytes.extend(@apdu)
+  with_link_header(unicast_function, bytes)
+}
+
+fn with_link_header(function: u8, body: [u8]) -> List<u8> {
+  require body.size + 4 <= 0xffff
+
+  concat([[bacnet_ip, function], u16(body.size + 4).be_bytes(), body])
+}
