@@ -1,32 +1,29 @@
 // How clients find the device: Who-Is and I-Am (ASHRAE 135, clause 16.10).
-import ./frame
+import ./apdu
+import ./device { Device, segmentation, vendor_id }
+import ./frame { Apdu }
 import ./refusals { Reject }
-import ./tags { Instance, ObjectId, Reader }
+import ./standard
+import ./tags { Reader }
 
-const unconfirmed_request: u8 = 0x10
-const i_am: u8 = 0
-const who_is: u8 = 8
+// Returns an I-Am, unless the request is for other devices.
+pub fn who_is(device: Device, parameters: [u8]) -> Apdu? fails Reject {
+  var reader = Reader(parameters)
+  is_asked = read_range_has(edit reader, device)
+  reader.finish()
+  if not is_asked { return none }
 
-const device_type = 8
-const no_segmentation = 3
-const vendor_id = 555  // ASHRAE keeps this one for examples.
-
-// Returns the APDU that answers an unconfirmed request, if it calls for one.
-pub fn answer(instance: Instance, apdu: [u8]) -> List<u8>? fails Reject {
-  if not apdu.starts_with([unconfirmed_request, who_is]) { return none }
-  var reader = Reader(apdu[2..])
-  if not reader.is_at_end() {
-    low = reader.unsigned(0)
-    high = reader.unsigned(1)
-    reader.finish()
-    if not (low <= instance <= high) { return none }
-  }
-
-  concat([
-    [unconfirmed_request, i_am],
-    tags.application(:object(ObjectId { object_type: device_type, instance })),
+  apdu.unconfirmed_request(standard.i_am, concat([
+    tags.application(:object(device.id())),
     tags.application(:unsigned(frame.max_apdu_size)),
-    tags.application(:enumerated(no_segmentation)),
+    tags.application(:enumerated(segmentation)),
     tags.application(:unsigned(vendor_id)),
-  ])
+  ]))
+}
+
+// A request with no range of instances is for every device.
+fn read_range_has(edit reader: Reader, device: Device) -> Bool fails Reject {
+  low = reader.optional_unsigned(0) else return true
+  high = reader.unsigned(1)
+  low <= device.id().instance <= high
 }

@@ -4,7 +4,7 @@ import ./wire { hex, unicast }
 
 with scenarios
 
-const config_json = `{"device": {"instance": 1234}}`
+const config_json = `{"device": {"instance": 1234, "name": "Lab"}}`
 const i_am = "10 00 c4 020004d2 22 05c4 91 03 22 022b"
 
 fn with_server(scenario: fn()) {

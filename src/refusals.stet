@@ -6,4 +6,20 @@ pub table Reject             | code: u8 {
   missing_required_parameter | 5
   parameter_out_of_range     | 6
   too_many_arguments         | 7
+  unrecognized_service       | 9
+}
+
+// The request was understood, but can't be carried out. Class 1 is for objects, and 2 for
+// properties.
+pub table ServiceError     | class: u8 | code: u8 {
+  unknown_object           | 1         | 31
+  unknown_property         | 2         | 32
+  invalid_array_index      | 2         | 42
+  property_is_not_an_array | 2         | 50
+}
+
+// The request or its reply can't be carried.
+pub table Abort              | code: u8 {
+  other                      | 0
+  segmentation_not_supported | 4
 }

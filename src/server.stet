@@ -1,23 +1,25 @@
 // All of the server's state. It's given each datagram and returns those to send, and it does no
 // input or output itself.
 import net
+import ./access
+import ./apdu { Request }
 import ./config { Config }
+import ./device { Device }
 import ./discovery
-import ./frame { Outgoing }
-import ./tags { Instance }
+import ./frame { Apdu, Outgoing }
+import ./refusals { Abort, Reject, ServiceError }
+import ./standard { ConfirmedService, UnconfirmedService }
 
 pub data Datagram { peer: net.Peer, bytes: List<u8> }
 
-pub type Server { instance: Instance }
+pub type Server { device: Device }
 
-pub fn Server.new(config: Config) -> Server { Server { instance: config.device.instance } }
+pub fn Server.new(config: Config) -> Server { Server { device: Device(config) } }
 
 pub fn Server.receive(self, sender: net.Peer, bytes: [u8]) -> List<Datagram> {
   match frame.parse(sender, bytes) {
-    :message(client, priority, apdu) => {
-      // There's no way to reject an unconfirmed request.
-      reply = discovery.answer(@instance, apdu) catch _ { return [] }
-      framed([Outgoing { client, priority, apdu: reply else return [] }])
+    :message(client, priority, message) => {
+      framed(@handle(message).map(reply => Outgoing { client, priority, apdu: reply }))
     }
     :refused(reply) => [Datagram { peer: sender, bytes: reply }]
     :ignored => []
@@ -26,4 +28,49 @@ pub fn Server.receive(self, sender: net.Peer, bytes: [u8]) -> List<Datagram> {
 
 fn framed(messages: [Outgoing]) -> List<Datagram> {
   messages.map(message => Datagram { peer: message.client.peer, bytes: message.datagram() })
+}
+
+// Returns the replies to a message.
+fn Server.handle(self, message: [u8]) -> List<Apdu> {
+  match apdu.parse(message) else return [] {
+    :request(request) => [@answer(request)]
+    :unacceptable_request(invoke_id, reason) => [apdu.abort(invoke_id, reason)]
+    :unconfirmed_request(service, parameters) => {
+      // There's no way to reject an unconfirmed request.
+      reply = @answer_unconfirmed(service, parameters) catch _ { return [] }
+      [reply else return []]
+    }
+  }
+}
+
+fn Server.answer_unconfirmed(self, choice: u8, parameters: [u8]) -> Apdu? fails Reject {
+  match try UnconfirmedService.all.first_where(service => service.choice == choice) {
+    :who_is => discovery.who_is(@device, parameters)
+  }
+}
+
+fn Server.answer(self, request: Request) -> Apdu {
+  @execute(request) catch e {
+    match e {
+      Reject(reason) => apdu.reject(request.invoke_id, reason)
+      ServiceError(reason) => apdu.error(request, reason)
+      Abort(reason) => apdu.abort(request.invoke_id, reason)
+    }
+  }
+}
+
+fn Server.execute(self, request: Request) -> Apdu {
+  service = ConfirmedService.all.first_where(service => service.choice == request.service)
+    else fail Reject.unrecognized_service
+  match service {
+    :read_property => reply_with(request, access.read_property(@device, request.parameters))
+  }
+}
+
+fn reply_with(request: Request, results: [u8]) -> Apdu fails Abort {
+  if apdu.complex_ack_header_size + results.size > request.limits.max_size {
+    fail :segmentation_not_supported
+  }
+
+  apdu.complex_ack(request, results)
 }

@@ -3,11 +3,18 @@
 import cursor { Cursor }
 import ./refusals { Reject }
 
-pub type ObjectType = Int where 0 <= it < 1 << 10
+pub type ObjectType = u16 where it < 1 << 10
 pub type Instance = Int where 0 <= it < 1 << 22
 pub data ObjectId { object_type: ObjectType, instance: Instance }
 
-pub type Value = unsigned(u32) | enumerated(u32) | object(ObjectId)
+pub type ShortText = Text where it.size <= 1024
+
+pub type Value =
+  | unsigned(u32)
+  | text(ShortText)
+  | bits(List<Bool>)
+  | enumerated(u32)
+  | object(ObjectId)
 
 // The tags that are written here all fit in the first half of a byte.
 type TagNumber = u8 where it < 15
@@ -18,39 +25,73 @@ const extended_length: u8 = 5
 const opening: u8 = 6
 const closing: u8 = 7
 
+// The character set, which is the first byte of a text.
+const utf8: u8 = 0
+
 table application_tag(value: Value) -> TagNumber {
   :unsigned(_)   => 2
+  :text(_)       => 7
+  :bits(_)       => 8
   :enumerated(_) => 9
   :object(_)     => 12
 }
 
 fn contents_of(value: Value) -> List<u8> {
   match value {
-    :unsigned(number) | :enumerated(number) => {
-      size = if number < 1 << 8 {
-        1
-      } else if number < 1 << 16 {
-        2
-      } else if number < 1 << 24 {
-        3
-      } else {
-        4
-      }
-
-      copy number.be_bytes()[4 - size..]
-    }
-    :object(id) => copy u32(id.object_type * (1 << 22) + id.instance).be_bytes()[..]
+    :unsigned(number) | :enumerated(number) => copy number.be_bytes()[4 - size_of(number)..]
+    :text(text) => concat([[utf8], text])
+    :bits(bits) => pack(bits)
+    :object(id) => copy u32(Int(id.object_type) * (1 << 22) + id.instance).be_bytes()[..]
   }
 }
 
+table size_of(number: u32) -> Int {
+  0..=0xff             => 1
+  0x100..=0xffff       => 2
+  0x1_0000..=0xff_ffff => 3
+  else                 => 4
+}
+
+// The first byte says how many bits of the last one are unused.
+fn pack(bits: [Bool]) -> List<u8> {
+  var bytes: List<u8> = [u8((8 - bits.size % 8) % 8)]
+  for chunk in bits.chunks(8) {
+    var byte = u8(0)
+    for index in 0..8 {
+      if chunk.get(index) == true { byte |= 0x80 >> index }
+    }
+
+    bytes.push(byte)
+  }
+
+  bytes
+}
+
+// `first` is the tag's first byte, apart from the length.
+fn tagged(first: u8, contents: [u8]) -> List<u8> {
+  require contents.size <= 0xffff
+
+  size = contents.size
+  if size < extended_length { return concat([[first | u8(size)], contents]) }
+  if size < 254 {
+    return concat([[first | extended_length, u8(size)], contents])
+  }
+
+  concat([[first | extended_length, 254], u16(size).be_bytes(), contents])
+}
+
 pub fn application(value: Value) -> List<u8> {
-  contents = contents_of(value)
-  concat([[(application_tag(value) << 4) | u8(contents.size)], contents])
+  tagged(application_tag(value) << 4, contents_of(value))
 }
 
 pub fn context(number: TagNumber, value: Value) -> List<u8> {
-  contents = contents_of(value)
-  concat([[(number << 4) | context_flag | u8(contents.size)], contents])
+  tagged((number << 4) | context_flag, contents_of(value))
+}
+
+// Puts encoded values between an opening tag and a closing one.
+pub fn enclosed(number: TagNumber, values: [u8]) -> List<u8> {
+  first = (number << 4) | context_flag
+  concat([[first | opening], values, [first | closing]])
 }
 
 type Form = application | context | opening | closing
@@ -116,6 +157,23 @@ fn Reader.required(edit self, form: Form, number: u8) -> [u8] fails Reject {
   tag.contents
 }
 
+fn Reader.is_at(self, form: Form, number: u8) -> Bool {
+  var ahead = copy @input
+  tag = read_tag(edit ahead) catch _ { return false }
+  tag.form == form and tag.number == number
+}
+
 pub fn Reader.unsigned(edit self, number: u8) -> u32 fails Reject {
   unsigned_from(@required(:context, number))
+}
+
+pub fn Reader.optional_unsigned(edit self, number: u8) -> u32? fails Reject {
+  if @is_at(:context, number) { @unsigned(number) } else { none }
+}
+
+pub fn Reader.object(edit self, number: u8) -> ObjectId fails Reject {
+  contents = @required(:context, number)
+  if contents.size != 4 { fail :invalid_tag }
+  id = Int(unsigned_from(contents))
+  ObjectId { object_type: u16(id / (1 << 22)), instance: id % (1 << 22) }
 }

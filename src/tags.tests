@@ -4,7 +4,18 @@ import ./wire { hex }
 expect application(:unsigned(72)) == hex("21 48")
 expect application(:enumerated(0)) == hex("91 00")
 expect application(:object(ObjectId { object_type: 3, instance: 15 })) == hex("c4 00c0000f")
+
+expect application(:text("This is a BACnet string!"))
+  == hex("75 19 00") + "This is a BACnet string!".bytes
+
+expect application(:bits([true, false, true, false, true])) == hex("82 03 a8")
 expect context(0, :unsigned(256)) == hex("0a 0100")
+
+// A length takes more bytes from 5 and from 254.
+expect application(:text("abc")).starts_with(hex("74 00"))
+expect application(:text("abcd")).starts_with(hex("75 05 00"))
+expect application(:text("a".repeat(252))).starts_with(hex("75 fd 00"))
+expect application(:text("a".repeat(253))).starts_with(hex("75 fe 00fe 00"))
 
 test "a number reads back" (number: u32) {
   bytes = context(3, :unsigned(number))

@@ -1,0 +1,56 @@
+// A server with a clock that the test moves, and no socket.
+import json
+import net
+import ./config { Config }
+import ./server { Datagram, Server }
+import ./wire { hex, unicast }
+
+pub const lab = `{"device": {"instance": 1234, "name": "Lab"}}`
+
+// The ids of its objects, in hex.
+pub const lab_id = "020004d2"
+
+pub table Person | port: u16 {
+  ann            | 1001
+  bob            | 1002
+}
+
+pub fn Person.peer(self) -> net.Peer { net.fake_sender([10, 0, 0, 1], @port) }
+
+pub type Bench { server: Server, inboxes: Map<net.Peer, List<List<u8>>> = Map() }
+
+pub fn Bench.new(config: Str = lab) -> Bench {
+  Bench { server: Server(json.decode<Config>(config)) }
+}
+
+fn Bench.deliver(edit self, datagrams: [Datagram]) {
+  for datagram in datagrams {
+    @inboxes.get_or_insert(datagram.peer, []).push(copy datagram.bytes[6..])
+  }
+}
+
+// Returns the APDUs that have been sent to this person since the last call.
+pub fn Bench.received(edit self, person: Person = :ann) -> List<List<u8>> {
+  @inboxes.swap_remove(person.peer()) else []
+}
+
+// Sends an APDU, and returns what its sender has then received.
+pub fn Bench.send(edit self, apdu: Str, person: Person = :ann) -> List<List<u8>> {
+  @deliver(@server.receive(person.peer(), unicast(hex(apdu))))
+  @received(person)
+}
+
+// Sends an APDU that has to get exactly one reply.
+pub fn Bench.ask(edit self, apdu: Str, person: Person = :ann) -> List<u8> {
+  replies = @send(apdu, person)
+  expect replies.size == 1
+  replies[0]
+}
+
+// Reads a property, and returns its encoded value. `property` has its tags, and any index.
+pub fn Bench.read(edit self, object: Str, property: Str) -> List<u8> {
+  reply = @ask("00 05 01 0c  0c {object} {property}")
+  head = hex("30 01 0c  0c {object} {property} 3e")
+  expect reply.starts_with(head) and reply.last() == 0x3f
+  copy reply[head.size..reply.size - 1]
+}

@@ -1,0 +1,23 @@
+import ./bench { Bench, lab_id }
+import ./wire { hex }
+
+test "a request that can't be taken is rejected or aborted" {
+  var bench = Bench()
+  expect bench.ask("00 05 01 14  09 00") == hex("60 01 09")              // ReinitializeDevice
+  expect bench.ask("0c 05 01 00 04 0c  0c {lab_id}") == hex("71 01 04")  // in segments
+  expect bench.ask("00 0f 01 0c  0c {lab_id} 19 4d") == hex("71 01 00")  // a reserved size
+}
+
+test "a message that's cut short, or isn't a request, gets no reply" {
+  var bench = Bench()
+  expect bench.send(each("", "00 05 01", "10", "10 63", "30 01 0c", "f0 00")).is_empty()
+}
+
+test "a reply that's too large for the client is aborted" {
+  fits = "a".repeat(35)
+  var bench = Bench(`{"device": {"instance": 1234, "name": "NAME"}}`.replace("NAME", fits))
+  expect bench.ask("00 00 01 0c  0c {lab_id} 19 4d").size == 50
+
+  bench = Bench(`{"device": {"instance": 1234, "name": "NAMEa"}}`.replace("NAME", fits))
+  expect bench.ask("00 00 01 0c  0c {lab_id} 19 4d") == hex("71 01 04")
+}
