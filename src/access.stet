@@ -3,7 +3,7 @@
 import ./device { Device, Reference }
 import ./tags { Reader }
 
-pub fn read_property(device: Device, parameters: [u8]) -> List<u8> {
+pub fn read_property(device: Device, parameters: [u8], now: MonotonicTime) -> List<u8> {
   var reader = Reader(parameters)
   object = device.resolve(reader.object(0))
   reference = Reference { object, property: reader.unsigned(1), index: reader.optional_unsigned(2) }
@@ -12,7 +12,7 @@ pub fn read_property(device: Device, parameters: [u8]) -> List<u8> {
   concat([
     tags.context(0, :object(object)),
     encode_property(1, reference),
-    tags.enclosed(3, device.read(reference)),
+    tags.enclosed(3, device.read(reference, now)),
   ])
 }
 

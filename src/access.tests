@@ -1,5 +1,5 @@
-import ./bench { Bench, lab_id }
-import ./wire { hex }
+import ./bench { Bench, command_1, command_2, lab_id, position_1, position_2 }
+import ./wire { hex, real }
 
 test "the device describes itself" {
   var bench = Bench()
@@ -9,7 +9,31 @@ test "the device describes itself" {
   expect bench.read(lab_id, "19 3e") == hex("22 05c4")
   expect bench.read(lab_id, "19 1e").is_empty()
   expect bench.read(lab_id, "19 61") == hex("85 07 07 00 08 00 00 20 00")
-  expect bench.read(lab_id, "19 60") == hex("85 08 01 00 80 00 00 00 00 00")
+  expect bench.read(lab_id, "19 60") == hex("85 08 01 c0 80 00 00 00 00 00")
+}
+
+test "a damper starts at its relinquish default, with every slot empty" {
+  var bench = Bench()
+  expect bench.read(command_1, "19 4d") == hex("75 14 00") + "Outside air command".bytes
+  expect bench.read(position_1, "19 4d") == hex("75 15 00") + "Outside air position".bytes
+  expect bench.read(command_1, "19 68") == hex(real(20.0))
+  expect bench.read(command_1, "19 57") == hex("00".repeat(16))
+
+  point = each(command_1, position_1)
+  expect bench.read(point, "19 55") == hex(real(20.0))
+  expect bench.read(point, "19 16") == hex(real(5.0))
+  expect bench.read(point, "19 6f") == hex("82 04 00")
+  expect bench.read(point, "19 75") == hex("91 62")
+}
+
+test "an object has just the properties that it lists, and the four that all objects have" {
+  var bench = Bench()
+  object = each(lab_id, command_1, position_1)
+  listed = bench.read(object, "1a 0173").chunks(2).map(item => Int(item[1]))
+  for id in 0..512 {
+    is_readable = bench.ask("00 05 01 0c  0c {object} 1a {id.hex(4)}")[0] == 0x30
+    expect is_readable == (listed.has(id) or id is 75 | 77 | 79 | 371)
+  }
 }
 
 test "the wildcard device is this one" {
@@ -20,16 +44,20 @@ test "the wildcard device is this one" {
 
 test "an array is read whole, by its size or by an item" {
   var bench = Bench()
-  expect bench.read(lab_id, "19 4c") == hex("c4 {lab_id}")
-  expect bench.read(lab_id, "19 4c 29 00") == hex("21 01")
-  expect bench.read(lab_id, "19 4c 29 01") == hex("c4 {lab_id}")
+  expect bench.read(lab_id, "19 4c")
+    == hex("c4 {lab_id} c4 {command_1} c4 {position_1} c4 {command_2} c4 {position_2}")
+  expect bench.read(lab_id, "19 4c 29 00") == hex("21 05")
+  expect bench.read(lab_id, "19 4c 29 05") == hex("c4 {position_2}")
 }
 
 test "a read that can't be done says why" {
   (request, reply) = each(
-    ("0c 020004d3 19 4d", "50 01 0c 91 01 91 1f"),        // unknown object
-    ("0c {lab_id} 19 55", "50 01 0c 91 02 91 20"),        // unknown property
-    ("0c {lab_id} 19 4c 29 63", "50 01 0c 91 02 91 2a"),  // invalid array index
+    ("0c 020004d3 19 4d", "50 01 0c 91 01 91 1f"),  // unknown object
+    ("0c 00400003 19 4d", "50 01 0c 91 01 91 1f"),
+    ("0c 00800001 19 4d", "50 01 0c 91 01 91 1f"),
+    ("0c {position_1} 19 57", "50 01 0c 91 02 91 20"),  // unknown property
+    ("0c {lab_id} 19 55", "50 01 0c 91 02 91 20"),
+    ("0c {lab_id} 19 4c 29 06", "50 01 0c 91 02 91 2a"),  // invalid array index
     ("0c {lab_id} 19 4d 29 01", "50 01 0c 91 02 91 32"),  // not an array
     ("0c {lab_id}", "60 01 05"),                          // missing parameter
     ("0b 0004d2 19 4d", "60 01 04"),                      // invalid tag

@@ -1,14 +1,29 @@
 // A server with a clock that the test moves, and no socket.
-import json
 import net
-import ./config { Config }
+import ./config { Config, DamperConfig, DeviceConfig }
 import ./server { Datagram, Server }
 import ./wire { hex, unicast }
 
-pub const lab = `{"device": {"instance": 1234, "name": "Lab"}}`
+pub const lab = Config {
+  device: DeviceConfig { instance: 1234, name: "Lab" },
+  dampers: [
+    DamperConfig {
+      instance: 1,
+      name: "Outside air",
+      relinquish_default: 20.0,
+      stroke_seconds: 10.0,
+      cov_increment: 5.0,
+    },
+    DamperConfig { instance: 2, name: "Exhaust", stroke_seconds: 100.0, cov_increment: 0.1 },
+  ],
+}
 
 // The ids of its objects, in hex.
 pub const lab_id = "020004d2"
+pub const command_1 = "00400001"
+pub const position_1 = "00000001"
+pub const command_2 = "00400002"
+pub const position_2 = "00000002"
 
 pub table Person | port: u16 {
   ann            | 1001
@@ -17,10 +32,14 @@ pub table Person | port: u16 {
 
 pub fn Person.peer(self) -> net.Peer { net.fake_sender([10, 0, 0, 1], @port) }
 
-pub type Bench { server: Server, inboxes: Map<net.Peer, List<List<u8>>> = Map() }
+pub type Bench {
+  server: Server,
+  now: MonotonicTime,
+  inboxes: Map<net.Peer, List<List<u8>>> = Map(),
+}
 
-pub fn Bench.new(config: Str = lab) -> Bench {
-  Bench { server: Server(json.decode<Config>(config)) }
+pub fn Bench.new(config: Config = lab) -> Bench {
+  Bench { server: Server(config), now: Clock.monotonic() }
 }
 
 fn Bench.deliver(edit self, datagrams: [Datagram]) {
@@ -36,7 +55,7 @@ pub fn Bench.received(edit self, person: Person = :ann) -> List<List<u8>> {
 
 // Sends an APDU, and returns what its sender has then received.
 pub fn Bench.send(edit self, apdu: Str, person: Person = :ann) -> List<List<u8>> {
-  @deliver(@server.receive(person.peer(), unicast(hex(apdu))))
+  @deliver(@server.receive(person.peer(), unicast(hex(apdu)), @now))
   @received(person)
 }
 

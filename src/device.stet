@@ -1,8 +1,11 @@
-// The device and its objects, as clients see them.
-import ./config { Config }
+// The device and its objects, as clients see them. Each damper is two objects with the same
+// instance: an Analog Output for its command, and an Analog Input for its position.
+import ./config { Config, DamperConfig, Name }
+import ./damper { Damper, Percent }
 import ./frame
 import ./refusals { ServiceError }
 import ./standard { ConfirmedService, Property, UnconfirmedService }
+import ./standard { analog_input_type, analog_output_type, device_type }
 import ./tags { Instance, ObjectId, Value }
 
 pub const vendor_id = 555   // ASHRAE keeps this one for examples.
@@ -15,38 +18,92 @@ const protocol_revision = 14
 const service_count = 41
 const object_type_count = 55
 
-pub type Device { instance: Instance, pub readonly name: Text }
+const percent_units = 98
+
+// In alarm, faulty, overridden and out of service. A simulated damper is never any of those.
+const status_flags = [false; 4]
+
+type Installed { config: DamperConfig, damper: Damper }
+
+pub type Device { instance: Instance, name: Name, dampers: Map<Instance, Installed> }
 
 pub fn Device.new(config: Config) -> Device {
-  Device { instance: config.device.instance, name: config.device.name }
+  var dampers = Map<Instance, Installed>()
+  for each in config.dampers {
+    damper = Damper(each.relinquish_default, each.stroke_seconds)
+    dampers[each.instance] = Installed { config: each, damper }
+  }
+
+  Device { instance: config.device.instance, name: config.device.name, dampers }
 }
 
-pub fn Device.id(self) -> ObjectId {
-  ObjectId { object_type: standard.device_type, instance: @instance }
-}
+pub fn Device.id(self) -> ObjectId { ObjectId { object_type: device_type, instance: @instance } }
 
 // Replaces the wildcard device with this one.
 pub fn Device.resolve(self, id: ObjectId) -> ObjectId {
-  is_wildcard = id.object_type == standard.device_type and id.instance == standard.wildcard_instance
+  is_wildcard = id.object_type == device_type and id.instance == standard.wildcard_instance
   if is_wildcard { @id() } else { id }
 }
+
+fn Device.object_list(self) -> List<ObjectId> {
+  var ids: List<ObjectId> = [@id()]
+  for instance, _ in @dampers {
+    ids.push(ObjectId { object_type: analog_output_type, instance })
+    ids.push(ObjectId { object_type: analog_input_type, instance })
+  }
+
+  ids
+}
+
+type Object = device | command(read Installed) | position(read Installed)
+
+fn Device.find(self, id: ObjectId) -> Object fails ServiceError {
+  if id == @id() { return :device }
+  installed = @dampers.get(id.instance) else fail :unknown_object
+  if id.object_type == analog_output_type { return :command(installed) }
+  if id.object_type == analog_input_type { return :position(installed) }
+  fail :unknown_object
+}
+
+fn Object.has(self, property: Property) -> Bool {
+  match property.found_in {
+    :every_object => true
+    :device => self is :device
+    :both_points => self is not :device
+    :command => self is :command(_)
+  }
+}
+
+fn Object.properties(self) -> List<Property> { Property.all.filter(property => @has(property)) }
 
 // Index 0 of an array is its size.
 pub data Reference { object: ObjectId, property: u32, index: u32? = none }
 
-type Contents = single(Value) | array(List<Value>) | encoded_list(List<u8>)
+type Contents = single(Value) | array(List<Value>) | empty_list
 
 // Returns the encoded value of a property.
-pub fn Device.read(self, reference: Reference) -> List<u8> fails ServiceError {
-  if reference.object != @id() { fail :unknown_object }
-  property =
-    Property.all.first_where(each => each.id == reference.property) else fail :unknown_property
-  if reference.index is not none and not property.is_array { fail :property_is_not_an_array }
-
-  match @contents(property) {
-    :single(value) => tags.application(value)
+pub fn Device.read(self, reference: Reference, now: MonotonicTime) -> List<u8> fails ServiceError {
+  match @contents(reference.object, reference.property, now) {
     :array(items) => encode_array(items, reference.index)
-    :encoded_list(bytes) => bytes
+    _ if reference.index is not none => fail :property_is_not_an_array
+    :single(value) => tags.application(value)
+    :empty_list => []
+  }
+}
+
+fn Device.contents(self, id: ObjectId, property_id: u32, now: MonotonicTime) -> Contents
+    fails ServiceError {
+  object = @find(id)
+  property = Property.all.first_where(each => each.id == property_id) else fail :unknown_property
+  match property {
+    :object_identifier => :single(:object(id))
+    :object_type => :single(:enumerated(id.object_type))
+    :property_list => :array(property_list(object))
+    else => match object {
+      :device => @own_contents(property)
+      :command(installed) => installed.command_contents(property)
+      :position(installed) => installed.position_contents(property, now)
+    }
   }
 }
 
@@ -58,12 +115,16 @@ fn encode_array(items: [Value], index: u32?) -> List<u8> fails ServiceError {
   }
 }
 
-fn Device.contents(self, property: Property) -> Contents {
+// Property_List leaves out the four properties that every object has.
+fn property_list(object: Object) -> List<Value> {
+  object.properties()
+    .filter(property => property.found_in != :every_object)
+    .map(property => Value.enumerated(property.id))
+}
+
+fn Device.own_contents(self, property: Property) -> Contents fails ServiceError {
   match property {
-    :object_identifier => :single(:object(@id()))
     :object_name => :single(:text(@name))
-    :object_type => :single(:enumerated(standard.device_type))
-    :property_list => :array(property_list(Property.all))
     :system_status => :single(:enumerated(0))  // operational
     :vendor_name => :single(:text("Simulated Air Damper Network"))
     :vendor_identifier => :single(:unsigned(vendor_id))
@@ -73,19 +134,13 @@ fn Device.contents(self, property: Property) -> Contents {
     :protocol_revision => :single(:unsigned(protocol_revision))
     :protocol_services_supported => :single(:bits(services_supported()))
     :protocol_object_types_supported => :single(:bits(object_types_supported()))
-    :object_list => :array([:object(@id())])
+    :object_list => :array(@object_list().map(id => Value.object(id)))
     :max_apdu_length_accepted => :single(:unsigned(frame.max_apdu_size))
     :segmentation_supported => :single(:enumerated(segmentation))
-    :device_address_binding => :encoded_list([])
+    :device_address_binding => :empty_list
     :database_revision => :single(:unsigned(1))
+    else => fail :unknown_property
   }
-}
-
-// Property_List leaves out the four properties that every object has.
-fn property_list(properties: [Property]) -> List<Value> {
-  properties
-    .filter(each => each is not :object_identifier | :object_name | :object_type | :property_list)
-    .map(each => Value.enumerated(each.id))
 }
 
 fn services_supported() -> List<Bool> {
@@ -96,5 +151,43 @@ fn services_supported() -> List<Bool> {
 }
 
 fn object_types_supported() -> List<Bool> {
-  List.filled_by(object_type_count, bit => bit == standard.device_type)
+  List.filled_by(object_type_count, bit => {
+    bit == analog_input_type or bit == analog_output_type or bit == device_type
+  })
+}
+
+fn Installed.command_contents(self, property: Property) -> Contents fails ServiceError {
+  match property {
+    :object_name => :single(:text(@config.command_name()))
+    :present_value => :single(:real(@damper.command()))
+    :priority_array => :array(@damper.slots.map(slot => slot_value(slot)))
+    :relinquish_default => :single(:real(@damper.relinquish_default))
+    else => :single(@common_value(property))
+  }
+}
+
+fn slot_value(slot: Percent?) -> Value {
+  if slot is some(value) { :real(value) } else { :null }
+}
+
+fn Installed.position_contents(self, property: Property, now: MonotonicTime) -> Contents
+    fails ServiceError {
+  match property {
+    :object_name => :single(:text(@config.position_name()))
+    :present_value => :single(:real(@damper.position(now)))
+    else => :single(@common_value(property))
+  }
+}
+
+fn Installed.common_value(self, property: Property) -> Value fails ServiceError {
+  match property {
+    :status_flags => :bits(status_flags)
+    :event_state => :enumerated(0)  // normal
+    :out_of_service => :boolean(false)
+    :units => :enumerated(percent_units)
+    :min_pres_value => :real(0.0)
+    :max_pres_value => :real(100.0)
+    :cov_increment => :real(@config.cov_increment)
+    else => fail :unknown_property
+  }
 }

@@ -23,7 +23,7 @@ fn serve(socket: net.Socket, server: Server) {
   loop {
     var bytes = List<u8>()
     replies = match Udp.receive(socket, edit bytes, max_datagram_size) {
-      :ok(_, sender) => server.receive(sender, bytes)
+      :ok(_, sender) => server.receive(sender, bytes, Clock.monotonic())
       :refused | :timed_out => continue
       :closed | :canceled | :malformed => return
     }

@@ -1,17 +1,18 @@
 // These tests run the real main on a simulated network and clock.
+import json
 import server/scenarios { checkpoint, send_sigterm, udp_connect_to, write_bytes }
+import ./bench { lab }
 import ./wire { hex, unicast }
 
 with scenarios
 
-const config_json = `{"device": {"instance": 1234, "name": "Lab"}}`
 const i_am = "10 00 c4 020004d2 22 05c4 91 03 22 022b"
 
 fn with_server(scenario: fn()) {
   scenarios.run(
     main,
     settings: ["--listen", "127.0.0.1:8090", "--config", "dampers.json"],
-    files: [("dampers.json", config_json)],
+    files: [("dampers.json", json.encode(lab))],
     () => {
       udp_connect_to("ann", 8090)
       scenario()

@@ -1,5 +1,5 @@
-// All of the server's state. It's given each datagram and returns those to send, and it does no
-// input or output itself.
+// All of the server's state. It's given each datagram and the time, and returns the datagrams to
+// send. It does no input or output itself.
 import net
 import ./access
 import ./apdu { Request }
@@ -16,10 +16,10 @@ pub type Server { device: Device }
 
 pub fn Server.new(config: Config) -> Server { Server { device: Device(config) } }
 
-pub fn Server.receive(self, sender: net.Peer, bytes: [u8]) -> List<Datagram> {
+pub fn Server.receive(self, sender: net.Peer, bytes: [u8], now: MonotonicTime) -> List<Datagram> {
   match frame.parse(sender, bytes) {
     :message(client, priority, message) => {
-      framed(@handle(message).map(reply => Outgoing { client, priority, apdu: reply }))
+      framed(@handle(message, now).map(reply => Outgoing { client, priority, apdu: reply }))
     }
     :refused(reply) => [Datagram { peer: sender, bytes: reply }]
     :ignored => []
@@ -31,9 +31,9 @@ fn framed(messages: [Outgoing]) -> List<Datagram> {
 }
 
 // Returns the replies to a message.
-fn Server.handle(self, message: [u8]) -> List<Apdu> {
+fn Server.handle(self, message: [u8], now: MonotonicTime) -> List<Apdu> {
   match apdu.parse(message) else return [] {
-    :request(request) => [@answer(request)]
+    :request(request) => [@answer(request, now)]
     :unacceptable_request(invoke_id, reason) => [apdu.abort(invoke_id, reason)]
     :unconfirmed_request(service, parameters) => {
       // There's no way to reject an unconfirmed request.
@@ -49,8 +49,8 @@ fn Server.answer_unconfirmed(self, choice: u8, parameters: [u8]) -> Apdu? fails 
   }
 }
 
-fn Server.answer(self, request: Request) -> Apdu {
-  @execute(request) catch e {
+fn Server.answer(self, request: Request, now: MonotonicTime) -> Apdu {
+  @execute(request, now) catch e {
     match e {
       Reject(reason) => apdu.reject(request.invoke_id, reason)
       ServiceError(reason) => apdu.error(request, reason)
@@ -59,11 +59,11 @@ fn Server.answer(self, request: Request) -> Apdu {
   }
 }
 
-fn Server.execute(self, request: Request) -> Apdu {
+fn Server.execute(self, request: Request, now: MonotonicTime) -> Apdu {
   service = ConfirmedService.all.first_where(service => service.choice == request.service)
     else fail Reject.unrecognized_service
   match service {
-    :read_property => reply_with(request, access.read_property(@device, request.parameters))
+    :read_property => reply_with(request, access.read_property(@device, request.parameters, now))
   }
 }
 

@@ -1,4 +1,5 @@
-import ./bench { Bench, lab_id }
+import ./bench { Bench, lab, lab_id }
+import ./config { DeviceConfig }
 import ./wire { hex }
 
 test "a request that can't be taken is rejected or aborted" {
@@ -13,11 +14,12 @@ test "a message that's cut short, or isn't a request, gets no reply" {
   expect bench.send(each("", "00 05 01", "10", "10 63", "30 01 0c", "f0 00")).is_empty()
 }
 
-test "a reply that's too large for the client is aborted" {
-  fits = "a".repeat(35)
-  var bench = Bench(`{"device": {"instance": 1234, "name": "NAME"}}`.replace("NAME", fits))
-  expect bench.ask("00 00 01 0c  0c {lab_id} 19 4d").size == 50
+fn named(name: Str) -> Bench {
+  Bench(Config { ..lab, device: DeviceConfig { instance: 1234, name } })
+}
 
-  bench = Bench(`{"device": {"instance": 1234, "name": "NAMEa"}}`.replace("NAME", fits))
-  expect bench.ask("00 00 01 0c  0c {lab_id} 19 4d") == hex("71 01 04")
+test "a reply that's too large for the client is aborted" {
+  var fits = named("a".repeat(35)), too_long = named("a".repeat(36))
+  expect fits.ask("00 00 01 0c  0c {lab_id} 19 4d").size == 50
+  expect too_long.ask("00 00 01 0c  0c {lab_id} 19 4d") == hex("71 01 04")
 }

@@ -2,31 +2,46 @@
 // here.
 import ./tags { ObjectType }
 
+pub const analog_input_type: ObjectType = 0
+pub const analog_output_type: ObjectType = 1
 pub const device_type: ObjectType = 8
 
 // As a device's instance, this means whichever device receives the request.
 pub const wildcard_instance = 4_194_303
 
-pub table Property                | id: u32 | is_array: Bool = false {
-  application_software_version    | 12
-  device_address_binding          | 30
-  firmware_revision               | 44
-  max_apdu_length_accepted        | 62
-  model_name                      | 70
-  object_identifier               | 75
-  object_list                     | 76      | true
-  object_name                     | 77
-  object_type                     | 79
-  protocol_object_types_supported | 96
-  protocol_services_supported     | 97
-  protocol_version                | 98
-  segmentation_supported          | 107
-  system_status                   | 112
-  vendor_identifier               | 120
-  vendor_name                     | 121
-  protocol_revision               | 139
-  database_revision               | 155
-  property_list                   | 371     | true
+// Which of this device's objects have a property. A damper's two objects are its points.
+pub type FoundIn = every_object | device | both_points | command
+
+pub table Property                | id: u32 | found_in: FoundIn {
+  object_identifier               | 75      | :every_object
+  object_name                     | 77      | :every_object
+  object_type                     | 79      | :every_object
+  property_list                   | 371     | :every_object
+  system_status                   | 112     | :device
+  vendor_name                     | 121     | :device
+  vendor_identifier               | 120     | :device
+  model_name                      | 70      | :device
+  firmware_revision               | 44      | :device
+  application_software_version    | 12      | :device
+  protocol_version                | 98      | :device
+  protocol_revision               | 139     | :device
+  protocol_services_supported     | 97      | :device
+  protocol_object_types_supported | 96      | :device
+  object_list                     | 76      | :device
+  max_apdu_length_accepted        | 62      | :device
+  segmentation_supported          | 107     | :device
+  device_address_binding          | 30      | :device
+  database_revision               | 155     | :device
+  present_value                   | 85      | :both_points
+  status_flags                    | 111     | :both_points
+  event_state                     | 36      | :both_points
+  out_of_service                  | 81      | :both_points
+  units                           | 117     | :both_points
+  min_pres_value                  | 69      | :both_points
+  max_pres_value                  | 65      | :both_points
+  cov_increment                   | 22      | :both_points
+  priority_array                  | 87      | :command
+  relinquish_default              | 104     | :command
 }
 
 // A confirmed service's choice is also its bit in Protocol_Services_Supported.

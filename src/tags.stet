@@ -10,7 +10,10 @@ pub data ObjectId { object_type: ObjectType, instance: Instance }
 pub type ShortText = Text where it.size <= 1024
 
 pub type Value =
+  | null
+  | boolean(Bool)
   | unsigned(u32)
+  | real(F32)
   | text(ShortText)
   | bits(List<Bool>)
   | enumerated(u32)
@@ -29,7 +32,10 @@ const closing: u8 = 7
 const utf8: u8 = 0
 
 table application_tag(value: Value) -> TagNumber {
+  :null          => 0
+  :boolean(_)    => 1
   :unsigned(_)   => 2
+  :real(_)       => 4
   :text(_)       => 7
   :bits(_)       => 8
   :enumerated(_) => 9
@@ -39,6 +45,9 @@ table application_tag(value: Value) -> TagNumber {
 fn contents_of(value: Value) -> List<u8> {
   match value {
     :unsigned(number) | :enumerated(number) => copy number.be_bytes()[4 - size_of(number)..]
+    :null => []
+    :boolean(flag) => [if flag { 1 } else { 0 }]
+    :real(number) => copy number.bits().be_bytes()[..]
     :text(text) => concat([[utf8], text])
     :bits(bits) => pack(bits)
     :object(id) => copy u32(Int(id.object_type) * (1 << 22) + id.instance).be_bytes()[..]
@@ -81,7 +90,14 @@ fn tagged(first: u8, contents: [u8]) -> List<u8> {
 }
 
 pub fn application(value: Value) -> List<u8> {
-  tagged(application_tag(value) << 4, contents_of(value))
+  first = application_tag(value) << 4
+
+  // A Boolean's value takes the place of its length.
+  if value is :boolean(flag) {
+    return [if flag { first | 1 } else { first }]
+  }
+
+  tagged(first, contents_of(value))
 }
 
 pub fn context(number: TagNumber, value: Value) -> List<u8> {

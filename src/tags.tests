@@ -1,6 +1,10 @@
 import ./wire { hex }
 
 // These examples are from clause 20.2.
+expect application(:null) == hex("00")
+expect application(:boolean(false)) == hex("10")
+expect application(:real(72.0)) == hex("44 42900000")
+expect context(2, :boolean(false)) == hex("29 00")
 expect application(:unsigned(72)) == hex("21 48")
 expect application(:enumerated(0)) == hex("91 00")
 expect application(:object(ObjectId { object_type: 3, instance: 15 })) == hex("c4 00c0000f")

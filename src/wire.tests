@@ -10,3 +10,6 @@ pub fn hex(text: Str) -> List<u8> {
 pub fn unicast(apdu: [u8]) -> List<u8> {
   concat([hex("81 0a"), u16(apdu.size + 6).be_bytes(), hex("01 00"), apdu])
 }
+
+// A REAL with its application tag, in hex.
+pub fn real(number: F32) -> Text { "44 {codec.hex(number.bits().be_bytes())}" }

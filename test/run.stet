@@ -32,7 +32,7 @@ fn check_discovery(socket: net.Socket) {
 fn main() {
   program = Env.get("PROGRAM") else panic("PROGRAM isn't set")
   port = settings.port("PORT") else panic("PORT isn't set")
-  io.save("dampers.json", `{"device": {"instance": 1234, "name": "Lab"}}`)
+  io.save("dampers.json", `{"device": {"instance": 1234, "name": "Lab"}, "dampers": []}`)
 
   command = exec.any_program(program, ["--listen", "127.0.0.1:{port}", "--config", "dampers.json"])
   :started(server) = exec.start(command, exec.Start { output: :pipe, error: :inherit })
