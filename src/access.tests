@@ -8,7 +8,7 @@ test "the device describes itself" {
   expect bench.read(lab_id, "19 4f") == hex("91 08")
   expect bench.read(lab_id, "19 3e") == hex("22 05c4")
   expect bench.read(lab_id, "19 1e").is_empty()
-  expect bench.read(lab_id, "19 61") == hex("85 07 07 00 08 00 00 20 00")
+  expect bench.read(lab_id, "19 61") == hex("85 07 07 00 09 00 00 20 00")
   expect bench.read(lab_id, "19 60") == hex("85 08 01 c0 80 00 00 00 00 00")
 }
 
@@ -65,4 +65,74 @@ test "a read that can't be done says why" {
   )
   var bench = Bench()
   expect bench.ask("00 05 01 0c {request}") == hex(reply)
+}
+
+test "a command reads back exactly, and the flap follows it gradually" {
+  var bench = Bench()
+  bench.write(command_1, 8, 33.333333)
+  expect bench.read(command_1, "19 55") == hex(real(33.333333))
+  expect bench.read(position_1, "19 55") == hex(real(20.0))
+  bench.wait(1s)
+  expect bench.read(position_1, "19 55") == hex(real(30.0))
+  bench.wait(1s)
+  expect bench.read(position_1, "19 55") == hex(real(33.333333))
+
+  bench.write(command_1, 8, none)
+  bench.wait(2s)
+  expect bench.read(position_1, "19 55") == hex(real(20.0))
+}
+
+test "a write with no priority has the lowest" {
+  var bench = Bench()
+  expect bench.ask("00 05 01 0f  0c {command_1} 19 55 3e {real(50.0)} 3f") == hex("20 01 0f")
+  expect bench.read(command_1, "19 57") == hex("00".repeat(15) + real(50.0))
+}
+
+data Write { is_first_damper: Bool, priority: Priority, percent: Whole? }
+type Whole = Int where 0 <= it <= 100
+
+test "each damper obeys the most urgent write that hasn't been released" (writes: List<Write>) {
+  var bench = Bench(), standing = List<Write>()
+  for write in writes {
+    object = if write.is_first_damper { command_1 } else { command_2 }
+    bench.write(object, write.priority, write.percent.map(percent => F32(percent)))
+    standing.retain(
+      other => (other.is_first_damper, other.priority) != (write.is_first_damper, write.priority)
+    )
+    if write.percent is not none { standing.push(write) }
+
+    for (is_first, id, fallback) in [(true, command_1, 20), (false, command_2, 0)] {
+      own = standing.filter(other => other.is_first_damper == is_first)
+      expected = own.min_by(other => other.priority)?.percent else fallback
+      expect bench.read(id, "19 55") == hex(real(F32(expected)))
+    }
+  }
+}
+
+test "a refused write says why, and changes nothing" {
+  (request, reply) = each(
+    ("0c {command_1} 19 55 3e {real(100.01)} 3f", "50 01 0f 91 02 91 25"),  // out of range
+    ("0c {command_1} 19 55 3e {real(-0.01)} 3f", "50 01 0f 91 02 91 25"),
+    ("0c {command_1} 19 55 3e {real(F32.nan())} 3f", "50 01 0f 91 02 91 25"),
+    ("0c {command_1} 19 55 3e 21 32 3f", "50 01 0f 91 02 91 09"),  // invalid data type
+    ("0c {command_1} 19 55 3e 11 3f", "50 01 0f 91 02 91 09"),
+    ("0c {command_1} 19 55 3e 3f", "50 01 0f 91 02 91 09"),
+    ("0c {command_1} 19 55 3e 00 00 3f", "50 01 0f 91 02 91 09"),
+    ("0c {command_1} 19 55 3e 3e 00 3f 3f", "50 01 0f 91 02 91 09"),
+    ("0c {position_1} 19 55 3e {real(5.0)} 3f", "50 01 0f 91 02 91 28"),  // access denied
+    ("0c {command_1} 19 68 3e {real(5.0)} 3f", "50 01 0f 91 02 91 28"),
+    ("0c {command_1} 19 57 29 08 3e {real(5.0)} 3f", "50 01 0f 91 02 91 28"),
+    ("0c {command_1} 19 55 29 08 3e {real(5.0)} 3f", "50 01 0f 91 02 91 32"),  // not an array
+    ("0c {command_1} 19 4c 3e 00 3f", "50 01 0f 91 02 91 20"),                 // unknown property
+    ("0c 00400003 19 55 3e 00 3f", "50 01 0f 91 01 91 1f"),                    // unknown object
+    ("0c {command_1} 19 55 3e 00 3f 49 00", "60 01 06"),                       // no such priority
+    ("0c {command_1} 19 55 3e 00 3f 49 11", "60 01 06"),
+    ("0c {command_1} 19 55 3e 00", "60 01 05"),              // cut short
+    ("0c {command_1} 19 55 3e 00 4f", "60 01 04"),           // the wrong closing tag
+    ("0c {command_1} 19 55 3e 00 3f 49 10 00", "60 01 07"),  // too many arguments
+  )
+  var bench = Bench()
+  bench.write(command_1, 16, 50.0)
+  expect bench.ask("00 05 01 0f {request}") == hex(reply)
+  expect bench.read(command_1, "19 57") == hex("00".repeat(15) + real(50.0))
 }

@@ -6,6 +6,7 @@ import ./tags
 // The first half of the first byte says which kind of message it is.
 const confirmed_request_type: u8 = 0x00
 const unconfirmed_request_type: u8 = 0x10
+const simple_ack_type: u8 = 0x20
 const complex_ack_type: u8 = 0x30
 const error_type: u8 = 0x50
 const reject_type: u8 = 0x60
@@ -61,6 +62,10 @@ pub fn unconfirmed_request(service: u8, parameters: [u8]) -> Apdu {
   require 2 + parameters.size <= frame.max_apdu_size
 
   concat([[unconfirmed_request_type, service], parameters])
+}
+
+pub fn simple_ack(request: Request) -> Apdu {
+  [simple_ack_type, request.invoke_id, request.service]
 }
 
 pub fn complex_ack(request: Request, results: [u8]) -> Apdu {

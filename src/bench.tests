@@ -2,7 +2,7 @@
 import net
 import ./config { Config, DamperConfig, DeviceConfig }
 import ./server { Datagram, Server }
-import ./wire { hex, unicast }
+import ./wire { hex, real, unicast }
 
 pub const lab = Config {
   device: DeviceConfig { instance: 1234, name: "Lab" },
@@ -73,3 +73,12 @@ pub fn Bench.read(edit self, object: Str, property: Str) -> List<u8> {
   expect reply.starts_with(head) and reply.last() == 0x3f
   copy reply[head.size..reply.size - 1]
 }
+
+// Commands a damper, or releases the slot if `value` is none.
+pub fn Bench.write(edit self, object: Str, priority: Int, value: F32?, person: Person = :bob) {
+  encoded = if value is some(number) { real(number) } else { "00" }
+  reply = @ask("00 05 02 0f  0c {object} 19 55 3e {encoded} 3f 49 {priority.hex(2)}", person)
+  expect reply == hex("20 02 0f")
+}
+
+pub fn Bench.wait(edit self, time: Duration) { @now = @now + time }

@@ -1,7 +1,7 @@
 // The device and its objects, as clients see them. Each damper is two objects with the same
 // instance: an Analog Output for its command, and an Analog Input for its position.
 import ./config { Config, DamperConfig, Name }
-import ./damper { Damper, Percent }
+import ./damper { Damper, Percent, Priority }
 import ./frame
 import ./refusals { ServiceError }
 import ./standard { ConfirmedService, Property, UnconfirmedService }
@@ -105,6 +105,48 @@ fn Device.contents(self, id: ObjectId, property_id: u32, now: MonotonicTime) -> 
       :position(installed) => installed.position_contents(property, now)
     }
   }
+}
+
+// Commands a damper, or releases a slot. No other property can be written.
+pub fn Device.write(
+  edit self,
+  reference: Reference,
+  encoded: [u8],
+  priority: Priority,
+  now: MonotonicTime,
+) fails ServiceError {
+  claim if fails { identical(self, old self) }
+  claim every other: Instance {
+    other == reference.object.instance or identical(@dampers.get(other), (old @dampers).get(other))
+  }
+
+  claim if succeeds {
+    @dampers.get(reference.object.instance) is some(after)
+      and (old @dampers).get(reference.object.instance) is some(before)
+      and after.damper.slots[priority - 1] == decode_command(encoded)
+      and every index in 0..16 {
+        index == priority - 1 or after.damper.slots[index] == before.damper.slots[index]
+      }
+  }
+
+  is_command = reference.object.object_type == analog_output_type
+    and reference.property == Property.present_value.id
+  if not is_command or reference.index is not none {
+    // If it can't be read either, that's the better reason to give.
+    _ = @read(reference, now)
+    fail :write_access_denied
+  }
+
+  edit installed = @dampers.get(reference.object.instance) else fail :unknown_object
+  installed.damper.write(priority, decode_command(encoded), now)
+}
+
+// Returns none for a null, which releases a slot.
+fn decode_command(encoded: [u8]) -> Percent? fails ServiceError {
+  if tags.is_null(encoded) { return none }
+  number = tags.real_from(encoded) else fail :invalid_data_type
+  percent = Percent.of(number) else fail :value_out_of_range
+  percent
 }
 
 fn encode_array(items: [Value], index: u32?) -> List<u8> fails ServiceError {

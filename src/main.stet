@@ -19,7 +19,7 @@ data Options is cli.Cli {
 }
 
 // Returns when it's canceled, or if the socket fails.
-fn serve(socket: net.Socket, server: Server) {
+fn serve(socket: net.Socket, edit server: Server) {
   loop {
     var bytes = List<u8>()
     replies = match Udp.receive(socket, edit bytes, max_datagram_size) {
@@ -36,7 +36,7 @@ fn serve(socket: net.Socket, server: Server) {
 // The exit code is 2 for a bad option or configuration, and 1 for any other failure.
 fn main() -> u8 {
   options = cli.read<Options>("dampers")
-  server = Server(config.load(options.config.path()))
+  var server = Server(config.load(options.config.path()))
 
   _serving = serving.begin()
   socket = net.listen_udp(options.listen.host, options.listen.port)
@@ -45,7 +45,7 @@ fn main() -> u8 {
 
   was_told_to_stop = tasks.cancel_when(
     () => {
-      serve(socket, server)
+      serve(socket, edit server)
       tasks.is_canceled()
     },
     () => { _ = Signal.wait_for_term() },

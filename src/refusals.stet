@@ -16,6 +16,9 @@ pub table ServiceError     | class: u8 | code: u8 {
   unknown_property         | 2         | 32
   invalid_array_index      | 2         | 42
   property_is_not_an_array | 2         | 50
+  invalid_data_type        | 2         | 9
+  value_out_of_range       | 2         | 37
+  write_access_denied      | 2         | 40
 }
 
 // The request or its reply can't be carried.

@@ -16,7 +16,12 @@ pub type Server { device: Device }
 
 pub fn Server.new(config: Config) -> Server { Server { device: Device(config) } }
 
-pub fn Server.receive(self, sender: net.Peer, bytes: [u8], now: MonotonicTime) -> List<Datagram> {
+pub fn Server.receive(
+  edit self,
+  sender: net.Peer,
+  bytes: [u8],
+  now: MonotonicTime,
+) -> List<Datagram> {
   match frame.parse(sender, bytes) {
     :message(client, priority, message) => {
       framed(@handle(message, now).map(reply => Outgoing { client, priority, apdu: reply }))
@@ -31,7 +36,7 @@ fn framed(messages: [Outgoing]) -> List<Datagram> {
 }
 
 // Returns the replies to a message.
-fn Server.handle(self, message: [u8], now: MonotonicTime) -> List<Apdu> {
+fn Server.handle(edit self, message: [u8], now: MonotonicTime) -> List<Apdu> {
   match apdu.parse(message) else return [] {
     :request(request) => [@answer(request, now)]
     :unacceptable_request(invoke_id, reason) => [apdu.abort(invoke_id, reason)]
@@ -49,7 +54,7 @@ fn Server.answer_unconfirmed(self, choice: u8, parameters: [u8]) -> Apdu? fails 
   }
 }
 
-fn Server.answer(self, request: Request, now: MonotonicTime) -> Apdu {
+fn Server.answer(edit self, request: Request, now: MonotonicTime) -> Apdu {
   @execute(request, now) catch e {
     match e {
       Reject(reason) => apdu.reject(request.invoke_id, reason)
@@ -59,11 +64,15 @@ fn Server.answer(self, request: Request, now: MonotonicTime) -> Apdu {
   }
 }
 
-fn Server.execute(self, request: Request, now: MonotonicTime) -> Apdu {
+fn Server.execute(edit self, request: Request, now: MonotonicTime) -> Apdu {
   service = ConfirmedService.all.first_where(service => service.choice == request.service)
     else fail Reject.unrecognized_service
   match service {
     :read_property => reply_with(request, access.read_property(@device, request.parameters, now))
+    :write_property => {
+      access.write_property(edit @device, request.parameters, now)
+      apdu.simple_ack(request)
+    }
   }
 }
 

@@ -47,6 +47,7 @@ pub table Property                | id: u32 | found_in: FoundIn {
 // A confirmed service's choice is also its bit in Protocol_Services_Supported.
 pub table ConfirmedService | choice: u8 {
   read_property            | 12
+  write_property           | 15
 }
 
 pub table UnconfirmedService | choice: u8 | bit: Int {

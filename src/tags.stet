@@ -132,7 +132,8 @@ fn read_tag(edit input: Cursor) -> Tag {
   if is_context and short_length == closing { return Tag { form: :closing, number, contents: [] } }
   if short_length > extended_length { fail Reject.invalid_tag }
 
-  length = read_length(edit input, short_length)
+  is_boolean = not is_context and number == application_tag(:boolean(true))
+  length = if is_boolean { 0 } else { read_length(edit input, short_length) }
   Tag {
     form: if is_context { :context } else { :application },
     number,
@@ -192,4 +193,31 @@ pub fn Reader.object(edit self, number: u8) -> ObjectId fails Reject {
   if contents.size != 4 { fail :invalid_tag }
   id = Int(unsigned_from(contents))
   ObjectId { object_type: u16(id / (1 << 22)), instance: id % (1 << 22) }
+}
+
+// Returns the encoded values between an opening tag and the closing tag that matches it.
+pub fn Reader.enclosed(edit self, number: u8) -> [u8] fails Reject {
+  _ = @required(:opening, number)
+  values = @input.rest
+  var depth = 0
+  while depth > 0 or not @is_at(:closing, number) {
+    match @next().form {
+      :opening => depth += 1
+      :closing if depth == 0 => fail :invalid_tag
+      :closing => depth -= 1
+      :application | :context => {}
+    }
+  }
+
+  size = values.size - @input.remaining()
+  _ = @next()
+  values[..size]
+}
+
+pub fn is_null(encoded: [u8]) -> Bool { encoded == application(:null) }
+
+// Returns none unless the bytes are exactly one REAL.
+pub fn real_from(encoded: [u8]) -> F32? {
+  if encoded.size != 5 or encoded[0] != ((application_tag(:real(0.0)) << 4) | 4) { return none }
+  F32.from_bits(try encoded.be32(1))
 }
