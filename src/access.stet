@@ -1,11 +1,16 @@
 // The services that read and write properties (ASHRAE 135, clause 15). Each takes a request's
 // parameters, and returns any results for its acknowledgment.
+import ./apdu
 import ./damper { Priority }
 import ./device { Device, Reference }
-import ./refusals { Reject }
-import ./tags { Reader }
+import ./refusals { Abort, Reject }
+import ./standard { Property, PropertyGroup }
+import ./tags { ObjectId, Reader }
 
 const lowest_priority = 16
+
+// A short request can ask for the same large property hundreds of times.
+pub const max_results_size = 1 << 20
 
 pub fn read_property(device: Device, parameters: [u8], now: MonotonicTime) -> List<u8> {
   var reader = Reader(parameters)
@@ -17,6 +22,64 @@ pub fn read_property(device: Device, parameters: [u8], now: MonotonicTime) -> Li
     encode_property(1, reference),
     tags.enclosed(3, device.read(reference, now)),
   ])
+}
+
+pub fn read_property_multiple(device: Device, parameters: [u8], now: MonotonicTime) -> List<u8> {
+  var reader = Reader(parameters), results = List<u8>()
+  loop {
+    object = device.resolve(reader.object(0))
+    var values = List<u8>()
+    for reference in read_references(reader.enclosed(1), device, object) {
+      values.append(read_result(device, reference, now))
+      if results.size + values.size > max_results_size { fail Abort.buffer_overflow }
+    }
+
+    results.append(tags.context(0, :object(object)) + tags.enclosed(1, values))
+    if reader.is_at_end() { return results }
+  }
+}
+
+// Reads a list of one or more properties of an object, and replaces each group with its members.
+fn read_references(list: [u8], device: Device, object: ObjectId) -> List<Reference> {
+  var reader = Reader(list), references = List<Reference>()
+  loop {
+    reference = Reference {
+      object,
+      property: reader.unsigned(0),
+      index: reader.optional_unsigned(1),
+    }
+
+    references.append(expand(device, reference))
+    if reader.is_at_end() { return references }
+  }
+}
+
+// A group of an unknown object is left as it is, and reading it then gives the error.
+fn expand(device: Device, reference: Reference) -> List<Reference> {
+  group =
+    PropertyGroup.all.first_where(each => each.id == reference.property) else return [reference]
+  if reference.index is not none { return [reference] }
+  properties = device.properties(reference.object) catch _ { return [reference] }
+  properties
+    .filter(property => is_in_group(property, group))
+    .map(property => Reference { object: reference.object, property: property.id })
+}
+
+fn is_in_group(property: Property, group: PropertyGroup) -> Bool {
+  property != :property_list and match group {
+    :all_properties => true
+    :required => property.is_required
+    :optional => not property.is_required
+  }
+}
+
+// A property that can't be read has an error in place of its value, and doesn't fail the request.
+fn read_result(device: Device, reference: Reference, now: MonotonicTime) -> List<u8> {
+  outcome = tags.enclosed(4, device.read(reference, now)) catch reason {
+    tags.enclosed(5, apdu.encode_error(reason))
+  }
+
+  encode_property(2, reference) + outcome
 }
 
 pub fn write_property(edit device: Device, parameters: [u8], now: MonotonicTime) {

@@ -1,4 +1,4 @@
-import ./bench { Bench, command_1, command_2, lab_id, position_1, position_2 }
+import ./bench { Bench, building, command_1, command_2, lab_id, position_1, position_2 }
 import ./wire { hex, real }
 
 test "the device describes itself" {
@@ -8,7 +8,7 @@ test "the device describes itself" {
   expect bench.read(lab_id, "19 4f") == hex("91 08")
   expect bench.read(lab_id, "19 3e") == hex("22 05c4")
   expect bench.read(lab_id, "19 1e").is_empty()
-  expect bench.read(lab_id, "19 61") == hex("85 07 07 00 09 00 00 20 00")
+  expect bench.read(lab_id, "19 61") == hex("85 07 07 00 0b 00 00 20 00")
   expect bench.read(lab_id, "19 60") == hex("85 08 01 c0 80 00 00 00 00 00")
 }
 
@@ -135,4 +135,37 @@ test "a refused write says why, and changes nothing" {
   bench.write(command_1, 16, 50.0)
   expect bench.ask("00 05 01 0f {request}") == hex(reply)
   expect bench.read(command_1, "19 57") == hex("00".repeat(15) + real(50.0))
+}
+
+test "several properties are read at once, each with its value or its error" {
+  var bench = Bench()
+  reply =
+    bench.ask("00 05 01 0e  0c {command_1} 1e 09 55 09 57 19 00 09 4c 1f  0c 00000009 1e 09 08 1f")
+  expect reply == concat([
+    hex("30 01 0e  0c {command_1} 1e"),
+    hex("29 55 4e {real(20.0)} 4f  29 57 39 00 4e 21 10 4f  29 4c 5e 91 02 91 20 5f  1f"),
+    hex("0c 00000009 1e  29 08 5e 91 01 91 1f 5f  1f"),
+  ])
+}
+
+test "a group stands for its properties, but never for Property_List" {
+  required = "09 4b 09 4d 09 4f 09 55 09 6f 09 24 09 51 09 75"
+  optional = "09 45 09 41 09 16"
+  (group, members) =
+    each(("09 69", required), ("09 50", optional), ("09 08", "{required} {optional}"))
+  var bench = Bench()
+  by_group = bench.ask("00 05 01 0e  0c {position_1} 1e {group} 1f")
+  expect by_group.starts_with(hex("30 01 0e"))
+  expect by_group == bench.ask("00 05 01 0e  0c {position_1} 1e {members} 1f")
+}
+
+test "ReadPropertyMultiple needs an object, and a property of each" {
+  var bench = Bench()
+  request = each("", "0c {lab_id}", "0c {lab_id} 1e 1f", "0c {lab_id} 1e 09 4d")
+  expect bench.ask("00 05 01 0e {request}") == hex("60 01 05")
+}
+
+test "a request for over a megabyte is aborted" {
+  var bench = Bench(building(500))
+  expect bench.ask("02 05 01 0e  0c {lab_id} 1e {"09 4c".repeat(210)} 1f") == hex("71 01 01")
 }

@@ -18,7 +18,17 @@ pub const lab = Config {
   ],
 }
 
-// The ids of its objects, in hex.
+// The same device with other dampers, whose instances count from 1.
+pub fn building(damper_count: Int) -> Config {
+  dampers = List.filled_by(damper_count, index => DamperConfig {
+    instance: index + 1,
+    name: "Room {index + 1}",
+  })
+
+  Config { device: lab.device, dampers }
+}
+
+// The ids of the lab's objects, in hex.
 pub const lab_id = "020004d2"
 pub const command_1 = "00400001"
 pub const position_1 = "00000001"

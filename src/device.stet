@@ -76,6 +76,10 @@ fn Object.has(self, property: Property) -> Bool {
 
 fn Object.properties(self) -> List<Property> { Property.all.filter(property => @has(property)) }
 
+pub fn Device.properties(self, id: ObjectId) -> List<Property> fails ServiceError {
+  @find(id).properties()
+}
+
 // Index 0 of an array is its size.
 pub data Reference { object: ObjectId, property: u32, index: u32? = none }
 

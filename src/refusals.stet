@@ -24,5 +24,6 @@ pub table ServiceError     | class: u8 | code: u8 {
 // The request or its reply can't be carried.
 pub table Abort              | code: u8 {
   other                      | 0
+  buffer_overflow            | 1
   segmentation_not_supported | 4
 }

@@ -69,6 +69,8 @@ fn Server.execute(edit self, request: Request, now: MonotonicTime) -> Apdu {
     else fail Reject.unrecognized_service
   match service {
     :read_property => reply_with(request, access.read_property(@device, request.parameters, now))
+    :read_property_multiple =>
+      reply_with(request, access.read_property_multiple(@device, request.parameters, now))
     :write_property => {
       access.write_property(edit @device, request.parameters, now)
       apdu.simple_ack(request)

@@ -12,7 +12,7 @@ pub const wildcard_instance = 4_194_303
 // Which of this device's objects have a property. A damper's two objects are its points.
 pub type FoundIn = every_object | device | both_points | command
 
-pub table Property                | id: u32 | found_in: FoundIn {
+pub table Property                | id: u32 | found_in: FoundIn | is_required: Bool = true {
   object_identifier               | 75      | :every_object
   object_name                     | 77      | :every_object
   object_type                     | 79      | :every_object
@@ -37,17 +37,25 @@ pub table Property                | id: u32 | found_in: FoundIn {
   event_state                     | 36      | :both_points
   out_of_service                  | 81      | :both_points
   units                           | 117     | :both_points
-  min_pres_value                  | 69      | :both_points
-  max_pres_value                  | 65      | :both_points
-  cov_increment                   | 22      | :both_points
+  min_pres_value                  | 69      | :both_points      | false
+  max_pres_value                  | 65      | :both_points      | false
+  cov_increment                   | 22      | :both_points      | false
   priority_array                  | 87      | :command
   relinquish_default              | 104     | :command
+}
+
+// In ReadPropertyMultiple, these ids each stand for several properties.
+pub table PropertyGroup | id: u32 {
+  all_properties        | 8
+  optional              | 80
+  required              | 105
 }
 
 // A confirmed service's choice is also its bit in Protocol_Services_Supported.
 pub table ConfirmedService | choice: u8 {
   read_property            | 12
   write_property           | 15
+  read_property_multiple   | 14
 }
 
 pub table UnconfirmedService | choice: u8 | bit: Int {
