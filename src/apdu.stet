@@ -13,14 +13,22 @@ const reject_type: u8 = 0x60
 const abort_type: u8 = 0x70
 
 const segmented_flag: u8 = 0x08
+const more_follows_flag: u8 = 0x04
+const accepts_segments_flag: u8 = 0x02
 const from_server_flag: u8 = 0x01
 
 pub const complex_ack_header_size = 3
+pub const segment_header_size = 5
+
+// How many times a message is sent again if it isn't acknowledged.
+pub const max_retries = 3
+
+const proposed_window_size: u8 = 16
 
 pub type MaxSize = Int where 50 <= it <= frame.max_apdu_size
 
 // What a client says that it can receive.
-pub data Limits { max_size: MaxSize }
+pub data Limits { max_size: MaxSize, accepts_segments: Bool, max_segments: Int? }
 
 pub data Request { invoke_id: u8, limits: Limits, service: u8, parameters: [u8] }
 
@@ -39,6 +47,16 @@ table max_size_of(code: u8) -> MaxSize? {
   else => none
 }
 
+table max_segments_of(code: u8) -> Int? {
+  1    => 2
+  2    => 4
+  3    => 8
+  4    => 16
+  5    => 32
+  6    => 64
+  else => none  // unspecified, or more than 64
+}
+
 // Returns none for a message that's cut short, or of a kind that this device has no use for.
 pub fn parse(bytes: [u8]) -> Message? {
   match (try bytes.first()) & 0xf0 {
@@ -55,7 +73,13 @@ fn parse_request(bytes: [u8]) -> Message? {
   }
 
   max_size = max_size_of(sizes & 0x0f) else return :unacceptable_request(invoke_id, :other)
-  :request(Request { invoke_id, limits: Limits { max_size }, service, parameters: bytes[4..] })
+  limits = Limits {
+    max_size,
+    accepts_segments: (flags & accepts_segments_flag) != 0,
+    max_segments: max_segments_of((sizes >> 4) & 7),
+  }
+
+  :request(Request { invoke_id, limits, service, parameters: bytes[4..] })
 }
 
 pub fn unconfirmed_request(service: u8, parameters: [u8]) -> Apdu {
@@ -72,6 +96,15 @@ pub fn complex_ack(request: Request, results: [u8]) -> Apdu {
   require complex_ack_header_size + results.size <= frame.max_apdu_size
 
   concat([[complex_ack_type, request.invoke_id, request.service], results])
+}
+
+pub fn segment(invoke_id: u8, service: u8, sequence: u8, more_follows: Bool, body: [u8]) -> Apdu {
+  require segment_header_size + body.size <= frame.max_apdu_size
+
+  first = complex_ack_type | segmented_flag | if more_follows { more_follows_flag } else { 0 }
+  var bytes: List<u8> = [first, invoke_id, sequence, proposed_window_size, service]
+  bytes.extend(body)
+  bytes
 }
 
 pub fn error(request: Request, reason: ServiceError) -> Apdu {

@@ -26,4 +26,6 @@ pub table Abort              | code: u8 {
   other                      | 0
   buffer_overflow            | 1
   segmentation_not_supported | 4
+  window_size_out_of_range   | 7
+  tsm_timeout                | 10
 }
