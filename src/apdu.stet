@@ -8,6 +8,7 @@ const confirmed_request_type: u8 = 0x00
 const unconfirmed_request_type: u8 = 0x10
 const simple_ack_type: u8 = 0x20
 const complex_ack_type: u8 = 0x30
+const segment_ack_type: u8 = 0x40
 const error_type: u8 = 0x50
 const reject_type: u8 = 0x60
 const abort_type: u8 = 0x70
@@ -32,10 +33,14 @@ pub data Limits { max_size: MaxSize, accepts_segments: Bool, max_segments: Int? 
 
 pub data Request { invoke_id: u8, limits: Limits, service: u8, parameters: [u8] }
 
+pub data SegmentAck { invoke_id: u8, sequence: u8, window_size: u8 }
+
 pub type Message =
   | request(Request)
   | unacceptable_request(invoke_id: u8, reason: Abort)
   | unconfirmed_request(service: u8, parameters: [u8])
+  | segment_ack(SegmentAck)
+  | request_aborted(invoke_id: u8)
 
 table max_size_of(code: u8) -> MaxSize? {
   0    => 50
@@ -59,9 +64,16 @@ table max_segments_of(code: u8) -> Int? {
 
 // Returns none for a message that's cut short, or of a kind that this device has no use for.
 pub fn parse(bytes: [u8]) -> Message? {
-  match (try bytes.first()) & 0xf0 {
+  first = try bytes.first()
+  is_from_client = (first & from_server_flag) == 0
+  match first & 0xf0 {
     apdu.confirmed_request_type => parse_request(bytes)
     apdu.unconfirmed_request_type => :unconfirmed_request(try bytes.get(1), bytes[2..])
+    apdu.segment_ack_type if is_from_client => {
+      [_, invoke_id, sequence, window_size] = bytes else return none
+      :segment_ack(SegmentAck { invoke_id, sequence, window_size })
+    }
+    apdu.abort_type if is_from_client => :request_aborted(try bytes.get(1))
     else => none
   }
 }

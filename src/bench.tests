@@ -1,7 +1,7 @@
 // A server with a clock that the test moves, and no socket.
 import net
 import ./config { Config, DamperConfig, DeviceConfig }
-import ./server { Datagram, Server }
+import ./server { Datagram, Server, tick_interval }
 import ./wire { hex, real, unicast }
 
 pub const lab = Config {
@@ -35,12 +35,13 @@ pub const position_1 = "00000001"
 pub const command_2 = "00400002"
 pub const position_2 = "00000002"
 
-pub table Person | port: u16 {
-  ann            | 1001
-  bob            | 1002
-}
+// Each client has a UDP port of its own.
+pub data Person { port: u16 }
 
-pub fn Person.peer(self) -> net.Peer { net.fake_sender([10, 0, 0, 1], @port) }
+pub const ann = Person { port: 1001 }
+pub const bob = Person { port: 1002 }
+
+fn Person.peer(self) -> net.Peer { net.fake_sender([10, 0, 0, 1], @port) }
 
 pub type Bench {
   server: Server,
@@ -59,18 +60,18 @@ fn Bench.deliver(edit self, datagrams: [Datagram]) {
 }
 
 // Returns the APDUs that have been sent to this person since the last call.
-pub fn Bench.received(edit self, person: Person = :ann) -> List<List<u8>> {
+pub fn Bench.received(edit self, person: Person = ann) -> List<List<u8>> {
   @inboxes.swap_remove(person.peer()) else []
 }
 
 // Sends an APDU, and returns what its sender has then received.
-pub fn Bench.send(edit self, apdu: Str, person: Person = :ann) -> List<List<u8>> {
+pub fn Bench.send(edit self, apdu: Str, person: Person = ann) -> List<List<u8>> {
   @deliver(@server.receive(person.peer(), unicast(hex(apdu)), @now))
   @received(person)
 }
 
 // Sends an APDU that has to get exactly one reply.
-pub fn Bench.ask(edit self, apdu: Str, person: Person = :ann) -> List<u8> {
+pub fn Bench.ask(edit self, apdu: Str, person: Person = ann) -> List<u8> {
   replies = @send(apdu, person)
   expect replies.size == 1
   replies[0]
@@ -85,10 +86,19 @@ pub fn Bench.read(edit self, object: Str, property: Str) -> List<u8> {
 }
 
 // Commands a damper, or releases the slot if `value` is none.
-pub fn Bench.write(edit self, object: Str, priority: Int, value: F32?, person: Person = :bob) {
+pub fn Bench.write(edit self, object: Str, priority: Int, value: F32?, person: Person = bob) {
   encoded = if value is some(number) { real(number) } else { "00" }
   reply = @ask("00 05 02 0f  0c {object} 19 55 3e {encoded} 3f 49 {priority.hex(2)}", person)
   expect reply == hex("20 02 0f")
 }
 
-pub fn Bench.wait(edit self, time: Duration) { @now = @now + time }
+// Lets time pass, with the ticks that main would give.
+pub fn Bench.wait(edit self, time: Duration) {
+  end = @now + time
+  while @now < end {
+    @now = if @server.is_idle() { end } else { min(@now + tick_interval, end) }
+    @deliver(@server.tick(@now))
+  }
+}
+
+pub fn Bench.is_idle(self) -> Bool { @server.is_idle() }

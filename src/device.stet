@@ -1,5 +1,6 @@
 // The device and its objects, as clients see them. Each damper is two objects with the same
 // instance: an Analog Output for its command, and an Analog Input for its position.
+import ./apdu
 import ./config { Config, DamperConfig, Name }
 import ./damper { Damper, Percent, Priority }
 import ./frame
@@ -7,9 +8,10 @@ import ./refusals { ServiceError }
 import ./standard { ConfirmedService, Property, UnconfirmedService }
 import ./standard { analog_input_type, analog_output_type, device_type }
 import ./tags { Instance, ObjectId, Value }
+import ./transfer
 
 pub const vendor_id = 555   // ASHRAE keeps this one for examples.
-pub const segmentation = 3  // none
+pub const segmentation = 1  // It sends segments, but doesn't receive them.
 
 const version = "1.0"
 const protocol_revision = 14
@@ -183,6 +185,9 @@ fn Device.own_contents(self, property: Property) -> Contents fails ServiceError 
     :object_list => :array(@object_list().map(id => Value.object(id)))
     :max_apdu_length_accepted => :single(:unsigned(frame.max_apdu_size))
     :segmentation_supported => :single(:enumerated(segmentation))
+    :max_segments_accepted => :single(:unsigned(1))
+    :apdu_segment_timeout => :single(:unsigned(u32(transfer.segment_timeout.ms())))
+    :number_of_apdu_retries => :single(:unsigned(apdu.max_retries))
     :device_address_binding => :empty_list
     :database_revision => :single(:unsigned(1))
     else => fail :unknown_property

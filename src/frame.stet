@@ -30,10 +30,10 @@ pub data Station { network: u16, mac: Mac }
 // If there's a `station`, then `peer` is the router that it's behind.
 pub data Client { peer: net.Peer, station: Station? = none }
 
-pub type Incoming =
-  | message(client: Client, priority: u8, apdu: [u8])
-  | refused(reply: List<u8>)
-  | ignored
+// Who sent a message, and at which of the four network priorities.
+pub data Caller { client: Client, priority: u8 }
+
+pub type Incoming = message(caller: Caller, apdu: [u8]) | refused(reply: List<u8>) | ignored
 
 // The result code for each function that only a broadcast management device (BBMD) performs.
 table refusal_code(function: u8) -> u16? {
@@ -78,7 +78,8 @@ fn parse_network_layer(sender: net.Peer, bytes: [u8]) -> Incoming {
     return :ignored
   }
 
-  :message(Client { peer: sender, station: source }, control & priority_mask, input.rest)
+  client = Client { peer: sender, station: source }
+  :message(Caller { client, priority: control & priority_mask }, input.rest)
 }
 
 fn read_station(edit input: Cursor) -> Station {
@@ -89,8 +90,12 @@ fn read_station(edit input: Cursor) -> Station {
 
 pub type Apdu = List<u8> where it.size <= max_apdu_size
 
-// A reply has the network priority of its request.
 pub data Outgoing { client: Client, priority: u8 = 0, apdu: Apdu }
+
+// A reply has the network priority of its request.
+pub fn Caller.reply(self, take apdu: Apdu) -> Outgoing {
+  Outgoing { client: @client, priority: @priority, apdu }
+}
 
 pub fn Outgoing.datagram(self) -> List<u8> {
   var bytes: List<u8> = [protocol_version]

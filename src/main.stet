@@ -8,7 +8,7 @@ import net { LocalPort }
 import serving
 import tasks
 import ./config
-import ./server { Server }
+import ./server { Datagram, Server, tick_interval }
 
 // This has room for the largest APDU behind the longest headers. A larger datagram is dropped.
 const max_datagram_size = 2048
@@ -18,19 +18,33 @@ data Options is cli.Cli {
   config: cli.File,     // the JSON file that describes the device and its dampers
 }
 
-// Returns when it's canceled, or if the socket fails.
+// One task does everything, so a client's messages leave in the order that they were made. Returns
+// when it's canceled, or if the socket fails.
 fn serve(socket: net.Socket, edit server: Server) {
-  loop {
-    var bytes = List<u8>()
-    replies = match Udp.receive(socket, edit bytes, max_datagram_size) {
-      :ok(_, sender) => server.receive(sender, bytes, Clock.monotonic())
-      :refused | :timed_out => continue
-      :closed | :canceled | :malformed => return
+  var next_tick = Clock.monotonic()
+  while not tasks.is_canceled() {
+    now = Clock.monotonic()
+    if now >= next_tick {
+      send_all(socket, server.tick(now))
+
+      // This counts from the end of the tick, so that a slow one still leaves time for requests.
+      next_tick = Clock.monotonic() + tick_interval
+      continue
     }
 
-    // A datagram that can't be sent is one more lost packet, which the protocol allows for.
-    for reply in replies { _ = Udp.reply(socket, reply.peer, reply.bytes) }
+    var bytes = List<u8>()
+    patience = if server.is_idle() { forever } else { next_tick - now }
+    match tasks.limit_waits(patience, () => Udp.receive(socket, edit bytes, max_datagram_size)) {
+      :ok(_, sender) => send_all(socket, server.receive(sender, bytes, Clock.monotonic()))
+      :refused | :timed_out | :canceled => {}
+      :closed | :malformed => return
+    }
   }
+}
+
+// A datagram that can't be sent is one more lost packet, which the protocol allows for.
+fn send_all(socket: net.Socket, datagrams: [Datagram]) {
+  for datagram in datagrams { _ = Udp.reply(socket, datagram.peer, datagram.bytes) }
 }
 
 // The exit code is 2 for a bad option or configuration, and 1 for any other failure.

@@ -1,12 +1,12 @@
 // These tests run the real main on a simulated network and clock.
 import json
 import server/scenarios { checkpoint, send_sigterm, udp_connect_to, write_bytes }
-import ./bench { lab }
+import ./bench { lab, lab_id }
 import ./wire { hex, unicast }
 
 with scenarios
 
-const i_am = "10 00 c4 020004d2 22 05c4 91 03 22 022b"
+const i_am = "10 00 c4 020004d2 22 05c4 91 01 22 022b"
 
 fn with_server(scenario: fn()) {
   scenarios.run(
@@ -64,6 +64,20 @@ test "a datagram that isn't a request for this device gets no reply" {
     "81 0a 0015 01 00 {i_am}",
   )
   with_server(() => { expect send("ann", hex(datagram)).is_empty() })
+}
+
+test "a segment is sent again every two seconds, and then the reply is aborted" {
+  with_server(() => {
+    first = send("ann", unicast(hex("02 00 01 0e  0c {lab_id} 1e 09 08 1f")))
+    expect first[6..].starts_with(hex("3c 01 00"))
+    for _ in 0..3 {
+      expect send("ann", [], limit: 1500ms).is_empty()
+      expect send("ann", [], limit: 1s) == first
+    }
+
+    expect send("ann", [], limit: 3s) == unicast(hex("71 01 0a"))
+    expect send("ann", [], limit: 1m).is_empty()
+  })
 }
 
 test "SIGTERM stops the server at once" {

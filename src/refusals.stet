@@ -27,5 +27,6 @@ pub table Abort              | code: u8 {
   buffer_overflow            | 1
   segmentation_not_supported | 4
   window_size_out_of_range   | 7
+  out_of_resources           | 9
   tsm_timeout                | 10
 }

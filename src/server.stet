@@ -2,19 +2,31 @@
 // send. It does no input or output itself.
 import net
 import ./access
-import ./apdu { Request }
+import ./apdu { Message, Request }
 import ./config { Config }
 import ./device { Device }
 import ./discovery
-import ./frame { Apdu, Outgoing }
+import ./frame { Apdu, Caller, Outgoing }
 import ./refusals { Abort, Reject, ServiceError }
+import ./replies { Replies }
 import ./standard { ConfirmedService, UnconfirmedService }
+
+// How often `tick` should be called, unless the server is idle.
+pub const tick_interval = 50ms
 
 pub data Datagram { peer: net.Peer, bytes: List<u8> }
 
-pub type Server { device: Device }
+pub type Server { device: Device, replies: Replies }
 
-pub fn Server.new(config: Config) -> Server { Server { device: Device(config) } }
+pub fn Server.new(config: Config) -> Server {
+  Server { device: Device(config), replies: Replies() }
+}
+
+// Whether there's nothing to send until a datagram arrives.
+pub fn Server.is_idle(self) -> Bool { @replies.is_idle() }
+
+// Does the work that depends on the time.
+pub fn Server.tick(edit self, now: MonotonicTime) -> List<Datagram> { framed(@replies.tick(now)) }
 
 pub fn Server.receive(
   edit self,
@@ -23,9 +35,7 @@ pub fn Server.receive(
   now: MonotonicTime,
 ) -> List<Datagram> {
   match frame.parse(sender, bytes) {
-    :message(client, priority, message) => {
-      framed(@handle(message, now).map(reply => Outgoing { client, priority, apdu: reply }))
-    }
+    :message(caller, message) => framed(@handle(caller, apdu.parse(message) else return [], now))
     :refused(reply) => [Datagram { peer: sender, bytes: reply }]
     :ignored => []
   }
@@ -35,15 +45,33 @@ fn framed(messages: [Outgoing]) -> List<Datagram> {
   messages.map(message => Datagram { peer: message.client.peer, bytes: message.datagram() })
 }
 
-// Returns the replies to a message.
-fn Server.handle(edit self, message: [u8], now: MonotonicTime) -> List<Apdu> {
-  match apdu.parse(message) else return [] {
-    :request(request) => [@answer(request, now)]
-    :unacceptable_request(invoke_id, reason) => [apdu.abort(invoke_id, reason)]
+fn Server.handle(
+  edit self,
+  caller: Caller,
+  message: Message,
+  now: MonotonicTime,
+) -> List<Outgoing> {
+  match message {
+    :request(request) => {
+      if @replies.is_answering(caller.client, request) { return [] }
+
+      // A client that uses an invoke id for something else has given up on the earlier reply.
+      @replies.forget(caller.client, request.invoke_id)
+      [caller.reply(@answer(caller, request, now))]
+    }
+    :unacceptable_request(invoke_id, reason) => {
+      @replies.forget(caller.client, invoke_id)
+      [caller.reply(apdu.abort(invoke_id, reason))]
+    }
     :unconfirmed_request(service, parameters) => {
       // There's no way to reject an unconfirmed request.
       reply = @answer_unconfirmed(service, parameters) catch _ { return [] }
-      [reply else return []]
+      [caller.reply(reply else return [])]
+    }
+    :segment_ack(ack) => @replies.acknowledge(caller.client, ack, now)
+    :request_aborted(invoke_id) => {
+      @replies.forget(caller.client, invoke_id)
+      []
     }
   }
 }
@@ -54,8 +82,15 @@ fn Server.answer_unconfirmed(self, choice: u8, parameters: [u8]) -> Apdu? fails 
   }
 }
 
-fn Server.answer(edit self, request: Request, now: MonotonicTime) -> Apdu {
-  @execute(request, now) catch e {
+fn Server.answer(edit self, caller: Caller, request: Request, now: MonotonicTime) -> Apdu {
+  claim result.size <= request.limits.max_size
+
+  {
+    match @execute(request, now) {
+      :results(results) => @replies.send(caller, request, results, now)
+      :done => apdu.simple_ack(request)
+    }
+  } catch e {
     match e {
       Reject(reason) => apdu.reject(request.invoke_id, reason)
       ServiceError(reason) => apdu.error(request, reason)
@@ -64,24 +99,18 @@ fn Server.answer(edit self, request: Request, now: MonotonicTime) -> Apdu {
   }
 }
 
-fn Server.execute(edit self, request: Request, now: MonotonicTime) -> Apdu {
+type Outcome = results(List<u8>) | done
+
+fn Server.execute(edit self, request: Request, now: MonotonicTime) -> Outcome {
   service = ConfirmedService.all.first_where(service => service.choice == request.service)
     else fail Reject.unrecognized_service
+  parameters = request.parameters
   match service {
-    :read_property => reply_with(request, access.read_property(@device, request.parameters, now))
-    :read_property_multiple =>
-      reply_with(request, access.read_property_multiple(@device, request.parameters, now))
+    :read_property => :results(access.read_property(@device, parameters, now))
+    :read_property_multiple => :results(access.read_property_multiple(@device, parameters, now))
     :write_property => {
-      access.write_property(edit @device, request.parameters, now)
-      apdu.simple_ack(request)
+      access.write_property(edit @device, parameters, now)
+      :done
     }
   }
-}
-
-fn reply_with(request: Request, results: [u8]) -> Apdu fails Abort {
-  if apdu.complex_ack_header_size + results.size > request.limits.max_size {
-    fail :segmentation_not_supported
-  }
-
-  apdu.complex_ack(request, results)
 }

@@ -18,7 +18,7 @@ fn named(name: Str) -> Bench {
   Bench(Config { ..lab, device: DeviceConfig { instance: 1234, name } })
 }
 
-test "a reply that's too large for the client is aborted" {
+test "a reply that's too large for a client that takes no segments is aborted" {
   var fits = named("a".repeat(35)), too_long = named("a".repeat(36))
   expect fits.ask("00 00 01 0c  0c {lab_id} 19 4d").size == 50
   expect too_long.ask("00 00 01 0c  0c {lab_id} 19 4d") == hex("71 01 04")

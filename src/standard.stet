@@ -30,6 +30,9 @@ pub table Property                | id: u32 | found_in: FoundIn | is_required: B
   object_list                     | 76      | :device
   max_apdu_length_accepted        | 62      | :device
   segmentation_supported          | 107     | :device
+  max_segments_accepted           | 167     | :device
+  apdu_segment_timeout            | 10      | :device
+  number_of_apdu_retries          | 73      | :device
   device_address_binding          | 30      | :device
   database_revision               | 155     | :device
   present_value                   | 85      | :both_points

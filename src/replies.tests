@@ -1,0 +1,171 @@
+import ./bench { Bench, Person, bob, building, command_1, lab_id }
+import ./wire { hex }
+
+// Asks for the object list in segments of 50 bytes.
+const read_object_list = "02 00 01 0c  0c {lab_id} 19 4c"
+
+fn object_list_results(damper_count: Int) -> List<u8> {
+  var results = hex("0c {lab_id} 19 4c 3e c4 {lab_id}")
+  for instance in 1..=damper_count {
+    results.append(hex("c4 0040 {instance.hex(4)} c4 0000 {instance.hex(4)}"))
+  }
+
+  results + hex("3f")
+}
+
+// A client's side of a transfer, as clause 5.4.4 describes it.
+type Receiver {
+  max_size: Int,
+  window_size: Int,
+  results: List<u8> = [],
+  count: Int = 0,
+  unacknowledged: Int = 0,
+  state: ReceiverState = :receiving,
+}
+
+type ReceiverState = receiving | complete | aborted
+
+// Returns the acknowledgment to send, if one is due.
+fn Receiver.accept(edit self, message: [u8]) -> Text? {
+  expect message.size <= @max_size
+  if @state != :receiving { return none }
+  if message[0] == 0x71 {
+    @state = :aborted
+    return none
+  }
+
+  if message[2] != @count % 256 {
+    return if @count > 0 { @acknowledgment("42") } else { none }
+  }
+
+  @results.extend(message[5..])
+  @count += 1
+  @unacknowledged += 1
+  if message[0] == 0x38 { @state = :complete }
+  is_due = @count == 1 or @unacknowledged == @window_size or @state == :complete
+  if is_due { @acknowledgment("40") } else { none }
+}
+
+fn Receiver.acknowledgment(edit self, first_byte: Str) -> Text {
+  @unacknowledged = 0
+  "{first_byte} 01 {((@count - 1) % 256).hex(2)} {@window_size.hex(2)}"
+}
+
+// What the network does to a packet. A delayed one arrives after all the others that are in flight.
+type Fate = delivered | lost | doubled | delayed
+type Packet = to_client(List<u8>) | to_server(Text)
+
+// Runs a transfer until the server has nothing more to do. Once the fates run out, packets arrive.
+fn Receiver.fetch(edit self, edit bench: Bench, request: Str, fates: [Fate]) {
+  var in_flight = Deque<Packet>(), turn = 0
+  for message in bench.send(request) { in_flight.push_back(:to_client(message)) }
+
+  while not (in_flight.is_empty() and bench.is_idle()) {
+    packet = in_flight.pop_front() else {
+      bench.wait(2s)
+      for message in bench.received() { in_flight.push_back(:to_client(message)) }
+
+      continue
+    }
+
+    fate = fates.get(turn) else Fate.delivered
+    turn += 1
+    if fate is :doubled | :delayed { in_flight.push_back(packet) }
+    if fate is :lost | :delayed { continue }
+    match packet {
+      :to_client(message) => if @accept(message) is some(ack) {
+        in_flight.push_back(:to_server(ack))
+      }
+      :to_server(ack) => for message in bench.send(ack) { in_flight.push_back(:to_client(message)) }
+    }
+  }
+}
+
+test "a reply arrives whole at each size, even after the sequence numbers wrap" {
+  (code, max_size) = each((0, 50), (1, 128), (2, 206), (3, 480), (4, 1024), (5, 1476))
+  var bench = Bench(building(1300)), receiver = Receiver { max_size, window_size: each(1, 16, 127) }
+  receiver.fetch(edit bench, "02 7{code} 01 0c  0c {lab_id} 19 4c", [])
+  expect receiver.state == :complete and receiver.results == object_list_results(1300)
+}
+
+type SmallWindow = Int where 1 <= it <= 6
+
+test "whatever the network does, a reply arrives whole or not at all" (
+  fates: List<Fate>,
+  window_size: SmallWindow,
+) {
+  var bench = Bench(building(40)), receiver = Receiver { max_size: 50, window_size }
+  receiver.fetch(edit bench, read_object_list, fates)
+  expect object_list_results(40).starts_with(receiver.results)
+  if receiver.state == :complete { expect receiver.results == object_list_results(40) }
+
+  // It takes four failed attempts to lose a window, and the client is told unless that's lost too.
+  losses = fates.count(fate => fate == :lost)
+  if losses < 4 { expect receiver.state == :complete }
+  if losses == 4 { expect receiver.state != :receiving }
+}
+
+test "a reply survives the loss of any two packets" {
+  (first, second) = (each(0..16), each(0..16))
+  fates = List.filled_by(16, turn => if turn == first or turn == second {
+    Fate.lost
+  } else {
+    Fate.delivered
+  })
+
+  var bench = Bench(building(40)), receiver = Receiver { max_size: 50, window_size: 3 }
+  receiver.fetch(edit bench, read_object_list, fates)
+  expect receiver.state == :complete and receiver.results == object_list_results(40)
+}
+
+test "a reply that needs more segments than the client accepts is aborted" {
+  (code, most) = each((1, 2), (2, 4), (3, 8), (4, 16), (5, 32), (6, 64))
+  request = "02 {code}0 01 0c  0c {lab_id} 19 4c"
+  dampers_that_fit = (most * 45 - object_list_results(0).size) / 10
+  var fits = Bench(building(dampers_that_fit)), too_large = Bench(building(dampers_that_fit + 1))
+  expect fits.ask(request)[0] == 0x3c
+  expect too_large.ask(request) == hex("71 01 01")
+}
+
+test "a repeated request doesn't mix newer values into a reply" {
+  request = "02 00 01 0e  0c {command_1} 1e {"09 55".repeat(6)} 1f"
+  var bench = Bench()
+  first = bench.ask(request)
+  bench.write(command_1, 8, 99.0)
+  expect bench.send(request).is_empty()
+
+  second = bench.ask("40 01 00 01")
+  expect concat([first[5..], second[5..]])
+    == hex("0c {command_1} 1e {"29 55 4e 44 41a00000 4f".repeat(6)} 1f")
+}
+
+test "an abort, or another request with the same invoke id, ends a transfer" {
+  var bench = Bench(building(40))
+  _ = bench.ask(read_object_list)
+  _ = bench.send(each("70 01 00", "02 00 01 0c  0c {lab_id} 19 4f"))
+  expect bench.is_idle() and bench.send("40 01 00 04").is_empty()
+}
+
+test "only the client that asked can acknowledge or abort a transfer" {
+  var bench = Bench(building(40))
+  _ = bench.ask(read_object_list)
+  expect bench.send("40 01 00 04", bob).is_empty() and bench.send("70 01 00", bob).is_empty()
+
+  // These are about requests that the client is serving.
+  expect bench.send("41 01 00 04").is_empty() and bench.send("71 01 00").is_empty()
+  expect bench.send("40 01 00 04").size == 4
+}
+
+test "the transfers are limited for each client and in all, and abandoned ones free their room" {
+  var bench = Bench(building(40))
+  for port in 1..=4 {
+    for id in 0..=max_transfers_per_client {
+      reply = bench.ask("02 00 {id.hex(2)} 0c  0c {lab_id} 19 4c", Person { port: u16(port) })
+      expect (reply == [0x71, u8(id), 9]) == (id == max_transfers_per_client)
+    }
+  }
+
+  expect bench.ask(read_object_list) == hex("71 01 09")
+  bench.wait(8s)
+  expect bench.ask(read_object_list)[0] == 0x3c
+}
