@@ -1,5 +1,5 @@
 // The services that read and write properties (ASHRAE 135, clause 15). Each takes a request's
-// parameters, and returns any results for its acknowledgment.
+// parameters, and those that read return the results for its acknowledgment.
 import ./apdu
 import ./damper { Priority }
 import ./device { Device, Reference }
@@ -82,7 +82,8 @@ fn read_result(device: Device, reference: Reference, now: MonotonicTime) -> List
   encode_property(2, reference) + outcome
 }
 
-pub fn write_property(edit device: Device, parameters: [u8], now: MonotonicTime) {
+// Returns the object that was written.
+pub fn write_property(edit device: Device, parameters: [u8], now: MonotonicTime) -> ObjectId {
   claim if fails { identical(device, old device) }
 
   var reader = Reader(parameters)
@@ -93,6 +94,7 @@ pub fn write_property(edit device: Device, parameters: [u8], now: MonotonicTime)
   reader.finish()
 
   device.write(reference, value, priority, now)
+  reference.object
 }
 
 fn read_reference(edit reader: Reader, device: Device) -> Reference {

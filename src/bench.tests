@@ -41,7 +41,7 @@ pub data Person { port: u16 }
 pub const ann = Person { port: 1001 }
 pub const bob = Person { port: 1002 }
 
-fn Person.peer(self) -> net.Peer { net.fake_sender([10, 0, 0, 1], @port) }
+pub fn Person.peer(self) -> net.Peer { net.fake_sender([10, 0, 0, 1], @port) }
 
 pub type Bench {
   server: Server,

@@ -2,12 +2,14 @@
 // instance: an Analog Output for its command, and an Analog Input for its position.
 import ./apdu
 import ./config { Config, DamperConfig, Name }
+import ./cov { Subscriber, Subscriptions }
 import ./damper { Damper, Percent, Priority }
-import ./frame
+import ./frame { Outgoing }
 import ./refusals { ServiceError }
 import ./standard { ConfirmedService, Property, UnconfirmedService }
 import ./standard { analog_input_type, analog_output_type, device_type }
-import ./tags { Instance, ObjectId, Value }
+import ./subscription { Reading, Subscription }
+import ./tags { Instance, ObjectId, ObjectType, Value }
 import ./transfer
 
 pub const vendor_id = 555   // ASHRAE keeps this one for examples.
@@ -22,12 +24,14 @@ const object_type_count = 55
 
 const percent_units = 98
 
-// In alarm, faulty, overridden and out of service. A simulated damper is never any of those.
-const status_flags = [false; 4]
-
 type Installed { config: DamperConfig, damper: Damper }
 
-pub type Device { instance: Instance, name: Name, dampers: Map<Instance, Installed> }
+pub type Device {
+  pub readonly id: ObjectId,
+  name: Name,
+  dampers: Map<Instance, Installed>,
+  pub subscriptions: Subscriptions,
+}
 
 pub fn Device.new(config: Config) -> Device {
   var dampers = Map<Instance, Installed>()
@@ -36,19 +40,18 @@ pub fn Device.new(config: Config) -> Device {
     dampers[each.instance] = Installed { config: each, damper }
   }
 
-  Device { instance: config.device.instance, name: config.device.name, dampers }
+  id = ObjectId { object_type: device_type, instance: config.device.instance }
+  Device { id, name: config.device.name, dampers, subscriptions: Subscriptions(id) }
 }
-
-pub fn Device.id(self) -> ObjectId { ObjectId { object_type: device_type, instance: @instance } }
 
 // Replaces the wildcard device with this one.
 pub fn Device.resolve(self, id: ObjectId) -> ObjectId {
   is_wildcard = id.object_type == device_type and id.instance == standard.wildcard_instance
-  if is_wildcard { @id() } else { id }
+  if is_wildcard { @id } else { id }
 }
 
 fn Device.object_list(self) -> List<ObjectId> {
-  var ids: List<ObjectId> = [@id()]
+  var ids: List<ObjectId> = [@id]
   for instance, _ in @dampers {
     ids.push(ObjectId { object_type: analog_output_type, instance })
     ids.push(ObjectId { object_type: analog_input_type, instance })
@@ -60,7 +63,7 @@ fn Device.object_list(self) -> List<ObjectId> {
 type Object = device | command(read Installed) | position(read Installed)
 
 fn Device.find(self, id: ObjectId) -> Object fails ServiceError {
-  if id == @id() { return :device }
+  if id == @id { return :device }
   installed = @dampers.get(id.instance) else fail :unknown_object
   if id.object_type == analog_output_type { return :command(installed) }
   if id.object_type == analog_input_type { return :position(installed) }
@@ -155,6 +158,37 @@ fn decode_command(encoded: [u8]) -> Percent? fails ServiceError {
   percent
 }
 
+pub fn Device.subscribe(edit self, id: ObjectId, subscriber: Subscriber, subscription: Subscription)
+    fails ServiceError {
+  if @find(id) is :device { fail :optional_functionality_not_supported }
+  @subscriptions.put(id, subscriber, subscription)
+}
+
+// Returns the notifications that are due for the two objects of a damper, if there is one.
+pub fn Device.notify(edit self, instance: Instance, now: MonotonicTime) -> List<Outgoing> {
+  installed = @dampers.get(instance) else return []
+  installed.notify(edit @subscriptions, now)
+}
+
+pub fn Device.notify_all(edit self, now: MonotonicTime) -> List<Outgoing> {
+  @subscriptions.drop_expired(now)
+  var messages = List<Outgoing>()
+  for _, installed in @dampers { messages.append(installed.notify(edit @subscriptions, now)) }
+
+  messages
+}
+
+fn Installed.notify(self, edit subscriptions: Subscriptions, now: MonotonicTime) -> List<Outgoing> {
+  command = @reading(analog_output_type, @damper.command())
+  position = @reading(analog_input_type, @damper.position(now))
+  subscriptions.notify(command, now) + subscriptions.notify(position, now)
+}
+
+fn Installed.reading(self, object_type: ObjectType, value: Percent) -> Reading {
+  object = ObjectId { object_type, instance: @config.instance }
+  Reading { object, value, increment: @config.cov_increment }
+}
+
 fn encode_array(items: [Value], index: u32?) -> List<u8> fails ServiceError {
   match index {
     none => items.flat_map(item => tags.application(item))
@@ -232,7 +266,7 @@ fn Installed.position_contents(self, property: Property, now: MonotonicTime) -> 
 
 fn Installed.common_value(self, property: Property) -> Value fails ServiceError {
   match property {
-    :status_flags => :bits(status_flags)
+    :status_flags => :bits(standard.normal_status)
     :event_state => :enumerated(0)  // normal
     :out_of_service => :boolean(false)
     :units => :enumerated(percent_units)

@@ -14,7 +14,7 @@ pub fn who_is(device: Device, parameters: [u8]) -> Apdu? fails Reject {
   if not is_asked { return none }
 
   apdu.unconfirmed_request(standard.i_am, concat([
-    tags.application(:object(device.id())),
+    tags.application(:object(device.id)),
     tags.application(:unsigned(frame.max_apdu_size)),
     tags.application(:enumerated(segmentation)),
     tags.application(:unsigned(vendor_id)),
@@ -25,5 +25,5 @@ pub fn who_is(device: Device, parameters: [u8]) -> Apdu? fails Reject {
 fn read_range_has(edit reader: Reader, device: Device) -> Bool fails Reject {
   low = reader.optional_unsigned(0) else return true
   high = reader.unsigned(1)
-  low <= device.id().instance <= high
+  low <= device.id.instance <= high
 }

@@ -9,16 +9,18 @@ pub table Reject             | code: u8 {
   unrecognized_service       | 9
 }
 
-// The request was understood, but can't be carried out. Class 1 is for objects, and 2 for
-// properties.
-pub table ServiceError     | class: u8 | code: u8 {
-  unknown_object           | 1         | 31
-  unknown_property         | 2         | 32
-  invalid_array_index      | 2         | 42
-  property_is_not_an_array | 2         | 50
-  invalid_data_type        | 2         | 9
-  value_out_of_range       | 2         | 37
-  write_access_denied      | 2         | 40
+// The request was understood, but can't be carried out. Class 1 is for objects, 2 for properties
+// and 3 for resources.
+pub table ServiceError                 | class: u8 | code: u8 {
+  unknown_object                       | 1         | 31
+  unknown_property                     | 2         | 32
+  invalid_array_index                  | 2         | 42
+  property_is_not_an_array             | 2         | 50
+  invalid_data_type                    | 2         | 9
+  value_out_of_range                   | 2         | 37
+  write_access_denied                  | 2         | 40
+  optional_functionality_not_supported | 1         | 45
+  no_space_to_add_list_element         | 3         | 19
 }
 
 // The request or its reply can't be carried.

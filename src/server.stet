@@ -6,10 +6,12 @@ import ./apdu { Message, Request }
 import ./config { Config }
 import ./device { Device }
 import ./discovery
-import ./frame { Apdu, Caller, Outgoing }
+import ./frame { Apdu, Caller, Client, Outgoing }
 import ./refusals { Abort, Reject, ServiceError }
 import ./replies { Replies }
 import ./standard { ConfirmedService, UnconfirmedService }
+import ./subscribe { subscribe_cov }
+import ./tags { ObjectId }
 
 // How often `tick` should be called, unless the server is idle.
 pub const tick_interval = 50ms
@@ -23,10 +25,12 @@ pub fn Server.new(config: Config) -> Server {
 }
 
 // Whether there's nothing to send until a datagram arrives.
-pub fn Server.is_idle(self) -> Bool { @replies.is_idle() }
+pub fn Server.is_idle(self) -> Bool { @replies.is_idle() and @device.subscriptions.is_idle() }
 
 // Does the work that depends on the time.
-pub fn Server.tick(edit self, now: MonotonicTime) -> List<Datagram> { framed(@replies.tick(now)) }
+pub fn Server.tick(edit self, now: MonotonicTime) -> List<Datagram> {
+  framed(@device.notify_all(now) + @replies.tick(now))
+}
 
 pub fn Server.receive(
   edit self,
@@ -57,7 +61,7 @@ fn Server.handle(
 
       // A client that uses an invoke id for something else has given up on the earlier reply.
       @replies.forget(caller.client, request.invoke_id)
-      [caller.reply(@answer(caller, request, now))]
+      @answer(caller, request, now)
     }
     :unacceptable_request(invoke_id, reason) => {
       @replies.forget(caller.client, invoke_id)
@@ -82,35 +86,44 @@ fn Server.answer_unconfirmed(self, choice: u8, parameters: [u8]) -> Apdu? fails 
   }
 }
 
-fn Server.answer(edit self, caller: Caller, request: Request, now: MonotonicTime) -> Apdu {
-  claim result.size <= request.limits.max_size
+// Returns the reply, and then any notifications that the request has made due.
+fn Server.answer(
+  edit self,
+  caller: Caller,
+  request: Request,
+  now: MonotonicTime,
+) -> List<Outgoing> {
+  claim result.size >= 1 and result[0].client == caller.client
+  claim result[0].apdu.size <= request.limits.max_size
 
   {
-    match @execute(request, now) {
-      :results(results) => @replies.send(caller, request, results, now)
-      :done => apdu.simple_ack(request)
+    match @execute(caller.client, request, now) {
+      :results(results) => [caller.reply(@replies.send(caller, request, results, now))]
+      :changed(object) =>
+        [caller.reply(apdu.simple_ack(request))] + @device.notify(object.instance, now)
     }
   } catch e {
-    match e {
+    refusal = match e {
       Reject(reason) => apdu.reject(request.invoke_id, reason)
       ServiceError(reason) => apdu.error(request, reason)
       Abort(reason) => apdu.abort(request.invoke_id, reason)
     }
+
+    [caller.reply(refusal)]
   }
 }
 
-type Outcome = results(List<u8>) | done
+// A change is to an object's value, or to who subscribes to it.
+type Outcome = results(List<u8>) | changed(ObjectId)
 
-fn Server.execute(edit self, request: Request, now: MonotonicTime) -> Outcome {
+fn Server.execute(edit self, client: Client, request: Request, now: MonotonicTime) -> Outcome {
   service = ConfirmedService.all.first_where(service => service.choice == request.service)
     else fail Reject.unrecognized_service
   parameters = request.parameters
   match service {
     :read_property => :results(access.read_property(@device, parameters, now))
     :read_property_multiple => :results(access.read_property_multiple(@device, parameters, now))
-    :write_property => {
-      access.write_property(edit @device, parameters, now)
-      :done
-    }
+    :write_property => :changed(access.write_property(edit @device, parameters, now))
+    :subscribe_cov => :changed(subscribe_cov(edit @device, client, parameters, now))
   }
 }

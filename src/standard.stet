@@ -9,6 +9,9 @@ pub const device_type: ObjectType = 8
 // As a device's instance, this means whichever device receives the request.
 pub const wildcard_instance = 4_194_303
 
+// The Status_Flags of an object that isn't in alarm, faulty, overridden or out of service.
+pub const normal_status: List<Bool> = [false, false, false, false]
+
 // Which of this device's objects have a property. A damper's two objects are its points.
 pub type FoundIn = every_object | device | both_points | command
 
@@ -59,6 +62,7 @@ pub table ConfirmedService | choice: u8 {
   read_property            | 12
   write_property           | 15
   read_property_multiple   | 14
+  subscribe_cov            | 5
 }
 
 pub table UnconfirmedService | choice: u8 | bit: Int {
@@ -67,3 +71,4 @@ pub table UnconfirmedService | choice: u8 | bit: Int {
 
 // The services that this device only sends.
 pub const i_am: u8 = 0
+pub const unconfirmed_cov_notification: u8 = 2

@@ -188,6 +188,14 @@ pub fn Reader.optional_unsigned(edit self, number: u8) -> u32? fails Reject {
   if @is_at(:context, number) { @unsigned(number) } else { none }
 }
 
+pub fn Reader.optional_boolean(edit self, number: u8) -> Bool? fails Reject {
+  match try @optional_unsigned(number) {
+    0 => false
+    1 => true
+    else => fail :parameter_out_of_range
+  }
+}
+
 pub fn Reader.object(edit self, number: u8) -> ObjectId fails Reject {
   contents = @required(:context, number)
   if contents.size != 4 { fail :invalid_tag }

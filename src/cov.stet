@@ -1,0 +1,110 @@
+// Every change-of-value subscription, and the notifications that they call for.
+import ./apdu
+import ./frame { Client, Outgoing }
+import ./refusals { ServiceError }
+import ./standard { Property }
+import ./subscription { Reading, Subscription }
+import ./tags { ObjectId }
+
+pub const max_subscriptions = 20_000
+
+// A client can subscribe to one object several times, with different process ids.
+pub data Subscriber { client: Client, process_id: u32 }
+
+pub type Subscriptions {
+  device: ObjectId,
+  by_object: Map<ObjectId, Map<Subscriber, Subscription>> = Map(),
+}
+
+pub fn Subscriptions.new(device: ObjectId) -> Subscriptions { Subscriptions { device } }
+
+pub fn Subscriptions.is_idle(self) -> Bool { @by_object.is_empty() }
+
+spec fn Subscriptions.find(self, object: ObjectId, subscriber: Subscriber) -> Subscription? {
+  (try @by_object.get(object)).get(subscriber)
+}
+
+// Adds a subscription, or renews one.
+pub fn Subscriptions.put(
+  edit self,
+  object: ObjectId,
+  subscriber: Subscriber,
+  subscription: Subscription,
+) fails ServiceError {
+  claim if succeeds { @find(object, subscriber) == subscription }
+
+  is_renewal = @by_object.get(object) is some(subscriptions) and subscriptions.has(subscriber)
+  if not is_renewal and @is_full() { fail :no_space_to_add_list_element }
+  @by_object.get_or_insert(object, Map()).put(subscriber, subscription)
+}
+
+fn Subscriptions.is_full(self) -> Bool {
+  var room = max_subscriptions
+  for _, subscriptions in @by_object {
+    if subscriptions.size >= room { return true }
+    room -= subscriptions.size
+  }
+
+  false
+}
+
+pub fn Subscriptions.cancel(edit self, object: ObjectId, subscriber: Subscriber) {
+  claim @find(object, subscriber) is none
+
+  edit subscriptions = @by_object.get(object) else return
+  subscriptions.swap_remove(subscriber)
+}
+
+// This only frees memory. An expired subscription is silent whether or not it has been dropped.
+pub fn Subscriptions.drop_expired(edit self, now: MonotonicTime) {
+  for _, edit subscriptions in @by_object {
+    subscriptions.retain((_, subscription) => subscription.is_live(now))
+  }
+
+  @by_object.retain((_, subscriptions) => not subscriptions.is_empty())
+}
+
+// Returns the notifications that are due to one object's subscribers.
+pub fn Subscriptions.notify(edit self, reading: Reading, now: MonotonicTime) -> List<Outgoing> {
+  // Each goes to a client that has a subscription to that object, which hasn't expired.
+  claim every message in result {
+    (old @by_object).get(reading.object) is some(before)
+      and any subscriber, subscription in before {
+        subscriber.client == message.client and subscription.is_live(now)
+      }
+  }
+
+  edit subscriptions = @by_object.get(reading.object) else return []
+  var messages = List<Outgoing>()
+  for subscriber, edit subscription in subscriptions {
+    if not subscription.is_due(reading, now) { continue }
+    parameters = encode_notification(@device, subscriber, reading, subscription.seconds_left(now))
+    message = apdu.unconfirmed_request(standard.unconfirmed_cov_notification, parameters)
+    messages.push(Outgoing { client: subscriber.client, apdu: message })
+    subscription.mark_reported(reading.value)
+  }
+
+  messages
+}
+
+// Even with the largest numbers, a notification fits in the 50 bytes that every client accepts.
+fn encode_notification(
+  device: ObjectId,
+  subscriber: Subscriber,
+  reading: Reading,
+  seconds_left: u32,
+) -> List<u8> {
+  values = encode_property_value(:present_value, :real(reading.value))
+    + encode_property_value(:status_flags, :bits(standard.normal_status))
+  concat([
+    tags.context(0, :unsigned(subscriber.process_id)),
+    tags.context(1, :object(device)),
+    tags.context(2, :object(reading.object)),
+    tags.context(3, :unsigned(seconds_left)),
+    tags.enclosed(4, values),
+  ])
+}
+
+fn encode_property_value(property: Property, value: tags.Value) -> List<u8> {
+  tags.context(0, :enumerated(property.id)) + tags.enclosed(2, tags.application(value))
+}

@@ -1,0 +1,134 @@
+import ./bench { Bench, Person, ann, bob, command_1, lab_id, position_1, position_2 }
+import ./wire { hex, real }
+
+fn subscribe_request(object: Str, lifetime: Int) -> Text {
+  "00 05 03 05  09 12 1c {object} 29 00 39 {lifetime.hex(2)}"
+}
+
+fn notification(object: Str, seconds_left: Int, value: F32) -> List<u8> {
+  hex("10 02  09 12 1c {lab_id} 2c {object} 39 {seconds_left.hex(2)}")
+    + hex("4e 09 55 2e {real(value)} 2f 09 6f 2e 82 04 00 2f 4f")
+}
+
+const acknowledged = hex("20 03 05")
+
+fn subscribe(edit bench: Bench, object: Str, lifetime: Int, person: Person = ann) {
+  replies = bench.send(subscribe_request(object, lifetime), person)
+  expect replies.size == 2 and replies[0] == acknowledged
+}
+
+// The present value in each notification that this person has received.
+fn values(edit bench: Bench, person: Person = ann) -> List<F32> {
+  bench.received(person).map(message => {
+    F32.from_bits(message.be32(message.size - 13) else panic("that isn't a notification"))
+  })
+}
+
+test "a subscriber gets the current value, and then one for each increment" {
+  var bench = Bench()
+  expect bench.send(subscribe_request(position_1, 60))
+    == [acknowledged, notification(position_1, 60, 20.0)]
+
+  bench.write(command_1, 8, 38.0)
+  bench.wait(10s)
+  expect bench.received() == [
+    notification(position_1, 60, 25.0),
+    notification(position_1, 59, 30.0),
+    notification(position_1, 59, 35.0),
+  ]
+
+  bench.write(command_1, 8, none)
+  bench.wait(10s)
+  expect values(edit bench) == [30.0, 25.0, 20.0]
+}
+
+test "each new command is reported at once, and small changes add up" {
+  var bench = Bench()
+  subscribe(edit bench, command_1, 0)
+  for value in [F32(90.0), 10.0, 13.0, 15.0] { bench.write(command_1, 8, value) }
+
+  bench.write(command_1, 9, 70.0)
+  expect values(edit bench) == [90.0, 10.0, 15.0]
+}
+
+test "each subscriber counts from the value that it was last sent, for its own object" {
+  var bench = Bench()
+  carol = Person { port: 3 }
+  dave = Person { port: 4 }
+  subscribe(edit bench, position_1, 0)
+  subscribe(edit bench, position_2, 0, dave)
+  bench.write(command_1, 8, 32.0)
+  bench.wait(200ms)
+  subscribe(edit bench, position_1, 0, carol)
+  bench.wait(5s)
+  expect values(edit bench) == [25.0, 30.0]
+  expect values(edit bench, carol) == [27.0, 32.0]
+  expect values(edit bench, dave).is_empty()
+}
+
+test "nothing is sent once a subscription has expired" {
+  var bench = Bench()
+  subscribe(edit bench, position_1, 2)
+  subscribe(edit bench, command_1, 2)
+  bench.write(command_1, 8, 100.0)
+  bench.wait(2s)
+  bench.write(command_1, 8, 0.0)
+  bench.wait(1m)
+  expect values(edit bench) == [100.0, 25.0, 30.0, 35.0] and bench.is_idle()
+}
+
+test "renewing sends the current value, and replaces the lifetime" {
+  var bench = Bench()
+  subscribe(edit bench, command_1, each(0, 10, 200))
+  bench.wait(9s)
+  expect bench.send(subscribe_request(command_1, 10))
+    == [acknowledged, notification(command_1, 10, 20.0)]
+
+  bench.wait(9s)
+  bench.write(command_1, 8, 50.0)
+  bench.wait(1s)
+  bench.write(command_1, 8, 60.0)
+  expect bench.received() == [notification(command_1, 1, 50.0)]
+}
+
+test "a subscription with no lifetime lasts until its own subscriber cancels it" {
+  var bench = Bench()
+  expect bench.send("00 05 03 05  09 12 1c {command_1} 29 00")
+    == [acknowledged, notification(command_1, 0, 20.0)]
+  bench.wait(10m)
+  expect bench.ask("00 05 03 05  09 12 1c {command_1}", bob) == acknowledged
+  expect bench.ask("00 05 03 05  09 13 1c {command_1}") == acknowledged
+  bench.write(command_1, 8, 50.0)
+  expect values(edit bench) == [50.0]
+
+  expect bench.ask("00 05 03 05  09 12 1c {command_1}") == acknowledged
+  bench.write(command_1, 8, 60.0)
+  expect bench.received().is_empty()
+}
+
+test "a subscription that's refused says why" {
+  (request, reply) = each(
+    ("09 12 1c 00000009 29 00", "50 03 05 91 01 91 1f"),  // unknown object
+    ("09 12 1c {lab_id} 29 00", "50 03 05 91 01 91 2d"),  // not supported
+    ("09 12 1c {command_1} 39 3c", "60 03 05"),           // a lifetime alone
+    ("09 12 1c {command_1} 29 02", "60 03 06"),           // not a Boolean
+  )
+  var bench = Bench()
+  expect bench.ask("00 05 03 05 {request}") == hex(reply) and bench.is_idle()
+}
+
+test "when there's no more room, a subscription can still be renewed" {
+  now = Clock.monotonic()
+  object = ObjectId { object_type: 0, instance: 1 }
+  client = Client { peer: ann.peer() }
+  var all = Subscriptions(object)
+  for id in 0..max_subscriptions {
+    all.put(object, Subscriber { client, process_id: u32(id) }, Subscription(1, now))
+  }
+
+  latecomer = Subscriber { client, process_id: max_subscriptions }
+  expect all.put(object, latecomer, Subscription(1, now)) fails :no_space_to_add_list_element
+  all.put(object, Subscriber { client, process_id: 0 }, Subscription(1, now))
+  all.drop_expired(now + 1s)
+  all.put(object, latecomer, Subscription(1, now))
+}

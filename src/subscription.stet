@@ -1,0 +1,55 @@
+// One change-of-value subscription, and the rule for when its subscriber is told (ASHRAE 135,
+// clause 13.1).
+import ./damper { Percent }
+import ./tags { ObjectId }
+
+// An object's present value, and how far that has to move to be worth reporting.
+pub data Reading { object: ObjectId, value: Percent, increment: Percent }
+
+// As REALs, 0.6 and 0.7 are slightly less than 0.1 apart. This covers such rounding up to 100.
+const rounding_allowance = 0.00002
+
+pub type Subscription {
+  pub readonly expires_at: MonotonicTime?,
+  pub readonly reported: Percent? = none,
+}
+
+// A lifetime of 0 means that it never expires.
+pub fn Subscription.new(lifetime_seconds: u32, now: MonotonicTime) -> Subscription {
+  claim result.reported is none
+  claim result.expires_at
+    == if lifetime_seconds == 0 { none } else { now + Duration.from_seconds(lifetime_seconds) }
+
+  if lifetime_seconds == 0 { return Subscription { expires_at: none } }
+  Subscription { expires_at: now + Duration.from_seconds(lifetime_seconds) }
+}
+
+pub fn Subscription.is_live(self, now: MonotonicTime) -> Bool {
+  end = @expires_at else return true
+  now < end
+}
+
+// This rounds up, because 0 would tell the subscriber that it never expires.
+pub fn Subscription.seconds_left(self, now: MonotonicTime) -> u32 {
+  require @is_live(now)
+
+  end = @expires_at else return 0
+  u32((end - now).micros().ceil_div(1_000_000))
+}
+
+pub fn Subscription.is_due(self, reading: Reading, now: MonotonicTime) -> Bool {
+  claim if @expires_at is some(end) and now >= end { not result }
+  claim if @is_live(now) and @reported is none { result }
+  claim if @is_live(now) and @reported is some(last) {
+    distance = (F64(reading.value) - F64(last)).abs()
+    (if reading.value != last and distance >= F64(reading.increment) { result })
+      and (if reading.value == last or distance < F64(reading.increment) - 0.0001 { not result })
+  }
+
+  if not @is_live(now) { return false }
+  last = @reported else return true
+  distance = (F64(reading.value) - F64(last)).abs()
+  reading.value != last and distance >= F64(reading.increment) - rounding_allowance
+}
+
+pub fn Subscription.mark_reported(edit self, value: Percent) { @reported = value }
