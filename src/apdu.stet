@@ -132,3 +132,10 @@ pub fn reject(invoke_id: u8, reason: Reject) -> Apdu { [reject_type, invoke_id, 
 pub fn abort(invoke_id: u8, reason: Abort) -> Apdu {
   [abort_type | from_server_flag, invoke_id, reason.code]
 }
+
+// Whether the receiver has to answer this message, which a router to an MS/TP network needs to
+// know.
+pub fn expects_reply(message: [u8]) -> Bool {
+  first = message.first() else return false
+  (first & 0xf0) == confirmed_request_type or (first & 0xf8) == (complex_ack_type | segmented_flag)
+}

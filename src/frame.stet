@@ -20,6 +20,7 @@ const broadcast_function: u8 = 0x0b
 const network_message_flag: u8 = 0x80
 const destination_flag: u8 = 0x20
 const source_flag: u8 = 0x08
+const expects_reply_flag: u8 = 0x04
 const priority_mask: u8 = 0x03
 
 pub type Mac = List<u8> where it.size <= 255
@@ -97,16 +98,17 @@ pub fn Caller.reply(self, take apdu: Apdu) -> Outgoing {
   Outgoing { client: @client, priority: @priority, apdu }
 }
 
-pub fn Outgoing.datagram(self) -> List<u8> {
+pub fn Outgoing.datagram(self, expects_reply: Bool) -> List<u8> {
+  control = if expects_reply { @priority | expects_reply_flag } else { @priority }
   var bytes: List<u8> = [protocol_version]
   if @client.station is some(station) {
-    bytes.push(@priority | destination_flag)
+    bytes.push(control | destination_flag)
     bytes.put_be16(station.network)
     bytes.push(u8(station.mac.size))
     bytes.extend(station.mac)
     bytes.push(max_hop_count)
   } else {
-    bytes.push(@priority)
+    bytes.push(control)
   }
 
   bytes.extend(@apdu)

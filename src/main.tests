@@ -69,7 +69,7 @@ test "a datagram that isn't a request for this device gets no reply" {
 test "a segment is sent again every two seconds, and then the reply is aborted" {
   with_server(() => {
     first = send("ann", unicast(hex("02 00 01 0e  0c {lab_id} 1e 09 08 1f")))
-    expect first[6..].starts_with(hex("3c 01 00"))
+    expect first[4..].starts_with(hex("01 04  3c 01 00"))
     for _ in 0..3 {
       expect send("ann", [], limit: 1500ms).is_empty()
       expect send("ann", [], limit: 1s) == first

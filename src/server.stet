@@ -46,7 +46,10 @@ pub fn Server.receive(
 }
 
 fn framed(messages: [Outgoing]) -> List<Datagram> {
-  messages.map(message => Datagram { peer: message.client.peer, bytes: message.datagram() })
+  messages.map(message => {
+    bytes = message.datagram(expects_reply: apdu.expects_reply(message.apdu))
+    Datagram { peer: message.client.peer, bytes }
+  })
 }
 
 fn Server.handle(
