@@ -25,6 +25,7 @@ pub const segment_header_size = 5
 pub const max_retries = 3
 
 const proposed_window_size: u8 = 16
+const largest_size_code: u8 = 5
 
 pub type MaxSize = Int where 50 <= it <= frame.max_apdu_size
 
@@ -41,6 +42,7 @@ pub type Message =
   | unconfirmed_request(service: u8, parameters: [u8])
   | segment_ack(SegmentAck)
   | request_aborted(invoke_id: u8)
+  | answer(invoke_id: u8)  // to a request from this device, whether it says yes or no
 
 table max_size_of(code: u8) -> MaxSize? {
   0    => 50
@@ -74,6 +76,8 @@ pub fn parse(bytes: [u8]) -> Message? {
       :segment_ack(SegmentAck { invoke_id, sequence, window_size })
     }
     apdu.abort_type if is_from_client => :request_aborted(try bytes.get(1))
+    apdu.simple_ack_type | apdu.error_type | apdu.reject_type | apdu.abort_type =>
+      :answer(try bytes.get(1))
     else => none
   }
 }
@@ -92,6 +96,12 @@ fn parse_request(bytes: [u8]) -> Message? {
   }
 
   :request(Request { invoke_id, limits, service, parameters: bytes[4..] })
+}
+
+pub fn confirmed_request(invoke_id: u8, service: u8, parameters: [u8]) -> Apdu {
+  require 4 + parameters.size <= frame.max_apdu_size
+
+  concat([[confirmed_request_type, largest_size_code, invoke_id, service], parameters])
 }
 
 pub fn unconfirmed_request(service: u8, parameters: [u8]) -> Apdu {

@@ -1,9 +1,10 @@
 // Every change-of-value subscription, and the notifications that they call for.
 import ./apdu
-import ./frame { Client, Outgoing }
+import ./frame { Apdu, Client, Outgoing }
+import ./invoke_ids { InvokeIds, Purpose }
 import ./refusals { ServiceError }
 import ./standard { Property }
-import ./subscription { Reading, Subscription }
+import ./subscription { Reading, Subscription, answer_limit }
 import ./tags { ObjectId }
 
 pub const max_subscriptions = 20_000
@@ -14,11 +15,14 @@ pub data Subscriber { client: Client, process_id: u32 }
 pub type Subscriptions {
   device: ObjectId,
   by_object: Map<ObjectId, Map<Subscriber, Subscription>> = Map(),
+  invoke_ids: InvokeIds,
 }
 
-pub fn Subscriptions.new(device: ObjectId) -> Subscriptions { Subscriptions { device } }
+pub fn Subscriptions.new(device: ObjectId) -> Subscriptions {
+  Subscriptions { device, invoke_ids: InvokeIds() }
+}
 
-pub fn Subscriptions.is_idle(self) -> Bool { @by_object.is_empty() }
+pub fn Subscriptions.is_idle(self) -> Bool { @by_object.is_empty() and @invoke_ids.is_idle() }
 
 spec fn Subscriptions.find(self, object: ObjectId, subscriber: Subscriber) -> Subscription? {
   (try @by_object.get(object)).get(subscriber)
@@ -62,6 +66,15 @@ pub fn Subscriptions.drop_expired(edit self, now: MonotonicTime) {
   }
 
   @by_object.retain((_, subscriptions) => not subscriptions.is_empty())
+  @invoke_ids.drop_expired(now)
+}
+
+// Any answer to a confirmed notification ends its retries, even a refusal.
+pub fn Subscriptions.note_answer(edit self, client: Client, invoke_id: u8) {
+  Purpose { object, process_id } = @invoke_ids.release(client, invoke_id) else return
+  edit subscriptions = @by_object.get(object) else return
+  edit subscription = subscriptions.get(Subscriber { client, process_id }) else return
+  subscription.note_answer(invoke_id)
 }
 
 // Returns the notifications that are due to one object's subscribers.
@@ -77,14 +90,45 @@ pub fn Subscriptions.notify(edit self, reading: Reading, now: MonotonicTime) -> 
   edit subscriptions = @by_object.get(reading.object) else return []
   var messages = List<Outgoing>()
   for subscriber, edit subscription in subscriptions {
-    if not subscription.is_due(reading, now) { continue }
-    parameters = encode_notification(@device, subscriber, reading, subscription.seconds_left(now))
-    message = apdu.unconfirmed_request(standard.unconfirmed_cov_notification, parameters)
+    update = report(edit subscription, subscriber, reading, @device, edit @invoke_ids, now)
+    message = update else subscription.retry(now) else continue
     messages.push(Outgoing { client: subscriber.client, apdu: message })
-    subscription.mark_reported(reading.value)
   }
 
   messages
+}
+
+// Returns a new notification if one is due. A confirmed one stays due until an invoke id is free.
+fn report(
+  edit subscription: Subscription,
+  subscriber: Subscriber,
+  reading: Reading,
+  device: ObjectId,
+  edit ids: InvokeIds,
+  now: MonotonicTime,
+) -> Apdu? {
+  claim if result is not none { (old subscription).is_due(reading, now) }
+  claim if (old subscription).is_due(reading, now) and not subscription.is_confirmed {
+    result is not none
+  }
+
+  claim subscription.reported
+    == if result is none { old subscription.reported } else { reading.value }
+  claim subscription.expires_at == old subscription.expires_at
+
+  if not subscription.is_due(reading, now) { return none }
+  parameters = encode_notification(device, subscriber, reading, subscription.seconds_left(now))
+  if not subscription.is_confirmed {
+    subscription.mark_reported(reading.value)
+    return apdu.unconfirmed_request(standard.unconfirmed_cov_notification, parameters)
+  }
+
+  purpose = Purpose { object: reading.object, process_id: subscriber.process_id }
+  invoke_id = try ids.reserve(subscriber.client, purpose, now + answer_limit)
+  message = apdu.confirmed_request(invoke_id, standard.confirmed_cov_notification, parameters)
+  subscription.mark_reported(reading.value)
+  subscription.await_answer(invoke_id, message, now)
+  message
 }
 
 // Even with the largest numbers, a notification fits in the 50 bytes that every client accepts.

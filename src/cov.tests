@@ -132,3 +132,87 @@ test "when there's no more room, a subscription can still be renewed" {
   all.drop_expired(now + 1s)
   all.put(object, latecomer, Subscription(1, now))
 }
+
+// Returns the first notification, whose third byte is its invoke id.
+fn subscribe_confirmed(edit bench: Bench, lifetime: Int) -> List<u8> {
+  replies = bench.send("00 05 03 05  09 12 1c {command_1} 29 01 39 {lifetime.hex(2)}")
+  expect replies.size == 2 and replies[0] == acknowledged
+  replies[1]
+}
+
+test "a confirmed notification is retried three times, and the subscription outlasts it" {
+  var bench = Bench()
+  first = subscribe_confirmed(edit bench, 0)
+  expect first == hex("00 05 00 01") + notification(command_1, 0, 20.0)[2..]
+  for _ in 0..3 {
+    bench.wait(2950ms)
+    expect bench.received().is_empty()
+    bench.wait(50ms)
+    expect bench.received() == [first]
+  }
+
+  bench.wait(1m)
+  bench.write(command_1, 8, 50.0)
+  expect values(edit bench) == [50.0]
+}
+
+test "any answer from the subscriber ends the retries" {
+  var bench = Bench()
+  _ = subscribe_confirmed(edit bench, 0)
+  _ = bench.send(each("20 00 01", "50 00 01 91 05 91 4f", "60 00 09", "71 00 00"))
+  bench.wait(1m)
+  expect bench.received().is_empty()
+}
+
+test "an answer from someone else, or to something else, doesn't" {
+  var bench = Bench()
+  _ = subscribe_confirmed(edit bench, 0)
+  (answer, person) = each(("20 00 01", bob), ("20 01 01", ann), ("70 00 00", ann))
+  _ = bench.send(answer, person)
+  bench.wait(1m)
+  expect values(edit bench) == [20.0, 20.0, 20.0]
+}
+
+test "only the latest value is retried, even if an earlier one is answered late" {
+  var bench = Bench()
+  _ = subscribe_confirmed(edit bench, 0)
+  bench.write(command_1, 8, 50.0)
+  expect values(edit bench) == [50.0]
+  _ = bench.send("20 00 01")
+  bench.wait(1m)
+  expect values(edit bench) == [50.0, 50.0, 50.0]
+}
+
+test "retries stop when the subscription expires or is canceled" {
+  var expired = Bench(), canceled = Bench()
+  _ = subscribe_confirmed(edit expired, 6)
+  expired.wait(1m)
+  expect values(edit expired) == [20.0] and expired.is_idle()
+
+  _ = subscribe_confirmed(edit canceled, 0)
+  _ = canceled.ask("00 05 03 05  09 12 1c {command_1}")
+  canceled.wait(1m)
+  expect canceled.received().is_empty() and canceled.is_idle()
+}
+
+test "a client with 256 notifications to answer gets the next when it answers one" {
+  var bench = Bench()
+  _ = subscribe_confirmed(edit bench, 0)
+  for step in 0..300 {
+    bench.write(command_1, 8, if step % 2 == 0 { 90.0 } else { 10.0 })
+  }
+
+  bench.write(command_1, 8, 50.0)
+  expect bench.received().map(message => Int(message[2])) == List.filled_by(255, index => index + 1)
+  _ = bench.send("20 07 01")
+  bench.wait(50ms)
+  expect bench.received() == [hex("00 05 07 01") + notification(command_1, 0, 50.0)[2..]]
+}
+
+test "the largest notification fits in the smallest message" {
+  object = ObjectId { object_type: 1, instance: 1 }
+  subscriber = Subscriber { client: Client { peer: ann.peer() }, process_id: 0xffff_ffff }
+  reading = Reading { object, value: 1.0, increment: 1.0 }
+  parameters = encode_notification(object, subscriber, reading, 0xffff_ffff)
+  expect apdu.confirmed_request(0, 1, parameters).size <= 50
+}

@@ -8,7 +8,7 @@ import ./frame { Outgoing }
 import ./refusals { ServiceError }
 import ./standard { ConfirmedService, Property, UnconfirmedService }
 import ./standard { analog_input_type, analog_output_type, device_type }
-import ./subscription { Reading, Subscription }
+import ./subscription { Reading, Subscription, answer_timeout }
 import ./tags { Instance, ObjectId, ObjectType, Value }
 import ./transfer
 
@@ -221,6 +221,7 @@ fn Device.own_contents(self, property: Property) -> Contents fails ServiceError 
     :segmentation_supported => :single(:enumerated(segmentation))
     :max_segments_accepted => :single(:unsigned(1))
     :apdu_segment_timeout => :single(:unsigned(u32(transfer.segment_timeout.ms())))
+    :apdu_timeout => :single(:unsigned(u32(answer_timeout.ms())))
     :number_of_apdu_retries => :single(:unsigned(apdu.max_retries))
     :device_address_binding => :empty_list
     :database_revision => :single(:unsigned(1))

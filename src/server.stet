@@ -80,6 +80,10 @@ fn Server.handle(
       @replies.forget(caller.client, invoke_id)
       []
     }
+    :answer(invoke_id) => {
+      @device.subscriptions.note_answer(caller.client, invoke_id)
+      []
+    }
   }
 }
 

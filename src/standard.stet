@@ -35,6 +35,7 @@ pub table Property                | id: u32 | found_in: FoundIn | is_required: B
   segmentation_supported          | 107     | :device
   max_segments_accepted           | 167     | :device
   apdu_segment_timeout            | 10      | :device
+  apdu_timeout                    | 11      | :device
   number_of_apdu_retries          | 73      | :device
   device_address_binding          | 30      | :device
   database_revision               | 155     | :device
@@ -72,3 +73,4 @@ pub table UnconfirmedService | choice: u8 | bit: Int {
 // The services that this device only sends.
 pub const i_am: u8 = 0
 pub const unconfirmed_cov_notification: u8 = 2
+pub const confirmed_cov_notification: u8 = 1

@@ -23,8 +23,8 @@ pub fn subscribe_cov(
   match (wants_confirmed, lifetime) {
     (none, none) => device.subscriptions.cancel(object, subscriber)
     (none, some(_)) => fail Reject.missing_required_parameter
-    (some(true), _) => fail Reject.parameter_out_of_range
-    (some(false), _) => device.subscribe(object, subscriber, Subscription(lifetime else 0, now))
+    (some(is_confirmed), _) =>
+      device.subscribe(object, subscriber, Subscription(lifetime else 0, now, is_confirmed))
   }
 
   object

@@ -1,6 +1,8 @@
 // One change-of-value subscription, and the rule for when its subscriber is told (ASHRAE 135,
 // clause 13.1).
+import ./apdu
 import ./damper { Percent }
+import ./frame { Apdu }
 import ./tags { ObjectId }
 
 // An object's present value, and how far that has to move to be worth reporting.
@@ -9,19 +11,39 @@ pub data Reading { object: ObjectId, value: Percent, increment: Percent }
 // As REALs, 0.6 and 0.7 are slightly less than 0.1 apart. This covers such rounding up to 100.
 const rounding_allowance = 0.00002
 
+// How long a subscriber has to answer a confirmed notification before it's sent again.
+pub const answer_timeout = 3s
+
+// How long it has in all, through every retry.
+pub const answer_limit = answer_timeout * (1 + apdu.max_retries)
+
+type Unanswered {
+  invoke_id: u8,
+  message: Apdu,
+  resend_at: MonotonicTime,
+  give_up_at: MonotonicTime,
+}
+
+// Only the latest notification is ever sent again, so an old value can't follow a newer one.
 pub type Subscription {
+  pub readonly is_confirmed: Bool,
   pub readonly expires_at: MonotonicTime?,
   pub readonly reported: Percent? = none,
+  unanswered: Unanswered? = none,
 }
 
 // A lifetime of 0 means that it never expires.
-pub fn Subscription.new(lifetime_seconds: u32, now: MonotonicTime) -> Subscription {
+pub fn Subscription.new(
+  lifetime_seconds: u32,
+  now: MonotonicTime,
+  is_confirmed: Bool = false,
+) -> Subscription {
   claim result.reported is none
   claim result.expires_at
     == if lifetime_seconds == 0 { none } else { now + Duration.from_seconds(lifetime_seconds) }
 
-  if lifetime_seconds == 0 { return Subscription { expires_at: none } }
-  Subscription { expires_at: now + Duration.from_seconds(lifetime_seconds) }
+  if lifetime_seconds == 0 { return Subscription { is_confirmed, expires_at: none } }
+  Subscription { is_confirmed, expires_at: now + Duration.from_seconds(lifetime_seconds) }
 }
 
 pub fn Subscription.is_live(self, now: MonotonicTime) -> Bool {
@@ -53,3 +75,25 @@ pub fn Subscription.is_due(self, reading: Reading, now: MonotonicTime) -> Bool {
 }
 
 pub fn Subscription.mark_reported(edit self, value: Percent) { @reported = value }
+
+pub fn Subscription.await_answer(edit self, invoke_id: u8, take message: Apdu, now: MonotonicTime) {
+  @unanswered = Unanswered {
+    invoke_id,
+    message,
+    resend_at: now + answer_timeout,
+    give_up_at: now + answer_limit,
+  }
+}
+
+pub fn Subscription.note_answer(edit self, invoke_id: u8) {
+  if @unanswered?.invoke_id == invoke_id { @unanswered = none }
+}
+
+// Returns the latest notification, if it's time to send it again.
+pub fn Subscription.retry(edit self, now: MonotonicTime) -> Apdu? {
+  if not @is_live(now) { return none }
+  edit unanswered = try @unanswered
+  if now < unanswered.resend_at or now >= unanswered.give_up_at { return none }
+  unanswered.resend_at = now + answer_timeout
+  unanswered.message
+}
