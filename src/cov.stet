@@ -152,3 +152,27 @@ fn encode_notification(
 fn encode_property_value(property: Property, value: tags.Value) -> List<u8> {
   tags.context(0, :enumerated(property.id)) + tags.enclosed(2, tags.application(value))
 }
+
+// Returns the value of the device's Active_COV_Subscriptions.
+pub fn Subscriptions.encode_active(self, now: MonotonicTime) -> List<u8> {
+  var bytes = List<u8>()
+  for object, subscriptions in @by_object {
+    watched =
+      tags.context(0, :object(object)) + tags.context(1, :enumerated(Property.present_value.id))
+    for subscriber, subscription in subscriptions {
+      if not subscription.is_live(now) { continue }
+      bytes.append(tags.enclosed(0, encode_subscriber(subscriber)))
+      bytes.append(tags.enclosed(1, watched))
+      bytes.append(tags.context(2, :boolean(subscription.is_confirmed)))
+      bytes.append(tags.context(3, :unsigned(subscription.seconds_left(now))))
+    }
+  }
+
+  bytes
+}
+
+fn encode_subscriber(subscriber: Subscriber) -> List<u8> {
+  station = subscriber.client.address()
+  address = tags.application(:unsigned(station.network)) + tags.application(:octets(station.mac))
+  tags.enclosed(0, tags.enclosed(1, address)) + tags.context(1, :unsigned(subscriber.process_id))
+}

@@ -106,6 +106,16 @@ test "a subscription with no lifetime lasts until its own subscriber cancels it"
   expect bench.received().is_empty()
 }
 
+test "the device lists the subscriptions that haven't expired" {
+  var bench = Bench()
+  subscribe(edit bench, position_1, 60)
+  subscribe(edit bench, command_1, 10, bob)
+  bench.wait(10s)
+  expect bench.read(lab_id, "19 98") == hex(
+    "0e 0e 1e 21 00 65 06 0a000001 03e9 1f 0f 19 12 0f  1e 0c {position_1} 19 55 1f  29 00 39 32"
+  )
+}
+
 test "a subscription that's refused says why" {
   (request, reply) = each(
     ("09 12 1c 00000009 29 00", "50 03 05 91 01 91 1f"),  // unknown object

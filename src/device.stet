@@ -88,7 +88,7 @@ pub fn Device.properties(self, id: ObjectId) -> List<Property> fails ServiceErro
 // Index 0 of an array is its size.
 pub data Reference { object: ObjectId, property: u32, index: u32? = none }
 
-type Contents = single(Value) | array(List<Value>) | empty_list
+type Contents = single(Value) | array(List<Value>) | empty_list | subscription_list
 
 // Returns the encoded value of a property.
 pub fn Device.read(self, reference: Reference, now: MonotonicTime) -> List<u8> fails ServiceError {
@@ -97,6 +97,7 @@ pub fn Device.read(self, reference: Reference, now: MonotonicTime) -> List<u8> f
     _ if reference.index is not none => fail :property_is_not_an_array
     :single(value) => tags.application(value)
     :empty_list => []
+    :subscription_list => @subscriptions.encode_active(now)
   }
 }
 
@@ -224,6 +225,7 @@ fn Device.own_contents(self, property: Property) -> Contents fails ServiceError 
     :apdu_timeout => :single(:unsigned(u32(answer_timeout.ms())))
     :number_of_apdu_retries => :single(:unsigned(apdu.max_retries))
     :device_address_binding => :empty_list
+    :active_cov_subscriptions => :subscription_list
     :database_revision => :single(:unsigned(1))
     else => fail :unknown_property
   }

@@ -34,6 +34,13 @@ pub data Client { peer: net.Peer, station: Station? = none }
 // Who sent a message, and at which of the four network priorities.
 pub data Caller { client: Client, priority: u8 }
 
+// The client's BACnet address. On this network, which is number 0, that's its IP address and port.
+pub fn Client.address(self) -> Station {
+  if @station is some(station) { return station }
+  endpoint = @peer.endpoint() else panic("a UDP sender has an IP address")
+  Station { network: 0, mac: concat([endpoint.address.bytes(), endpoint.port.be_bytes()]) }
+}
+
 pub type Incoming = message(caller: Caller, apdu: [u8]) | refused(reply: List<u8>) | ignored
 
 // The result code for each function that only a broadcast management device (BBMD) performs.

@@ -39,6 +39,7 @@ pub table Property                | id: u32 | found_in: FoundIn | is_required: B
   number_of_apdu_retries          | 73      | :device
   device_address_binding          | 30      | :device
   database_revision               | 155     | :device
+  active_cov_subscriptions        | 152     | :device
   present_value                   | 85      | :both_points
   status_flags                    | 111     | :both_points
   event_state                     | 36      | :both_points

@@ -8,12 +8,14 @@ pub type Instance = Int where 0 <= it < 1 << 22
 pub data ObjectId { object_type: ObjectType, instance: Instance }
 
 pub type ShortText = Text where it.size <= 1024
+pub type ShortBytes = List<u8> where it.size <= 1024
 
 pub type Value =
   | null
   | boolean(Bool)
   | unsigned(u32)
   | real(F32)
+  | octets(ShortBytes)
   | text(ShortText)
   | bits(List<Bool>)
   | enumerated(u32)
@@ -36,6 +38,7 @@ table application_tag(value: Value) -> TagNumber {
   :boolean(_)    => 1
   :unsigned(_)   => 2
   :real(_)       => 4
+  :octets(_)     => 6
   :text(_)       => 7
   :bits(_)       => 8
   :enumerated(_) => 9
@@ -48,6 +51,7 @@ fn contents_of(value: Value) -> List<u8> {
     :null => []
     :boolean(flag) => [if flag { 1 } else { 0 }]
     :real(number) => copy number.bits().be_bytes()[..]
+    :octets(bytes) => bytes
     :text(text) => concat([[utf8], text])
     :bits(bits) => pack(bits)
     :object(id) => copy u32(Int(id.object_type) * (1 << 22) + id.instance).be_bytes()[..]
