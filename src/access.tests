@@ -8,7 +8,7 @@ test "the device describes itself" {
   expect bench.read(lab_id, "19 4f") == hex("91 08")
   expect bench.read(lab_id, "19 3e") == hex("22 05c4")
   expect bench.read(lab_id, "19 1e").is_empty()
-  expect bench.read(lab_id, "19 61") == hex("85 07 07 04 0b 00 00 20 00")
+  expect bench.read(lab_id, "19 61") == hex("85 07 07 04 0b 00 00 60 00")
   expect bench.read(lab_id, "19 60") == hex("85 08 01 c0 80 00 00 00 00 00")
 }
 

@@ -9,7 +9,7 @@ import ./refusals { ServiceError }
 import ./standard { ConfirmedService, Property, UnconfirmedService }
 import ./standard { analog_input_type, analog_output_type, device_type }
 import ./subscription { Reading, Subscription, answer_timeout }
-import ./tags { Instance, ObjectId, ObjectType, Value }
+import ./tags { Instance, ObjectId, ObjectType, ShortText, Value }
 import ./transfer
 
 pub const vendor_id = 555   // ASHRAE keeps this one for examples.
@@ -70,6 +70,22 @@ fn Device.find(self, id: ObjectId) -> Object fails ServiceError {
   fail :unknown_object
 }
 
+pub fn Device.name_of(self, id: ObjectId) -> ShortText fails ServiceError {
+  match @find(id) {
+    :device => @name
+    :command(installed) => installed.config.command_name()
+    :position(installed) => installed.config.position_name()
+  }
+}
+
+pub fn Device.object_named(self, name: Str) -> ObjectId? fails ServiceError {
+  for id in @object_list() {
+    if @name_of(id) == name { return id }
+  }
+
+  none
+}
+
 fn Object.has(self, property: Property) -> Bool {
   match property.found_in {
     :every_object => true
@@ -107,12 +123,15 @@ fn Device.contents(self, id: ObjectId, property_id: u32, now: MonotonicTime) -> 
   property = Property.all.first_where(each => each.id == property_id) else fail :unknown_property
   match property {
     :object_identifier => :single(:object(id))
+    :object_name => :single(:text(@name_of(id)))
     :object_type => :single(:enumerated(id.object_type))
     :property_list => :array(property_list(object))
     else => match object {
       :device => @own_contents(property)
       :command(installed) => installed.command_contents(property)
-      :position(installed) => installed.position_contents(property, now)
+      :position(installed) if property is :present_value =>
+        :single(:real(installed.damper.position(now)))
+      :position(installed) => :single(installed.common_value(property))
     }
   }
 }
@@ -207,7 +226,6 @@ fn property_list(object: Object) -> List<Value> {
 
 fn Device.own_contents(self, property: Property) -> Contents fails ServiceError {
   match property {
-    :object_name => :single(:text(@name))
     :system_status => :single(:enumerated(0))  // operational
     :vendor_name => :single(:text("Simulated Air Damper Network"))
     :vendor_identifier => :single(:unsigned(vendor_id))
@@ -246,7 +264,6 @@ fn object_types_supported() -> List<Bool> {
 
 fn Installed.command_contents(self, property: Property) -> Contents fails ServiceError {
   match property {
-    :object_name => :single(:text(@config.command_name()))
     :present_value => :single(:real(@damper.command()))
     :priority_array => :array(@damper.slots.map(slot => slot_value(slot)))
     :relinquish_default => :single(:real(@damper.relinquish_default))
@@ -256,15 +273,6 @@ fn Installed.command_contents(self, property: Property) -> Contents fails Servic
 
 fn slot_value(slot: Percent?) -> Value {
   if slot is some(value) { :real(value) } else { :null }
-}
-
-fn Installed.position_contents(self, property: Property, now: MonotonicTime) -> Contents
-    fails ServiceError {
-  match property {
-    :object_name => :single(:text(@config.position_name()))
-    :present_value => :single(:real(@damper.position(now)))
-    else => :single(@common_value(property))
-  }
 }
 
 fn Installed.common_value(self, property: Property) -> Value fails ServiceError {

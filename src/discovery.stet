@@ -1,4 +1,4 @@
-// How clients find the device: Who-Is and I-Am (ASHRAE 135, clause 16.10).
+// How clients find the device and its objects (ASHRAE 135, clauses 16.9 and 16.10).
 import ./apdu
 import ./device { Device, segmentation, vendor_id }
 import ./frame { Apdu }
@@ -18,6 +18,25 @@ pub fn who_is(device: Device, parameters: [u8]) -> Apdu? fails Reject {
     tags.application(:unsigned(frame.max_apdu_size)),
     tags.application(:enumerated(segmentation)),
     tags.application(:unsigned(vendor_id)),
+  ]))
+}
+
+// Returns an I-Have, unless the request is for other devices. It fails if the object isn't here.
+pub fn who_has(device: Device, parameters: [u8]) -> Apdu? {
+  var reader = Reader(parameters)
+  if not read_range_has(edit reader, device) { return none }
+  object = if reader.has(2) {
+    reader.object(2)
+  } else {
+    try device.object_named(try reader.text(3))
+  }
+
+  reader.finish()
+
+  apdu.unconfirmed_request(standard.i_have, concat([
+    tags.application(:object(device.id)),
+    tags.application(:object(object)),
+    tags.application(:text(device.name_of(object))),
   ]))
 }
 

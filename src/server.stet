@@ -71,7 +71,7 @@ fn Server.handle(
       [caller.reply(apdu.abort(invoke_id, reason))]
     }
     :unconfirmed_request(service, parameters) => {
-      // There's no way to reject an unconfirmed request.
+      // There's no way to refuse an unconfirmed request.
       reply = @answer_unconfirmed(service, parameters) catch _ { return [] }
       [caller.reply(reply else return [])]
     }
@@ -87,8 +87,9 @@ fn Server.handle(
   }
 }
 
-fn Server.answer_unconfirmed(self, choice: u8, parameters: [u8]) -> Apdu? fails Reject {
+fn Server.answer_unconfirmed(self, choice: u8, parameters: [u8]) -> Apdu? {
   match try UnconfirmedService.all.first_where(service => service.choice == choice) {
+    :who_has => discovery.who_has(@device, parameters)
     :who_is => discovery.who_is(@device, parameters)
   }
 }

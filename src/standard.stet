@@ -69,9 +69,11 @@ pub table ConfirmedService | choice: u8 {
 
 pub table UnconfirmedService | choice: u8 | bit: Int {
   who_is                     | 8          | 34
+  who_has                    | 7          | 33
 }
 
 // The services that this device only sends.
 pub const i_am: u8 = 0
+pub const i_have: u8 = 1
 pub const unconfirmed_cov_notification: u8 = 2
 pub const confirmed_cov_notification: u8 = 1

@@ -189,7 +189,7 @@ pub fn Reader.unsigned(edit self, number: u8) -> u32 fails Reject {
 }
 
 pub fn Reader.optional_unsigned(edit self, number: u8) -> u32? fails Reject {
-  if @is_at(:context, number) { @unsigned(number) } else { none }
+  if @has(number) { @unsigned(number) } else { none }
 }
 
 pub fn Reader.optional_boolean(edit self, number: u8) -> Bool? fails Reject {
@@ -198,6 +198,13 @@ pub fn Reader.optional_boolean(edit self, number: u8) -> Bool? fails Reject {
     1 => true
     else => fail :parameter_out_of_range
   }
+}
+
+pub fn Reader.has(self, number: u8) -> Bool { @is_at(:context, number) }
+
+// Returns none for a text that isn't in UTF-8.
+pub fn Reader.text(edit self, number: u8) -> Str? fails Reject {
+  (try @required(:context, number).strip_prefix([utf8])).utf8()
 }
 
 pub fn Reader.object(edit self, number: u8) -> ObjectId fails Reject {
