@@ -1,6 +1,7 @@
 // A server with a clock that the test moves, and no socket.
 import net
 import ./config { Config, DamperConfig, DeviceConfig }
+import ./frame { Client }
 import ./server { Datagram, Server, tick_interval }
 import ./wire { hex, real, unicast }
 
@@ -41,7 +42,11 @@ pub data Person { port: u16 }
 pub const ann = Person { port: 1001 }
 pub const bob = Person { port: 1002 }
 
-pub fn Person.peer(self) -> net.Peer { net.fake_sender([10, 0, 0, 1], @port) }
+fn Person.peer(self) -> net.Peer { net.fake_sender([10, 0, 0, 1], @port) }
+
+pub fn Person.client(self) -> Client {
+  Client { peer: @peer(), endpoint: @peer().endpoint() else panic("it has an IP address") }
+}
 
 pub type Bench {
   server: Server,

@@ -136,8 +136,10 @@ fn encode_notification(
   device: ObjectId,
   subscriber: Subscriber,
   reading: Reading,
-  seconds_left: u32,
+  seconds_left: u64,
 ) -> List<u8> {
+  claim 4 + result.size <= 50
+
   values = encode_property_value(:present_value, :real(reading.value))
     + encode_property_value(:status_flags, :bits(standard.normal_status))
   concat([

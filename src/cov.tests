@@ -130,7 +130,7 @@ test "a subscription that's refused says why" {
 test "when there's no more room, a subscription can still be renewed" {
   now = Clock.monotonic()
   object = ObjectId { object_type: 0, instance: 1 }
-  client = Client { peer: ann.peer() }
+  client = ann.client()
   var all = Subscriptions(object)
   for id in 0..max_subscriptions {
     all.put(object, Subscriber { client, process_id: u32(id) }, Subscription(1, now))
@@ -221,7 +221,7 @@ test "a client with 256 notifications to answer gets the next when it answers on
 
 test "the largest notification fits in the smallest message" {
   object = ObjectId { object_type: 1, instance: 1 }
-  subscriber = Subscriber { client: Client { peer: ann.peer() }, process_id: 0xffff_ffff }
+  subscriber = Subscriber { client: ann.client(), process_id: 0xffff_ffff }
   reading = Reading { object, value: 1.0, increment: 1.0 }
   parameters = encode_notification(object, subscriber, reading, 0xffff_ffff)
   expect apdu.confirmed_request(0, 1, parameters).size <= 50

@@ -212,7 +212,7 @@ fn Installed.reading(self, object_type: ObjectType, value: Percent) -> Reading {
 fn encode_array(items: [Value], index: u32?) -> List<u8> fails ServiceError {
   match index {
     none => items.flat_map(item => tags.application(item))
-    some(0) => tags.application(:unsigned(u32(items.size)))
+    some(0) => tags.application(:unsigned(u64(items.size)))
     some(number) => tags.application(items.get(Int(number) - 1) else fail :invalid_array_index)
   }
 }

@@ -1,5 +1,6 @@
 // The two headers in front of every message: BACnet/IP's (ASHRAE 135, annex J) and the network
 // layer's (clause 6). What follows them is the APDU, the application layer's message.
+import addr
 import cursor { Cursor }
 import net
 
@@ -29,7 +30,7 @@ pub type Mac = List<u8> where it.size <= 255
 pub data Station { network: u16, mac: Mac }
 
 // If there's a `station`, then `peer` is the router that it's behind.
-pub data Client { peer: net.Peer, station: Station? = none }
+pub data Client { peer: net.Peer, endpoint: addr.Endpoint, station: Station? = none }
 
 // Who sent a message, and at which of the four network priorities.
 pub data Caller { client: Client, priority: u8 }
@@ -37,8 +38,7 @@ pub data Caller { client: Client, priority: u8 }
 // The client's BACnet address. On this network, which is number 0, that's its IP address and port.
 pub fn Client.address(self) -> Station {
   if @station is some(station) { return station }
-  endpoint = @peer.endpoint() else panic("a UDP sender has an IP address")
-  Station { network: 0, mac: concat([endpoint.address.bytes(), endpoint.port.be_bytes()]) }
+  Station { network: 0, mac: concat([@endpoint.address.bytes(), @endpoint.port.be_bytes()]) }
 }
 
 pub type Incoming = message(caller: Caller, apdu: [u8]) | refused(reply: List<u8>) | ignored
@@ -86,7 +86,9 @@ fn parse_network_layer(sender: net.Peer, bytes: [u8]) -> Incoming {
     return :ignored
   }
 
-  client = Client { peer: sender, station: source }
+  // A sender with no IP address is on a Unix socket, and can't be replied to.
+  endpoint = sender.endpoint() else return :ignored
+  client = Client { peer: sender, endpoint, station: source }
   :message(Caller { client, priority: control & priority_mask }, input.rest)
 }
 

@@ -2,6 +2,8 @@
 //
 // A BACnet/IP server that simulates ventilation dampers.
 
+must not panic
+
 import cli
 import io
 import net { LocalPort }

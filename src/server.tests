@@ -1,4 +1,5 @@
-import ./bench { Bench, lab, lab_id }
+import codec
+import ./bench { Bench, bob, command_1, lab, lab_id }
 import ./config { DeviceConfig }
 import ./wire { hex }
 
@@ -22,4 +23,31 @@ test "a reply that's too large for a client that takes no segments is aborted" {
   var fits = named("a".repeat(35)), too_long = named("a".repeat(36))
   expect fits.ask("00 00 01 0c  0c {lab_id} 19 4d").size == 50
   expect too_long.ask("00 00 01 0c  0c {lab_id} 19 4d") == hex("71 01 04")
+}
+
+// Requests that would succeed, to be damaged.
+fn samples() -> List<Text> {
+  [
+    "10 08 09 00 1a 04d2",
+    "10 07 3c 00 4c6162",
+    "02 00 01 0c  0c {lab_id} 19 4c 29 01",
+    "02 00 01 0e  0c {lab_id} 1e 09 08 1f",
+    "40 01 00 04",
+    "00 00 02 0f  0c {command_1} 19 55 3e 44 42480000 3f 49 08",
+    "00 00 03 05  09 12 1c {command_1} 29 01 39 3c",
+  ]
+}
+
+data Damage { sample: u8, at: u8, byte: u8, cut: u8? }
+
+test "after any damaged requests, the server still answers" (damages: List<Damage>) {
+  var bench = Bench()
+  for damage in damages {
+    var bytes = hex(samples()[damage.sample % samples().size])
+    bytes[damage.at % bytes.size] = damage.byte
+    if damage.cut is some(size) { bytes.truncate(size) }
+    _ = bench.send(codec.hex(bytes), bob)
+  }
+
+  expect bench.read(lab_id, "19 4f") == hex("91 08")
 }

@@ -52,11 +52,11 @@ pub fn Subscription.is_live(self, now: MonotonicTime) -> Bool {
 }
 
 // This rounds up, because 0 would tell the subscriber that it never expires.
-pub fn Subscription.seconds_left(self, now: MonotonicTime) -> u32 {
+pub fn Subscription.seconds_left(self, now: MonotonicTime) -> u64 {
   require @is_live(now)
 
   end = @expires_at else return 0
-  u32((end - now).micros().ceil_div(1_000_000))
+  u64((end - now).micros().ceil_div(1_000_000))
 }
 
 pub fn Subscription.is_due(self, reading: Reading, now: MonotonicTime) -> Bool {

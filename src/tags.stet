@@ -9,15 +9,16 @@ pub data ObjectId { object_type: ObjectType, instance: Instance }
 
 pub type ShortText = Text where it.size <= 1024
 pub type ShortBytes = List<u8> where it.size <= 1024
+pub type ShortBits = List<Bool> where it.size <= 1024
 
 pub type Value =
   | null
   | boolean(Bool)
-  | unsigned(u32)
+  | unsigned(u64)
   | real(F32)
   | octets(ShortBytes)
   | text(ShortText)
-  | bits(List<Bool>)
+  | bits(ShortBits)
   | enumerated(u32)
   | object(ObjectId)
 
@@ -45,9 +46,30 @@ table application_tag(value: Value) -> TagNumber {
   :object(_)     => 12
 }
 
-fn contents_of(value: Value) -> List<u8> {
+// The most bytes that a value takes, without its tag.
+pub spec fn max_size(value: Value) -> Int {
   match value {
-    :unsigned(number) | :enumerated(number) => copy number.be_bytes()[4 - size_of(number)..]
+    :null | :boolean(_) => 1
+    :unsigned(number) => if number <= 0xffff_ffff { 4 } else { 8 }
+    :real(_) | :enumerated(_) | :object(_) => 4
+    :octets(bytes) => bytes.size
+    :text(text) => 1 + text.size
+    :bits(bits) => 1 + bits.size.ceil_div(8)
+  }
+}
+
+// The same with its tag.
+pub spec fn max_tagged_size(value: Value) -> Int {
+  size = max_size(value)
+  size + if size < 5 { 1 } else if size < 254 { 2 } else { 4 }
+}
+
+fn contents_of(value: Value) -> List<u8> {
+  claim result.size <= max_size(value)
+
+  match value {
+    :unsigned(number) => shortest_bytes(number)
+    :enumerated(number) => shortest_bytes(number)
     :null => []
     :boolean(flag) => [if flag { 1 } else { 0 }]
     :real(number) => copy number.bits().be_bytes()[..]
@@ -58,23 +80,20 @@ fn contents_of(value: Value) -> List<u8> {
   }
 }
 
-table size_of(number: u32) -> Int {
-  0..=0xff             => 1
-  0x100..=0xffff       => 2
-  0x1_0000..=0xff_ffff => 3
-  else                 => 4
+fn shortest_bytes(number: u64) -> List<u8> {
+  claim result.size <= if number <= 0xffff_ffff { 4 } else { 8 }
+
+  size = max((64 - Int(number.leading_zeros())).ceil_div(8), 1)
+  copy number.be_bytes()[8 - size..]
 }
 
 // The first byte says how many bits of the last one are unused.
 fn pack(bits: [Bool]) -> List<u8> {
-  var bytes: List<u8> = [u8((8 - bits.size % 8) % 8)]
-  for chunk in bits.chunks(8) {
-    var byte = u8(0)
-    for index in 0..8 {
-      if chunk.get(index) == true { byte |= 0x80 >> index }
-    }
-
-    bytes.push(byte)
+  size = bits.size.ceil_div(8)
+  var bytes = List.filled(1 + size, u8(0))
+  bytes[0] = u8(size * 8 - bits.size)
+  for index, is_set in bits {
+    if is_set { bytes[1 + index / 8] |= 0x80 >> (index % 8) }
   }
 
   bytes
@@ -94,6 +113,8 @@ fn tagged(first: u8, contents: [u8]) -> List<u8> {
 }
 
 pub fn application(value: Value) -> List<u8> {
+  claim result.size <= max_tagged_size(value)
+
   first = application_tag(value) << 4
 
   // A Boolean's value takes the place of its length.
@@ -105,6 +126,8 @@ pub fn application(value: Value) -> List<u8> {
 }
 
 pub fn context(number: TagNumber, value: Value) -> List<u8> {
+  claim result.size <= max_tagged_size(value)
+
   tagged((number << 4) | context_flag, contents_of(value))
 }
 
