@@ -1,8 +1,9 @@
 // These tests run the real main on a simulated network and clock.
 import json
+import tasks
 import server/scenarios { checkpoint, send_sigterm, udp_connect_to, write_bytes }
-import ./bench { lab, lab_id }
-import ./wire { hex, unicast }
+import ./bench { command_1, lab, lab_id, position_1 }
+import ./wire { hex, real, unicast }
 
 with scenarios
 
@@ -76,6 +77,50 @@ test "a segment is sent again every two seconds, and then the reply is aborted" 
     }
 
     expect send("ann", [], limit: 3s) == unicast(hex("71 01 0a"))
+    expect send("ann", [], limit: 1m).is_empty()
+  })
+}
+
+fn write_request(priority: Int, value: Str) -> List<u8> {
+  unicast(hex("00 05 01 0f  0c {command_1} 19 55 3e {value} 3f 49 {priority.hex(2)}"))
+}
+
+test "of several clients that command a damper at once, the most urgent wins" {
+  with_server(() => {
+    for index in 0..3 { udp_connect_to("client-{index}", 8090) }
+
+    replies = simulate(only: [], () => tasks.map_index(3, index => {
+      send("client-{index}", write_request(index + 1, real(F32(50 + index))), limit: 5s)
+    }))
+
+    expect replies.all(reply => reply == unicast(hex("20 01 0f")))
+
+    read = unicast(hex("00 05 01 0c  0c {command_1} 19 55"))
+    for index, value in [F32(50.0), 51.0, 52.0] {
+      expect send("ann", read).ends_with(hex("3e {real(value)} 3f"))
+      _ = send("client-{index}", write_request(index + 1, "00"))
+    }
+
+    expect send("ann", read).ends_with(hex("3e {real(20.0)} 3f"))
+  })
+}
+
+test "a subscriber follows the flap until its subscription expires" {
+  with_server(() => {
+    udp_connect_to("bob", 8090)
+    expect send("ann", unicast(hex("00 05 01 05  09 01 1c {position_1} 29 00 39 02")))
+      == unicast(hex("20 01 05"))
+    _ = send("bob", write_request(8, real(100.0)))
+
+    // It moves 10% a second, and each report may be up to one tick late.
+    var last = F32(15.0)
+    for _ in 0..4 {
+      message = send("ann", [], limit: 1s)
+      value = F32.from_bits(message.be32(message.size - 13) else panic("no notification"))
+      expect 4.999 <= value - last <= 5.501
+      last = value
+    }
+
     expect send("ann", [], limit: 1m).is_empty()
   })
 }

@@ -1,5 +1,5 @@
-// Tries the built server over real sockets. It runs in an empty folder, with the program's path in
-// PROGRAM and a free port in PORT.
+// Tries the built server over real sockets, with as many dampers and subscriptions as it allows. It
+// runs in an empty folder, with the program's path in PROGRAM and a free port in PORT.
 import codec
 import exec
 import io
@@ -7,11 +7,21 @@ import net
 import settings
 import tasks
 
+const damper_count = 5000
+const subscription_count = 20_000
+const device = "020004d2"
+
 fn hex(text: Str) -> List<u8> {
   codec.from_hex(text.replace(" ", "")) else panic("that isn't hex")
 }
 
-fn send(socket: net.Socket, apdu: [u8]) {
+fn connect(port: net.Port) -> net.Socket {
+  :ok(socket) = Udp.connect("127.0.0.1", port) else panic("couldn't open a socket")
+  socket
+}
+
+fn send(socket: net.Socket, apdu_in_hex: Str) {
+  apdu = hex(apdu_in_hex)
   datagram = concat([hex("81 0a"), u16(apdu.size + 6).be_bytes(), hex("01 00"), apdu])
   if Udp.write(socket, datagram) is not :sent { panic("couldn't send") }
 }
@@ -24,23 +34,91 @@ fn receive(socket: net.Socket) -> List<u8> {
   copy datagram[6..]
 }
 
-fn check_discovery(socket: net.Socket) {
-  send(socket, hex("10 08"))
-  if not receive(socket).starts_with(hex("10 00 c4 020004d2")) { panic("that isn't an I-Am") }
+fn ask(socket: net.Socket, request: Str, reply_start: Str) {
+  send(socket, request)
+  reply = receive(socket)
+  if not reply.starts_with(hex(reply_start)) { panic("{request} got {codec.hex(reply)}") }
+}
+
+// Reads a segmented reply one segment at a time, and drops the first copy of segment `lost`.
+fn fetch(socket: net.Socket, request: Str, max_size: Int, lost: Int? = none) -> List<u8> {
+  send(socket, request)
+  var results = List<u8>(), count = 0
+  loop {
+    if count == lost { _ = receive(socket) }
+    segment = receive(socket)
+    if segment.size > max_size { panic("a segment is too large") }
+    if (segment[0] & 0xf8) != 0x38 { panic("that isn't a segment") }
+    if segment[2] != count % 256 { continue }
+
+    results.extend(segment[5..])
+    send(socket, "40 {segment[1].hex(2)} {segment[2].hex(2)} 01")
+    count += 1
+    if segment[0] == 0x38 { return results }
+  }
+}
+
+fn check_object_list(socket: net.Socket) {
+  var expected = hex("0c {device} 19 4c 3e c4 {device}")
+  for instance in 0..damper_count {
+    expected.append(hex("c4 0040 {instance.hex(4)} c4 0000 {instance.hex(4)}"))
+  }
+
+  expected.push(0x3f)
+  results = fetch(socket, "02 70 01 0c  0c {device} 19 4c", 50, lost: 300)
+  if results != expected { panic("the object list is wrong") }
+
+  ask(socket, "02 75 02 0e  0c {device} 1e {"09 4c".repeat(730)} 1f", "71 02 01")
+}
+
+fn subscribe_request(process_id: Int) -> Text {
+  "00 05 01 05  0a {process_id.hex(4)} 1c 0000 {(process_id % damper_count).hex(4)} 29 00"
+}
+
+fn check_subscriptions(subscriber: net.Socket, writer: net.Socket) {
+  for process_id in 0..subscription_count {
+    ask(subscriber, subscribe_request(process_id), "20 01 05")
+    if not receive(subscriber).starts_with(hex("10 02")) { panic("no current value") }
+  }
+
+  ask(subscriber, subscribe_request(subscription_count), "50 01 05 91 03 91 13")
+  listed = fetch(writer, "02 75 03 0c  0c {device} 19 98", 1476)
+  if listed.size < subscription_count * 31 { panic("some subscriptions aren't listed") }
+
+  // Requests are still answered while every damper moves and reports.
+  for instance in 0..damper_count {
+    ask(writer, "00 05 04 0f  0c 0040 {instance.hex(4)} 19 55 3e 44 42c80000 3f", "20 04 0f")
+  }
+
+  if not receive(subscriber).starts_with(hex("10 02")) { panic("no update") }
+}
+
+fn save_config() {
+  dampers = List.filled_by(
+    damper_count,
+    instance => `{"instance": N, "name": "Room N"}`.replace("N", "{instance}"),
+  )
+  io.save(
+    "dampers.json",
+    `{"device": {"instance": 1234, "name": "Lab"}, "dampers": [` + dampers.join(",") + "]}",
+  )
 }
 
 fn main() {
   program = Env.get("PROGRAM") else panic("PROGRAM isn't set")
   port = settings.port("PORT") else panic("PORT isn't set")
-  io.save("dampers.json", `{"device": {"instance": 1234, "name": "Lab"}, "dampers": []}`)
+  save_config()
 
   command = exec.any_program(program, ["--listen", "127.0.0.1:{port}", "--config", "dampers.json"])
   :started(server) = exec.start(command, exec.Start { output: :pipe, error: :inherit })
     else panic("the server didn't start")
   if Exec.stream(server, :output)?.next() is none { panic("the server didn't start") }
 
-  :ok(socket) = Udp.connect("127.0.0.1", port) else panic("couldn't open a socket")
-  check_discovery(socket)
+  client = connect(port)
+  subscriber = connect(port)
+  ask(client, "10 08", "10 00 c4 {device}")
+  check_object_list(client)
+  check_subscriptions(subscriber, client)
 
   if exec.stop(server, :term, 10s) is not :exited(0) { panic("the server didn't stop cleanly") }
 }
