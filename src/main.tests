@@ -1,7 +1,7 @@
 // These tests run the real main on a simulated network and clock.
 import json
 import tasks
-import server/scenarios { checkpoint, send_sigterm, udp_connect_to, write_bytes }
+import server/scenarios { checkpoint, send_sigterm, start, udp_connect_to, write_bytes }
 import ./bench { command_1, lab, lab_id, position_1 }
 import ./wire { hex, real, unicast }
 
@@ -122,6 +122,15 @@ test "a subscriber follows the flap until its subscription expires" {
     }
 
     expect send("ann", [], limit: 1m).is_empty()
+  })
+}
+
+test "the server doesn't start if two dampers have the same instance" {
+  clashing = config.Config { ..lab, dampers: [lab.dampers[0], lab.dampers[0]] }
+  scenarios.run(main, autostart: false, files: [("dampers.json", json.encode(clashing))], () => {
+    since = checkpoint()
+    _ = start(["--listen", "127.0.0.1:8090", "--config", "dampers.json"])
+    expect since.exit_codes() == [2]
   })
 }
 

@@ -47,6 +47,8 @@ pub fn Subscription.new(
 }
 
 pub fn Subscription.is_live(self, now: MonotonicTime) -> Bool {
+  claim result != (@expires_at is some(moment) and now >= moment)
+
   end = @expires_at else return true
   now < end
 }
@@ -91,6 +93,9 @@ pub fn Subscription.note_answer(edit self, invoke_id: u8) {
 
 // Returns the latest notification, if it's time to send it again.
 pub fn Subscription.retry(edit self, now: MonotonicTime) -> Apdu? {
+  claim if @expires_at is some(end) and now >= end { result is none }
+  claim @expires_at == old @expires_at and @reported == old @reported
+
   if not @is_live(now) { return none }
   edit unanswered = try @unanswered
   if now < unanswered.resend_at or now >= unanswered.give_up_at { return none }
