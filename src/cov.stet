@@ -113,20 +113,32 @@ fn report(
   }
 
   claim subscription.reported
-    == if result is none { old subscription.reported } else { reading.value }
+    == if result is none {
+      old subscription.reported
+    } else {
+      (old subscription).value_to_report(reading)
+    }
+
   claim subscription.expires_at == old subscription.expires_at
 
   if not subscription.is_due(reading, now) { return none }
-  parameters = encode_notification(device, subscriber, reading, subscription.seconds_left(now))
+  value = subscription.value_to_report(reading)
+  parameters = encode_notification(
+    device,
+    subscriber,
+    reading.object,
+    F32(value),
+    subscription.seconds_left(now),
+  )
   if not subscription.is_confirmed {
-    subscription.mark_reported(reading.value)
+    subscription.mark_reported(value)
     return apdu.unconfirmed_request(standard.unconfirmed_cov_notification, parameters)
   }
 
   purpose = Purpose { object: reading.object, process_id: subscriber.process_id }
   invoke_id = try ids.reserve(subscriber.client, purpose, now + answer_limit)
   message = apdu.confirmed_request(invoke_id, standard.confirmed_cov_notification, parameters)
-  subscription.mark_reported(reading.value)
+  subscription.mark_reported(value)
   subscription.await_answer(invoke_id, message, now)
   message
 }
@@ -135,17 +147,18 @@ fn report(
 fn encode_notification(
   device: ObjectId,
   subscriber: Subscriber,
-  reading: Reading,
+  object: ObjectId,
+  value: F32,
   seconds_left: u64,
 ) -> List<u8> {
   claim 4 + result.size <= 50
 
-  values = encode_property_value(:present_value, :real(reading.value))
+  values = encode_property_value(:present_value, :real(value))
     + encode_property_value(:status_flags, :bits(standard.normal_status))
   concat([
     tags.context(0, :unsigned(subscriber.process_id)),
     tags.context(1, :object(device)),
-    tags.context(2, :object(reading.object)),
+    tags.context(2, :object(object)),
     tags.context(3, :unsigned(seconds_left)),
     tags.enclosed(4, values),
   ])

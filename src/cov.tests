@@ -1,4 +1,5 @@
-import ./bench { Bench, Person, ann, bob, command_1, lab_id, position_1, position_2 }
+import ./bench { Bench, Person, ann, bob, command_1, lab, lab_id, position_1, position_2 }
+import ./config { Config, DamperConfig }
 import ./wire { hex, real }
 
 fn subscribe_request(object: Str, lifetime: Int) -> Text {
@@ -40,6 +41,32 @@ test "a subscriber gets the current value, and then one for each increment" {
   bench.write(command_1, 8, none)
   bench.wait(10s)
   expect values(edit bench) == [30.0, 25.0, 20.0]
+}
+
+test "every increment is reported, though the samples fall between them" {
+  damper = DamperConfig { instance: 1, name: "A", stroke_seconds: 73.0, cov_increment: 0.1 }
+  var bench = Bench(Config { ..lab, dampers: [damper] })
+  subscribe(edit bench, position_1, 0)
+  bench.write(command_1, 8, 100.0)
+  bench.wait(73s)
+  bench.write(command_1, 8, none)
+  bench.wait(73s)
+
+  reported = values(edit bench)
+  expect reported.size == 2000 and reported[999] == 100.0 and reported[1999] == 0.0
+  for index, value in reported {
+    tenths = 1000 - (999 - index).abs()
+    expect value.is_near(F32(tenths) / 10.0, 0.0001)
+  }
+}
+
+test "a flap that passes several increments between samples reports the last of them" {
+  damper = DamperConfig { instance: 1, name: "A", stroke_seconds: 0.3, cov_increment: 5.0 }
+  var bench = Bench(Config { ..lab, dampers: [damper] })
+  subscribe(edit bench, position_1, 0)
+  bench.write(command_1, 8, 100.0)
+  bench.wait(1s)
+  expect values(edit bench) == [15.0, 30.0, 50.0, 65.0, 80.0, 100.0]
 }
 
 test "each new command is reported at once, and small changes add up" {
@@ -222,7 +249,6 @@ test "a client with 256 notifications to answer gets the next when it answers on
 test "the largest notification fits in the smallest message" {
   object = ObjectId { object_type: 1, instance: 1 }
   subscriber = Subscriber { client: ann.client(), process_id: 0xffff_ffff }
-  reading = Reading { object, value: 1.0, increment: 1.0 }
-  parameters = encode_notification(object, subscriber, reading, 0xffff_ffff)
+  parameters = encode_notification(object, subscriber, object, 1.0, 0xffff_ffff)
   expect apdu.confirmed_request(0, 1, parameters).size <= 50
 }

@@ -9,7 +9,7 @@ import ./refusals { ServiceError }
 import ./standard { ConfirmedService, Property, UnconfirmedService }
 import ./standard { analog_input_type, analog_output_type, device_type }
 import ./subscription { Reading, Subscription, answer_timeout }
-import ./tags { Instance, ObjectId, ObjectType, ShortText, Value }
+import ./tags { Instance, ObjectId, ShortText, Value }
 import ./transfer
 
 pub const vendor_id = 555   // ASHRAE keeps this one for examples.
@@ -199,14 +199,20 @@ pub fn Device.notify_all(edit self, now: MonotonicTime) -> List<Outgoing> {
 }
 
 fn Installed.notify(self, edit subscriptions: Subscriptions, now: MonotonicTime) -> List<Outgoing> {
-  command = @reading(analog_output_type, @damper.command())
-  position = @reading(analog_input_type, @damper.position(now))
-  subscriptions.notify(command, now) + subscriptions.notify(position, now)
-}
+  command = Reading {
+    object: ObjectId { object_type: analog_output_type, instance: @config.instance },
+    value: @damper.command(),
+    increment: @config.cov_increment,
+  }
 
-fn Installed.reading(self, object_type: ObjectType, value: Percent) -> Reading {
-  object = ObjectId { object_type, instance: @config.instance }
-  Reading { object, value, increment: @config.cov_increment }
+  position = Reading {
+    object: ObjectId { object_type: analog_input_type, instance: @config.instance },
+    value: @damper.position(now),
+    increment: @config.cov_increment,
+    is_gradual: true,
+  }
+
+  subscriptions.notify(command, now) + subscriptions.notify(position, now)
 }
 
 fn encode_array(items: [Value], index: u32?) -> List<u8> fails ServiceError {

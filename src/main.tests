@@ -112,13 +112,8 @@ test "a subscriber follows the flap until its subscription expires" {
       == unicast(hex("20 01 05"))
     _ = send("bob", write_request(8, real(100.0)))
 
-    // It moves 10% a second, and each report may be up to one tick late.
-    var last = F32(15.0)
-    for _ in 0..4 {
-      message = send("ann", [], limit: 1s)
-      value = F32.from_bits(message.be32(message.size - 13) else panic("no notification"))
-      expect 4.999 <= value - last <= 5.501
-      last = value
+    for value in [F32(20.0), 25.0, 30.0, 35.0] {
+      expect send("ann", [], limit: 1s).contains(hex("09 55 2e {real(value)} 2f"))
     }
 
     expect send("ann", [], limit: 1m).is_empty()

@@ -5,8 +5,12 @@ import ./damper { Percent }
 import ./frame { Apdu }
 import ./tags { ObjectId }
 
-// An object's present value, and how far that has to move to be worth reporting.
-pub data Reading { object: ObjectId, value: Percent, increment: Percent }
+// An object's present value, and how far that has to move to be worth reporting. A gradual value
+// passes through every point on its way, as a flap does and a command doesn't.
+pub data Reading { object: ObjectId, value: Percent, increment: Percent, is_gradual: Bool = false }
+
+// A value that was reported. It's wider than a Percent so that increments add up without drifting.
+pub type Mark = F64 where 0.0 <= it <= 100.0
 
 // As REALs, 0.6 and 0.7 are slightly less than 0.1 apart. This covers such rounding up to 100.
 const rounding_allowance = 0.00002
@@ -28,7 +32,7 @@ type Unanswered {
 pub type Subscription {
   pub readonly is_confirmed: Bool,
   pub readonly expires_at: MonotonicTime?,
-  pub readonly reported: Percent? = none,
+  pub readonly reported: Mark? = none,
   unanswered: Unanswered? = none,
 }
 
@@ -65,18 +69,41 @@ pub fn Subscription.is_due(self, reading: Reading, now: MonotonicTime) -> Bool {
   claim if @expires_at is some(end) and now >= end { not result }
   claim if @is_live(now) and @reported is none { result }
   claim if @is_live(now) and @reported is some(last) {
-    distance = (F64(reading.value) - F64(last)).abs()
-    (if reading.value != last and distance >= F64(reading.increment) { result })
-      and (if reading.value == last or distance < F64(reading.increment) - 0.0001 { not result })
+    distance = (F64(reading.value) - last).abs()
+    (if F64(reading.value) != last and distance >= F64(reading.increment) { result })
+      and (if F64(reading.value) == last or distance < F64(reading.increment) - 0.0001 {
+        not result
+      })
   }
 
   if not @is_live(now) { return false }
   last = @reported else return true
-  distance = (F64(reading.value) - F64(last)).abs()
-  reading.value != last and distance >= F64(reading.increment) - rounding_allowance
+  distance = (F64(reading.value) - last).abs()
+  F64(reading.value) != last and distance >= F64(reading.increment) - rounding_allowance
 }
 
-pub fn Subscription.mark_reported(edit self, value: Percent) { @reported = value }
+// A flap is only sampled, so it's usually a little past the increment when that's noticed. This
+// returns the last whole increment that it passed. Otherwise the excess would add up, and a move
+// of four increments could be reported as three.
+pub fn Subscription.value_to_report(self, reading: Reading) -> Mark {
+  claim if @reported is some(last) and reading.is_gradual {
+    last <= result <= F64(reading.value) or F64(reading.value) <= result <= last
+  } else {
+    result == F64(reading.value)
+  }
+
+  value = F64(reading.value)
+  increment = F64(reading.increment)
+  last = @reported else return value
+  if not reading.is_gradual or increment <= rounding_allowance { return value }
+
+  distance = (value - last).abs()
+  travel = ((distance + rounding_allowance) / increment).floor() * increment
+  if travel >= distance - rounding_allowance { return value }
+  if value > last { min(last + travel, value) } else { max(last - travel, value) }
+}
+
+pub fn Subscription.mark_reported(edit self, value: Mark) { @reported = value }
 
 pub fn Subscription.await_answer(edit self, invoke_id: u8, take message: Apdu, now: MonotonicTime) {
   @unanswered = Unanswered {
