@@ -13,3 +13,29 @@
 5. A segmented reply reaches me whole even if packets are lost, or else it's abandoned. I never get a mix of two replies.
 6. When I subscribe I get the current value, then an update whenever it moves by the increment, and nothing once my subscription has expired or I've canceled it.
 7. No datagram, however malformed, stops the server.
+
+## Other rules that a user would notice
+**Commands**
+- A write with no priority has priority 16.
+- A command outside 0 to 100, or one that isn't a REAL or a null, is refused and not clamped or converted.
+
+**Segmented replies**
+- The server proposes a window of 16, and uses whatever the client answers, from 1 to 127.
+- A window is sent again after 2 seconds, three times. Then the reply is aborted with tsm-timeout. A repeated acknowledgment doesn't extend that time.
+- A reply is aborted with segmentation-not-supported if it's too large and the client takes no segments, and with buffer-overflow if it needs more segments than the client takes, or would be over a megabyte from ReadPropertyMultiple.
+- While a reply's segments are going out, a repeat of its request is ignored. A different request with the same invoke id replaces it.
+- There can be 256 segmented replies at once, and 64 for one client. More are aborted with out-of-resources.
+
+**Subscriptions**
+- A new command is reported at once. A moving flap is sampled every 50 ms, and an update has the last whole increment that it passed, so a fast one skips some.
+- Movement counts from the value that this subscriber was last sent. If the flap stops less than an increment from that, there's no update.
+- An increment of 0 reports every change.
+- A lifetime of 0, or none, never expires. Subscribing again renews the lifetime and sends the current value. Canceling a subscription that doesn't exist succeeds.
+- Expiry is judged when a notification is made, so one that was made just before may arrive just after.
+- A confirmed notification is sent again after 3 seconds, three times, unless a newer one has replaced it. If it's never answered, the subscription still goes on.
+- A client can have 256 confirmed notifications to answer, and 1,024 clients can have any. Beyond that, an update waits for room and then has the latest value.
+- There can be 20,000 subscriptions. More are refused with no-space-to-add-list-element.
+
+**The device**
+- Its vendor id is 555, which ASHRAE keeps for examples.
+- A datagram of over 2,048 bytes is dropped.
