@@ -42,3 +42,32 @@ test "a command that isn't in force doesn't disturb the flap" {
   damper.write(9, 0.0, start + 4s)
   expect damper.position(start + 5s) == 50.0
 }
+
+// Returns the slowest damper there can be, which takes 100 s to move by 0.01%.
+fn slow_damper(start: MonotonicTime) -> Damper {
+  var damper = Damper(70.0, 1e6)
+  damper.write(8, 100.0, start)
+  damper
+}
+
+test "a write on every scan that leaves the command alone leaves the move alone" {
+  (priority, value) = each((16, F32(50.0)), (8, F32(100.0)), (1, F32(100.0)))
+  start = Clock.monotonic()
+  var written = slow_damper(start)
+  for scan in 1..=10_000 { written.write(priority, value, start + 10ms * scan) }
+
+  expect written.position(start + 100s) == slow_damper(start).position(start + 100s)
+  expect written.position(start + 100s).is_near(70.01, 0.00001)
+}
+
+test "a command that changes on every scan doesn't slow the flap" {
+  (scan_time, far, expected) =
+    each((10ms, F32(99.0), F32(70.01)), (10ms, F32(0.0), F32(69.99)), (1ms, F32(99.0), F32(70.001)))
+  start = Clock.monotonic()
+  var damper = slow_damper(start)
+  for scan in 0..10_000 {
+    damper.write(8, far + F32(scan % 2), start + scan_time * scan)
+  }
+
+  expect damper.position(start + scan_time * 10_000).is_near(expected, 0.00001)
+}
