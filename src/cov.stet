@@ -1,7 +1,7 @@
 // Every change-of-value subscription, and the notifications that they call for.
 import ./apdu
 import ./frame { Apdu, Client, Outgoing }
-import ./invoke_ids { InvokeIds, Purpose }
+import ./invoke_ids { InvokeIds, Purpose, Waiter }
 import ./refusals { ServiceError }
 import ./standard { Property }
 import ./subscription { Reading, Subscription, answer_limit }
@@ -66,7 +66,31 @@ pub fn Subscriptions.drop_expired(edit self, now: MonotonicTime) {
   }
 
   @by_object.retain((_, subscriptions) => not subscriptions.is_empty())
-  @invoke_ids.drop_expired(now)
+}
+
+// Returns the updates that have been waiting for room. Pass each to `serve`, in order.
+pub fn Subscriptions.call_line(edit self, now: MonotonicTime) -> List<Waiter> {
+  @invoke_ids.call_line(now)
+}
+
+// Returns a waiter's notification if its turn has come. Until then it keeps its place even if it's
+// no longer due, or a value that swings to and fro would never reach the front.
+pub fn Subscriptions.serve(
+  edit self,
+  waiter: Waiter,
+  reading: Reading,
+  now: MonotonicTime,
+) -> Outgoing? {
+  subscriber = Subscriber { client: waiter.client, process_id: waiter.purpose.process_id }
+  edit subscriptions = try @by_object.get(reading.object)
+  edit subscription = try subscriptions.get(subscriber)
+  if not @invoke_ids.has_turn(waiter.client) {
+    @invoke_ids.join_line(waiter)
+    return none
+  }
+
+  message = try report(edit subscription, subscriber, reading, @device, edit @invoke_ids, now)
+  Outgoing { client: waiter.client, apdu: message }
 }
 
 // Any answer to a confirmed notification ends its retries, even a refusal.
@@ -98,7 +122,7 @@ pub fn Subscriptions.notify(edit self, reading: Reading, now: MonotonicTime) -> 
   messages
 }
 
-// Returns a new notification if one is due. A confirmed one stays due until an invoke id is free.
+// Returns a new notification if one is due. A confirmed one waits in line for an invoke id.
 fn report(
   edit subscription: Subscription,
   subscriber: Subscriber,
@@ -136,7 +160,7 @@ fn report(
   }
 
   purpose = Purpose { object: reading.object, process_id: subscriber.process_id }
-  invoke_id = try ids.reserve(subscriber.client, purpose, now + answer_limit)
+  invoke_id = try ids.reserve(Waiter { client: subscriber.client, purpose }, now + answer_limit)
   message = apdu.confirmed_request(invoke_id, standard.confirmed_cov_notification, parameters)
   subscription.mark_reported(value)
   subscription.await_answer(invoke_id, message, now)

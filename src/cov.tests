@@ -252,3 +252,116 @@ test "the largest notification fits in the smallest message" {
   parameters = encode_notification(object, subscriber, object, 1.0, 0xffff_ffff)
   expect apdu.confirmed_request(0, 1, parameters).size <= 50
 }
+
+// Answers every confirmed notification among these, and returns the instance that each was about.
+fn answer_all(edit bench: Bench, messages: [List<u8>], person: Person = ann) -> List<Int> {
+  messages.filter(message => message[0] == 0x00).map(message => {
+    expect bench.send("20 {message[2].hex(2)} 01", person).is_empty()
+    Int(message.be16(14) else panic("that isn't a notification"))
+  })
+}
+
+fn confirmed_request(object: Str) -> Text { "00 05 03 05  09 12 1c {object} 29 01" }
+
+test "updates that wait for room take turns, however many dampers move" {
+  dampers = List.filled_by(300, instance => DamperConfig {
+    instance,
+    name: "Room {instance}",
+    stroke_seconds: 5.0,
+  })
+
+  var bench = Bench(Config { ..lab, dampers }), told_before = List<Int>()
+  for instance in 0..300 {
+    _ = answer_all(edit bench, bench.send(confirmed_request("0000 {instance.hex(4)}")))
+    bench.write("0040 {instance.hex(4)}", 8, 100.0)
+  }
+
+  // There's room for 256 at each sample, and the other 44 go first at the next.
+  for sample in 0..100 {
+    bench.wait(50ms)
+    told = answer_all(edit bench, bench.received())
+    expect told.size == 256
+    if sample > 0 { expect Set.of(told_before + told[..44]).size == 300 }
+    told_before = told
+  }
+}
+
+// Leaves Ann with 256 notifications to answer, all about the first damper's command.
+fn use_every_id(edit bench: Bench) {
+  _ = subscribe_confirmed(edit bench, 0)
+  for step in 1..256 {
+    bench.write(command_1, 8, if step % 2 == 0 { 10.0 } else { 90.0 })
+  }
+
+  expect bench.received().size == 255
+}
+
+test "a new command doesn't take the room that an earlier update is waiting for" {
+  var bench = Bench()
+  use_every_id(edit bench)
+  expect bench.ask(confirmed_request(position_2)) == acknowledged
+  _ = bench.send("20 07 01")
+  bench.write(command_1, 8, 50.0)
+  bench.wait(50ms)
+  expect answer_all(edit bench, bench.received()) == [2]
+  bench.wait(50ms)
+  expect answer_all(edit bench, bench.received()) == [1]
+}
+
+test "an update keeps its place through a renewal, and while its value swings back" {
+  var bench = Bench()
+  use_every_id(edit bench)
+  bench.write(command_1, 8, 50.0)
+  expect bench.ask(confirmed_request(position_2)) == acknowledged
+  bench.write(command_1, 8, 90.0)
+  bench.wait(1s)
+  if each(false, true) {
+    expect bench.ask(confirmed_request(command_1)) == acknowledged
+  }
+
+  bench.write(command_1, 8, 60.0)
+  _ = bench.send("20 07 01")
+  bench.wait(50ms)
+  expect values(edit bench) == [60.0]
+}
+
+test "an update that's waiting isn't sent once its subscription has ended" {
+  var bench = Bench()
+  use_every_id(edit bench)
+  is_canceled = each(false, true)
+  _ = bench.ask("{confirmed_request(position_2)} 39 {if is_canceled { "00" } else { "01" }}")
+  bench.wait(950ms)
+  if is_canceled { _ = bench.ask("00 05 03 05  09 12 1c {position_2}") }
+  _ = bench.send("20 07 01")
+  bench.wait(1s)
+  expect bench.received().is_empty()
+}
+
+test "a client that doesn't answer holds up nobody else, and is told when its ids expire" {
+  var bench = Bench()
+  use_every_id(edit bench)
+  bench.write(command_1, 8, 50.0)
+  expect bench.send(confirmed_request(command_1), bob).size == 2
+  bench.wait(11950ms)
+  expect values(edit bench) == [90.0, 90.0, 90.0]
+  bench.wait(50ms)
+  expect values(edit bench) == [50.0]
+}
+
+test "1,024 clients that never answer can't shut out another" {
+  var bench = Bench()
+  for port in 2000..3024 {
+    expect bench.send(confirmed_request(command_1), Person { port: u16(port) }).size == 2
+  }
+
+  expect bench.ask(confirmed_request(command_1)) == acknowledged
+
+  // Each new command would give all of them something more to answer.
+  for value in [F32(40.0), 60.0, 80.0] {
+    expect bench.received().is_empty()
+    bench.write(command_1, 8, value)
+    bench.wait(4s)
+  }
+
+  expect values(edit bench) == [80.0]
+}

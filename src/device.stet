@@ -190,29 +190,47 @@ pub fn Device.notify(edit self, instance: Instance, now: MonotonicTime) -> List<
   installed.notify(edit @subscriptions, now)
 }
 
+// The updates that have been waiting for room go first.
 pub fn Device.notify_all(edit self, now: MonotonicTime) -> List<Outgoing> {
   @subscriptions.drop_expired(now)
   var messages = List<Outgoing>()
+  for waiter in @subscriptions.call_line(now) {
+    reading = @reading(waiter.purpose.object, now) else continue
+    messages.push(@subscriptions.serve(waiter, reading, now) else continue)
+  }
+
   for _, installed in @dampers { messages.append(installed.notify(edit @subscriptions, now)) }
 
   messages
 }
 
+// Returns none unless the object is one of a damper's two.
+fn Device.reading(self, object: ObjectId, now: MonotonicTime) -> Reading? {
+  installed = try @dampers.get(object.instance)
+  if object.object_type == analog_output_type { return installed.command_reading() }
+  if object.object_type == analog_input_type { return installed.position_reading(now) }
+  none
+}
+
 fn Installed.notify(self, edit subscriptions: Subscriptions, now: MonotonicTime) -> List<Outgoing> {
-  command = Reading {
+  subscriptions.notify(@command_reading(), now) + subscriptions.notify(@position_reading(now), now)
+}
+
+fn Installed.command_reading(self) -> Reading {
+  Reading {
     object: ObjectId { object_type: analog_output_type, instance: @config.instance },
     value: @damper.command(),
     increment: @config.cov_increment,
   }
+}
 
-  position = Reading {
+fn Installed.position_reading(self, now: MonotonicTime) -> Reading {
+  Reading {
     object: ObjectId { object_type: analog_input_type, instance: @config.instance },
     value: @damper.position(now),
     increment: @config.cov_increment,
     is_gradual: true,
   }
-
-  subscriptions.notify(command, now) + subscriptions.notify(position, now)
 }
 
 fn encode_array(items: [Value], index: u32?) -> List<u8> fails ServiceError {

@@ -1,5 +1,6 @@
-// The invoke ids of confirmed notifications. A client's answer names only the id, so an id stays
-// reserved until it's answered or the notification is given up on.
+// The invoke ids of confirmed notifications, and the line of updates that are waiting for one. A
+// client's answer names only the id, so an id stays reserved until it's answered or the
+// notification is given up on.
 import ./frame { Client }
 import ./tags { ObjectId }
 
@@ -9,39 +10,107 @@ const max_clients = 1024
 // Which of a client's subscriptions a notification was for.
 pub data Purpose { object: ObjectId, process_id: u32 }
 
+pub data Waiter { client: Client, purpose: Purpose }
+
 type Reservation { purpose: Purpose, until: MonotonicTime }
 
 // Ids are given out in turn, so that one isn't used again straight after its answer.
-pub type InvokeIds { next: u8 = 0, by_client: Map<Client, Map<u8, Reservation>> = Map() }
+pub type InvokeIds {
+  next: u8 = 0,
+  by_client: Map<Client, Map<u8, Reservation>> = Map(),
+  pub readonly line: Set<Waiter> = Set(),  // in order of arrival
+  waiting_clients: Set<Client> = Set(),
+  is_newcomer_waiting: Bool = false,
+}
+  // The last two fields only sum up the line.
+  claim every waiter in @line {
+    @waiting_clients.has(waiter.client) and (@by_client.has(waiter.client) or @is_newcomer_waiting)
+  }
+
+  claim if @line.is_empty() { @waiting_clients.is_empty() and not @is_newcomer_waiting }
 
 pub fn InvokeIds.new() -> InvokeIds { InvokeIds {} }
 
-pub fn InvokeIds.is_idle(self) -> Bool { @by_client.is_empty() }
+pub fn InvokeIds.is_idle(self) -> Bool { @by_client.is_empty() and @line.is_empty() }
 
-// Returns none if no id is free.
-pub fn InvokeIds.reserve(edit self, client: Client, purpose: Purpose, until: MonotonicTime) -> u8? {
-  if @by_client.size >= max_clients and not @by_client.has(client) { return none }
-  edit reserved = @by_client.get_or_insert(client, Map())
-  if reserved.size >= 256 { return none }
+// Whether there's room for this client, which nobody in the line is waiting for. A newcomer is a
+// client that's waiting to be one of the `max_clients`. Everyone waits behind it, or those that
+// never answer would keep their places forever.
+pub fn InvokeIds.has_turn(self, client: Client) -> Bool {
+  if @is_newcomer_waiting or @waiting_clients.has(client) { return false }
+  reserved = @by_client.get(client) else return @by_client.size < max_clients
+  reserved.size < 256
+}
 
+// Returns none if the update has to wait, and then it's in the line.
+pub fn InvokeIds.reserve(edit self, waiter: Waiter, until: MonotonicTime) -> u8? {
+  // It overtakes neither an update for the same client, nor a client that has no place yet.
+  claim if result is not none {
+    every earlier in old @line {
+      earlier.client != waiter.client and (old @by_client).has(earlier.client)
+    }
+  }
+
+  // With nobody ahead, only a lack of room makes it wait.
+  claim if (old @line).is_empty() and result is none {
+    if (old @by_client).get(waiter.client) is some(reserved) {
+      reserved.size >= 256
+    } else {
+      (old @by_client).size >= 1024
+    }
+  }
+
+  // It waits at the back, unless it has a place already.
+  claim if result is none and not (old @line).has(waiter) {
+    @line.keys() == (old @line).keys() + [waiter]
+  } else {
+    identical(@line, old @line)
+  }
+
+  // One id never stands for two notifications.
+  claim if result is some(id) and (old @by_client).get(waiter.client) is some(reserved) {
+    not reserved.has(id)
+  }
+
+  if not @has_turn(waiter.client) {
+    @join_line(waiter)
+    return none
+  }
+
+  edit reserved = @by_client.get_or_insert(waiter.client, Map())
   while reserved.has(@next) { @next +%= 1 }
 
   id = @next
   @next +%= 1
-  reserved[id] = Reservation { purpose, until }
+  reserved[id] = Reservation { purpose: waiter.purpose, until }
   id
+}
+
+pub fn InvokeIds.join_line(edit self, waiter: Waiter) {
+  if not @line.add(waiter) { return }
+  @waiting_clients.add(waiter.client)
+  if not @by_client.has(waiter.client) { @is_newcomer_waiting = true }
 }
 
 // Frees an id, and returns what it was reserved for.
 pub fn InvokeIds.release(edit self, client: Client, id: u8) -> Purpose? {
+  claim identical(@line, old @line)
+
   edit reserved = try @by_client.get(client)
   reserved.swap_remove(id)?.purpose
 }
 
-pub fn InvokeIds.drop_expired(edit self, now: MonotonicTime) {
+// Frees the ids that have expired, and empties the line. Each waiter that's returned has to ask
+// again, in that order and before anyone else does.
+pub fn InvokeIds.call_line(edit self, now: MonotonicTime) -> List<Waiter> {
+  claim result == (old @line).keys() and @line.is_empty()
+
   for _, edit reserved in @by_client {
     reserved.retain((_, reservation) => now < reservation.until)
   }
 
   @by_client.retain((_, reserved) => not reserved.is_empty())
+  @waiting_clients.clear()
+  @is_newcomer_waiting = false
+  replace(edit @line, Set()).into_list()
 }
