@@ -8,20 +8,58 @@ import ./transfer { Step, Transfer }
 pub const max_transfers = 256
 pub const max_transfers_per_client = 64
 
-data Transaction { client: Client, invoke_id: u8 }
+pub data Transaction { client: Client, invoke_id: u8 }
 
 // The request is kept so that a repeat of it can be recognized.
-type Pending {
-  caller: Caller,
-  limits: Limits,
+pub type Pending {
+  pub readonly caller: Caller,
+  pub readonly limits: Limits,
   service: u8,
   parameters: List<u8>,
-  transfer: Transfer,
+  pub readonly transfer: Transfer,
 }
   // Every later segment is held to the size in the request too.
   claim @transfer.max_size == @limits.max_size
 
-pub type Replies { pending: Map<Transaction, Pending> = Map() }
+pub type Replies { pub readonly pending: Map<Transaction, Pending> = Map() }
+  claim every transaction, each in @pending {
+    transaction.client == each.caller.client and transaction.invoke_id == each.transfer.invoke_id
+  }
+
+// Whether a message is one of this reply's own segments or its abort, and within the client's
+// limit.
+pub spec fn Pending.accounts_for(self, message: Outgoing) -> Bool {
+  message.client == @caller.client
+    and message.apdu.size <= @limits.max_size
+    and (@is_aborted_by(message) or @transfer.has_segment(message.apdu))
+}
+
+pub spec fn Pending.is_aborted_by(self, message: Outgoing) -> Bool {
+  message.client == @caller.client
+    and message.apdu.size == 3
+    and message.apdu[0] == 0x71
+    and message.apdu[1] == @transfer.invoke_id
+}
+
+// Whether a message is the first segment that the client hasn't acknowledged.
+pub spec fn Pending.is_resumed_by(self, message: Outgoing) -> Bool {
+  message.client == @caller.client and @transfer.is_segment(@transfer.acknowledged, message.apdu)
+}
+
+pub spec fn Pending.is_same_reply(self, other: Pending) -> Bool {
+  @caller == other.caller
+    and @limits == other.limits
+    and @service == other.service
+    and @parameters == other.parameters
+    and @transfer.has_same_reply(other.transfer)
+}
+
+pub spec fn Replies.is_same_except(self, other: Replies, client: Client, invoke_id: u8) -> Bool {
+  every transaction: Transaction {
+    (transaction.client == client and transaction.invoke_id == invoke_id)
+      or identical(@pending.get(transaction), other.pending.get(transaction))
+  }
+}
 
 pub fn Replies.new() -> Replies { Replies {} }
 
@@ -36,6 +74,24 @@ pub fn Replies.send(
   now: MonotonicTime,
 ) -> Apdu fails Abort {
   claim if succeeds { result.size <= request.limits.max_size }
+  claim @is_same_except(old self, caller.client, request.invoke_id)
+  claim if fails { identical(self, old self) }
+
+  claim if 3 + (old results).size <= request.limits.max_size {
+    succeeds and result[3..] == old results and identical(self, old self)
+  } else if succeeds {
+    @pending.get(Transaction { client: caller.client, invoke_id: request.invoke_id }) is some(kept)
+      and kept.limits == request.limits
+      and kept.transfer.results == old results
+      and kept.transfer.is_segment(0, result)
+      and @is_answering(caller.client, request)
+  }
+
+  // A reply that the client can take is refused only when there are many under way.
+  claim if fails and request.limits.accepts_segments and (old @pending).size < 64 {
+    request.limits.max_segments is some(most)
+      and (old results).size > most * (request.limits.max_size - 5)
+  }
 
   if apdu.complex_ack_header_size + results.size <= request.limits.max_size {
     return apdu.complex_ack(request, results)
@@ -72,6 +128,9 @@ pub fn Replies.is_answering(self, client: Client, request: Request) -> Bool {
 
 // Drops the transfer, if there is one.
 pub fn Replies.forget(edit self, client: Client, invoke_id: u8) {
+  claim not @pending.has(Transaction { client, invoke_id })
+  claim @is_same_except(old self, client, invoke_id)
+
   @pending.swap_remove(Transaction { client, invoke_id })
 }
 
@@ -81,24 +140,75 @@ pub fn Replies.acknowledge(
   ack: apdu.SegmentAck,
   now: MonotonicTime,
 ) -> List<Outgoing> {
+  spec transaction = Transaction { client, invoke_id: ack.invoke_id }
+  claim @is_same_except(old self, client, ack.invoke_id)
+
+  // One for a segment in flight moves the same reply on, completes it or has it aborted.
+  claim if (old @pending).get(transaction) is some(before)
+      and before.transfer.awaits(ack.sequence) {
+    (every message in result { before.accounts_for(message) })
+      and if @pending.get(transaction) is some(after) {
+        after.is_same_reply(before)
+          and after.transfer.acknowledged > before.transfer.acknowledged
+          and result.size >= 1
+          and after.is_resumed_by(result[0])
+      } else {
+        ack.sequence == (before.transfer.count() - 1) % 256
+          or (not (1 <= ack.window_size <= 127)
+            and result.size == 1
+            and before.is_aborted_by(result[0]))
+      }
+  } else {
+    result.is_empty() and identical(@pending.get(transaction), (old @pending).get(transaction))
+  }
+
   edit pending = @pending.get(Transaction { client, invoke_id: ack.invoke_id }) else return []
   step = pending.acknowledge(ack, now)
-  messages = pending.messages_for(step, ack.invoke_id)
+  messages = pending.messages_for(step)
   if is_final(step) { @forget(client, ack.invoke_id) }
   messages
 }
 
-// Resends or abandons each transfer that has waited too long for an acknowledgment.
-pub fn Replies.tick(edit self, now: MonotonicTime) -> List<Outgoing> {
-  var messages = List<Outgoing>(), ended = List<Transaction>()
-  for transaction, edit pending in @pending {
-    step = pending.check_timer(now)
-    messages.append(pending.messages_for(step, transaction.invoke_id))
-    if is_final(step) { ended.push(transaction) }
+// What the timer has to do to a reply, which is then `after`. None is dropped without an abort.
+pub spec fn Pending.is_timed(self, after: Pending?, sent: [Outgoing], now: MonotonicTime) -> Bool {
+  if now < @transfer.resend_at { return after is some(kept) and identical(kept, self) }
+  if @transfer.retries_left == 0 {
+    return after is none and any message in sent { @is_aborted_by(message) }
   }
 
-  for transaction in ended { @pending.swap_remove(transaction) }
+  after is some(kept)
+    and kept.is_same_reply(self)
+    and kept.transfer.retries_left < @transfer.retries_left
+    and any message in sent { @is_resumed_by(message) }
+}
 
+// Resends or abandons each transfer that has waited too long for an acknowledgment.
+pub fn Replies.tick(edit self, now: MonotonicTime) -> List<Outgoing> {
+  claim every message in result {
+    any _, before in old @pending { before.accounts_for(message) }
+  }
+
+  claim every transaction, _ in @pending { (old @pending).has(transaction) }
+  claim every transaction, before in old @pending {
+    before.is_timed(@pending.get(transaction), result, now)
+  }
+
+  var messages = List<Outgoing>(), ended = Set<Transaction>()
+  for transaction, edit pending in @pending {
+    invariant every key, before in old @pending {
+      if _rest.has(key) {
+        not ended.has(key)
+      } else {
+        before.is_timed(if ended.has(key) { none } else { @pending.get(key) }, messages, now)
+      }
+    }
+
+    step = pending.check_timer(now)
+    messages.append(pending.messages_for(step))
+    if is_final(step) { ended.add(transaction) }
+  }
+
+  @pending.retain((transaction, _) => not ended.has(transaction))
   messages
 }
 
@@ -110,14 +220,17 @@ fn Pending.acknowledge(edit self, ack: apdu.SegmentAck, now: MonotonicTime) -> S
 
 fn Pending.check_timer(edit self, now: MonotonicTime) -> Step { @transfer.check_timer(now) }
 
-fn Pending.messages_for(self, step: Step, invoke_id: u8) -> List<Outgoing> {
-  claim every message in result {
-    message.client == @caller.client and message.apdu.size <= @limits.max_size
+fn Pending.messages_for(self, step: Step) -> List<Outgoing> {
+  claim every message in result { @accounts_for(message) }
+  claim match step {
+    :wait | :finish => result.is_empty()
+    :send_window => result.size >= 1 and @is_resumed_by(result[0])
+    :abandon(_) => result.size == 1 and @is_aborted_by(result[0])
   }
 
   match step {
     :wait | :finish => []
     :send_window => @transfer.window().map(segment => @caller.reply(segment))
-    :abandon(reason) => [@caller.reply(apdu.abort(invoke_id, reason))]
+    :abandon(reason) => [@caller.reply(apdu.abort(@transfer.invoke_id, reason))]
   }
 }

@@ -13,15 +13,15 @@ type Retries = Int where 0 <= it <= apdu.max_retries
 
 // `acknowledged` and `sent` count segments from the first. On the wire, their numbers wrap at 256.
 pub type Transfer {
-  invoke_id: u8,
+  pub readonly invoke_id: u8,
   service: u8,
   pub readonly results: List<u8>,
   pub readonly max_size: MaxSize,
-  acknowledged: Size,
+  pub readonly acknowledged: Size,
   sent: Size,
   window_size: WindowSize,
-  retries_left: Retries,
-  resend_at: MonotonicTime,
+  pub readonly retries_left: Retries,
+  pub readonly resend_at: MonotonicTime,
 }
   claim @acknowledged < @sent <= segment_count(@results.size, @max_size)
 
@@ -107,6 +107,14 @@ pub fn Transfer.segment(self, index: Size) -> Apdu {
   start = index * room
   end = min(start + room, @results.size)
   apdu.segment(@invoke_id, @service, u8(index % 256), end < @results.size, @results[start..end])
+}
+
+pub spec fn Transfer.is_segment(self, index: Int, bytes: [u8]) -> Bool {
+  0 <= index < @count() and bytes == @segment(index)
+}
+
+pub spec fn Transfer.has_segment(self, bytes: [u8]) -> Bool {
+  any index in 0..@count() { @is_segment(index, bytes) }
 }
 
 // The first `count` segments without their headers, which is what a client joins.
