@@ -1,26 +1,20 @@
 // Every change-of-value subscription, and the notifications that they call for.
-import ./apdu
-import ./frame { Apdu, Client, Outgoing }
+import ./frame { Client }
 import ./invoke_ids { InvokeIds, Purpose, Waiter }
+import ./notification { Notification, Subscriber }
 import ./refusals { ServiceError }
 import ./standard { Property }
-import ./subscription { Reading, Subscription, answer_limit }
+import ./subscription { Reading, Subscription, Update, answer_limit }
 import ./tags { ObjectId }
 
 pub const max_subscriptions = 20_000
 
-// A client can subscribe to one object several times, with different process ids.
-pub data Subscriber { client: Client, process_id: u32 }
-
 pub type Subscriptions {
-  device: ObjectId,
   by_object: Map<ObjectId, Map<Subscriber, Subscription>> = Map(),
   invoke_ids: InvokeIds,
 }
 
-pub fn Subscriptions.new(device: ObjectId) -> Subscriptions {
-  Subscriptions { device, invoke_ids: InvokeIds() }
-}
+pub fn Subscriptions.new() -> Subscriptions { Subscriptions { invoke_ids: InvokeIds() } }
 
 pub fn Subscriptions.is_idle(self) -> Bool { @by_object.is_empty() and @invoke_ids.is_idle() }
 
@@ -80,7 +74,7 @@ pub fn Subscriptions.serve(
   waiter: Waiter,
   reading: Reading,
   now: MonotonicTime,
-) -> Outgoing? {
+) -> Notification? {
   subscriber = Subscriber { client: waiter.client, process_id: waiter.purpose.process_id }
   edit subscriptions = try @by_object.get(reading.object)
   edit subscription = try subscriptions.get(subscriber)
@@ -89,8 +83,8 @@ pub fn Subscriptions.serve(
     return none
   }
 
-  message = try report(edit subscription, subscriber, reading, @device, edit @invoke_ids, now)
-  Outgoing { client: waiter.client, apdu: message }
+  update = try report(edit subscription, subscriber, reading, edit @invoke_ids, now)
+  Notification { object: reading.object, subscriber, update }
 }
 
 // Any answer to a confirmed notification ends its retries, even a refusal.
@@ -102,35 +96,33 @@ pub fn Subscriptions.note_answer(edit self, client: Client, invoke_id: u8) {
 }
 
 // Returns the notifications that are due to one object's subscribers.
-pub fn Subscriptions.notify(edit self, reading: Reading, now: MonotonicTime) -> List<Outgoing> {
-  // Each goes to a client that has a subscription to that object, which hasn't expired.
-  claim every message in result {
-    (old @by_object).get(reading.object) is some(before)
-      and any subscriber, subscription in before {
-        subscriber.client == message.client and subscription.is_live(now)
-      }
+pub fn Subscriptions.notify(edit self, reading: Reading, now: MonotonicTime) -> List<Notification> {
+  // Each is for a subscription to that object which hasn't expired.
+  claim every notification in result {
+    notification.object == reading.object
+      and (old self).find(reading.object, notification.subscriber) is some(before)
+      and before.is_live(now)
   }
 
   edit subscriptions = @by_object.get(reading.object) else return []
-  var messages = List<Outgoing>()
+  var notifications = List<Notification>()
   for subscriber, edit subscription in subscriptions {
-    update = report(edit subscription, subscriber, reading, @device, edit @invoke_ids, now)
-    message = update else subscription.retry(now) else continue
-    messages.push(Outgoing { client: subscriber.client, apdu: message })
+    news = report(edit subscription, subscriber, reading, edit @invoke_ids, now)
+    update = news else subscription.retry(now) else continue
+    notifications.push(Notification { object: reading.object, subscriber, update })
   }
 
-  messages
+  notifications
 }
 
-// Returns a new notification if one is due. A confirmed one waits in line for an invoke id.
+// Returns a new update if one is due. A confirmed one waits in line for an invoke id.
 fn report(
   edit subscription: Subscription,
   subscriber: Subscriber,
   reading: Reading,
-  device: ObjectId,
   edit ids: InvokeIds,
   now: MonotonicTime,
-) -> Apdu? {
+) -> Update? {
   claim if result is not none { (old subscription).is_due(reading, now) }
   claim if (old subscription).is_due(reading, now) and not subscription.is_confirmed {
     result is not none
@@ -146,50 +138,18 @@ fn report(
   claim subscription.expires_at == old subscription.expires_at
 
   if not subscription.is_due(reading, now) { return none }
-  value = subscription.value_to_report(reading)
-  parameters = encode_notification(
-    device,
-    subscriber,
-    reading.object,
-    F32(value),
-    subscription.seconds_left(now),
-  )
-  if not subscription.is_confirmed {
-    subscription.mark_reported(value)
-    return apdu.unconfirmed_request(standard.unconfirmed_cov_notification, parameters)
+  purpose = Purpose { object: reading.object, process_id: subscriber.process_id }
+  invoke_id: u8? = if subscription.is_confirmed {
+    try ids.reserve(Waiter { client: subscriber.client, purpose }, now + answer_limit)
+  } else {
+    none
   }
 
-  purpose = Purpose { object: reading.object, process_id: subscriber.process_id }
-  invoke_id = try ids.reserve(Waiter { client: subscriber.client, purpose }, now + answer_limit)
-  message = apdu.confirmed_request(invoke_id, standard.confirmed_cov_notification, parameters)
+  value = subscription.value_to_report(reading)
+  update = Update { value: F32(value), seconds_left: subscription.seconds_left(now), invoke_id }
   subscription.mark_reported(value)
-  subscription.await_answer(invoke_id, message, now)
-  message
-}
-
-// Even with the largest numbers, a notification fits in the 50 bytes that every client accepts.
-fn encode_notification(
-  device: ObjectId,
-  subscriber: Subscriber,
-  object: ObjectId,
-  value: F32,
-  seconds_left: u64,
-) -> List<u8> {
-  claim 4 + result.size <= 50
-
-  values = encode_property_value(:present_value, :real(value))
-    + encode_property_value(:status_flags, :bits(standard.normal_status))
-  concat([
-    tags.context(0, :unsigned(subscriber.process_id)),
-    tags.context(1, :object(device)),
-    tags.context(2, :object(object)),
-    tags.context(3, :unsigned(seconds_left)),
-    tags.enclosed(4, values),
-  ])
-}
-
-fn encode_property_value(property: Property, value: tags.Value) -> List<u8> {
-  tags.context(0, :enumerated(property.id)) + tags.enclosed(2, tags.application(value))
+  if subscription.is_confirmed { subscription.await_answer(update, now) }
+  update
 }
 
 // Returns the value of the device's Active_COV_Subscriptions.

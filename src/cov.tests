@@ -158,7 +158,7 @@ test "when there's no more room, a subscription can still be renewed" {
   now = Clock.monotonic()
   object = ObjectId { object_type: 0, instance: 1 }
   client = ann.client()
-  var all = Subscriptions(object)
+  var all = Subscriptions()
   for id in 0..max_subscriptions {
     all.put(object, Subscriber { client, process_id: u32(id) }, Subscription(1, now))
   }
@@ -244,13 +244,6 @@ test "a client with 256 notifications to answer gets the next when it answers on
   _ = bench.send("20 07 01")
   bench.wait(50ms)
   expect bench.received() == [hex("00 05 07 01") + notification(command_1, 0, 50.0)[2..]]
-}
-
-test "the largest notification fits in the smallest message" {
-  object = ObjectId { object_type: 1, instance: 1 }
-  subscriber = Subscriber { client: ann.client(), process_id: 0xffff_ffff }
-  parameters = encode_notification(object, subscriber, object, 1.0, 0xffff_ffff)
-  expect apdu.confirmed_request(0, 1, parameters).size <= 50
 }
 
 // Answers every confirmed notification among these, and returns the instance that each was about.

@@ -2,9 +2,10 @@
 // instance: an Analog Output for its command, and an Analog Input for its position.
 import ./apdu
 import ./config { Config, DamperConfig, Name }
-import ./cov { Subscriber, Subscriptions }
+import ./cov { Subscriptions }
 import ./damper { Damper, Percent, Priority }
-import ./frame { Outgoing }
+import ./frame
+import ./notification { Notification, Subscriber }
 import ./refusals { ServiceError }
 import ./standard { ConfirmedService, Property, UnconfirmedService }
 import ./standard { analog_input_type, analog_output_type, device_type }
@@ -41,7 +42,7 @@ pub fn Device.new(config: Config) -> Device {
   }
 
   id = ObjectId { object_type: device_type, instance: config.device.instance }
-  Device { id, name: config.device.name, dampers, subscriptions: Subscriptions(id) }
+  Device { id, name: config.device.name, dampers, subscriptions: Subscriptions() }
 }
 
 // Replaces the wildcard device with this one.
@@ -185,23 +186,25 @@ pub fn Device.subscribe(edit self, id: ObjectId, subscriber: Subscriber, subscri
 }
 
 // Returns the notifications that are due for the two objects of a damper, if there is one.
-pub fn Device.notify(edit self, instance: Instance, now: MonotonicTime) -> List<Outgoing> {
+pub fn Device.notify(edit self, instance: Instance, now: MonotonicTime) -> List<Notification> {
   installed = @dampers.get(instance) else return []
   installed.notify(edit @subscriptions, now)
 }
 
 // The updates that have been waiting for room go first.
-pub fn Device.notify_all(edit self, now: MonotonicTime) -> List<Outgoing> {
+pub fn Device.notify_all(edit self, now: MonotonicTime) -> List<Notification> {
   @subscriptions.drop_expired(now)
-  var messages = List<Outgoing>()
+  var notifications = List<Notification>()
   for waiter in @subscriptions.call_line(now) {
     reading = @reading(waiter.purpose.object, now) else continue
-    messages.push(@subscriptions.serve(waiter, reading, now) else continue)
+    notifications.push(@subscriptions.serve(waiter, reading, now) else continue)
   }
 
-  for _, installed in @dampers { messages.append(installed.notify(edit @subscriptions, now)) }
+  for _, installed in @dampers {
+    notifications.append(installed.notify(edit @subscriptions, now))
+  }
 
-  messages
+  notifications
 }
 
 // Returns none unless the object is one of a damper's two.
@@ -212,7 +215,11 @@ fn Device.reading(self, object: ObjectId, now: MonotonicTime) -> Reading? {
   none
 }
 
-fn Installed.notify(self, edit subscriptions: Subscriptions, now: MonotonicTime) -> List<Outgoing> {
+fn Installed.notify(
+  self,
+  edit subscriptions: Subscriptions,
+  now: MonotonicTime,
+) -> List<Notification> {
   subscriptions.notify(@command_reading(), now) + subscriptions.notify(@position_reading(now), now)
 }
 

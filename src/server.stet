@@ -7,6 +7,7 @@ import ./config { Config }
 import ./device { Device }
 import ./discovery
 import ./frame { Apdu, Caller, Client, Outgoing }
+import ./notification { Notification }
 import ./refusals { Abort, Reject, ServiceError }
 import ./replies { Replies }
 import ./standard { ConfirmedService, UnconfirmedService }
@@ -29,7 +30,8 @@ pub fn Server.is_idle(self) -> Bool { @replies.is_idle() and @device.subscriptio
 
 // Does the work that depends on the time.
 pub fn Server.tick(edit self, now: MonotonicTime) -> List<Datagram> {
-  framed(@device.notify_all(now) + @replies.tick(now))
+  notifications = @device.notify_all(now)
+  framed(encoded(notifications, @device.id) + @replies.tick(now))
 }
 
 pub fn Server.receive(
@@ -43,6 +45,10 @@ pub fn Server.receive(
     :refused(reply) => [Datagram { peer: sender, bytes: reply }]
     :ignored => []
   }
+}
+
+fn encoded(notifications: [Notification], device: ObjectId) -> List<Outgoing> {
+  notifications.map(notification => notification.outgoing(device))
 }
 
 fn framed(messages: [Outgoing]) -> List<Datagram> {
@@ -107,8 +113,10 @@ fn Server.answer(
   {
     match @execute(caller.client, request, now) {
       :results(results) => [caller.reply(@replies.send(caller, request, results, now))]
-      :changed(object) =>
-        [caller.reply(apdu.simple_ack(request))] + @device.notify(object.instance, now)
+      :changed(object) => {
+        notifications = @device.notify(object.instance, now)
+        [caller.reply(apdu.simple_ack(request))] + encoded(notifications, @device.id)
+      }
     }
   } catch e {
     refusal = match e {

@@ -1,7 +1,7 @@
 // The SubscribeCOV service (ASHRAE 135, clause 13.14).
-import ./cov { Subscriber }
 import ./device { Device }
 import ./frame { Client }
+import ./notification { Subscriber }
 import ./refusals { Reject }
 import ./subscription { Subscription }
 import ./tags { ObjectId, Reader }

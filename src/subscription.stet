@@ -2,7 +2,6 @@
 // clause 13.1).
 import ./apdu
 import ./damper { Percent }
-import ./frame { Apdu }
 import ./tags { ObjectId }
 
 // An object's present value, and how far that has to move to be worth reporting. A gradual value
@@ -21,19 +20,22 @@ pub const answer_timeout = 3s
 // How long it has in all, through every retry.
 pub const answer_limit = answer_timeout * (1 + apdu.max_retries)
 
-type Unanswered {
-  invoke_id: u8,
-  message: Apdu,
-  resend_at: MonotonicTime,
-  give_up_at: MonotonicTime,
-}
+// What a notification says. Only a confirmed one has an invoke id.
+pub data Update { value: F32, seconds_left: u64, invoke_id: u8? }
 
-// Only the latest notification is ever sent again, so an old value can't follow a newer one.
+type Unanswered { update: Update, resend_at: MonotonicTime, give_up_at: MonotonicTime }
+
 pub type Subscription {
   pub readonly is_confirmed: Bool,
   pub readonly expires_at: MonotonicTime?,
   pub readonly reported: Mark? = none,
   unanswered: Unanswered? = none,
+}
+  // Only the latest value is ever sent again, so an old one can't follow a newer one.
+  claim if @unanswered is some(latest) { @was_told(latest.update.value) }
+
+pub spec fn Subscription.was_told(self, value: F32) -> Bool {
+  @reported is some(last) and value == F32(last)
 }
 
 // A lifetime of 0 means that it never expires.
@@ -103,29 +105,34 @@ pub fn Subscription.value_to_report(self, reading: Reading) -> Mark {
   if value > last { min(last + travel, value) } else { max(last - travel, value) }
 }
 
-pub fn Subscription.mark_reported(edit self, value: Mark) { @reported = value }
+pub fn Subscription.mark_reported(edit self, value: Mark) {
+  @reported = value
+  @unanswered = none
+}
 
-pub fn Subscription.await_answer(edit self, invoke_id: u8, take message: Apdu, now: MonotonicTime) {
+pub fn Subscription.await_answer(edit self, update: Update, now: MonotonicTime) {
+  proved require @was_told(update.value)
+
   @unanswered = Unanswered {
-    invoke_id,
-    message,
+    update,
     resend_at: now + answer_timeout,
     give_up_at: now + answer_limit,
   }
 }
 
 pub fn Subscription.note_answer(edit self, invoke_id: u8) {
-  if @unanswered?.invoke_id == invoke_id { @unanswered = none }
+  if @unanswered?.update.invoke_id == invoke_id { @unanswered = none }
 }
 
-// Returns the latest notification, if it's time to send it again.
-pub fn Subscription.retry(edit self, now: MonotonicTime) -> Apdu? {
+// Returns the latest update, if it's time to send it again.
+pub fn Subscription.retry(edit self, now: MonotonicTime) -> Update? {
   claim if @expires_at is some(end) and now >= end { result is none }
   claim @expires_at == old @expires_at and @reported == old @reported
+  claim if result is some(update) { @was_told(update.value) }
 
   if not @is_live(now) { return none }
   edit unanswered = try @unanswered
   if now < unanswered.resend_at or now >= unanswered.give_up_at { return none }
   unanswered.resend_at = now + answer_timeout
-  unanswered.message
+  unanswered.update
 }
