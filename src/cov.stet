@@ -16,10 +16,84 @@ pub type Subscriptions {
 
 pub fn Subscriptions.new() -> Subscriptions { Subscriptions { invoke_ids: InvokeIds() } }
 
-pub fn Subscriptions.is_idle(self) -> Bool { @by_object.is_empty() and @invoke_ids.is_idle() }
+pub fn Subscriptions.is_idle(self) -> Bool {
+  claim if result {
+    every object: ObjectId {
+      every subscriber: Subscriber { @find(object, subscriber) is none }
+    }
+  }
 
-spec fn Subscriptions.find(self, object: ObjectId, subscriber: Subscriber) -> Subscription? {
+  @by_object.is_empty() and @invoke_ids.is_idle()
+}
+
+pub spec fn Subscriptions.find(self, object: ObjectId, subscriber: Subscriber) -> Subscription? {
   (try @by_object.get(object)).get(subscriber)
+}
+
+pub spec fn Subscriptions.is_waiting(self, object: ObjectId, subscriber: Subscriber) -> Bool {
+  @invoke_ids.line.has(waiter_for(object, subscriber))
+}
+
+pub spec fn Subscriptions.is_same_except(
+  self,
+  before: Subscriptions,
+  object: ObjectId,
+  subscriber: Subscriber,
+) -> Bool {
+  identical(@invoke_ids, before.invoke_ids) and every other_object: ObjectId {
+    every other: Subscriber {
+      (other_object == object and other == subscriber)
+        or identical(@find(other_object, other), before.find(other_object, other))
+    }
+  }
+}
+
+// Whether this very subscription exists and hasn't expired.
+pub spec fn Subscriptions.allows(self, notification: Notification, now: MonotonicTime) -> Bool {
+  @find(notification.object, notification.subscriber) is some(subscription)
+    and subscription.is_live(now)
+}
+
+pub spec fn tells(sent: [Notification], object: ObjectId, subscriber: Subscriber) -> Bool {
+  any notification in sent {
+    notification.object == object and notification.subscriber == subscriber
+  }
+}
+
+// No subscription has begun, ended or changed its terms, and none counts a value as reported unless
+// it was sent something.
+pub spec fn Subscriptions.only_reported(self, before: Subscriptions, sent: [Notification]) -> Bool {
+  every object: ObjectId {
+    every subscriber: Subscriber {
+      match (before.find(object, subscriber), @find(object, subscriber)) {
+        (some(earlier), some(later)) => later.has_same_terms(earlier)
+          and (identical(later.reported, earlier.reported) or tells(sent, object, subscriber))
+        (none, none) => true
+        else => false
+      }
+    }
+  }
+}
+
+pub spec fn Subscriptions.keeps_line(self, before: Subscriptions) -> Bool {
+  every waiter in before.invoke_ids.line { @invoke_ids.line.has(waiter) }
+}
+
+// Everyone who was due this reading is sent a notification, or else waits in line for a confirmed
+// one.
+pub spec fn Subscriptions.has_served(
+  self,
+  before: Subscriptions,
+  reading: Reading,
+  sent: [Notification],
+  now: MonotonicTime,
+) -> Bool {
+  every subscriber: Subscriber {
+    if before.find(reading.object, subscriber) is some(earlier) and earlier.is_due(reading, now) {
+      tells(sent, reading.object, subscriber)
+        or (earlier.is_confirmed and @is_waiting(reading.object, subscriber))
+    }
+  }
 }
 
 // Adds a subscription, or renews one.
@@ -30,13 +104,22 @@ pub fn Subscriptions.put(
   subscription: Subscription,
 ) fails ServiceError {
   claim if succeeds { @find(object, subscriber) == subscription }
+  claim @is_same_except(old self, object, subscriber)
+
+  // Only a new one is refused, and only when there are 20,000.
+  claim fails == ((old self).find(object, subscriber) is none and (old self).count() >= 20_000)
+  claim if fails { identical(self, old self) }
 
   is_renewal = @by_object.get(object) is some(subscriptions) and subscriptions.has(subscriber)
   if not is_renewal and @is_full() { fail :no_space_to_add_list_element }
   @by_object.get_or_insert(object, Map()).put(subscriber, subscription)
 }
 
+spec fn Subscriptions.count(self) -> Int { @by_object.entry_list().sum(entry => entry.value.size) }
+
 fn Subscriptions.is_full(self) -> Bool {
+  claim result == (@count() >= max_subscriptions)
+
   var room = max_subscriptions
   for _, subscriptions in @by_object {
     if subscriptions.size >= room { return true }
@@ -48,6 +131,7 @@ fn Subscriptions.is_full(self) -> Bool {
 
 pub fn Subscriptions.cancel(edit self, object: ObjectId, subscriber: Subscriber) {
   claim @find(object, subscriber) is none
+  claim @is_same_except(old self, object, subscriber)
 
   edit subscriptions = @by_object.get(object) else return
   subscriptions.swap_remove(subscriber)
@@ -55,6 +139,17 @@ pub fn Subscriptions.cancel(edit self, object: ObjectId, subscriber: Subscriber)
 
 // This only frees memory. An expired subscription is silent whether or not it has been dropped.
 pub fn Subscriptions.drop_expired(edit self, now: MonotonicTime) {
+  claim identical(@invoke_ids, old @invoke_ids)
+  claim every object: ObjectId {
+    every subscriber: Subscriber {
+      if (old self).find(object, subscriber) is some(before) and before.is_live(now) {
+        @find(object, subscriber) is some(after) and identical(after, before)
+      } else {
+        @find(object, subscriber) is none
+      }
+    }
+  }
+
   for _, edit subscriptions in @by_object {
     subscriptions.retain((_, subscription) => subscription.is_live(now))
   }
@@ -64,6 +159,8 @@ pub fn Subscriptions.drop_expired(edit self, now: MonotonicTime) {
 
 // Returns the updates that have been waiting for room. Pass each to `serve`, in order.
 pub fn Subscriptions.call_line(edit self, now: MonotonicTime) -> List<Waiter> {
+  claim identical(@by_object, old @by_object)
+
   @invoke_ids.call_line(now)
 }
 
@@ -75,6 +172,21 @@ pub fn Subscriptions.serve(
   reading: Reading,
   now: MonotonicTime,
 ) -> Notification? {
+  claim if result is some(notification) {
+    (old self).allows(notification, now) and @only_reported(old self, [notification])
+  } else {
+    @only_reported(old self, [])
+  }
+
+  spec whose = Subscriber { client: waiter.client, process_id: waiter.purpose.process_id }
+  claim if (old self).find(reading.object, whose) is some(before) {
+    if (old @invoke_ids).has_turn(waiter.client) {
+      (result is not none) == before.is_due(reading, now)
+    } else {
+      result is none and @invoke_ids.line.has(waiter)
+    }
+  }
+
   subscriber = Subscriber { client: waiter.client, process_id: waiter.purpose.process_id }
   edit subscriptions = try @by_object.get(reading.object)
   edit subscription = try subscriptions.get(subscriber)
@@ -89,6 +201,8 @@ pub fn Subscriptions.serve(
 
 // Any answer to a confirmed notification ends its retries, even a refusal.
 pub fn Subscriptions.note_answer(edit self, client: Client, invoke_id: u8) {
+  claim @only_reported(old self, []) and identical(@invoke_ids.line, old @invoke_ids.line)
+
   Purpose { object, process_id } = @invoke_ids.release(client, invoke_id) else return
   edit subscriptions = @by_object.get(object) else return
   edit subscription = subscriptions.get(Subscriber { client, process_id }) else return
@@ -97,22 +211,62 @@ pub fn Subscriptions.note_answer(edit self, client: Client, invoke_id: u8) {
 
 // Returns the notifications that are due to one object's subscribers.
 pub fn Subscriptions.notify(edit self, reading: Reading, now: MonotonicTime) -> List<Notification> {
-  // Each is for a subscription to that object which hasn't expired.
-  claim every notification in result {
-    notification.object == reading.object
-      and (old self).find(reading.object, notification.subscriber) is some(before)
-      and before.is_live(now)
-  }
+  claim every notification in result { (old self).allows(notification, now) }
+  claim @only_reported(old self, result) and @keeps_line(old self)
+  claim @has_served(old self, reading, result, now)
+
+  claim every notification in result { (old self).has_value_of(notification, reading, now) }
 
   edit subscriptions = @by_object.get(reading.object) else return []
   var notifications = List<Notification>()
   for subscriber, edit subscription in subscriptions {
+    invariant every notification in notifications {
+      (old self).has_value_of(notification, reading, now)
+    }
+
+    invariant every done: Subscriber {
+      if not _rest.has(done)
+          and (old self).find(reading.object, done) is some(earlier)
+          and earlier.is_due(reading, now) {
+        tells(notifications, reading.object, done)
+          or (earlier.is_confirmed and @invoke_ids.line.has(waiter_for(reading.object, done)))
+      }
+    }
+
+    prove (old self).find(reading.object, subscriber) is some(earlier)
+      and identical(earlier, subscription)
+    spec sent_before = notifications
     news = report(edit subscription, subscriber, reading, edit @invoke_ids, now)
     update = news else subscription.retry(now) else continue
     notifications.push(Notification { object: reading.object, subscriber, update })
+    prove tells(notifications, reading.object, subscriber)
+    prove every done: Subscriber {
+      if tells(sent_before, reading.object, done) { tells(notifications, reading.object, done) }
+    }
   }
 
   notifications
+}
+
+// Whether a notification has the value that's due, or repeats the one that was sent last.
+spec fn Subscriptions.has_value_of(
+  self,
+  notification: Notification,
+  reading: Reading,
+  now: MonotonicTime,
+) -> Bool {
+  before = @find(reading.object, notification.subscriber) else return false
+  value = notification.update.value
+  notification.object == reading.object
+    and (before.was_told(value)
+      or (before.is_due(reading, now) and value == F32(before.value_to_report(reading))))
+}
+
+fn waiter_for(object: ObjectId, subscriber: Subscriber) -> Waiter {
+  Waiter {
+    client: subscriber.client,
+    purpose: Purpose { object, process_id: subscriber.process_id },
+  }
 }
 
 // Returns a new update if one is due. A confirmed one waits in line for an invoke id.
@@ -124,7 +278,8 @@ fn report(
   now: MonotonicTime,
 ) -> Update? {
   claim if result is not none { (old subscription).is_due(reading, now) }
-  claim if (old subscription).is_due(reading, now) and not subscription.is_confirmed {
+  claim if (old subscription).is_due(reading, now)
+      and (not subscription.is_confirmed or (old ids).has_turn(subscriber.client)) {
     result is not none
   }
 
@@ -135,12 +290,21 @@ fn report(
       (old subscription).value_to_report(reading)
     }
 
-  claim subscription.expires_at == old subscription.expires_at
+  claim subscription.has_same_terms(old subscription)
+  claim if result is none { identical(subscription, old subscription) }
+  claim if result is some(update) {
+    update.value == F32((old subscription).value_to_report(reading))
+      and (update.invoke_id is not none) == subscription.is_confirmed
+  }
+
+  claim every waiter in (old ids).line { ids.line.has(waiter) }
+  claim if (old subscription).is_due(reading, now) and result is none {
+    ids.line.has(waiter_for(reading.object, subscriber))
+  }
 
   if not subscription.is_due(reading, now) { return none }
-  purpose = Purpose { object: reading.object, process_id: subscriber.process_id }
   invoke_id: u8? = if subscription.is_confirmed {
-    try ids.reserve(Waiter { client: subscriber.client, purpose }, now + answer_limit)
+    try ids.reserve(waiter_for(reading.object, subscriber), now + answer_limit)
   } else {
     none
   }

@@ -38,13 +38,17 @@ pub spec fn Subscription.was_told(self, value: F32) -> Bool {
   @reported is some(last) and value == F32(last)
 }
 
+pub spec fn Subscription.has_same_terms(self, other: Subscription) -> Bool {
+  @is_confirmed == other.is_confirmed and @expires_at == other.expires_at
+}
+
 // A lifetime of 0 means that it never expires.
 pub fn Subscription.new(
   lifetime_seconds: u32,
   now: MonotonicTime,
   is_confirmed: Bool = false,
 ) -> Subscription {
-  claim result.reported is none
+  claim result.reported is none and result.is_confirmed == is_confirmed
   claim result.expires_at
     == if lifetime_seconds == 0 { none } else { now + Duration.from_seconds(lifetime_seconds) }
 
@@ -127,7 +131,7 @@ pub fn Subscription.note_answer(edit self, invoke_id: u8) {
 // Returns the latest update, if it's time to send it again.
 pub fn Subscription.retry(edit self, now: MonotonicTime) -> Update? {
   claim if @expires_at is some(end) and now >= end { result is none }
-  claim @expires_at == old @expires_at and @reported == old @reported
+  claim @has_same_terms(old self) and identical(@reported, old @reported)
   claim if result is some(update) { @was_told(update.value) }
 
   if not @is_live(now) { return none }
