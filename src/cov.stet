@@ -1,4 +1,6 @@
 // Every change-of-value subscription, and the notifications that they call for.
+part cov_rules
+
 import ./frame { Client }
 import ./invoke_ids { InvokeIds, Purpose, Waiter }
 import ./notification { Notification, Subscriber }
@@ -26,76 +28,6 @@ pub fn Subscriptions.is_idle(self) -> Bool {
   @by_object.is_empty() and @invoke_ids.is_idle()
 }
 
-pub spec fn Subscriptions.find(self, object: ObjectId, subscriber: Subscriber) -> Subscription? {
-  (try @by_object.get(object)).get(subscriber)
-}
-
-pub spec fn Subscriptions.is_waiting(self, object: ObjectId, subscriber: Subscriber) -> Bool {
-  @invoke_ids.line.has(waiter_for(object, subscriber))
-}
-
-pub spec fn Subscriptions.is_same_except(
-  self,
-  before: Subscriptions,
-  object: ObjectId,
-  subscriber: Subscriber,
-) -> Bool {
-  identical(@invoke_ids, before.invoke_ids) and every other_object: ObjectId {
-    every other: Subscriber {
-      (other_object == object and other == subscriber)
-        or identical(@find(other_object, other), before.find(other_object, other))
-    }
-  }
-}
-
-// Whether this very subscription exists and hasn't expired.
-pub spec fn Subscriptions.allows(self, notification: Notification, now: MonotonicTime) -> Bool {
-  @find(notification.object, notification.subscriber) is some(subscription)
-    and subscription.is_live(now)
-}
-
-pub spec fn tells(sent: [Notification], object: ObjectId, subscriber: Subscriber) -> Bool {
-  any notification in sent {
-    notification.object == object and notification.subscriber == subscriber
-  }
-}
-
-// No subscription has begun, ended or changed its terms, and none counts a value as reported unless
-// it was sent something.
-pub spec fn Subscriptions.only_reported(self, before: Subscriptions, sent: [Notification]) -> Bool {
-  every object: ObjectId {
-    every subscriber: Subscriber {
-      match (before.find(object, subscriber), @find(object, subscriber)) {
-        (some(earlier), some(later)) => later.has_same_terms(earlier)
-          and (identical(later.reported, earlier.reported) or tells(sent, object, subscriber))
-        (none, none) => true
-        else => false
-      }
-    }
-  }
-}
-
-pub spec fn Subscriptions.keeps_line(self, before: Subscriptions) -> Bool {
-  every waiter in before.invoke_ids.line { @invoke_ids.line.has(waiter) }
-}
-
-// Everyone who was due this reading is sent a notification, or else waits in line for a confirmed
-// one.
-pub spec fn Subscriptions.has_served(
-  self,
-  before: Subscriptions,
-  reading: Reading,
-  sent: [Notification],
-  now: MonotonicTime,
-) -> Bool {
-  every subscriber: Subscriber {
-    if before.find(reading.object, subscriber) is some(earlier) and earlier.is_due(reading, now) {
-      tells(sent, reading.object, subscriber)
-        or (earlier.is_confirmed and @is_waiting(reading.object, subscriber))
-    }
-  }
-}
-
 // Adds a subscription, or renews one.
 pub fn Subscriptions.put(
   edit self,
@@ -114,8 +46,6 @@ pub fn Subscriptions.put(
   if not is_renewal and @is_full() { fail :no_space_to_add_list_element }
   @by_object.get_or_insert(object, Map()).put(subscriber, subscription)
 }
-
-spec fn Subscriptions.count(self) -> Int { @by_object.entry_list().sum(entry => entry.value.size) }
 
 fn Subscriptions.is_full(self) -> Bool {
   claim result == (@count() >= max_subscriptions)
@@ -173,9 +103,9 @@ pub fn Subscriptions.serve(
   now: MonotonicTime,
 ) -> Notification? {
   claim if result is some(notification) {
-    (old self).allows(notification, now) and @only_reported(old self, [notification])
+    @follows(old self, [notification], now)
   } else {
-    @only_reported(old self, [])
+    @follows(old self, [], now)
   }
 
   spec whose = Subscriber { client: waiter.client, process_id: waiter.purpose.process_id }
@@ -211,8 +141,7 @@ pub fn Subscriptions.note_answer(edit self, client: Client, invoke_id: u8) {
 
 // Returns the notifications that are due to one object's subscribers.
 pub fn Subscriptions.notify(edit self, reading: Reading, now: MonotonicTime) -> List<Notification> {
-  claim every notification in result { (old self).allows(notification, now) }
-  claim @only_reported(old self, result) and @keeps_line(old self)
+  claim @follows(old self, result, now) and @keeps_line(old self)
   claim @has_served(old self, reading, result, now)
 
   claim every notification in result { (old self).has_value_of(notification, reading, now) }
@@ -246,20 +175,6 @@ pub fn Subscriptions.notify(edit self, reading: Reading, now: MonotonicTime) -> 
   }
 
   notifications
-}
-
-// Whether a notification has the value that's due, or repeats the one that was sent last.
-spec fn Subscriptions.has_value_of(
-  self,
-  notification: Notification,
-  reading: Reading,
-  now: MonotonicTime,
-) -> Bool {
-  before = @find(reading.object, notification.subscriber) else return false
-  value = notification.update.value
-  notification.object == reading.object
-    and (before.was_told(value)
-      or (before.is_due(reading, now) and value == F32(before.value_to_report(reading))))
 }
 
 fn waiter_for(object: ObjectId, subscriber: Subscriber) -> Waiter {

@@ -2,7 +2,7 @@
 // instance: an Analog Output for its command, and an Analog Input for its position.
 import ./apdu
 import ./config { Config, DamperConfig, Name }
-import ./cov { Subscriptions }
+import ./cov { Subscriptions, join_rounds }
 import ./damper { Damper, Percent, Priority }
 import ./frame
 import ./notification { Notification, Subscriber }
@@ -32,6 +32,11 @@ pub type Device {
   name: Name,
   dampers: Map<Instance, Installed>,
   pub subscriptions: Subscriptions,
+}
+  claim every instance, installed in @dampers { installed.config.instance == instance }
+
+pub spec fn Device.has_same_dampers(self, before: Device) -> Bool {
+  @id == before.id and identical(@dampers, before.dampers)
 }
 
 pub fn Device.new(config: Config) -> Device {
@@ -185,23 +190,72 @@ pub fn Device.subscribe(edit self, id: ObjectId, subscriber: Subscriber, subscri
   @subscriptions.put(id, subscriber, subscription)
 }
 
+// Whether everyone who was due to hear of this object is sent a notification, or waits in line.
+pub spec fn Device.has_served(
+  self,
+  before: Device,
+  object: ObjectId,
+  sent: [Notification],
+  now: MonotonicTime,
+) -> Bool {
+  reading = @reading(object, now) else return true
+  @subscriptions.has_served(before.subscriptions, reading, sent, now)
+}
+
 // Returns the notifications that are due for the two objects of a damper, if there is one.
 pub fn Device.notify(edit self, instance: Instance, now: MonotonicTime) -> List<Notification> {
+  claim @has_same_dampers(old self)
+  claim @subscriptions.follows(old @subscriptions, result, now)
+  claim every object: ObjectId {
+    if object.instance == instance { @has_served(old self, object, result, now) }
+  }
+
   installed = @dampers.get(instance) else return []
   installed.notify(edit @subscriptions, now)
 }
 
 // The updates that have been waiting for room go first.
 pub fn Device.notify_all(edit self, now: MonotonicTime) -> List<Notification> {
-  @subscriptions.drop_expired(now)
-  var notifications = List<Notification>()
-  for waiter in @subscriptions.call_line(now) {
-    reading = @reading(waiter.purpose.object, now) else continue
-    notifications.push(@subscriptions.serve(waiter, reading, now) else continue)
+  claim @has_same_dampers(old self)
+  claim @subscriptions.follows(old @subscriptions, result, now)
+  claim every object: ObjectId { @has_served(old self, object, result, now) }
+
+  var notifications = @serve_line(now)
+  for _, installed in @dampers {
+    invariant @subscriptions.follows(old @subscriptions, notifications, now)
+    invariant every key, done in @dampers {
+      _rest.has(key) or done.is_served(old @subscriptions, @subscriptions, notifications, now)
+    }
+
+    spec before = @subscriptions
+    due = installed.notify(edit @subscriptions, now)
+    proof join_rounds(old @subscriptions, notifications, before, due, @subscriptions, now)
+    notifications.append(due)
   }
 
-  for _, installed in @dampers {
-    notifications.append(installed.notify(edit @subscriptions, now))
+  notifications
+}
+
+fn Device.serve_line(edit self, now: MonotonicTime) -> List<Notification> {
+  claim @has_same_dampers(old self)
+  claim @subscriptions.follows(old @subscriptions, result, now)
+
+  var notifications = List<Notification>()
+  for waiter in @subscriptions.call_line(now) {
+    invariant @subscriptions.follows(old @subscriptions, notifications, now)
+
+    reading = @reading(waiter.purpose.object, now) else continue
+    spec before = @subscriptions
+    served = @subscriptions.serve(waiter, reading, now)
+    proof join_rounds(
+      old @subscriptions,
+      notifications,
+      before,
+      if served is some(one) { [one] } else { [] },
+      @subscriptions,
+      now,
+    )
+    notifications.push(served else continue)
   }
 
   notifications
@@ -209,10 +263,33 @@ pub fn Device.notify_all(edit self, now: MonotonicTime) -> List<Notification> {
 
 // Returns none unless the object is one of a damper's two.
 fn Device.reading(self, object: ObjectId, now: MonotonicTime) -> Reading? {
+  claim if @dampers.get(object.instance) is some(installed) and object.object_type <= 1 {
+    result is some(reading)
+      and reading.object == object
+      and reading.increment == installed.config.cov_increment
+      and reading.value
+        == if object.object_type == 1 {
+          installed.damper.command()
+        } else {
+          installed.damper.position(now)
+        }
+  }
+
   installed = try @dampers.get(object.instance)
   if object.object_type == analog_output_type { return installed.command_reading() }
   if object.object_type == analog_input_type { return installed.position_reading(now) }
   none
+}
+
+spec fn Installed.is_served(
+  self,
+  before: Subscriptions,
+  after: Subscriptions,
+  sent: [Notification],
+  now: MonotonicTime,
+) -> Bool {
+  after.has_served(before, @command_reading(), sent, now)
+    and after.has_served(before, @position_reading(now), sent, now)
 }
 
 fn Installed.notify(
@@ -220,7 +297,15 @@ fn Installed.notify(
   edit subscriptions: Subscriptions,
   now: MonotonicTime,
 ) -> List<Notification> {
-  subscriptions.notify(@command_reading(), now) + subscriptions.notify(@position_reading(now), now)
+  claim subscriptions.follows(old subscriptions, result, now)
+    and subscriptions.keeps_line(old subscriptions)
+  claim @is_served(old subscriptions, subscriptions, result, now)
+
+  of_command = subscriptions.notify(@command_reading(), now)
+  spec between = subscriptions
+  of_position = subscriptions.notify(@position_reading(now), now)
+  proof join_rounds(old subscriptions, of_command, between, of_position, subscriptions, now)
+  of_command + of_position
 }
 
 fn Installed.command_reading(self) -> Reading {

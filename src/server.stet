@@ -30,6 +30,7 @@ pub fn Server.is_idle(self) -> Bool { @replies.is_idle() and @device.subscriptio
 
 // Does the work that depends on the time.
 pub fn Server.tick(edit self, now: MonotonicTime) -> List<Datagram> {
+  @device.subscriptions.drop_expired(now)
   notifications = @device.notify_all(now)
   framed(encoded(notifications, @device.id) + @replies.tick(now))
 }
