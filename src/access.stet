@@ -2,7 +2,7 @@
 // parameters, and those that read return the results for its acknowledgment.
 import ./apdu
 import ./damper { Priority }
-import ./device { Device, Reference }
+import ./device { Device, Reference, decode_command }
 import ./refusals { Abort, Reject }
 import ./standard { Property, PropertyGroup }
 import ./tags { ObjectId, Reader }
@@ -85,6 +85,39 @@ fn read_result(device: Device, reference: Reference, now: MonotonicTime) -> List
 // Returns the object that was written.
 pub fn write_property(edit device: Device, parameters: [u8], now: MonotonicTime) -> ObjectId {
   claim if fails { identical(device, old device) }
+  claim identical(device.subscriptions, old device.subscriptions)
+  claim has_obeyed(device, old device, parameters, now)
+  claim if succeeds {
+    result == parse_write(old device, parameters).reference.object
+  }
+
+  write = parse_write(device, parameters)
+  device.write(write.reference, write.value, write.priority, now)
+  write.reference.object
+}
+
+// A valid write has been carried out, and any other has left the dampers alone.
+pub spec fn has_obeyed(
+  after: Device,
+  before: Device,
+  parameters: [u8],
+  now: MonotonicTime,
+) -> Bool {
+  if parse_write(before, parameters) returns write
+      and before.accepts(write.reference, write.value) {
+    decode_command(write.value) returns value
+      and after.has_written(before, write.reference.object.instance, write.priority, value, now)
+  } else {
+    after.has_same_dampers(before)
+  }
+}
+
+pub data WriteRequest { reference: Reference, value: [u8], priority: Priority }
+
+pub fn parse_write(device: Device, parameters: [u8]) -> WriteRequest {
+  from parameters
+  claim never panics
+  claim terminates
 
   var reader = Reader(parameters)
   reference = read_reference(edit reader, device)
@@ -93,8 +126,7 @@ pub fn write_property(edit device: Device, parameters: [u8], now: MonotonicTime)
     else fail Reject.parameter_out_of_range
   reader.finish()
 
-  device.write(reference, value, priority, now)
-  reference.object
+  WriteRequest { reference, value, priority }
 }
 
 fn read_reference(edit reader: Reader, device: Device) -> Reference {

@@ -142,6 +142,39 @@ fn Device.contents(self, id: ObjectId, property_id: u32, now: MonotonicTime) -> 
   }
 }
 
+// A write is for the Present_Value of a damper's Analog Output, with a null or a percentage.
+pub spec fn Device.accepts(self, reference: Reference, encoded: [u8]) -> Bool {
+  reference.object.object_type == 1
+    and @dampers.has(reference.object.instance)
+    and reference.property == 85
+    and reference.index is none
+    and decode_command(encoded) succeeds
+}
+
+// One slot of one damper has this value. Nothing else has changed, and the flap hasn't jumped.
+pub spec fn Device.has_written(
+  self,
+  before: Device,
+  instance: Instance,
+  priority: Priority,
+  value: Percent?,
+  now: MonotonicTime,
+) -> Bool {
+  earlier = before.dampers.get(instance) else return false
+  later = @dampers.get(instance) else return false
+  @id == before.id
+    and later.damper.slots[priority - 1] == value
+    and (every index in 0..16 {
+      index == priority - 1 or later.damper.slots[index] == earlier.damper.slots[index]
+    })
+    and later.damper.relinquish_default == earlier.damper.relinquish_default
+    and later.damper.position(now) == earlier.damper.position(now)
+    and identical(later.config, earlier.config)
+    and every other: Instance {
+      other == instance or identical(@dampers.get(other), before.dampers.get(other))
+    }
+}
+
 // Commands a damper, or releases a slot. No other property can be written.
 pub fn Device.write(
   edit self,
@@ -151,17 +184,10 @@ pub fn Device.write(
   now: MonotonicTime,
 ) fails ServiceError {
   claim if fails { identical(self, old self) }
-  claim every other: Instance {
-    other == reference.object.instance or identical(@dampers.get(other), (old @dampers).get(other))
-  }
-
+  claim identical(@subscriptions, old @subscriptions)
+  claim succeeds == (old self).accepts(reference, encoded)
   claim if succeeds {
-    @dampers.get(reference.object.instance) is some(after)
-      and (old @dampers).get(reference.object.instance) is some(before)
-      and after.damper.slots[priority - 1] == decode_command(encoded)
-      and every index in 0..16 {
-        index == priority - 1 or after.damper.slots[index] == before.damper.slots[index]
-      }
+    @has_written(old self, reference.object.instance, priority, decode_command(encoded), now)
   }
 
   is_command = reference.object.object_type == analog_output_type
@@ -177,7 +203,7 @@ pub fn Device.write(
 }
 
 // Returns none for a null, which releases a slot.
-fn decode_command(encoded: [u8]) -> Percent? fails ServiceError {
+pub fn decode_command(encoded: [u8]) -> Percent? fails ServiceError {
   if tags.is_null(encoded) { return none }
   number = tags.real_from(encoded) else fail :invalid_data_type
   percent = Percent.of(number) else fail :value_out_of_range
@@ -186,6 +212,8 @@ fn decode_command(encoded: [u8]) -> Percent? fails ServiceError {
 
 pub fn Device.subscribe(edit self, id: ObjectId, subscriber: Subscriber, subscription: Subscription)
     fails ServiceError {
+  claim @has_same_dampers(old self)
+
   if @find(id) is :device { fail :optional_functionality_not_supported }
   @subscriptions.put(id, subscriber, subscription)
 }

@@ -21,6 +21,11 @@ pub type Pending {
   // Every later segment is held to the size in the request too.
   claim @transfer.max_size == @limits.max_size
 
+  // So ignoring a repeat never ignores a command or a subscription.
+  claim is_read(@service)
+
+pub spec fn is_read(service: u8) -> Bool { service == 12 or service == 14 }
+
 pub type Replies { pub readonly pending: Map<Transaction, Pending> = Map() }
   claim every transaction, each in @pending {
     transaction.client == each.caller.client and transaction.invoke_id == each.transfer.invoke_id
@@ -73,6 +78,8 @@ pub fn Replies.send(
   take results: List<u8>,
   now: MonotonicTime,
 ) -> Apdu fails Abort {
+  proved require is_read(request.service)
+
   claim if succeeds { result.size <= request.limits.max_size }
   claim @is_same_except(old self, caller.client, request.invoke_id)
   claim if fails { identical(self, old self) }

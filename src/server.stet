@@ -1,5 +1,7 @@
 // All of the server's state. It's given each datagram and the time, and returns the datagrams to
 // send. It does no input or output itself.
+part server_rules
+
 import net
 import ./access
 import ./apdu { Message, Request }
@@ -9,7 +11,7 @@ import ./discovery
 import ./frame { Apdu, Caller, Client, Outgoing }
 import ./notification { Notification }
 import ./refusals { Abort, Reject, ServiceError }
-import ./replies { Replies }
+import ./replies { Replies, is_read }
 import ./standard { ConfirmedService, UnconfirmedService }
 import ./subscribe { subscribe_cov }
 import ./tags { ObjectId }
@@ -30,6 +32,8 @@ pub fn Server.is_idle(self) -> Bool { @replies.is_idle() and @device.subscriptio
 
 // Does the work that depends on the time.
 pub fn Server.tick(edit self, now: MonotonicTime) -> List<Datagram> {
+  claim @device.has_same_dampers(old @device)
+
   @device.subscriptions.drop_expired(now)
   notifications = @device.notify_all(now)
   framed(encoded(notifications, @device.id) + @replies.tick(now))
@@ -41,6 +45,13 @@ pub fn Server.receive(
   bytes: [u8],
   now: MonotonicTime,
 ) -> List<Datagram> {
+  // Only a write changes a damper, and a valid one always does.
+  claim if message_in(sender, bytes) is some((_, :request(request))) {
+    @has_obeyed(old self, request, now)
+  } else {
+    @device.has_same_dampers(old @device)
+  }
+
   match frame.parse(sender, bytes) {
     :message(caller, message) => framed(@handle(caller, apdu.parse(message) else return [], now))
     :refused(reply) => [Datagram { peer: sender, bytes: reply }]
@@ -65,6 +76,12 @@ fn Server.handle(
   message: Message,
   now: MonotonicTime,
 ) -> List<Outgoing> {
+  claim if message is :request(request) {
+    @has_obeyed(old self, request, now)
+  } else {
+    @device.has_same_dampers(old @device)
+  }
+
   match message {
     :request(request) => {
       if @replies.is_answering(caller.client, request) { return [] }
@@ -110,6 +127,7 @@ fn Server.answer(
 ) -> List<Outgoing> {
   claim result.size >= 1 and result[0].client == caller.client
   claim result[0].apdu.size <= request.limits.max_size
+  claim @has_obeyed(old self, request, now)
 
   {
     match @execute(caller.client, request, now) {
@@ -134,6 +152,9 @@ fn Server.answer(
 type Outcome = results(List<u8>) | changed(ObjectId)
 
 fn Server.execute(edit self, client: Client, request: Request, now: MonotonicTime) -> Outcome {
+  claim @has_obeyed(old self, request, now)
+  claim if succeeds and result is :results(_) { is_read(request.service) }
+
   service = ConfirmedService.all.first_where(service => service.choice == request.service)
     else fail Reject.unrecognized_service
   parameters = request.parameters
