@@ -290,7 +290,7 @@ fn Device.serve_line(edit self, now: MonotonicTime) -> List<Notification> {
 }
 
 // Returns none unless the object is one of a damper's two.
-fn Device.reading(self, object: ObjectId, now: MonotonicTime) -> Reading? {
+pub fn Device.reading(self, object: ObjectId, now: MonotonicTime) -> Reading? {
   claim if @dampers.get(object.instance) is some(installed) and object.object_type <= 1 {
     result is some(reading)
       and reading.object == object

@@ -32,8 +32,10 @@ pub data Station { network: u16, mac: Mac }
 // If there's a `station`, then `peer` is the router that it's behind.
 pub data Client { peer: net.Peer, endpoint: addr.Endpoint, station: Station? = none }
 
-// Who sent a message, and at which of the four network priorities.
-pub data Caller { client: Client, priority: u8 }
+pub type NetworkPriority = u8 where it <= 3
+
+// Who sent a message, and at what priority.
+pub data Caller { client: Client, priority: NetworkPriority }
 
 // The client's BACnet address. On this network, which is number 0, that's its IP address and port.
 pub fn Client.address(self) -> Station {
@@ -55,6 +57,9 @@ table refusal_code(function: u8) -> u16? {
 }
 
 pub fn parse(sender: net.Peer, datagram: [u8]) -> Incoming {
+  claim if result is :message(caller, _) { caller.client.peer == sender }
+  claim if result is :refused(reply) { apdu_in(reply).is_empty() }
+
   if datagram.size < 4 or datagram[0] != bacnet_ip { return :ignored }
   if datagram.be16(2) != u16.of(datagram.size) { return :ignored }
 
@@ -100,14 +105,25 @@ fn read_station(edit input: Cursor) -> Station {
 
 pub type Apdu = List<u8> where it.size <= max_apdu_size
 
-pub data Outgoing { client: Client, priority: u8 = 0, apdu: Apdu }
+pub data Outgoing { client: Client, priority: NetworkPriority = 0, apdu: Apdu }
 
 // A reply has the network priority of its request.
 pub fn Caller.reply(self, take apdu: Apdu) -> Outgoing {
   Outgoing { client: @client, priority: @priority, apdu }
 }
 
+// What a client finds behind the headers of a datagram from this device.
+pub spec fn apdu_in(datagram: [u8]) -> [u8] {
+  if datagram.size < 6 or datagram[1] != 0x0a { return [] }
+  is_routed = (datagram[5] & 0x20) != 0
+  if not is_routed { return datagram[6..] }
+  if datagram.size < 9 or datagram.size < 10 + datagram[8] { return [] }
+  datagram[10 + datagram[8]..]
+}
+
 pub fn Outgoing.datagram(self, expects_reply: Bool) -> List<u8> {
+  claim apdu_in(result) == @apdu
+
   control = if expects_reply { @priority | expects_reply_flag } else { @priority }
   var bytes: List<u8> = [protocol_version]
   if @client.station is some(station) {

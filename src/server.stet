@@ -6,10 +6,11 @@ import net
 import ./access
 import ./apdu { Message, Request }
 import ./config { Config }
+import ./cov { tells }
 import ./device { Device }
 import ./discovery
 import ./frame { Apdu, Caller, Client, Outgoing }
-import ./notification { Notification }
+import ./notification { Notification, Subscriber }
 import ./refusals { Abort, Reject, ServiceError }
 import ./replies { Replies, is_read }
 import ./standard { ConfirmedService, UnconfirmedService }
@@ -28,15 +29,70 @@ pub fn Server.new(config: Config) -> Server {
 }
 
 // Whether there's nothing to send until a datagram arrives.
-pub fn Server.is_idle(self) -> Bool { @replies.is_idle() and @device.subscriptions.is_idle() }
+pub fn Server.is_idle(self) -> Bool {
+  claim if result {
+    @replies.pending.is_empty() and every object: ObjectId {
+      every subscriber: Subscriber { @device.subscriptions.find(object, subscriber) is none }
+    }
+  }
+
+  @replies.is_idle() and @device.subscriptions.is_idle()
+}
 
 // Does the work that depends on the time.
 pub fn Server.tick(edit self, now: MonotonicTime) -> List<Datagram> {
   claim @device.has_same_dampers(old @device)
 
+  // So main misses nothing by sleeping.
+  claim if (old self).is_idle() { result.is_empty() }
+
+  // Nothing goes out but to a live subscription, or for a reply that's under way.
+  claim every datagram in result {
+    any message: Outgoing {
+      datagram.carries(message)
+        and ((old self).may_notify(message, now) or (old self).may_resend(message))
+    }
+  }
+
+  // Every update that's due goes out, or waits in line.
+  claim every object: ObjectId {
+    every subscriber: Subscriber {
+      if (old self).is_due(object, subscriber, now) { @has_told(object, subscriber, result) }
+    }
+  }
+
+  // A subscription lasts, on the same terms, until it expires. None begins.
+  claim every object: ObjectId {
+    every subscriber: Subscriber {
+      if (old @device).subscriptions.find(object, subscriber) is some(before)
+          and before.is_live(now) {
+        @device.subscriptions.find(object, subscriber) is some(after)
+          and after.has_same_terms(before)
+      } else {
+        @device.subscriptions.find(object, subscriber) is none
+      }
+    }
+  }
+
+  // A segmented reply is left alone until its time, and then it's resent or aborted.
+  claim any messages: List<Outgoing> {
+    (every message in messages { sends(result, message) })
+      and every transaction, before in (old @replies).pending {
+        before.is_timed(@replies.pending.get(transaction), messages, now)
+      }
+  }
+
   @device.subscriptions.drop_expired(now)
   notifications = @device.notify_all(now)
-  framed(encoded(notifications, @device.id) + @replies.tick(now))
+  notices = encoded(notifications, @device.id)
+  resent = @replies.tick(now)
+  prove every message in notices { (old self).may_notify(message, now) }
+  prove every message in resent { (old self).may_resend(message) }
+  spec parts = resent
+  datagrams = framed(notices + resent)
+  prove every message in parts { sends(datagrams, message) }
+  prove every notification in notifications { sends(datagrams, notification.outgoing(@device.id)) }
+  datagrams
 }
 
 pub fn Server.receive(
@@ -60,10 +116,18 @@ pub fn Server.receive(
 }
 
 fn encoded(notifications: [Notification], device: ObjectId) -> List<Outgoing> {
+  claim result.size == notifications.size
+  claim every index, notification in notifications {
+    result[index] == notification.outgoing(device)
+  }
+
   notifications.map(notification => notification.outgoing(device))
 }
 
 fn framed(messages: [Outgoing]) -> List<Datagram> {
+  claim result.size == messages.size
+  claim every index, message in messages { result[index].carries(message) }
+
   messages.map(message => {
     bytes = message.datagram(expects_reply: apdu.expects_reply(message.apdu))
     Datagram { peer: message.client.peer, bytes }
