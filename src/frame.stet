@@ -121,8 +121,19 @@ pub spec fn apdu_in(datagram: [u8]) -> [u8] {
   datagram[10 + datagram[8]..]
 }
 
+// Whether a datagram asks a router to pass it on to just this station, or else has no such request.
+pub spec fn is_routed_to(datagram: [u8], station: Station?) -> Bool {
+  is_routed = datagram.size >= 6 and (datagram[5] & 0x20) != 0
+  to = station else return not is_routed
+  is_routed
+    and datagram.size >= 9 + to.mac.size
+    and big_endian(datagram[6..8]) == to.network
+    and datagram[8] == to.mac.size
+    and datagram[9..9 + to.mac.size] == to.mac
+}
+
 pub fn Outgoing.datagram(self, expects_reply: Bool) -> List<u8> {
-  claim apdu_in(result) == @apdu
+  claim apdu_in(result) == @apdu and is_routed_to(result, @client.station)
 
   control = if expects_reply { @priority | expects_reply_flag } else { @priority }
   var bytes: List<u8> = [protocol_version]

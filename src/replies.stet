@@ -80,7 +80,7 @@ pub fn Replies.send(
 ) -> Apdu fails Abort {
   proved require is_read(request.service)
 
-  claim if succeeds { result.size <= request.limits.max_size }
+  claim if succeeds { result.size <= request.limits.max_size and result[0] >= 0x30 }
   claim @is_same_except(old self, caller.client, request.invoke_id)
   claim if fails { identical(self, old self) }
 
@@ -141,33 +141,41 @@ pub fn Replies.forget(edit self, client: Client, invoke_id: u8) {
   @pending.swap_remove(Transaction { client, invoke_id })
 }
 
+// An acknowledgment of a segment in flight moves the same reply on, completes it or has it aborted.
+pub spec fn Replies.has_heeded(
+  self,
+  earlier: Replies,
+  client: Client,
+  ack: apdu.SegmentAck,
+  sent: [Outgoing],
+) -> Bool {
+  transaction = Transaction { client, invoke_id: ack.invoke_id }
+  if earlier.pending.get(transaction) is some(before) and before.transfer.awaits(ack.sequence) {
+    (every message in sent { before.accounts_for(message) })
+      and if @pending.get(transaction) is some(after) {
+        after.is_same_reply(before)
+          and after.transfer.acknowledged > before.transfer.acknowledged
+          and sent.size >= 1
+          and after.is_resumed_by(sent[0])
+      } else {
+        ack.sequence == (before.transfer.count() - 1) % 256
+          or (not (1 <= ack.window_size <= 127)
+            and sent.size == 1
+            and before.is_aborted_by(sent[0]))
+      }
+  } else {
+    sent.is_empty() and identical(@pending.get(transaction), earlier.pending.get(transaction))
+  }
+}
+
 pub fn Replies.acknowledge(
   edit self,
   client: Client,
   ack: apdu.SegmentAck,
   now: MonotonicTime,
 ) -> List<Outgoing> {
-  spec transaction = Transaction { client, invoke_id: ack.invoke_id }
   claim @is_same_except(old self, client, ack.invoke_id)
-
-  // One for a segment in flight moves the same reply on, completes it or has it aborted.
-  claim if (old @pending).get(transaction) is some(before)
-      and before.transfer.awaits(ack.sequence) {
-    (every message in result { before.accounts_for(message) })
-      and if @pending.get(transaction) is some(after) {
-        after.is_same_reply(before)
-          and after.transfer.acknowledged > before.transfer.acknowledged
-          and result.size >= 1
-          and after.is_resumed_by(result[0])
-      } else {
-        ack.sequence == (before.transfer.count() - 1) % 256
-          or (not (1 <= ack.window_size <= 127)
-            and result.size == 1
-            and before.is_aborted_by(result[0]))
-      }
-  } else {
-    result.is_empty() and identical(@pending.get(transaction), (old @pending).get(transaction))
-  }
+  claim @has_heeded(old self, client, ack, result)
 
   edit pending = @pending.get(Transaction { client, invoke_id: ack.invoke_id }) else return []
   step = pending.acknowledge(ack, now)

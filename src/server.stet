@@ -108,6 +108,35 @@ pub fn Server.receive(
     @device.has_same_dampers(old @device)
   }
 
+  // A notification is for a live subscription, and anything else goes back to the sender.
+  claim every datagram in result {
+    (datagram.peer == sender and not is_notification(frame.apdu_in(datagram.bytes)))
+      or any message: Outgoing { datagram.carries(message) and @may_notify(message, now) }
+  }
+
+  // A request is answered within its limit, unless it repeats one whose segments are going out.
+  claim if message_in(sender, bytes) is some((caller, :request(request))) {
+    if (old @replies).is_answering(caller.client, request) {
+      result.is_empty() and identical(self, old self)
+    } else {
+      result.size >= 1 and result[0].peer == sender and every datagram in result {
+        frame.apdu_in(datagram.bytes).size <= request.limits.max_size
+      }
+    }
+  }
+
+  claim if message_in(sender, bytes) is some((caller, :segment_ack(ack))) {
+    any messages: List<Outgoing> {
+      carry(result, messages) and @replies.has_heeded(old @replies, caller.client, ack, messages)
+    }
+  }
+
+  claim if message_in(sender, bytes) is some((caller, message)) {
+    @keeps_other_replies(old self, caller.client, message)
+  } else {
+    identical(self, old self)
+  }
+
   match frame.parse(sender, bytes) {
     :message(caller, message) => framed(@handle(caller, apdu.parse(message) else return [], now))
     :refused(reply) => [Datagram { peer: sender, bytes: reply }]
@@ -125,8 +154,7 @@ fn encoded(notifications: [Notification], device: ObjectId) -> List<Outgoing> {
 }
 
 fn framed(messages: [Outgoing]) -> List<Datagram> {
-  claim result.size == messages.size
-  claim every index, message in messages { result[index].carries(message) }
+  claim carry(result, messages)
 
   messages.map(message => {
     bytes = message.datagram(expects_reply: apdu.expects_reply(message.apdu))
@@ -144,6 +172,20 @@ fn Server.handle(
     @has_obeyed(old self, request, now)
   } else {
     @device.has_same_dampers(old @device)
+  }
+
+  claim every sent in result { @may_answer(caller.client, sent, now) }
+  claim @keeps_other_replies(old self, caller.client, message)
+  claim if message is :request(request) {
+    if (old @replies).is_answering(caller.client, request) {
+      result.is_empty() and identical(self, old self)
+    } else {
+      is_answer(result, caller.client, request)
+    }
+  }
+
+  claim if message is :segment_ack(ack) {
+    @replies.has_heeded(old @replies, caller.client, ack, result)
   }
 
   match message {
@@ -176,6 +218,8 @@ fn Server.handle(
 }
 
 fn Server.answer_unconfirmed(self, choice: u8, parameters: [u8]) -> Apdu? {
+  claim if succeeds and result is some(reply) { not is_notification(reply) }
+
   match try UnconfirmedService.all.first_where(service => service.choice == choice) {
     :who_has => discovery.who_has(@device, parameters)
     :who_is => discovery.who_is(@device, parameters)
@@ -189,8 +233,9 @@ fn Server.answer(
   request: Request,
   now: MonotonicTime,
 ) -> List<Outgoing> {
-  claim result.size >= 1 and result[0].client == caller.client
-  claim result[0].apdu.size <= request.limits.max_size
+  claim is_answer(result, caller.client, request)
+  claim every sent in result { @may_answer(caller.client, sent, now) }
+  claim @replies.is_same_except(old @replies, caller.client, request.invoke_id)
   claim @has_obeyed(old self, request, now)
 
   {
@@ -217,6 +262,7 @@ type Outcome = results(List<u8>) | changed(ObjectId)
 
 fn Server.execute(edit self, client: Client, request: Request, now: MonotonicTime) -> Outcome {
   claim @has_obeyed(old self, request, now)
+  claim identical(@replies, old @replies)
   claim if succeeds and result is :results(_) { is_read(request.service) }
 
   service = ConfirmedService.all.first_where(service => service.choice == request.service)

@@ -18,7 +18,14 @@ spec fn Server.has_obeyed(self, before: Server, request: Request, now: Monotonic
 }
 
 spec fn Datagram.carries(self, message: Outgoing) -> Bool {
-  @peer == message.client.peer and frame.apdu_in(@bytes) == message.apdu
+  @peer == message.client.peer
+    and frame.is_routed_to(@bytes, message.client.station)
+    and frame.apdu_in(@bytes) == message.apdu
+}
+
+spec fn carry(datagrams: [Datagram], messages: [Outgoing]) -> Bool {
+  datagrams.size == messages.size
+    and every index, message in messages { datagrams[index].carries(message) }
 }
 
 spec fn sends(datagrams: [Datagram], message: Outgoing) -> Bool {
@@ -53,4 +60,33 @@ spec fn Server.is_due(self, object: ObjectId, subscriber: Subscriber, now: Monot
   @device.reading(object, now) is some(reading)
     and @device.subscriptions.find(object, subscriber) is some(subscription)
     and subscription.is_due(reading, now)
+}
+
+spec fn is_notification(contents: [u8]) -> Bool {
+  contents.size >= 2 and (contents[0] < 0x10 or (contents[0] == 0x10 and contents[1] == 2))
+}
+
+spec fn Server.may_answer(self, client: Client, message: Outgoing, now: MonotonicTime) -> Bool {
+  (message.client == client and not is_notification(message.apdu)) or @may_notify(message, now)
+}
+
+spec fn is_answer(sent: [Outgoing], client: Client, request: Request) -> Bool {
+  sent.size >= 1
+    and sent[0].client == client
+    and every message in sent { message.apdu.size <= request.limits.max_size }
+}
+
+// The invoke id of the one segmented reply that a message may start, move on or end.
+spec fn transaction_of(message: Message) -> u8? {
+  match message {
+    :request(request) => request.invoke_id
+    :segment_ack(ack) => ack.invoke_id
+    :unacceptable_request(invoke_id, _) | :request_aborted(invoke_id) => invoke_id
+    :unconfirmed_request(_, _) | :answer(_) => none
+  }
+}
+
+spec fn Server.keeps_other_replies(self, before: Server, client: Client, message: Message) -> Bool {
+  invoke_id = transaction_of(message) else return identical(@replies, before.replies)
+  @replies.is_same_except(before.replies, client, invoke_id)
 }
