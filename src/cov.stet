@@ -6,7 +6,7 @@ import ./invoke_ids { InvokeIds, Purpose, Waiter }
 import ./notification { Notification, Subscriber }
 import ./refusals { ServiceError }
 import ./standard { Property }
-import ./subscription { Reading, Subscription, Update, answer_limit }
+import ./subscription { Reading, Subscription, Terms, Update, answer_limit }
 import ./tags { ObjectId }
 
 pub const max_subscriptions = 20_000

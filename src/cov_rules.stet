@@ -5,6 +5,18 @@ pub spec fn Subscriptions.find(self, object: ObjectId, subscriber: Subscriber) -
   (try @by_object.get(object)).get(subscriber)
 }
 
+pub spec fn Subscriptions.terms(self, object: ObjectId, subscriber: Subscriber) -> Terms? {
+  (try @find(object, subscriber)).terms()
+}
+
+pub spec fn Subscriptions.keeps_terms(self, before: Subscriptions) -> Bool {
+  every object: ObjectId {
+    every subscriber: Subscriber {
+      @terms(object, subscriber) == before.terms(object, subscriber)
+    }
+  }
+}
+
 pub spec fn Subscriptions.count(self) -> Int {
   @by_object.entry_list().sum(entry => entry.value.size)
 }

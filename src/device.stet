@@ -34,6 +34,7 @@ pub type Device {
   pub subscriptions: Subscriptions,
 }
   claim every instance, installed in @dampers { installed.config.instance == instance }
+  claim @id.object_type == device_type
 
 pub spec fn Device.has_same_dampers(self, before: Device) -> Bool {
   @id == before.id and identical(@dampers, before.dampers)
@@ -210,9 +211,18 @@ pub fn decode_command(encoded: [u8]) -> Percent? fails ServiceError {
   percent
 }
 
+// Whether the object is one of a damper's two, and the subscription is a renewal or has room.
+pub spec fn Device.admits(self, id: ObjectId, subscriber: Subscriber) -> Bool {
+  id.object_type <= 1
+    and @dampers.has(id.instance)
+    and (@subscriptions.find(id, subscriber) is not none or @subscriptions.count() < 20_000)
+}
+
 pub fn Device.subscribe(edit self, id: ObjectId, subscriber: Subscriber, subscription: Subscription)
     fails ServiceError {
   claim @has_same_dampers(old self)
+  claim succeeds == (old self).admits(id, subscriber)
+  claim if fails { identical(self, old self) }
 
   if @find(id) is :device { fail :optional_functionality_not_supported }
   @subscriptions.put(id, subscriber, subscription)

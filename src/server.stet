@@ -14,7 +14,7 @@ import ./notification { Notification, Subscriber }
 import ./refusals { Abort, Reject, ServiceError }
 import ./replies { Replies, is_read }
 import ./standard { ConfirmedService, UnconfirmedService }
-import ./subscribe { subscribe_cov }
+import ./subscribe { has_subscribed, parse_subscribe, subscribe_cov }
 import ./tags { ObjectId }
 
 // How often `tick` should be called, unless the server is idle.
@@ -55,9 +55,11 @@ pub fn Server.tick(edit self, now: MonotonicTime) -> List<Datagram> {
   }
 
   // Every update that's due goes out, or waits in line.
-  claim every object: ObjectId {
-    every subscriber: Subscriber {
-      if (old self).is_due(object, subscriber, now) { @has_told(object, subscriber, result) }
+  claim any messages: List<Outgoing> {
+    carry(result, messages) and every object: ObjectId {
+      every subscriber: Subscriber {
+        if (old self).is_due(object, subscriber, now) { @has_told(object, subscriber, messages) }
+      }
     }
   }
 
@@ -91,7 +93,6 @@ pub fn Server.tick(edit self, now: MonotonicTime) -> List<Datagram> {
   spec parts = resent
   datagrams = framed(notices + resent)
   prove every message in parts { sends(datagrams, message) }
-  prove every notification in notifications { sends(datagrams, notification.outgoing(@device.id)) }
   datagrams
 }
 
@@ -106,6 +107,16 @@ pub fn Server.receive(
     @has_obeyed(old self, request, now)
   } else {
     @device.has_same_dampers(old @device)
+  }
+
+  // A subscription begins, ends or changes its terms only as its own client asks. A new subscriber
+  // is told the value at once, and so is one that's due to hear of a new command.
+  claim if message_in(sender, bytes) is some((caller, :request(request))) {
+    @has_subscribed(old self, caller.client, request, now) and any messages: List<Outgoing> {
+      carry(result, messages) and @has_told_at_once(old self, caller.client, request, messages, now)
+    }
+  } else {
+    @device.subscriptions.keeps_terms((old @device).subscriptions)
   }
 
   // A notification is for a live subscription, and anything else goes back to the sender.
@@ -174,6 +185,13 @@ fn Server.handle(
     @device.has_same_dampers(old @device)
   }
 
+  claim if message is :request(request) {
+    @has_subscribed(old self, caller.client, request, now)
+      and @has_told_at_once(old self, caller.client, request, result, now)
+  } else {
+    @device.subscriptions.keeps_terms((old @device).subscriptions)
+  }
+
   claim every sent in result { @may_answer(caller.client, sent, now) }
   claim @keeps_other_replies(old self, caller.client, message)
   claim if message is :request(request) {
@@ -234,6 +252,8 @@ fn Server.answer(
   now: MonotonicTime,
 ) -> List<Outgoing> {
   claim is_answer(result, caller.client, request)
+  claim @has_subscribed(old self, caller.client, request, now)
+  claim @has_told_at_once(old self, caller.client, request, result, now)
   claim every sent in result { @may_answer(caller.client, sent, now) }
   claim @replies.is_same_except(old @replies, caller.client, request.invoke_id)
   claim @has_obeyed(old self, request, now)
@@ -262,6 +282,18 @@ type Outcome = results(List<u8>) | changed(ObjectId)
 
 fn Server.execute(edit self, client: Client, request: Request, now: MonotonicTime) -> Outcome {
   claim @has_obeyed(old self, request, now)
+  claim @has_subscribed(old self, client, request, now)
+  claim every object: ObjectId {
+    every subscriber: Subscriber {
+      if @must_tell(old self, client, request, object, subscriber, now) {
+        succeeds
+          and result is :changed(changed)
+          and changed == object
+          and @is_due(object, subscriber, now)
+      }
+    }
+  }
+
   claim identical(@replies, old @replies)
   claim if succeeds and result is :results(_) { is_read(request.service) }
 

@@ -17,6 +17,50 @@ spec fn Server.has_obeyed(self, before: Server, request: Request, now: Monotonic
   }
 }
 
+spec fn Server.has_subscribed(
+  self,
+  before: Server,
+  client: Client,
+  request: Request,
+  now: MonotonicTime,
+) -> Bool {
+  is_subscribe_cov = request.service == 5
+  if is_subscribe_cov {
+    has_subscribed(@device, before.device, client, request.parameters, now)
+  } else {
+    @device.subscriptions.keeps_terms(before.device.subscriptions)
+  }
+}
+
+// Whether a request means that this subscriber has to be told of this object at once. Either it has
+// just subscribed, or a write has given it news. `self` is the state afterward.
+spec fn Server.must_tell(
+  self,
+  before: Server,
+  client: Client,
+  request: Request,
+  object: ObjectId,
+  subscriber: Subscriber,
+  now: MonotonicTime,
+) -> Bool {
+  if request.service == 5 {
+    parse_subscribe(before.device, client, request.parameters) returns asked
+      and asked.object == object
+      and asked.subscriber == subscriber
+      and asked.wish is :subscribe(_, _)
+      and before.device.admits(object, subscriber)
+      and now < MonotonicTime.distant_future()
+  } else {
+    request.service == 15
+      and access.parse_write(before.device, request.parameters) returns write
+      and before.device.accepts(write.reference, write.value)
+      and write.reference.object == object
+      and @device.reading(object, now) is some(reading)
+      and before.device.subscriptions.find(object, subscriber) is some(subscription)
+      and subscription.is_due(reading, now)
+  }
+}
+
 spec fn Datagram.carries(self, message: Outgoing) -> Bool {
   @peer == message.client.peer
     and frame.is_routed_to(@bytes, message.client.station)
@@ -45,15 +89,32 @@ spec fn Server.may_resend(self, message: Outgoing) -> Bool {
 }
 
 // Whether the subscriber is sent a notification of that object, or is in line for a confirmed one.
-spec fn Server.has_told(self, object: ObjectId, subscriber: Subscriber, sent: [Datagram]) -> Bool {
+spec fn Server.has_told(self, object: ObjectId, subscriber: Subscriber, sent: [Outgoing]) -> Bool {
   (any notification: Notification {
     notification.object == object
       and notification.subscriber == subscriber
-      and sends(sent, notification.outgoing(@device.id))
+      and any message in sent { message == notification.outgoing(@device.id) }
   })
     or (@device.subscriptions.find(object, subscriber) is some(subscription)
       and subscription.is_confirmed
       and @device.subscriptions.is_waiting(object, subscriber))
+}
+
+spec fn Server.has_told_at_once(
+  self,
+  before: Server,
+  client: Client,
+  request: Request,
+  sent: [Outgoing],
+  now: MonotonicTime,
+) -> Bool {
+  every object: ObjectId {
+    every subscriber: Subscriber {
+      if @must_tell(before, client, request, object, subscriber, now) {
+        @has_told(object, subscriber, sent)
+      }
+    }
+  }
 }
 
 spec fn Server.is_due(self, object: ObjectId, subscriber: Subscriber, now: MonotonicTime) -> Bool {

@@ -38,8 +38,14 @@ pub spec fn Subscription.was_told(self, value: F32) -> Bool {
   @reported is some(last) and value == F32(last)
 }
 
+pub spec data Terms { is_confirmed: Bool, expires_at: MonotonicTime? }
+
+pub spec fn Subscription.terms(self) -> Terms {
+  Terms { is_confirmed: @is_confirmed, expires_at: @expires_at }
+}
+
 pub spec fn Subscription.has_same_terms(self, other: Subscription) -> Bool {
-  @is_confirmed == other.is_confirmed and @expires_at == other.expires_at
+  @terms() == other.terms()
 }
 
 // A lifetime of 0 means that it never expires.
