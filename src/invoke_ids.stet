@@ -78,12 +78,30 @@ pub fn InvokeIds.reserve(edit self, waiter: Waiter, until: MonotonicTime) -> u8?
   }
 
   edit reserved = @by_client.get_or_insert(waiter.client, Map())
-  while reserved.has(@next) { @next +%= 1 }
+  spec free = free_id(reserved)
+  while reserved.has(@next) {
+    decreases (Int(free) - @next).floor_mod(256)
+
+    @next +%= 1
+  }
 
   id = @next
   @next +%= 1
   reserved[id] = Reservation { purpose: waiter.purpose, until }
   id
+}
+
+// The search for an id ends, because fewer than 256 reservations can't use them all.
+spec fn free_id(reserved: Map<u8, Reservation>) -> u8 {
+  claim if reserved.size < 256 { not reserved.has(result) }
+
+  ids = range_list(0, 256)
+  index = ids.find_where(id => not reserved.has(u8.wrap(id))) else {
+    proof pigeonhole(ids, id => u8.wrap(id), reserved.keys())
+    return 0
+  }
+
+  u8.wrap(ids[index])
 }
 
 pub fn InvokeIds.join_line(edit self, waiter: Waiter) {

@@ -41,6 +41,7 @@ pub fn Server.is_idle(self) -> Bool {
 
 // Does the work that depends on the time.
 pub fn Server.tick(edit self, now: MonotonicTime) -> List<Datagram> {
+  claim terminates
   claim @device.has_same_dampers(old @device)
 
   // So main misses nothing by sleeping.
@@ -102,6 +103,8 @@ pub fn Server.receive(
   bytes: [u8],
   now: MonotonicTime,
 ) -> List<Datagram> {
+  claim terminates
+
   // Only a write changes a damper, and a valid one always does.
   claim if message_in(sender, bytes) is some((_, :request(request))) {
     @has_obeyed(old self, request, now)
