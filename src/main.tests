@@ -67,6 +67,16 @@ test "a datagram that isn't a request for this device gets no reply" {
   with_server(() => { expect send("ann", hex(datagram)).is_empty() })
 }
 
+test "a datagram of over 2,048 bytes is dropped, and the server goes on" {
+  with_server(() => {
+    unknown_service = hex("00 05 01 14")
+    expect send("ann", unicast(unknown_service + List.filled(2038, u8(0))))
+      == unicast(hex("60 01 09"))
+    expect send("ann", unicast(unknown_service + List.filled(2039, u8(0)))).is_empty()
+    expect send("ann", unicast(hex("10 08"))) == unicast(hex(i_am))
+  })
+}
+
 test "a segment is sent again every two seconds, and then the reply is aborted" {
   with_server(() => {
     first = send("ann", unicast(hex("02 00 01 0e  0c {lab_id} 1e 09 08 1f")))
@@ -117,6 +127,17 @@ test "a subscriber follows the flap until its subscription expires" {
     }
 
     expect send("ann", [], limit: 1m).is_empty()
+  })
+}
+
+test "requests that come faster than the samples don't put off a timer" {
+  with_server(() => {
+    udp_connect_to("bob", 8090)
+    first = send("ann", unicast(hex("02 00 01 0e  0c {lab_id} 1e 09 08 1f")))
+    since = checkpoint()
+    while checkpoint().at - since.at < 2200 { _ = send("bob", unicast(hex("10 63")), limit: 10ms) }
+
+    expect send("ann", [], limit: 10ms) == first
   })
 }
 

@@ -116,6 +116,10 @@ fn main() {
 
   client = connect(port)
   subscriber = connect(port)
+  for size in [0, 2049, 9000] {
+    if Udp.write(client, List.filled(size, u8(0x81))) is not :sent { panic("couldn't send") }
+  }
+
   ask(client, "10 08", "10 00 c4 {device}")
   check_object_list(client)
   check_subscriptions(subscriber, client)
