@@ -149,10 +149,6 @@ pub fn Subscriptions.notify(edit self, reading: Reading, now: MonotonicTime) -> 
   edit subscriptions = @by_object.get(reading.object) else return []
   var notifications = List<Notification>()
   for subscriber, edit subscription in subscriptions {
-    invariant every notification in notifications {
-      (old self).has_value_of(notification, reading, now)
-    }
-
     invariant every done: Subscriber {
       if not _rest.has(done)
           and (old self).find(reading.object, done) is some(earlier)

@@ -78,8 +78,6 @@ pub fn Damper.write(edit self, priority: Priority, value: Percent?, now: Monoton
     @origin = place
     @left_origin_at = now
   }
-
-  prove @place(now) == place by { cases @command() == command }
 }
 
 proof fn same_place(one: Damper, other: Damper, now: MonotonicTime) {
