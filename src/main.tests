@@ -130,17 +130,6 @@ test "a subscriber follows the flap until its subscription expires" {
   })
 }
 
-test "requests that come faster than the samples don't put off a timer" {
-  with_server(() => {
-    udp_connect_to("bob", 8090)
-    first = send("ann", unicast(hex("02 00 01 0e  0c {lab_id} 1e 09 08 1f")))
-    since = checkpoint()
-    while checkpoint().at - since.at < 2200 { _ = send("bob", unicast(hex("10 63")), limit: 10ms) }
-
-    expect send("ann", [], limit: 10ms) == first
-  })
-}
-
 test "the server doesn't start if two dampers have the same instance" {
   clashing = config.Config { ..lab, dampers: [lab.dampers[0], lab.dampers[0]] }
   scenarios.run(main, autostart: false, files: [("dampers.json", json.encode(clashing))], () => {

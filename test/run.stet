@@ -71,6 +71,21 @@ fn check_object_list(socket: net.Socket) {
   ask(socket, "02 75 02 0e  0c {device} 1e {"09 4c".repeat(730)} 1f", "71 02 01")
 }
 
+// Datagrams that come faster than the samples mustn't put off a timer.
+fn check_timer_while_busy(socket: net.Socket) {
+  ask(socket, "02 70 05 0c  0c {device} 19 4c", "3c 05 00")
+  var datagram = List<u8>()
+  start = Clock.monotonic()
+  while datagram.is_empty() {
+    if Clock.monotonic() - start > 20s { panic("the segment wasn't sent again") }
+    send(socket, "10 63")
+    _ = tasks.limit_waits(2ms, () => Udp.receive(socket, edit datagram, 2048))
+  }
+
+  if not datagram[6..].starts_with(hex("3c 05 00")) { panic("that isn't the same segment") }
+  send(socket, "70 05 00")
+}
+
 fn subscribe_request(process_id: Int) -> Text {
   "00 05 01 05  0a {process_id.hex(4)} 1c 0000 {(process_id % damper_count).hex(4)} 29 00"
 }
@@ -122,6 +137,7 @@ fn main() {
 
   ask(client, "10 08", "10 00 c4 {device}")
   check_object_list(client)
+  check_timer_while_busy(connect(port))
   check_subscriptions(subscriber, client)
 
   if exec.stop(server, :term, 10s) is not :exited(0) { panic("the server didn't stop cleanly") }
