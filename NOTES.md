@@ -4,14 +4,15 @@
 - **Which value do subscribers follow, the command or the moving flap?** Either. Each damper is two objects: an Analog Output that is commanded, and an Analog Input that reports where the flap is. Both take subscriptions.
 - **Is priority 6 writable?** ASHRAE 135 reserves it for minimum on and off times, but the spec gives a damper sixteen slots, so all sixteen can be written.
 - **Does "abandoned cleanly" mean silence?** The standard lets a server just stop. This one also sends an Abort, so that the client needn't wait for its own timeout.
+- **Can "never a mix of two replies" hold for any delay?** A segment is matched to its request only by the invoke id. So a stray copy of a request, which arrives after its reply was abandoned or its id was reused, starts a new reply that a client could take for the one it's waiting on. The server can't tell such a copy from a new request, and answers it.
 
 ## Rules that must always hold
 1. A damper obeys the most urgent priority that's filled, and goes to its relinquish default when all are empty.
 2. My write or release changes only my slot of that damper, and a refused write changes nothing.
-3. A damper moves gradually toward its command, never passes it, and gets there.
+3. A damper moves gradually toward its command, never passes it, and gets there, however often it's written to.
 4. I'm never sent a reply that's larger, or in more segments, than I said I accept.
 5. A segmented reply reaches me whole even if packets are lost, or else it's abandoned. I never get a mix of two replies.
-6. When I subscribe I get the current value, then an update whenever it moves by the increment, and nothing once my subscription has expired or I've canceled it.
+6. When I subscribe I get the current value, then an update whenever it moves by the increment, and nothing once my subscription has expired or I've canceled it. An update that has to wait for room gets its turn.
 7. No datagram, however malformed, stops the server.
 
 ## Other rules that a user would notice

@@ -55,15 +55,27 @@ Who-Is, Who-Has, ReadProperty, ReadPropertyMultiple, WriteProperty, and Subscrib
 - Routing, network-layer messages, BACnet/SC, BACnet/IPv6, and character sets other than UTF-8.
 
 ## What's proved, and what's only tested
-**Proved,** for every input:
-- A damper's command is its most urgent filled slot, or its relinquish default if there's none.
-- A write changes only its own slot of its own damper, and a refused one changes nothing.
-- The flap doesn't jump when it's commanded, never passes its command, and is there after one stroke time.
-- No reply to a confirmed request, and no segment, is larger than the client's limit. Segments are started only if the client accepts that many.
-- A reply's segments join up to exactly that reply. The server moves past a segment only on an acknowledgment that covers it, and each timeout uses up one of a fixed number of retries.
-- A notification is due when a subscription is new or the value has moved by the increment, and not when it has moved less, to within 0.0001%. An expired subscription has nothing due and nothing to retry, and a canceled one is gone.
-- No datagram makes the server panic.
+The proofs start from a request as the server has read it, so reading its priority, value, limits and lifetime is only tested. Most go on through `Server.receive` and `Server.tick`, which main calls, to the datagrams that those return. Those about motion, a transfer's timing, a notification's value and the line stop at the module that decides them, and the code that passes their answers on is only tested.
 
-**Only tested:** reading and writing the wire format, which includes a request's priority, limits and lifetime; which requests are refused, and why; the flap's speed; that its updates fall on whole increments; that timers fire and due notifications go out; whole transfers over a network that loses, repeats and reorders packets; the retries of confirmed notifications; and the quotas. test/run.stet tries the built server with 5,000 dampers and 20,000 subscriptions.
+**Proved,** for every input:
+- **Commands.** A damper's command is its most urgent filled slot, or its relinquish default if there's none. A valid write always sets its own slot of its own damper, and no other. Nothing else changes a damper: not a refused write, another datagram or a timer.
+- **Motion.** The flap doesn't jump when it's commanded, moves at the speed of its stroke, and never passes its command. It's there one stroke time after the command last changed, however often it's written to.
+- **Sizes.** A confirmed request is answered, unless it repeats one whose segments are going out. No reply to it, and no segment, is larger than the client's limit. Segments are started only if the client accepts that many.
+- **Segments.** A reply's segments join up to exactly that reply, and never change. An acknowledgment of a segment in flight always takes effect, no other does, and a client that acknowledges each window gets to the end. The timer resends a window three times, and aborts no sooner than eight seconds after it first went out. It drops no reply without an Abort. A datagram touches no reply but its sender's with that invoke id.
+- **Subscriptions.** One begins, is renewed or is canceled only as its own client asks, and otherwise lasts until it expires. A valid request is refused only if it would add to 20,000. Every notification, and every retry, is for that very subscription while it's live.
+- **Updates.** One is due when a subscription is new or the value has moved by the increment, and not when it has moved less, to within 0.0001%. Each that's due goes out at the next sample, or at once for a new subscription or command, unless it's a confirmed one that waits in line. Its value is the current one, or for a flap, a point between that and the last one sent. A retry has the last value sent.
+- **The line.** An update joins at the back. It isn't given an invoke id while another in the line is for the same client, or for a client that has no room yet. If the line is empty, only a lack of room makes it wait.
+- **Staying up.** No datagram makes the server panic or loop forever. When it's idle, which is when main sleeps, it has nothing to send.
+
+**Only tested:**
+- Reading the wire format, the contents of replies, how a notification is encoded, and which error a refusal gives.
+- That each damper gets its own settings from the configuration.
+- That main calls `tick` on time, even when it's busy, and sends what it's given.
+- That the line keeps its order from one sample to the next, so that every update gets its turn.
+- That a flap's updates fall on whole increments. src/subscribe.tests compares all that subscribers hear with a plain model.
+- That every segment of a window goes out, and not just its first.
+- Telling a repeated request from a new one, and whole transfers over a network that loses, repeats and reorders packets.
+- When confirmed notifications are retried, and the quotas on transfers and on clients with notifications to answer.
+- Its largest sizes. test/run.stet tries the built server with 5,000 dampers and 20,000 subscriptions.
 
 **Not tried:** another vendor's BACnet client, or real broadcasts. The tests' bytes were written by hand, from knowledge of the standard.
