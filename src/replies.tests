@@ -139,6 +139,17 @@ test "a repeated request doesn't mix newer values into a reply" {
     == hex("0c {command_1} 1e {"29 55 4e 44 41a00000 4f".repeat(6)} 1f")
 }
 
+test "a stray copy of an earlier request doesn't splice its reply into another" {
+  earlier = "02 00 01 0e  0c {command_1} 1e {"09 55".repeat(6)} 1f"
+  var bench = Bench(building(40))
+  expect bench.ask(read_object_list)[0] == 0x3c
+  expect bench.ask(earlier) == hex("71 01 02")
+
+  // A client that missed the Abort gets no more segments, and one that did mean it can ask again.
+  expect bench.send("40 01 00 01").is_empty() and bench.is_idle()
+  expect bench.ask(earlier)[0] == 0x3c
+}
+
 test "an abort, or another request with the same invoke id, ends a transfer" {
   var bench = Bench(building(40))
   _ = bench.ask(read_object_list)
