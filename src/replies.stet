@@ -66,6 +66,13 @@ pub spec fn Replies.is_same_except(self, other: Replies, client: Client, invoke_
   }
 }
 
+// A client joins segments by their invoke id alone, so it couldn't tell if a reply were swapped.
+pub spec fn Replies.swaps_none(self, earlier: Replies) -> Bool {
+  every transaction, before in earlier.pending {
+    if @pending.get(transaction) is some(after) { after.is_same_reply(before) }
+  }
+}
+
 pub fn Replies.new() -> Replies { Replies {} }
 
 pub fn Replies.is_idle(self) -> Bool { @pending.is_empty() }

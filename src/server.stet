@@ -145,6 +145,9 @@ pub fn Server.receive(
     }
   }
 
+  // A reply that's under way may end, but no other takes its place.
+  claim @replies.swaps_none(old @replies)
+
   claim if message_in(sender, bytes) is some((caller, message)) {
     @keeps_other_replies(old self, caller.client, message)
   } else {
@@ -197,6 +200,7 @@ fn Server.handle(
 
   claim every sent in result { @may_answer(caller.client, sent, now) }
   claim @keeps_other_replies(old self, caller.client, message)
+  claim @replies.swaps_none(old @replies)
   claim if message is :request(request) {
     if (old @replies).is_answering(caller.client, request) {
       result.is_empty() and identical(self, old self)
