@@ -27,6 +27,7 @@ pub table ServiceError                 | class: u8 | code: u8 {
 pub table Abort              | code: u8 {
   other                      | 0
   buffer_overflow            | 1
+  invalid_apdu_in_this_state | 2
   segmentation_not_supported | 4
   window_size_out_of_range   | 7
   out_of_resources           | 9

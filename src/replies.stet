@@ -89,6 +89,7 @@ pub fn Replies.send(
 
   claim if succeeds { result.size <= request.limits.max_size and result[0] >= 0x30 }
   claim @is_same_except(old self, caller.client, request.invoke_id)
+  claim @swaps_none(old self)
   claim if fails { identical(self, old self) }
 
   claim if 3 + (old results).size <= request.limits.max_size {
@@ -101,8 +102,12 @@ pub fn Replies.send(
       and @is_answering(caller.client, request)
   }
 
-  // A reply that the client can take is refused only when there are many under way.
-  claim if fails and request.limits.accepts_segments and (old @pending).size < 64 {
+  // A reply that the client can take is refused only when there are many under way, or one of them
+  // has its invoke id.
+  claim if fails
+      and request.limits.accepts_segments
+      and (old @pending).size < 64
+      and not (old self).is_using(caller.client, request.invoke_id) {
     request.limits.max_segments is some(most)
       and (old results).size > most * (request.limits.max_size - 5)
   }
@@ -112,6 +117,7 @@ pub fn Replies.send(
   }
 
   transfer = Transfer(request, results, now)
+  if @is_using(caller.client, request.invoke_id) { fail :invalid_apdu_in_this_state }
   if not @has_room_for(caller.client) { fail :out_of_resources }
 
   first = transfer.segment(0)
@@ -129,6 +135,10 @@ pub fn Replies.send(
 fn Replies.has_room_for(self, client: Client) -> Bool {
   @pending.size < max_transfers
     and @pending.count((transaction, _) => transaction.client == client) < max_transfers_per_client
+}
+
+pub fn Replies.is_using(self, client: Client, invoke_id: u8) -> Bool {
+  @pending.has(Transaction { client, invoke_id })
 }
 
 // Whether segments are already going out for this very request. Answering it afresh could leave

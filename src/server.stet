@@ -217,9 +217,12 @@ fn Server.handle(
     :request(request) => {
       if @replies.is_answering(caller.client, request) { return [] }
 
-      // A client that uses an invoke id for something else has given up on the earlier reply.
-      @replies.forget(caller.client, request.invoke_id)
-      @answer(caller, request, now)
+      // Any other request with a reply's invoke id ends that reply, but can't start one in its
+      // place.
+      was_in_use = @replies.is_using(caller.client, request.invoke_id)
+      messages = @answer(caller, request, now)
+      if was_in_use { @replies.forget(caller.client, request.invoke_id) }
+      messages
     }
     :unacceptable_request(invoke_id, reason) => {
       @replies.forget(caller.client, invoke_id)
@@ -263,6 +266,7 @@ fn Server.answer(
   claim @has_told_at_once(old self, caller.client, request, result, now)
   claim every sent in result { @may_answer(caller.client, sent, now) }
   claim @replies.is_same_except(old @replies, caller.client, request.invoke_id)
+  claim @replies.swaps_none(old @replies)
   claim @has_obeyed(old self, request, now)
 
   {
