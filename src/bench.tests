@@ -75,6 +75,13 @@ pub fn Bench.send(edit self, apdu: Str, person: Person = ann) -> List<List<u8>> 
   @received(person)
 }
 
+// Sends a datagram from Bob with any network header, and returns the whole datagrams that go out.
+pub fn Bench.send_datagram(edit self, function: Str, contents: Str) -> List<List<u8>> {
+  body = hex(contents)
+  datagram = concat([hex("81 {function}"), u16(body.size + 4).be_bytes(), body])
+  @server.receive(bob.peer(), datagram, @now).map(sent => sent.bytes)
+}
+
 // Sends an APDU that has to get exactly one reply.
 pub fn Bench.ask(edit self, apdu: Str, person: Person = ann) -> List<u8> {
   replies = @send(apdu, person)

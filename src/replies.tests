@@ -180,3 +180,25 @@ test "the transfers are limited for each client and in all, and abandoned ones f
   bench.wait(8s)
   expect bench.ask(read_object_list)[0] == 0x3c
 }
+
+// Subscribes from behind a router, with the largest numbers, and returns the reply to a read of
+// Active_COV_Subscriptions.
+fn list_subscriptions(count: Int, mac_size: Int) -> List<u8> {
+  var bench = Bench(building(1000))
+  header = "01 0c fffe {mac_size.hex(2)} {"aa".repeat(mac_size)}"
+  for index in 0..count {
+    request = "0c ffff{index.hex(4)} 1c 0000 {(index % 1000 + 1).hex(4)} 29 00 3c ffffffff"
+    expect bench.send_datagram("0a", "{header}  00 05 03 05  {request}").size == 2
+  }
+
+  bench.ask("02 75 01 0c  0c {lab_id} 19 98")
+}
+
+test "a single property of over a megabyte is aborted" {
+  expect list_subscriptions(4000, mac_size: 255) == hex("71 01 01")
+}
+
+// The longest address of any BACnet network is an IPv6 address with its port.
+test "the longest list that real subscribers can make is still sent" {
+  expect list_subscriptions(20_000, mac_size: 18)[0] == 0x3c
+}
