@@ -31,6 +31,9 @@ pub type Replies { pub readonly pending: Map<Transaction, Pending> = Map() }
     transaction.client == each.caller.client and transaction.invoke_id == each.transfer.invoke_id
   }
 
+  // Whatever clients ask for, the server keeps at most 256 replies of a megabyte.
+  claim @pending.size <= 256 and every _, each in @pending { each.transfer.results.size <= 1 << 20 }
+
 // Whether a message is one of this reply's own segments or its abort, and within the client's
 // limit.
 pub spec fn Pending.accounts_for(self, message: Outgoing) -> Bool {
