@@ -23,7 +23,7 @@
 **Segmented replies**
 - The server proposes a window of 16, and uses whatever the client answers, from 1 to 127.
 - A window is sent again after 2 seconds, three times. Then the reply is aborted with tsm-timeout. A repeated acknowledgment doesn't extend that time.
-- A reply is aborted with segmentation-not-supported if it's too large and the client takes no segments, and with buffer-overflow if it needs more segments than the client takes, or would be over a megabyte from ReadPropertyMultiple.
+- A reply is aborted with segmentation-not-supported if it's too large and the client takes no segments, and with buffer-overflow if it needs more segments than the client takes, or would be over a megabyte.
 - While a reply's segments are going out, a repeat of its request is ignored. A different request with the same invoke id ends it. That request is answered, unless its own reply needs segments: then it's aborted with invalid-apdu-in-this-state, and can be sent again.
 - There can be 256 segmented replies at once, and 64 for one client. More are aborted with out-of-resources.
 

@@ -4,13 +4,11 @@ import ./apdu
 import ./damper { Priority }
 import ./device { Device, Reference, decode_command }
 import ./refusals { Abort, Reject }
+import ./replies { max_results_size }
 import ./standard { Property, PropertyGroup }
 import ./tags { ObjectId, Reader }
 
 const lowest_priority = 16
-
-// A short request can ask for the same large property hundreds of times.
-pub const max_results_size = 1 << 20
 
 pub fn read_property(device: Device, parameters: [u8], now: MonotonicTime) -> List<u8> {
   var reader = Reader(parameters)
@@ -31,6 +29,8 @@ pub fn read_property_multiple(device: Device, parameters: [u8], now: MonotonicTi
     var values = List<u8>()
     for reference in read_references(reader.enclosed(1), device, object) {
       values.append(read_result(device, reference, now))
+
+      // A short request can ask for the same large property hundreds of times, so this stops early.
       if results.size + values.size > max_results_size { fail Abort.buffer_overflow }
     }
 

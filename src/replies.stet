@@ -7,6 +7,7 @@ import ./transfer { Step, Transfer }
 
 pub const max_transfers = 256
 pub const max_transfers_per_client = 64
+pub const max_results_size = 1 << 20
 
 pub data Transaction { client: Client, invoke_id: u8 }
 
@@ -105,10 +106,11 @@ pub fn Replies.send(
       and @is_answering(caller.client, request)
   }
 
-  // A reply that the client can take is refused only when there are many under way, or one of them
-  // has its invoke id.
+  // A reply that the client can take is refused only when it's over a megabyte, there are many
+  // under way, or one of them has its invoke id.
   claim if fails
       and request.limits.accepts_segments
+      and (old results).size <= 1 << 20
       and (old @pending).size < 64
       and not (old self).is_using(caller.client, request.invoke_id) {
     request.limits.max_segments is some(most)
@@ -120,6 +122,7 @@ pub fn Replies.send(
   }
 
   transfer = Transfer(request, results, now)
+  if transfer.results.size > max_results_size { fail :buffer_overflow }
   if @is_using(caller.client, request.invoke_id) { fail :invalid_apdu_in_this_state }
   if not @has_room_for(caller.client) { fail :out_of_resources }
 
