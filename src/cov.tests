@@ -1,4 +1,4 @@
-import ./bench { Bench, Person, ann, bob, command_1, lab, lab_id, position_1, position_2 }
+import ./bench { Bench, Person, ann, bob, building, command_1, lab, lab_id, position_1, position_2 }
 import ./config { Config, DamperConfig }
 import ./wire { hex, real }
 
@@ -357,4 +357,21 @@ test "1,024 clients that never answer can't shut out another" {
   }
 
   expect values(edit bench) == [80.0]
+}
+
+test "clients that have gone away don't delay one that's still there" {
+  var bench = Bench(building(9))
+  for instance in 1..=8 {
+    for port in 2000..3025 {
+      person = Person { port: u16(port) }
+      request = confirmed_request("0040 {instance.hex(4)}")
+      expect answer_all(edit bench, bench.send(request, person), person) == [instance]
+      if port % 500 == 0 { bench.wait(50ms) }
+    }
+  }
+
+  // From here on, none of them answers.
+  for instance in 1..=8 { bench.write("0040 {instance.hex(4)}", 8, 50.0) }
+
+  expect bench.send("{confirmed_request("0040 0009")} 39 3c").size == 2
 }
