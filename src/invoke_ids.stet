@@ -33,10 +33,19 @@ pub fn InvokeIds.new() -> InvokeIds { InvokeIds {} }
 
 pub fn InvokeIds.is_idle(self) -> Bool { @by_client.is_empty() and @line.is_empty() }
 
+// Whether this very client has used every id, or has an earlier update in the line.
+spec fn InvokeIds.is_behind(self, client: Client) -> Bool {
+  (@by_client.get(client) is some(reserved) and reserved.size >= 256)
+    or any waiter in @line { waiter.client == client }
+}
+
 // Whether there's room for this client, which nobody in the line is waiting for. A newcomer is a
 // client that's waiting to be one of the `max_clients`. Everyone waits behind it, or those that
 // never answer would keep their places forever.
 pub fn InvokeIds.has_turn(self, client: Client) -> Bool {
+  // No client is ever held up by another.
+  claim result == not @is_behind(client)
+
   if @is_newcomer_waiting or @waiting_clients.has(client) { return false }
   reserved = @by_client.get(client) else return @by_client.size < max_clients
   reserved.size < 256
@@ -59,6 +68,8 @@ pub fn InvokeIds.reserve(edit self, waiter: Waiter, until: MonotonicTime) -> u8?
       (old @by_client).size >= 1024
     }
   }
+
+  claim (result is none) == (old self).is_behind(waiter.client)
 
   // It waits at the back, unless it has a place already.
   claim if result is none and not (old @line).has(waiter) {
