@@ -34,8 +34,8 @@
 - A lifetime of 0, or none, never expires. Subscribing again renews the lifetime and sends the current value. Canceling a subscription that doesn't exist succeeds.
 - Expiry is judged when a notification is made, so one that was made just before may arrive just after.
 - A confirmed notification is sent again after 3 seconds, three times, unless a newer one has replaced it. If it's never answered, the subscription still goes on.
-- A client can have 256 confirmed notifications to answer, and 1,024 clients can have any. Beyond that, an update waits in line for room, and then has the latest value.
-- The line moves at each sample, in order of arrival, and a renewal keeps its place. A client with 256 to answer holds up only itself. While a 1,025th client waits, every later confirmed update waits behind it, for up to 12 seconds for each 1,024 clients that don't answer.
+- A client can have 256 confirmed notifications to answer. Beyond that, an update waits in line for room, and then has the latest value.
+- The line moves at each sample, in order of arrival, and a renewal keeps its place. A client with 256 to answer holds up only itself.
 - There can be 20,000 subscriptions. More are refused with no-space-to-add-list-element.
 
 **The device**

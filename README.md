@@ -64,7 +64,7 @@ The proofs start from a request as the server has read it, so reading its priori
 - **Segments.** A reply's segments join up to exactly that reply, and never change. An acknowledgment of a segment in flight always takes effect, no other does, and a client that acknowledges each window gets to the end. The timer resends a window three times, and aborts no sooner than eight seconds after it first went out. It drops no reply without an Abort. A datagram touches no reply but its sender's with that invoke id.
 - **Subscriptions.** One begins, is renewed or is canceled only as its own client asks, and otherwise lasts until it expires. A valid request is refused only if it would add to 20,000. Every notification, and every retry, is for that very subscription while it's live.
 - **Updates.** One is due when a subscription is new or the value has moved by the increment, and not when it has moved less, to within 0.0001%. Each that's due goes out at the next sample, or at once for a new subscription or command, unless it's a confirmed one that waits in line. Its value is the current one, or for a flap, a point between that and the last one sent. A retry has the last value sent.
-- **The line.** An update joins at the back. It isn't given an invoke id while another in the line is for the same client, or for a client that has no room yet. If the line is empty, only a lack of room makes it wait.
+- **The line.** An update joins at the back. It waits just when its own client has 256 notifications to answer, or an earlier update in the line. No client holds up another.
 - **Staying up.** No datagram makes the server panic or loop forever. When it's idle, which is when main sleeps, it has nothing to send.
 
 **Only tested:**
@@ -75,7 +75,7 @@ The proofs start from a request as the server has read it, so reading its priori
 - That a flap's updates fall on whole increments. src/subscribe.tests compares all that subscribers hear with a plain model.
 - That every segment of a window goes out, and not just its first.
 - Telling a repeated request from a new one, and whole transfers over a network that loses, repeats and reorders packets.
-- When confirmed notifications are retried, and the quotas on transfers and on clients with notifications to answer.
+- When confirmed notifications are retried, one client's quota of transfers, and that invoke ids are freed.
 - Its largest sizes. test/run.stet tries the built server with 5,000 dampers and 20,000 subscriptions.
 
 **Not tried:** another vendor's BACnet client, or real broadcasts. The tests' bytes were written by hand, from knowledge of the standard.

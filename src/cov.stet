@@ -91,7 +91,18 @@ pub fn Subscriptions.drop_expired(edit self, now: MonotonicTime) {
 pub fn Subscriptions.call_line(edit self, now: MonotonicTime) -> List<Waiter> {
   claim identical(@by_object, old @by_object)
 
+  // Ids outlast their subscriptions, so a flood of brief ones could otherwise fill the memory.
+  if @invoke_ids.client_count() > max_subscriptions { @invoke_ids.keep_only(@clients()) }
   @invoke_ids.call_line(now)
+}
+
+fn Subscriptions.clients(self) -> Set<Client> {
+  var clients = Set<Client>()
+  for _, subscriptions in @by_object {
+    for subscriber, _ in subscriptions { clients.add(subscriber.client) }
+  }
+
+  clients
 }
 
 // Returns a waiter's notification if its turn has come. Until then it keeps its place even if it's

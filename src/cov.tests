@@ -347,16 +347,14 @@ test "1,024 clients that never answer can't shut out another" {
     expect bench.send(confirmed_request(command_1), Person { port: u16(port) }).size == 2
   }
 
-  expect bench.ask(confirmed_request(command_1)) == acknowledged
+  expect answer_all(edit bench, bench.send(confirmed_request(command_1))) == [1]
 
-  // Each new command would give all of them something more to answer.
+  // Each new command gives all of them something more to answer.
   for value in [F32(40.0), 60.0, 80.0] {
-    expect bench.received().is_empty()
     bench.write(command_1, 8, value)
+    expect answer_all(edit bench, bench.received()) == [1]
     bench.wait(4s)
   }
-
-  expect values(edit bench) == [80.0]
 }
 
 test "clients that have gone away don't delay one that's still there" {
@@ -366,7 +364,6 @@ test "clients that have gone away don't delay one that's still there" {
       person = Person { port: u16(port) }
       request = confirmed_request("0040 {instance.hex(4)}")
       expect answer_all(edit bench, bench.send(request, person), person) == [instance]
-      if port % 500 == 0 { bench.wait(50ms) }
     }
   }
 
@@ -374,4 +371,20 @@ test "clients that have gone away don't delay one that's still there" {
   for instance in 1..=8 { bench.write("0040 {instance.hex(4)}", 8, 50.0) }
 
   expect bench.send("{confirmed_request("0040 0009")} 39 3c").size == 2
+}
+
+test "a flood of brief subscriptions leaves ids only with those who still subscribe" {
+  now = Clock.monotonic()
+  reading = Reading { object: ObjectId { object_type: 1, instance: 1 }, value: 0.0, increment: 1.0 }
+  var all = Subscriptions()
+  for port in 0..=max_subscriptions {
+    subscriber = Subscriber { client: Person { port: u16(port) }.client(), process_id: 1 }
+    all.put(reading.object, subscriber, Subscription(0, now, is_confirmed: true))
+    expect all.notify(reading, now).size == 1
+    if subscriber.client != ann.client() { all.cancel(reading.object, subscriber) }
+  }
+
+  _ = all.call_line(now)
+  expect all.invoke_ids.client_count() == 1
+  expect all.invoke_ids.release(ann.client(), u8.wrap(ann.port)) is not none
 }

@@ -4,9 +4,6 @@
 import ./frame { Client }
 import ./tags { ObjectId }
 
-// How many clients can have notifications to answer at one time.
-const max_clients = 1024
-
 // Which of a client's subscriptions a notification was for.
 pub data Purpose { object: ObjectId, process_id: u32 }
 
@@ -20,14 +17,12 @@ pub type InvokeIds {
   by_client: Map<Client, Map<u8, Reservation>> = Map(),
   pub readonly line: Set<Waiter> = Set(),  // in order of arrival
   waiting_clients: Set<Client> = Set(),
-  is_newcomer_waiting: Bool = false,
 }
-  // The last two fields only sum up the line.
-  claim every waiter in @line {
-    @waiting_clients.has(waiter.client) and (@by_client.has(waiter.client) or @is_newcomer_waiting)
+  // The last field only sums up the line.
+  claim every waiter in @line { @waiting_clients.has(waiter.client) }
+  claim every client in @waiting_clients {
+    any waiter in @line { waiter.client == client }
   }
-
-  claim if @line.is_empty() { @waiting_clients.is_empty() and not @is_newcomer_waiting }
 
 pub fn InvokeIds.new() -> InvokeIds { InvokeIds {} }
 
@@ -39,36 +34,17 @@ spec fn InvokeIds.is_behind(self, client: Client) -> Bool {
     or any waiter in @line { waiter.client == client }
 }
 
-// Whether there's room for this client, which nobody in the line is waiting for. A newcomer is a
-// client that's waiting to be one of the `max_clients`. Everyone waits behind it, or those that
-// never answer would keep their places forever.
 pub fn InvokeIds.has_turn(self, client: Client) -> Bool {
   // No client is ever held up by another.
   claim result == not @is_behind(client)
 
-  if @is_newcomer_waiting or @waiting_clients.has(client) { return false }
-  reserved = @by_client.get(client) else return @by_client.size < max_clients
+  if @waiting_clients.has(client) { return false }
+  reserved = @by_client.get(client) else return true
   reserved.size < 256
 }
 
 // Returns none if the update has to wait, and then it's in the line.
 pub fn InvokeIds.reserve(edit self, waiter: Waiter, until: MonotonicTime) -> u8? {
-  // It overtakes neither an update for the same client, nor a client that has no place yet.
-  claim if result is not none {
-    every earlier in old @line {
-      earlier.client != waiter.client and (old @by_client).has(earlier.client)
-    }
-  }
-
-  // With nobody ahead, only a lack of room makes it wait.
-  claim if (old @line).is_empty() and result is none {
-    if (old @by_client).get(waiter.client) is some(reserved) {
-      reserved.size >= 256
-    } else {
-      (old @by_client).size >= 1024
-    }
-  }
-
   claim (result is none) == (old self).is_behind(waiter.client)
 
   // It waits at the back, unless it has a place already.
@@ -118,7 +94,6 @@ spec fn free_id(reserved: Map<u8, Reservation>) -> u8 {
 pub fn InvokeIds.join_line(edit self, waiter: Waiter) {
   if not @line.add(waiter) { return }
   @waiting_clients.add(waiter.client)
-  if not @by_client.has(waiter.client) { @is_newcomer_waiting = true }
 }
 
 // Frees an id, and returns what it was reserved for.
@@ -127,6 +102,13 @@ pub fn InvokeIds.release(edit self, client: Client, id: u8) -> Purpose? {
 
   edit reserved = try @by_client.get(client)
   reserved.swap_remove(id)?.purpose
+}
+
+pub fn InvokeIds.client_count(self) -> Size { @by_client.size }
+
+// Frees the ids of every other client.
+pub fn InvokeIds.keep_only(edit self, clients: Set<Client>) {
+  @by_client.retain((client, _) => clients.has(client))
 }
 
 // Frees the ids that have expired, and empties the line. Each waiter that's returned has to ask
@@ -140,6 +122,5 @@ pub fn InvokeIds.call_line(edit self, now: MonotonicTime) -> List<Waiter> {
 
   @by_client.retain((_, reserved) => not reserved.is_empty())
   @waiting_clients.clear()
-  @is_newcomer_waiting = false
   replace(edit @line, Set()).into_list()
 }
