@@ -388,3 +388,18 @@ test "a flood of brief subscriptions leaves ids only with those who still subscr
   expect all.invoke_ids.client_count() == 1
   expect all.invoke_ids.release(ann.client(), u8.wrap(ann.port)) is not none
 }
+
+test "a doubled answer doesn't stop the retries of the next update, however busy others are" {
+  var bench = Bench()
+  first = subscribe_confirmed(edit bench, 0)
+  _ = answer_all(edit bench, [first])
+  for _ in 0..255 {
+    _ = answer_all(edit bench, bench.send(confirmed_request(position_2), bob), bob)
+  }
+
+  bench.write(command_1, 8, 50.0)
+  expect values(edit bench) == [50.0]  // Suppose that this one is lost.
+  _ = answer_all(edit bench, [first])
+  bench.wait(3s)
+  expect values(edit bench) == [50.0]
+}
