@@ -403,3 +403,27 @@ test "a doubled answer doesn't stop the retries of the next update, however busy
   bench.wait(3s)
   expect values(edit bench) == [50.0]
 }
+
+// What happens between two of Ann's updates.
+data Gap { updates_to_others: u8, samples: Samples }
+type Samples = Int where 0 <= it <= 20
+
+test "a client that answers gets all 256 ids before any again, whatever others get" (
+  gaps: List<Gap>,
+) {
+  var bench = Bench(), ids = List<u8>()
+  for gap in gaps.first_items(12) {
+    for _ in 0..30 {
+      replies = bench.send(confirmed_request(command_1))
+      expect not ids.last_items(255).has(replies[1][2])
+      ids.push(replies[1][2])
+      _ = answer_all(edit bench, replies)
+    }
+
+    for _ in 0..gap.updates_to_others {
+      _ = answer_all(edit bench, bench.send(confirmed_request(position_2), bob), bob)
+    }
+
+    bench.wait(50ms * gap.samples)
+  }
+}
