@@ -11,10 +11,13 @@ pub data Waiter { client: Client, purpose: Purpose }
 
 type Reservation { purpose: Purpose, until: MonotonicTime }
 
-// Ids are given out in turn, so that one isn't used again straight after its answer.
+// One client's ids. They're given out in turn, so that a second copy of an answer isn't taken for
+// the answer to a later notification. That's why this is kept while such a copy could still come.
+type Ledger { next: u8, kept_until: MonotonicTime, reserved: Map<u8, Reservation> = Map() }
+
 pub type InvokeIds {
-  next: u8 = 0,
-  by_client: Map<Client, Map<u8, Reservation>> = Map(),
+  first_id: u8 = 0,  // where a new ledger starts, which varies
+  by_client: Map<Client, Ledger> = Map(),
   pub readonly line: Set<Waiter> = Set(),  // in order of arrival
   waiting_clients: Set<Client> = Set(),
 }
@@ -30,7 +33,7 @@ pub fn InvokeIds.is_idle(self) -> Bool { @by_client.is_empty() and @line.is_empt
 
 // Whether this very client has used every id, or has an earlier update in the line.
 spec fn InvokeIds.is_behind(self, client: Client) -> Bool {
-  (@by_client.get(client) is some(reserved) and reserved.size >= 256)
+  (@by_client.get(client) is some(ledger) and ledger.reserved.size >= 256)
     or any waiter in @line { waiter.client == client }
 }
 
@@ -39,8 +42,8 @@ pub fn InvokeIds.has_turn(self, client: Client) -> Bool {
   claim result == not @is_behind(client)
 
   if @waiting_clients.has(client) { return false }
-  reserved = @by_client.get(client) else return true
-  reserved.size < 256
+  ledger = @by_client.get(client) else return true
+  ledger.reserved.size < 256
 }
 
 // Returns none if the update has to wait, and then it's in the line.
@@ -55,8 +58,8 @@ pub fn InvokeIds.reserve(edit self, waiter: Waiter, until: MonotonicTime) -> u8?
   }
 
   // One id never stands for two notifications.
-  claim if result is some(id) and (old @by_client).get(waiter.client) is some(reserved) {
-    not reserved.has(id)
+  claim if result is some(id) and (old @by_client).get(waiter.client) is some(ledger) {
+    not ledger.reserved.has(id)
   }
 
   if not @has_turn(waiter.client) {
@@ -64,17 +67,20 @@ pub fn InvokeIds.reserve(edit self, waiter: Waiter, until: MonotonicTime) -> u8?
     return none
   }
 
-  edit reserved = @by_client.get_or_insert(waiter.client, Map())
-  spec free = free_id(reserved)
-  while reserved.has(@next) {
-    decreases (Int(free) - @next).floor_mod(256)
+  edit ledger =
+    @by_client.get_or_insert(waiter.client, Ledger { next: @first_id, kept_until: until })
+  @first_id +%= 1
+  spec free = free_id(ledger.reserved)
+  var id = ledger.next
+  while ledger.reserved.has(id) {
+    decreases (Int(free) - id).floor_mod(256)
 
-    @next +%= 1
+    id +%= 1
   }
 
-  id = @next
-  @next +%= 1
-  reserved[id] = Reservation { purpose: waiter.purpose, until }
+  ledger.next = id +% 1
+  ledger.kept_until = until
+  ledger.reserved[id] = Reservation { purpose: waiter.purpose, until }
   id
 }
 
@@ -100,8 +106,8 @@ pub fn InvokeIds.join_line(edit self, waiter: Waiter) {
 pub fn InvokeIds.release(edit self, client: Client, id: u8) -> Purpose? {
   claim identical(@line, old @line)
 
-  edit reserved = try @by_client.get(client)
-  reserved.swap_remove(id)?.purpose
+  edit ledger = try @by_client.get(client)
+  ledger.reserved.swap_remove(id)?.purpose
 }
 
 pub fn InvokeIds.client_count(self) -> Size { @by_client.size }
@@ -116,11 +122,11 @@ pub fn InvokeIds.keep_only(edit self, clients: Set<Client>) {
 pub fn InvokeIds.call_line(edit self, now: MonotonicTime) -> List<Waiter> {
   claim result == (old @line).keys() and @line.is_empty()
 
-  for _, edit reserved in @by_client {
-    reserved.retain((_, reservation) => now < reservation.until)
+  @by_client.retain((_, ledger) => now < ledger.kept_until)
+  for _, edit ledger in @by_client {
+    ledger.reserved.retain((_, reservation) => now < reservation.until)
   }
 
-  @by_client.retain((_, reserved) => not reserved.is_empty())
   @waiting_clients.clear()
   replace(edit @line, Set()).into_list()
 }
