@@ -15,6 +15,20 @@ test "a message that's cut short, or isn't a request, gets no reply" {
   expect bench.send(each("", "00 05 01", "10", "10 63", "30 01 0c", "f0 00")).is_empty()
 }
 
+test "a confirmed request that was broadcast is ignored" {
+  (function, header) = each(("0b", "01 04"), ("0a", "01 24 ffff 00 ff"), ("0b", "01 24 ffff 00 ff"))
+  request = each(
+    "00 05 02 0f  0c {command_1} 19 55 3e 44 42480000 3f 49 08",
+    "00 05 03 05  09 12 1c {command_1} 29 00",
+    "02 00 01 0e  0c {lab_id} 1e 09 08 1f",
+    "00 05 01 14",
+  )
+  var bench = Bench()
+  expect bench.send_datagram(function, "{header} {request}").is_empty()
+  expect bench.read(command_1, "19 57") == hex("00".repeat(16)) and bench.is_idle()
+  expect bench.send_datagram(function, "{header} 10 08").size == 1
+}
+
 fn named(name: Str) -> Bench {
   Bench(Config { ..lab, device: DeviceConfig { instance: 1234, name } })
 }
