@@ -56,6 +56,11 @@ table refusal_code(function: u8) -> u16? {
   else => none
 }
 
+// Whether a datagram is for everyone on this network, or names other networks.
+pub spec fn is_for_others_too(datagram: [u8]) -> Bool {
+  datagram.size >= 6 and (datagram[1] == 0x0b or (datagram[5] & 0x20) != 0)
+}
+
 pub fn parse(sender: net.Peer, datagram: [u8]) -> Incoming {
   claim if result is :message(caller, _) { caller.client.peer == sender }
   claim if result is :refused(reply) { apdu_in(reply).is_empty() }

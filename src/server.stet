@@ -105,6 +105,9 @@ pub fn Server.receive(
 ) -> List<Datagram> {
   claim terminates
 
+  // A broadcast changes nothing.
+  claim if frame.is_for_others_too(bytes) { identical(self, old self) }
+
   // Only a write changes a damper, and a valid one always does.
   claim if message_in(sender, bytes) is some((_, :request(request))) {
     @has_obeyed(old self, request, now)
