@@ -40,4 +40,5 @@
 
 **The device**
 - Its vendor id is 555, which ASHRAE keeps for examples.
+- A broadcast is ignored unless it's an unconfirmed request, such as Who-Is.
 - A datagram of over 2,048 bytes is dropped.

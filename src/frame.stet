@@ -64,6 +64,7 @@ pub spec fn is_for_others_too(datagram: [u8]) -> Bool {
 pub fn parse(sender: net.Peer, datagram: [u8]) -> Incoming {
   claim if result is :message(caller, _) { caller.client.peer == sender }
   claim if result is :refused(reply) { apdu_in(reply).is_empty() }
+  claim if result is :message(_, apdu) and is_for_others_too(datagram) { may_be_broadcast(apdu) }
 
   if datagram.size < 4 or datagram[0] != bacnet_ip { return :ignored }
   if datagram.be16(2) != u16.of(datagram.size) { return :ignored }
@@ -74,10 +75,15 @@ pub fn parse(sender: net.Peer, datagram: [u8]) -> Incoming {
   }
 
   if function != unicast_function and function != broadcast_function { return :ignored }
-  parse_network_layer(sender, datagram[4..]) catch _ { :ignored }
+  parse_network_layer(sender, datagram[4..], is_broadcast: function == broadcast_function) catch _ {
+    :ignored
+  }
 }
 
-fn parse_network_layer(sender: net.Peer, bytes: [u8]) -> Incoming {
+// Only an unconfirmed request may be (clause 5.4.5.1).
+pub fn may_be_broadcast(apdu: [u8]) -> Bool { apdu.size >= 1 and (apdu[0] & 0xf0) == 0x10 }
+
+fn parse_network_layer(sender: net.Peer, bytes: [u8], is_broadcast: Bool) -> Incoming {
   var input = cursor.new(bytes)
   if input.u8() != protocol_version { return :ignored }
   control = input.u8()
@@ -89,6 +95,10 @@ fn parse_network_layer(sender: net.Peer, bytes: [u8]) -> Incoming {
   if destination is some(station) {
     if station.network != every_network { return :ignored }
     _hop_count = input.u8()
+  }
+
+  if (is_broadcast or destination is not none) and not may_be_broadcast(input.rest) {
+    return :ignored
   }
 
   // A reply to such a source would be broadcast.

@@ -202,6 +202,7 @@ fn Server.handle(
   }
 
   claim every sent in result { @may_answer(caller.client, sent, now) }
+  claim if message is :unconfirmed_request(_, _) { identical(self, old self) }
   claim @keeps_other_replies(old self, caller.client, message)
   claim @replies.swaps_none(old @replies)
   claim if message is :request(request) {
