@@ -22,6 +22,10 @@ pub type Pending {
   // Every later segment is held to the size in the request too.
   claim @transfer.max_size == @limits.max_size
 
+  // The client said that it takes segments, and this many.
+  claim @limits.accepts_segments
+  claim if @limits.max_segments is some(most) { @transfer.count() <= most }
+
   // So ignoring a repeat never ignores a command or a subscription.
   claim is_read(@service)
 
