@@ -4,15 +4,19 @@
 - **Which value do subscribers follow, the command or the moving flap?** Either. Each damper is two objects: an Analog Output that is commanded, and an Analog Input that reports where the flap is. Both take subscriptions.
 - **Is priority 6 writable?** ASHRAE 135 reserves it for minimum on and off times, but the spec gives a damper sixteen slots, so all sixteen can be written.
 - **Does "abandoned cleanly" mean silence?** The standard lets a server just stop. This one also sends an Abort, so that the client needn't wait for its own timeout.
-- **Can "never a mix of two replies" hold for any delay?** A segment is matched to its request only by the invoke id. So a stray copy of a request, which arrives after its reply was abandoned or its id was reused, starts a new reply that a client could take for the one it's waiting on. The server can't tell such a copy from a new request, and answers it.
+- **Should an invoke id be barred for a while after its reply is abandoned?** A segment is matched to its request only by that id. If the client doesn't learn that its reply has ended, as when the Abort is lost, a stray copy of a request then starts a new reply, and the client can join the two. The server can't tell such a copy from a new request, and answers it. Barring the id would narrow that, but would refuse honest retries. In the same way, a late copy of a write is obeyed again.
+- **Should an update have the flap's actual position?** It has the last whole increment that the flap passed, so that updates don't drift. With an increment of 50, a fast flap that goes from 0 to 99 is reported as 50, while a read gives 99. A real device would send 99.
+- **Should a subscription end when its client is gone?** One with no lifetime never does, and there's no quota for each client. So departed clients can take all 20,000 places until a restart.
+- **Should notifications be paced?** A sample's all go out at once. A client that follows thousands of moving flaps can overflow its socket, and an unconfirmed update that's lost isn't sent again, even the last. Confirmed ones are, but skip increments beyond 256 a sample for one client.
+- **Are broadcasts from a BBMD needed?** The standard has every device answer them. This one ignores them, since answering means sending to an address that didn't write to it, which package.stet doesn't allow.
 
 ## Rules that must always hold
 1. A damper obeys the most urgent priority that's filled, and goes to its relinquish default when all are empty.
 2. My write or release changes only my slot of that damper, and a refused write changes nothing.
 3. A damper moves gradually toward its command, never passes it, and gets there, however often it's written to.
 4. I'm never sent a reply that's larger, or in more segments, than I said I accept.
-5. A segmented reply reaches me whole even if packets are lost, or else it's abandoned. I never get a mix of two replies.
-6. When I subscribe I get the current value, then an update whenever it moves by the increment, and nothing once my subscription has expired or I've canceled it. An update that has to wait for room gets its turn.
+5. A segmented reply reaches me whole even if packets are lost, or else it's abandoned. No other reply takes its place while it's under way, so I never get a mix of two, short of the case in the open questions.
+6. When I subscribe I get the current value, then an update whenever it moves by the increment, and nothing once my subscription has expired or I've canceled it. An update that has to wait for room gets its turn, and never waits for another client.
 7. No datagram, however malformed, stops the server.
 
 ## Other rules that a user would notice
@@ -35,6 +39,7 @@
 - Expiry is judged when a notification is made, so one that was made just before may arrive just after.
 - A confirmed notification is sent again after 3 seconds, three times, unless a newer one has replaced it. If it's never answered, the subscription still goes on.
 - A client can have 256 confirmed notifications to answer. Beyond that, an update waits in line for room, and then has the latest value.
+- A client's invoke ids are given out in turn, skipping those it has yet to answer. With nearly 256 to answer, an id is soon used again, and a second copy of its last answer would end the new notification's retries.
 - The line moves at each sample, in order of arrival, and a renewal keeps its place. A client with 256 to answer holds up only itself.
 - There can be 20,000 subscriptions. More are refused with no-space-to-add-list-element.
 

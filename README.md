@@ -55,16 +55,16 @@ Who-Is, Who-Has, ReadProperty, ReadPropertyMultiple, WriteProperty, and Subscrib
 - Routing, network-layer messages, BACnet/SC, BACnet/IPv6, and character sets other than UTF-8.
 
 ## What's proved, and what's only tested
-The proofs start from a request as the server has read it, so reading its priority, value, limits and lifetime is only tested. Most go on through `Server.receive` and `Server.tick`, which main calls, to the datagrams that those return. Those about motion, a transfer's timing, a notification's value and the line stop at the module that decides them, and the code that passes their answers on is only tested.
+The proofs start from a request as the server has read it, so reading its priority, value, limits and lifetime is only tested. Most go on through `Server.receive` and `Server.tick`, which main calls, to the datagrams that those return. Those about motion, a transfer's timing, a notification's value and who waits in line stop at the module that decides them, and the code that passes their answers on is only tested.
 
 **Proved,** for every input:
-- **Commands.** A damper's command is its most urgent filled slot, or its relinquish default if there's none. A valid write always sets its own slot of its own damper, and no other. Nothing else changes a damper: not a refused write, another datagram or a timer.
+- **Commands.** A damper's command is its most urgent filled slot, or its relinquish default if there's none. A valid write always sets its own slot of its own damper, and no other. Nothing else changes a damper: not a refused write, a broadcast, another datagram or a timer.
 - **Motion.** The flap doesn't jump when it's commanded, moves at the speed of its stroke, and never passes its command. It's there one stroke time after the command last changed, however often it's written to.
-- **Sizes.** A confirmed request is answered, unless it repeats one whose segments are going out. No reply to it, and no segment, is larger than the client's limit. Segments are started only if the client accepts that many.
-- **Segments.** A reply's segments join up to exactly that reply, and never change. An acknowledgment of a segment in flight always takes effect, no other does, and a client that acknowledges each window gets to the end. The timer resends a window three times, and aborts no sooner than eight seconds after it first went out. It drops no reply without an Abort. A datagram touches no reply but its sender's with that invoke id.
+- **Sizes.** A confirmed request is answered, unless it was broadcast, or repeats one whose segments are going out. No reply to it, and no segment, is larger than the client's limit. Segments are started only if the client accepts that many. At most 256 replies are kept, of at most a megabyte each.
+- **Segments.** A reply's segments join up to exactly that reply, and never change. No other reply takes its place while it's under way. An acknowledgment of a segment in flight always takes effect, no other does, and a client that acknowledges each window gets to the end. The timer resends a window three times, and aborts no sooner than eight seconds after it first went out. It always sends that Abort. A datagram touches no reply but its sender's with that invoke id, which another request ends, with or without an Abort.
 - **Subscriptions.** One begins, is renewed or is canceled only as its own client asks, and otherwise lasts until it expires. A valid request is refused only if it would add to 20,000. Every notification, and every retry, is for that very subscription while it's live.
 - **Updates.** One is due when a subscription is new or the value has moved by the increment, and not when it has moved less, to within 0.0001%. Each that's due goes out at the next sample, or at once for a new subscription or command, unless it's a confirmed one that waits in line. Its value is the current one, or for a flap, a point between that and the last one sent. A retry has the last value sent.
-- **The line.** An update joins at the back. It waits just when its own client has 256 notifications to answer, or an earlier update in the line. No client holds up another.
+- **The line.** An update joins at the back. It waits just when its own client has 256 notifications to answer, or an earlier update in the line.
 - **Staying up.** No datagram makes the server panic or loop forever. When it's idle, which is when main sleeps, it has nothing to send.
 
 **Only tested:**
@@ -74,8 +74,8 @@ The proofs start from a request as the server has read it, so reading its priori
 - That the line keeps its order from one sample to the next, so that every update gets its turn.
 - That a flap's updates fall on whole increments. src/subscribe.tests compares all that subscribers hear with a plain model.
 - That every segment of a window goes out, and not just its first.
-- Telling a repeated request from a new one, and whole transfers over a network that loses, repeats and reorders packets.
-- When confirmed notifications are retried, one client's quota of transfers, and that invoke ids are freed.
+- Telling a repeated request from a new one, and whole transfers over a network that loses, repeats and reorders segments and acknowledgments. NOTES.md has one case in which a client can still join parts of two replies.
+- When confirmed notifications are retried, one client's quota of transfers, and that invoke ids are given out in turn and freed.
 - Its largest sizes. test/run.stet tries the built server with 5,000 dampers and 20,000 subscriptions.
 
 **Not tried:** another vendor's BACnet client, or real broadcasts. The tests' bytes were written by hand, from knowledge of the standard.
