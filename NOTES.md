@@ -11,18 +11,37 @@
 - **Are broadcasts from a BBMD needed?** The standard has every device answer them. This one ignores them, since answering means sending to an address that didn't write to it, which package.stet doesn't allow.
 
 ## Rules that must always hold
-1. A damper obeys the most urgent priority that's filled, and goes to its relinquish default when all are empty.
-2. My write or release changes only my slot of that damper, and a refused write changes nothing.
-3. A damper moves gradually toward its command, never passes it, and gets there, however often it's written to.
+1. A damper's command is the most urgent priority that's filled, or its relinquish default when all are empty.
+2. My command or release changes only my slot of that damper, and a refused write changes nothing.
+3. A working damper moves gradually toward its command, never passes it, and gets there, however often it's written to.
 4. I'm never sent a reply that's larger, or in more segments, than I said I accept.
 5. A segmented reply reaches me whole even if packets are lost, or else it's abandoned. No other reply takes its place while it's under way, so I never get a mix of two, short of the case in the open questions.
 6. When I subscribe I get the current value, then an update whenever it moves by the increment, and nothing once my subscription has expired or I've canceled it. An update that has to wait for room gets its turn, and never waits for another client.
 7. No datagram, however malformed, stops the server.
+8. No fault changes a slot or the command in force, or makes the flap jump. Once a damper works again, it gets to the command that's then in force.
+9. Nothing that I write to a sensor changes how any flap moves.
+10. While my subscription lasts, I'm told whenever the flags differ from those that I was last sent, and a retry never brings back older ones.
 
 ## Other rules that a user would notice
 **Commands**
 - A write with no priority has priority 16.
 - A command outside 0 to 100, or one that isn't a REAL or a null, is refused and not clamped or converted.
+
+**Actuator faults**
+- A damper starts working. A jammed flap stays where it is, and an unpowered one goes to its fail position at the spring's constant speed, and stays there.
+- Any state may follow any other, and the flap goes on from where it is. Writing the same state again changes nothing.
+- A failed damper still takes commands and releases, and its Analog Output reads and notifies as ever. These faults set no flag.
+- The Multi-state Value is listed after its damper's Analog Input. Subscribing to it, or to the device, gets optional-functionality-not-supported.
+
+**Sensor faults**
+- Writing true to an Input's Out_Of_Service freezes its Present_Value, while the flap moves on unseen. Writing false brings back the flap's position and no-fault-detected. Writing the same again changes nothing.
+- An Input's Status_Flags has out-of-service just while it's out of service, and fault just while its Reliability isn't no-fault-detected. Event_State stays normal.
+- Other objects' Out_Of_Service is read-only.
+
+**Writing a fault**
+- It takes no slot, so a priority from 1 to 16 is ignored. Any other is rejected, as for a command.
+- Writing Present_Value or Reliability of a sensor that's in service gets write-access-denied, whatever the value.
+- Otherwise a null or a wrong type gets invalid-data-type. A state other than 1 to 3, a position outside 0 to 100, or a Reliability other than 0 to 5 or 7 gets value-out-of-range.
 
 **Segmented replies**
 - The server proposes a window of 16, and uses whatever the client answers, from 1 to 127.
@@ -35,10 +54,12 @@
 - A new command is reported at once. A moving flap is sampled every 50 ms, and an update has the last whole increment that it passed, so a fast one skips some.
 - Movement counts from the value that this subscriber was last sent. If the flap stops less than an increment from that, there's no update.
 - An increment of 0 reports every change.
+- Subscribers to an Input follow what a read gives, never the hidden flap. A written sensor value is reported as a command is: at once and exactly, if it has moved by the increment.
+- Flags that differ from those last sent make an update due at once, however little the value moved. It has the exact Present_Value, and movement counts from there.
 - A lifetime of 0, or none, never expires. Subscribing again renews the lifetime and sends the current value. Canceling a subscription that doesn't exist succeeds.
 - Expiry is judged when a notification is made, so one that was made just before may arrive just after.
 - A confirmed notification is sent again after 3 seconds, three times, unless a newer one has replaced it. If it's never answered, the subscription still goes on.
-- A client can have 256 confirmed notifications to answer. Beyond that, an update waits in line for room, and then has the latest value.
+- A client can have 256 confirmed notifications to answer. Beyond that, an update waits in line for room, and then has the latest value and flags. So flags that change and change back meanwhile aren't reported. The last notification is still retried while an update waits.
 - A client's invoke ids are given out in turn, skipping those it has yet to answer. With nearly 256 to answer, an id is soon used again, and a second copy of its last answer would end the new notification's retries.
 - The line moves at each sample, in order of arrival, and a renewal keeps its place. A client with 256 to answer holds up only itself.
 - There can be 20,000 subscriptions. More are refused with no-space-to-add-list-element.
