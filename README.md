@@ -43,6 +43,10 @@ Each damper is two objects with its instance, and both take subscriptions:
 - **Analog Output**, "*name* command". Write a REAL from 0 to 100 to its Present_Value, or a null to release the slot. Reading it gives the command in force.
 - **Analog Input**, "*name* position". Its Present_Value is the flap, which moves toward that command at a constant speed.
 
+## Subscribing
+- **Give each subscription a lifetime,** and renew it. One without a lifetime outlasts its client, and holds one of the 20,000 places until a restart.
+- **Use confirmed subscriptions to follow over 250 moving flaps.** Updates go out in bursts, and an unconfirmed one that's lost isn't sent again. With a default socket buffer, some were lost at 300.
+
 ## What it speaks
 Who-Is, Who-Has, ReadProperty, ReadPropertyMultiple, WriteProperty, and SubscribeCOV with confirmed or unconfirmed notifications, at protocol revision 14. It sends segmented replies, and serves clients that are behind BACnet routers. NOTES.md has the timeouts and limits.
 
