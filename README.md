@@ -38,6 +38,8 @@ except TimeoutError:
 | `relinquish_default` | where it starts, and goes when all its slots are empty, from 0 to 100% | 0 |
 | `stroke_seconds` | the time from shut to fully open, from 0.001 to 1,000,000 | 90 |
 | `cov_increment` | how far a value moves before subscribers are told, from 0 to 100% | 1 |
+| `fail_position` | where its spring takes it without power, from 0 to 100% | 0 |
+| `spring_seconds` | the time of a whole stroke by spring, from 0.001 to 1,000,000 | 20 |
 
 Each damper is two objects with its instance, and both take subscriptions:
 - **Analog Output**, "*name* command". Write a REAL from 0 to 100 to its Present_Value, or a null to release the slot. Reading it gives the command in force.

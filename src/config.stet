@@ -22,6 +22,8 @@ pub data DamperConfig is Json {
   relinquish_default: Percent = 0.0,
   stroke_seconds: StrokeSeconds = 90.0,
   cov_increment: Percent = 1.0,
+  fail_position: Percent = 0.0,
+  spring_seconds: StrokeSeconds = 20.0,
 }
 
 // The names of a damper's two objects.

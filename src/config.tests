@@ -14,6 +14,8 @@ test "a damper needs only an instance and a name" {
       relinquish_default: 0.0,
       stroke_seconds: 90.0,
       cov_increment: 1.0,
+      fail_position: 0.0,
+      spring_seconds: 20.0,
     },
   ]
 }
@@ -34,6 +36,10 @@ test "a setting that's out of range is refused" {
     `{"instance": 1, "name": "A", "relinquish_default": 100.5}`,
     `{"instance": 1, "name": "A", "stroke_seconds": 0}`,
     `{"instance": 1, "name": "A", "cov_increment": -1}`,
+    `{"instance": 1, "name": "A", "fail_position": 101}`,
+    `{"instance": 1, "name": "A", "fail_position": -1}`,
+    `{"instance": 1, "name": "A", "spring_seconds": 0}`,
+    `{"instance": 1, "name": "A", "spring_seconds": 1000001}`,
   )
   expect with_dampers(damper) fails json.Error { .. }
 }

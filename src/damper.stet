@@ -1,4 +1,5 @@
-// One damper: its sixteen command slots, and the flap that moves toward the command in force.
+// One damper: its sixteen command slots, and the flap that moves toward the command in force unless
+// its actuator has failed.
 
 // How far open a damper is. It's an F32 so that a command reads back exactly as it was written.
 pub type Percent = F32 where 0.0 <= it <= 100.0, "must be from 0 to 100"
@@ -12,31 +13,46 @@ pub type Priority = Int where 1 <= it <= 16
 // How long the flap takes to go from shut to fully open.
 pub type StrokeSeconds = F64 where 0.001 <= it <= 1e6, "must be from 0.001 to 1000000"
 
-// The flap's position is worked out from where it was when its command last changed, so it doesn't
-// depend on how often anyone looks or writes.
+// Clients know each state of the actuator by its name, and by its number from 1.
+pub type State = working | jammed | unpowered
+
+// Where the flap goes without power, and how long a whole stroke then takes.
+pub data Spring { fail_position: Percent, stroke_seconds: StrokeSeconds }
+
+// The flap's position is worked out from where it was when its move began, so it doesn't depend on
+// how often anyone looks or writes.
 pub type Damper {
   pub readonly slots: [Percent?; 16],
   pub readonly relinquish_default: Percent,
+  pub readonly state: State,
   stroke_seconds: StrokeSeconds,
+  spring: Spring,
   origin: Place,
   left_origin_at: MonotonicTime,
 }
 
-// A new damper is at rest at its relinquish default.
-pub fn Damper.new(relinquish_default: Percent, stroke_seconds: StrokeSeconds) -> Damper {
+// A new damper works, and is at rest at its relinquish default.
+pub fn Damper.new(
+  relinquish_default: Percent,
+  stroke_seconds: StrokeSeconds,
+  spring: Spring,
+) -> Damper {
   claim every slot in result.slots { slot is none }
   claim result.relinquish_default == relinquish_default and result.origin == F64(relinquish_default)
+  claim result.state == :working
 
   Damper {
     slots: [none; 16],
     relinquish_default,
+    state: :working,
     stroke_seconds,
+    spring,
     origin: F64(relinquish_default),
     left_origin_at: MonotonicTime.distant_past(),
   }
 }
 
-// Returns the position that the damper is obeying.
+// Returns the command in force, which a working damper obeys.
 pub fn Damper.command(self) -> Percent {
   claim every index in 0..16 {
     if @slots[index] is some(value) and (every earlier in 0..index { @slots[earlier] is none }) {
@@ -61,12 +77,14 @@ pub fn Damper.write(edit self, priority: Priority, value: Percent?, now: Monoton
   }
 
   claim @relinquish_default == old @relinquish_default and @stroke_seconds == old @stroke_seconds
+  claim @state == old @state and identical(@spring, old @spring)
 
   // The flap doesn't jump.
   claim @position(now) == (old self).position(now) by { same_place(self, old self, now) }
 
-  // A new command starts from exactly where the flap is. Any other write leaves the move as it was.
-  claim if @command() != (old self).command() {
+  // A working damper starts on a new command from exactly where the flap is. Any other write leaves
+  // the move as it was.
+  claim if @state == :working and @command() != (old self).command() {
     @origin == (old self).place(now) and @left_origin_at == now
   } else {
     @origin == old @origin and @left_origin_at == old @left_origin_at
@@ -74,10 +92,34 @@ pub fn Damper.write(edit self, priority: Priority, value: Percent?, now: Monoton
 
   (place, command) = (@place(now), @command())
   @slots[priority - 1] = value
-  if @command() != command {
+  if @state == :working and @command() != command {
     @origin = place
     @left_origin_at = now
   }
+}
+
+// Causes a fault, or clears it.
+pub fn Damper.set_state(edit self, state: State, now: MonotonicTime) {
+  // The slots and the settings are left alone, and the flap doesn't jump.
+  claim identical(self, Damper {
+    ..old self,
+    state,
+    origin: @origin,
+    left_origin_at: @left_origin_at,
+  })
+
+  claim @position(now) == (old self).position(now) by { same_place(self, old self, now) }
+
+  claim if state == old @state {
+    identical(self, old self)
+  } else {
+    @origin == (old self).place(now) and @left_origin_at == now
+  }
+
+  if state == @state { return }
+  @origin = @place(now)
+  @left_origin_at = now
+  @state = state
 }
 
 proof fn same_place(one: Damper, other: Damper, now: MonotonicTime) {
@@ -86,40 +128,79 @@ proof fn same_place(one: Damper, other: Damper, now: MonotonicTime) {
   claim one.position(now) == other.position(now)
 }
 
-// Returns where the flap is, as clients are told it.
+// Returns where the flap is, as a sensor that's in service gives it.
 pub fn Damper.position(self, now: MonotonicTime) -> Percent {
   claim (F64(result) - @place(now)).abs() <= 0.00001
 
-  // It never passes its command, or moves away from it.
-  claim F32(@origin) <= result <= @command() or @command() <= result <= F32(@origin)
-
-  // It's there once it has had the time for a whole stroke.
-  claim if now > @left_origin_at and (now - @left_origin_at).float_seconds() >= @stroke_seconds {
-    result == @command()
+  claim match @state {
+    :working => @is_on_way(result, @command(), @stroke_seconds, now)
+    :jammed => result == F32(@origin)
+    :unpowered => @is_on_way(result, @spring.fail_position, @spring.stroke_seconds, now)
   }
 
   F32(@place(now))
 }
 
-fn Damper.place(self, now: MonotonicTime) -> Place {
-  claim @origin <= result <= F64(@command()) or F64(@command()) <= result <= @origin
-  claim if now <= @left_origin_at { result == @origin }
+// The flap never passes its target or moves away from it, and it's there once it has had the time
+// for a whole stroke.
+spec fn Damper.is_on_way(
+  self,
+  position: Percent,
+  target: Percent,
+  stroke_seconds: StrokeSeconds,
+  now: MonotonicTime,
+) -> Bool {
+  (F32(@origin) <= position <= target or target <= position <= F32(@origin))
+    and if now > @left_origin_at and (now - @left_origin_at).float_seconds() >= stroke_seconds {
+      position == target
+    }
+}
 
-  // It moves at the speed of its stroke until it arrives. The tolerance is a hundredth of what the
-  // slowest flap covers in a microsecond, so even a new command at every instant can't hold it up.
-  claim if now > @left_origin_at {
-    strokes = (now - @left_origin_at).float_seconds() / @stroke_seconds
-    moved = (result - @origin).abs()
-    moved <= 100.0 * strokes + 1e-12
-      and (result == F64(@command()) or moved >= 100.0 * strokes - 1e-12)
+// The flap moves at the speed of its stroke until it arrives. The tolerance is a hundredth of what
+// the slowest flap covers in a microsecond, so even a new command at every instant can't hold it
+// up.
+spec fn Damper.keeps_speed(
+  self,
+  place: Place,
+  goal: Percent,
+  stroke_seconds: StrokeSeconds,
+  now: MonotonicTime,
+) -> Bool {
+  if now <= @left_origin_at { return place == @origin }
+  strokes = (now - @left_origin_at).float_seconds() / stroke_seconds
+  moved = (place - @origin).abs()
+  moved <= 100.0 * strokes + 1e-12 and (place == F64(goal) or moved >= 100.0 * strokes - 1e-12)
+}
+
+fn Damper.place(self, now: MonotonicTime) -> Place {
+  claim match @state {
+    :working => @keeps_speed(result, @command(), @stroke_seconds, now)
+    :jammed => result == @origin
+    :unpowered => @keeps_speed(result, @spring.fail_position, @spring.stroke_seconds, now)
   }
 
-  if now <= @left_origin_at { return @origin }
-  target = F64(@command())
-  seconds = (now - @left_origin_at).float_seconds()
-  if seconds >= @stroke_seconds { return target }
+  match @state {
+    :working => @place_toward(@command(), @stroke_seconds, now)
+    :jammed => @origin
+    :unpowered => @place_toward(@spring.fail_position, @spring.stroke_seconds, now)
+  }
+}
 
-  travel = 100.0 * (seconds / @stroke_seconds)
+fn Damper.place_toward(
+  self,
+  goal: Percent,
+  stroke_seconds: StrokeSeconds,
+  now: MonotonicTime,
+) -> Place {
+  claim @origin <= result <= F64(goal) or F64(goal) <= result <= @origin
+  claim @keeps_speed(result, goal, stroke_seconds, now)
+
+  if now <= @left_origin_at { return @origin }
+  target = F64(goal)
+  seconds = (now - @left_origin_at).float_seconds()
+  if seconds >= stroke_seconds { return target }
+
+  travel = 100.0 * (seconds / stroke_seconds)
   prove 0.0 <= travel <= 100.0
   prove @origin <= @origin + travel and @origin - travel <= @origin
   if target > @origin { min(@origin + travel, target) } else { max(@origin - travel, target) }

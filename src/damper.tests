@@ -1,6 +1,8 @@
+const spring = Spring { fail_position: 100.0, stroke_seconds: 4.0 }
+
 test "the most urgent command wins, and releasing them all gives the default" {
   now = Clock.monotonic()
-  var damper = Damper(20.0, 10.0)
+  var damper = Damper(20.0, 10.0, spring)
   damper.write(16, 30.0, now)
   damper.write(1, 100.0, now)
   damper.write(8, 0.0, now)
@@ -16,7 +18,7 @@ test "the most urgent command wins, and releasing them all gives the default" {
 
 test "the flap moves at a constant speed, and stops at its command" {
   start = Clock.monotonic()
-  var damper = Damper(20.0, 10.0)
+  var damper = Damper(20.0, 10.0, spring)
   expect damper.position(start) == 20.0
 
   damper.write(8, 70.0, start)
@@ -28,7 +30,7 @@ test "the flap moves at a constant speed, and stops at its command" {
 
 test "the flap turns back from where it is" {
   start = Clock.monotonic()
-  var damper = Damper(0.0, 10.0)
+  var damper = Damper(0.0, 10.0, spring)
   damper.write(8, 100.0, start)
   damper.write(8, none, start + 4s)
   expect damper.position(start + 5s) == 30.0
@@ -37,7 +39,7 @@ test "the flap turns back from where it is" {
 
 test "a command that isn't in force doesn't disturb the flap" {
   start = Clock.monotonic()
-  var damper = Damper(0.0, 10.0)
+  var damper = Damper(0.0, 10.0, spring)
   damper.write(8, 100.0, start)
   damper.write(9, 0.0, start + 4s)
   expect damper.position(start + 5s) == 50.0
@@ -45,7 +47,7 @@ test "a command that isn't in force doesn't disturb the flap" {
 
 // Returns the slowest damper there can be, which takes 100 s to move by 0.01%.
 fn slow_damper(start: MonotonicTime) -> Damper {
-  var damper = Damper(70.0, 1e6)
+  var damper = Damper(70.0, 1e6, spring)
   damper.write(8, 100.0, start)
   damper
 }
@@ -70,4 +72,37 @@ test "a command that changes on every scan doesn't slow the flap" {
   }
 
   expect damper.position(start + scan_time * 10_000).is_near(expected, 0.00001)
+}
+
+test "the flap goes on from where it is, whichever state follows which" {
+  // Each state is given with how far it takes the flap in a second.
+  speeds = [(State.working, F32(-10.0)), (State.jammed, F32(0.0)), (State.unpowered, F32(25.0))]
+  ((first, first_speed), (second, second_speed)) = (speeds[each(0..3)], speeds[each(0..3)])
+  start = Clock.monotonic()
+  var damper = Damper(40.0, 10.0, spring)
+  damper.write(8, 0.0, start)
+  damper.set_state(first, start)
+  damper.set_state(second, start + 1s)
+  expect damper.position(start + 1s) == 40.0 + first_speed
+  expect damper.position(start + 2s) == 40.0 + first_speed + second_speed
+  expect damper.command() == 0.0
+}
+
+test "the spring stops at the fail position, from either side" {
+  start = Clock.monotonic()
+  var damper = Damper(each(0.0, 30.0, 100.0), 10.0, Spring { ..spring, fail_position: 30.0 })
+  damper.set_state(:unpowered, start)
+  expect damper.position(start + each(3s, 4s, 24h * 36_500)) == 30.0
+}
+
+test "commands and the same fault, on every scan, leave a failed flap's move alone" {
+  (state, expected) = each((State.jammed, F32(70.0)), (State.unpowered, F32(70.01)))
+  start = Clock.monotonic()
+  var damper = Damper(70.0, 10.0, Spring { ..spring, stroke_seconds: 1e6 })
+  for scan in 0..10_000 {
+    damper.set_state(state, start + 10ms * scan)
+    damper.write(8, F32(scan % 2), start + 10ms * scan)
+  }
+
+  expect damper.position(start + 100s) == expected
 }

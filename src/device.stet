@@ -3,7 +3,7 @@
 import ./apdu
 import ./config { Config, DamperConfig, Name }
 import ./cov { Subscriptions, join_rounds }
-import ./damper { Damper, Percent, Priority }
+import ./damper { Damper, Percent, Priority, Spring }
 import ./frame
 import ./notification { Notification, Subscriber }
 import ./refusals { ServiceError }
@@ -43,7 +43,8 @@ pub spec fn Device.has_same_dampers(self, before: Device) -> Bool {
 pub fn Device.new(config: Config) -> Device {
   var dampers = Map<Instance, Installed>()
   for each in config.dampers {
-    damper = Damper(each.relinquish_default, each.stroke_seconds)
+    spring = Spring { fail_position: each.fail_position, stroke_seconds: each.spring_seconds }
+    damper = Damper(each.relinquish_default, each.stroke_seconds, spring)
     dampers[each.instance] = Installed { config: each, damper }
   }
 
