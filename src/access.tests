@@ -1,4 +1,5 @@
-import ./bench { Bench, building, command_1, command_2, lab_id, position_1, position_2 }
+import ./bench { Bench, building, lab_id }
+import ./bench { command_1, command_2, fault_1, fault_2, position_1, position_2 }
 import ./wire { hex, real }
 
 test "the device describes itself" {
@@ -9,7 +10,7 @@ test "the device describes itself" {
   expect bench.read(lab_id, "19 3e") == hex("22 05c4")
   expect bench.read(lab_id, "19 1e").is_empty()
   expect bench.read(lab_id, "19 61") == hex("85 07 07 04 0b 00 00 60 00")
-  expect bench.read(lab_id, "19 60") == hex("85 08 01 c0 80 00 00 00 00 00")
+  expect bench.read(lab_id, "19 60") == hex("85 08 01 c0 80 10 00 00 00 00")
 }
 
 test "a damper starts at its relinquish default, with every slot empty" {
@@ -26,9 +27,24 @@ test "a damper starts at its relinquish default, with every slot empty" {
   expect bench.read(point, "19 75") == hex("91 62")
 }
 
+test "a damper's fault starts as working, and names its three states" {
+  var bench = Bench()
+  expect bench.read(fault_1, "19 4d") == hex("75 12 00") + "Outside air fault".bytes
+  expect bench.read(fault_1, "19 4f") == hex("91 13")
+  expect bench.read(fault_1, "19 55") == hex("21 01")
+  expect bench.read(fault_1, "19 6f") == hex("82 04 00")
+  expect bench.read(fault_1, "19 24") == hex("91 00")
+  expect bench.read(fault_1, "19 51") == hex("10")
+  expect bench.read(fault_1, "19 4a") == hex("21 03")
+  expect bench.read(fault_1, "19 6e")
+    == concat([hex("75 08 00"), "working", hex("75 07 00"), "jammed", hex("75 0a 00"), "unpowered"])
+  expect bench.read(fault_1, "19 6e 29 00") == hex("21 03")
+  expect bench.read(fault_1, "19 6e 29 02") == hex("75 07 00") + "jammed".bytes
+}
+
 test "an object has just the properties that it lists, and the four that all objects have" {
   var bench = Bench()
-  object = each(lab_id, command_1, position_1)
+  object = each(lab_id, command_1, position_1, fault_1)
   listed = bench.read(object, "1a 0173").chunks(2).map(item => Int(item[1]))
   for id in 0..512 {
     is_readable = bench.ask("00 05 01 0c  0c {object} 1a {id.hex(4)}")[0] == 0x30
@@ -45,9 +61,10 @@ test "the wildcard device is this one" {
 test "an array is read whole, by its size or by an item" {
   var bench = Bench()
   expect bench.read(lab_id, "19 4c")
-    == hex("c4 {lab_id} c4 {command_1} c4 {position_1} c4 {command_2} c4 {position_2}")
-  expect bench.read(lab_id, "19 4c 29 00") == hex("21 05")
-  expect bench.read(lab_id, "19 4c 29 05") == hex("c4 {position_2}")
+    == hex("c4 {lab_id} c4 {command_1} c4 {position_1} c4 {fault_1}")
+      + hex("c4 {command_2} c4 {position_2} c4 {fault_2}")
+  expect bench.read(lab_id, "19 4c 29 00") == hex("21 07")
+  expect bench.read(lab_id, "19 4c 29 07") == hex("c4 {fault_2}")
 }
 
 test "a read that can't be done says why" {
@@ -57,7 +74,7 @@ test "a read that can't be done says why" {
     ("0c 00800001 19 4d", "50 01 0c 91 01 91 1f"),
     ("0c {position_1} 19 57", "50 01 0c 91 02 91 20"),  // unknown property
     ("0c {lab_id} 19 55", "50 01 0c 91 02 91 20"),
-    ("0c {lab_id} 19 4c 29 06", "50 01 0c 91 02 91 2a"),  // invalid array index
+    ("0c {lab_id} 19 4c 29 08", "50 01 0c 91 02 91 2a"),  // invalid array index
     ("0c {lab_id} 19 4d 29 01", "50 01 0c 91 02 91 32"),  // not an array
     ("0c {lab_id}", "60 01 05"),                          // missing parameter
     ("0b 0004d2 19 4d", "60 01 04"),                      // invalid tag
@@ -149,14 +166,15 @@ test "several properties are read at once, each with its value or its error" {
 }
 
 test "a group stands for its properties, but never for Property_List" {
-  required = "09 4b 09 4d 09 4f 09 55 09 6f 09 24 09 51 09 75"
-  optional = "09 45 09 41 09 16"
+  (object, own, optional) =
+    each((position_1, "09 75", "09 45 09 41 09 16"), (fault_1, "09 4a", "09 6e"))
+  required = "09 4b 09 4d 09 4f 09 55 09 6f 09 24 09 51 {own}"
   (group, members) =
     each(("09 69", required), ("09 50", optional), ("09 08", "{required} {optional}"))
   var bench = Bench()
-  by_group = bench.ask("00 05 01 0e  0c {position_1} 1e {group} 1f")
+  by_group = bench.ask("00 05 01 0e  0c {object} 1e {group} 1f")
   expect by_group.starts_with(hex("30 01 0e"))
-  expect by_group == bench.ask("00 05 01 0e  0c {position_1} 1e {members} 1f")
+  expect by_group == bench.ask("00 05 01 0e  0c {object} 1e {members} 1f")
 }
 
 test "ReadPropertyMultiple needs an object, and a property of each" {

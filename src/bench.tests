@@ -33,8 +33,10 @@ pub fn building(damper_count: Int) -> Config {
 pub const lab_id = "020004d2"
 pub const command_1 = "00400001"
 pub const position_1 = "00000001"
+pub const fault_1 = "04c00001"
 pub const command_2 = "00400002"
 pub const position_2 = "00000002"
+pub const fault_2 = "04c00002"
 
 // Each client has a UDP port of its own.
 pub data Person { port: u16 }

@@ -26,9 +26,10 @@ pub data DamperConfig is Json {
   spring_seconds: StrokeSeconds = 20.0,
 }
 
-// The names of a damper's two objects.
+// The names of a damper's three objects.
 pub fn DamperConfig.command_name(self) -> Text { "{@name} command" }
 pub fn DamperConfig.position_name(self) -> Text { "{@name} position" }
+pub fn DamperConfig.fault_name(self) -> Text { "{@name} fault" }
 
 pub fn load(file: Path) -> Config {
   config = settings.json_file<Config>(file)
@@ -44,7 +45,7 @@ fn Config.clash(self) -> LogLine? {
       return "two dampers have the instance {damper.instance}"
     }
 
-    for name in [damper.command_name(), damper.position_name()] {
+    for name in [damper.command_name(), damper.position_name(), damper.fault_name()] {
       if not names.add(name) { return "two objects would have the name {name}" }
     }
   }

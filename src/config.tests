@@ -29,6 +29,12 @@ test "objects can't share an id or a name" {
   expect with_dampers(dampers).clash() is not none
 }
 
+test "the device can't have the name of a damper's fault" {
+  config = with_dampers(`{"instance": 1, "name": "Outside air"}`)
+  device = DeviceConfig { instance: 1, name: "Outside air fault" }
+  expect config.clash() is none and Config { ..config, device }.clash() is not none
+}
+
 test "a setting that's out of range is refused" {
   damper = each(
     `{"instance": 4194303, "name": "A"}`,

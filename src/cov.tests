@@ -1,4 +1,5 @@
-import ./bench { Bench, Person, ann, bob, building, command_1, lab, lab_id, position_1, position_2 }
+import ./bench { Bench, Person, ann, bob, building, lab, lab_id }
+import ./bench { command_1, fault_1, position_1, position_2 }
 import ./config { Config, DamperConfig }
 import ./wire { hex, real }
 
@@ -147,8 +148,9 @@ test "a subscription that's refused says why" {
   (request, reply) = each(
     ("09 12 1c 00000009 29 00", "50 03 05 91 01 91 1f"),  // unknown object
     ("09 12 1c {lab_id} 29 00", "50 03 05 91 01 91 2d"),  // not supported
-    ("09 12 1c {command_1} 39 3c", "60 03 05"),           // a lifetime alone
-    ("09 12 1c {command_1} 29 02", "60 03 06"),           // not a Boolean
+    ("09 12 1c {fault_1} 29 00", "50 03 05 91 01 91 2d"),
+    ("09 12 1c {command_1} 39 3c", "60 03 05"),  // a lifetime alone
+    ("09 12 1c {command_1} 29 02", "60 03 06"),  // not a Boolean
   )
   var bench = Bench()
   expect bench.ask("00 05 03 05 {request}") == hex(reply) and bench.is_idle()

@@ -16,6 +16,8 @@ pub type StrokeSeconds = F64 where 0.001 <= it <= 1e6, "must be from 0.001 to 10
 // Clients know each state of the actuator by its name, and by its number from 1.
 pub type State = working | jammed | unpowered
 
+pub fn State.number(self) -> u64 { u64(Int(self) + 1) }
+
 // Where the flap goes without power, and how long a whole stroke then takes.
 pub data Spring { fail_position: Percent, stroke_seconds: StrokeSeconds }
 

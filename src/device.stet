@@ -1,14 +1,15 @@
-// The device and its objects, as clients see them. Each damper is two objects with the same
-// instance: an Analog Output for its command, and an Analog Input for its position.
+// The device and its objects, as clients see them. Each damper is three objects with the same
+// instance: an Analog Output for its command, an Analog Input for its position, and a Multi-state
+// Value for its actuator's fault.
 import ./apdu
 import ./config { Config, DamperConfig, Name }
 import ./cov { Subscriptions, join_rounds }
-import ./damper { Damper, Percent, Priority, Spring }
+import ./damper { Damper, Percent, Priority, Spring, State }
 import ./frame
 import ./notification { Notification, Subscriber }
 import ./refusals { ServiceError }
 import ./standard { ConfirmedService, Property, UnconfirmedService }
-import ./standard { analog_input_type, analog_output_type, device_type }
+import ./standard { analog_input_type, analog_output_type, device_type, multi_state_value_type }
 import ./subscription { Reading, Subscription, answer_timeout }
 import ./tags { Instance, ObjectId, ShortText, Value }
 import ./transfer
@@ -63,18 +64,20 @@ fn Device.object_list(self) -> List<ObjectId> {
   for instance, _ in @dampers {
     ids.push(ObjectId { object_type: analog_output_type, instance })
     ids.push(ObjectId { object_type: analog_input_type, instance })
+    ids.push(ObjectId { object_type: multi_state_value_type, instance })
   }
 
   ids
 }
 
-type Object = device | command(read Installed) | position(read Installed)
+type Object = device | command(read Installed) | position(read Installed) | fault(read Installed)
 
 fn Device.find(self, id: ObjectId) -> Object fails ServiceError {
   if id == @id { return :device }
   installed = @dampers.get(id.instance) else fail :unknown_object
   if id.object_type == analog_output_type { return :command(installed) }
   if id.object_type == analog_input_type { return :position(installed) }
+  if id.object_type == multi_state_value_type { return :fault(installed) }
   fail :unknown_object
 }
 
@@ -83,6 +86,7 @@ pub fn Device.name_of(self, id: ObjectId) -> ShortText fails ServiceError {
     :device => @name
     :command(installed) => installed.config.command_name()
     :position(installed) => installed.config.position_name()
+    :fault(installed) => installed.config.fault_name()
   }
 }
 
@@ -98,8 +102,10 @@ fn Object.has(self, property: Property) -> Bool {
   match property.found_in {
     :every_object => true
     :device => self is :device
-    :both_points => self is not :device
+    :every_point => self is not :device
+    :analog_points => self is :command(_) | :position(_)
     :command => self is :command(_)
+    :fault => self is :fault(_)
   }
 }
 
@@ -139,7 +145,8 @@ fn Device.contents(self, id: ObjectId, property_id: u32, now: MonotonicTime) -> 
       :command(installed) => installed.command_contents(property)
       :position(installed) if property is :present_value =>
         :single(:real(installed.damper.position(now)))
-      :position(installed) => :single(installed.common_value(property))
+      :position(installed) => :single(installed.analog_value(property))
+      :fault(installed) => installed.fault_contents(property)
     }
   }
 }
@@ -212,7 +219,8 @@ pub fn decode_command(encoded: [u8]) -> Percent? fails ServiceError {
   percent
 }
 
-// Whether the object is one of a damper's two, and the subscription is a renewal or has room.
+// Whether the object is a damper's command or position, and the subscription is a renewal or has
+// room.
 pub spec fn Device.admits(self, id: ObjectId, subscriber: Subscriber) -> Bool {
   id.object_type <= 1
     and @dampers.has(id.instance)
@@ -225,7 +233,7 @@ pub fn Device.subscribe(edit self, id: ObjectId, subscriber: Subscriber, subscri
   claim succeeds == (old self).admits(id, subscriber)
   claim if fails { identical(self, old self) }
 
-  if @find(id) is :device { fail :optional_functionality_not_supported }
+  if @find(id) is :device | :fault(_) { fail :optional_functionality_not_supported }
   @subscriptions.put(id, subscriber, subscription)
 }
 
@@ -241,7 +249,7 @@ pub spec fn Device.has_served(
   @subscriptions.has_served(before.subscriptions, reading, sent, now)
 }
 
-// Returns the notifications that are due for the two objects of a damper, if there is one.
+// Returns the notifications that are due for a damper's objects, if there is such a damper.
 pub fn Device.notify(edit self, instance: Instance, now: MonotonicTime) -> List<Notification> {
   claim @has_same_dampers(old self)
   claim @subscriptions.follows(old @subscriptions, result, now)
@@ -300,7 +308,7 @@ fn Device.serve_line(edit self, now: MonotonicTime) -> List<Notification> {
   notifications
 }
 
-// Returns none unless the object is one of a damper's two.
+// Returns none unless the object is a damper's command or position.
 pub fn Device.reading(self, object: ObjectId, now: MonotonicTime) -> Reading? {
   claim if @dampers.get(object.instance) is some(installed) and object.object_type <= 1 {
     result is some(reading)
@@ -413,7 +421,9 @@ fn services_supported() -> List<Bool> {
 
 fn object_types_supported() -> List<Bool> {
   List.filled_by(object_type_count, bit => {
-    bit == analog_input_type or bit == analog_output_type or bit == device_type
+    [analog_input_type, analog_output_type, device_type, multi_state_value_type].any(
+      object_type => object_type == bit
+    )
   })
 }
 
@@ -422,7 +432,7 @@ fn Installed.command_contents(self, property: Property) -> Contents fails Servic
     :present_value => :single(:real(@damper.command()))
     :priority_array => :array(@damper.slots.map(slot => slot_value(slot)))
     :relinquish_default => :single(:real(@damper.relinquish_default))
-    else => :single(@common_value(property))
+    else => :single(@analog_value(property))
   }
 }
 
@@ -430,15 +440,30 @@ fn slot_value(slot: Percent?) -> Value {
   if slot is some(value) { :real(value) } else { :null }
 }
 
-fn Installed.common_value(self, property: Property) -> Value fails ServiceError {
+fn Installed.fault_contents(self, property: Property) -> Contents fails ServiceError {
   match property {
-    :status_flags => :bits(standard.normal_status)
-    :event_state => :enumerated(0)  // normal
-    :out_of_service => :boolean(false)
+    :present_value => :single(:unsigned(@damper.state.number()))
+    :number_of_states => :single(:unsigned(u64(State.all.size)))
+    :state_text => :array(State.all.map(state => Value.text(state.name)))
+    else => :single(point_value(property))
+  }
+}
+
+fn Installed.analog_value(self, property: Property) -> Value fails ServiceError {
+  match property {
     :units => :enumerated(percent_units)
     :min_pres_value => :real(0.0)
     :max_pres_value => :real(100.0)
     :cov_increment => :real(@config.cov_increment)
+    else => point_value(property)
+  }
+}
+
+fn point_value(property: Property) -> Value fails ServiceError {
+  match property {
+    :status_flags => :bits(standard.normal_status)
+    :event_state => :enumerated(0)  // normal
+    :out_of_service => :boolean(false)
     else => fail :unknown_property
   }
 }

@@ -1,5 +1,5 @@
 import codec
-import ./bench { Bench, lab_id, position_2 }
+import ./bench { Bench, fault_1, lab_id, position_2 }
 import ./wire { hex }
 
 // In UTF-8, with its length and character set.
@@ -11,6 +11,13 @@ test "Who-Has finds an object by its id or its name" {
   object = each("2c {position_2}", "3d {exhaust_position()}")
   expect bench.ask("10 07 {range} {object}")
     == hex("10 01 c4 {lab_id} c4 {position_2} 75 {exhaust_position()}")
+}
+
+test "Who-Has finds a damper's fault" {
+  var bench = Bench()
+  name = "12 00 {codec.hex("Outside air fault")}"
+  expect bench.ask("10 07 {each("2c {fault_1}", "3d {name}")}")
+    == hex("10 01 c4 {lab_id} c4 {fault_1} 75 {name}")
 }
 
 test "Who-Has gets no reply if it's for another object or device" {

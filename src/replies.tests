@@ -7,7 +7,9 @@ const read_object_list = "02 00 01 0c  0c {lab_id} 19 4c"
 fn object_list_results(damper_count: Int) -> List<u8> {
   var results = hex("0c {lab_id} 19 4c 3e c4 {lab_id}")
   for instance in 1..=damper_count {
-    results.append(hex("c4 0040 {instance.hex(4)} c4 0000 {instance.hex(4)}"))
+    for object_type in ["0040", "0000", "04c0"] {
+      results.append(hex("c4 {object_type} {instance.hex(4)}"))
+    }
   }
 
   results + hex("3f")
@@ -121,7 +123,7 @@ test "a reply survives the loss of any two packets" {
 test "a reply that needs more segments than the client accepts is aborted" {
   (code, most) = each((1, 2), (2, 4), (3, 8), (4, 16), (5, 32), (6, 64))
   request = "02 {code}0 01 0c  0c {lab_id} 19 4c"
-  dampers_that_fit = (most * 45 - object_list_results(0).size) / 10
+  dampers_that_fit = (most * 45 - object_list_results(0).size) / 15
   var fits = Bench(building(dampers_that_fit)), too_large = Bench(building(dampers_that_fit + 1))
   expect fits.ask(request)[0] == 0x3c
   expect too_large.ask(request) == hex("71 01 01")

@@ -5,6 +5,7 @@ import ./tags { ObjectType }
 pub const analog_input_type: ObjectType = 0
 pub const analog_output_type: ObjectType = 1
 pub const device_type: ObjectType = 8
+pub const multi_state_value_type: ObjectType = 19
 
 // As a device's instance, this means whichever device receives the request.
 pub const wildcard_instance = 4_194_303
@@ -12,8 +13,8 @@ pub const wildcard_instance = 4_194_303
 // The Status_Flags of an object that isn't in alarm, faulty, overridden or out of service.
 pub const normal_status: List<Bool> = [false, false, false, false]
 
-// Which of this device's objects have a property. A damper's two objects are its points.
-pub type FoundIn = every_object | device | both_points | command
+// Which of this device's objects have a property. A damper's three objects are its points.
+pub type FoundIn = every_object | device | every_point | analog_points | command | fault
 
 pub table Property                | id: u32 | found_in: FoundIn | is_required: Bool = true {
   object_identifier               | 75      | :every_object
@@ -40,16 +41,18 @@ pub table Property                | id: u32 | found_in: FoundIn | is_required: B
   device_address_binding          | 30      | :device
   database_revision               | 155     | :device
   active_cov_subscriptions        | 152     | :device
-  present_value                   | 85      | :both_points
-  status_flags                    | 111     | :both_points
-  event_state                     | 36      | :both_points
-  out_of_service                  | 81      | :both_points
-  units                           | 117     | :both_points
-  min_pres_value                  | 69      | :both_points      | false
-  max_pres_value                  | 65      | :both_points      | false
-  cov_increment                   | 22      | :both_points      | false
+  present_value                   | 85      | :every_point
+  status_flags                    | 111     | :every_point
+  event_state                     | 36      | :every_point
+  out_of_service                  | 81      | :every_point
+  units                           | 117     | :analog_points
+  min_pres_value                  | 69      | :analog_points    | false
+  max_pres_value                  | 65      | :analog_points    | false
+  cov_increment                   | 22      | :analog_points    | false
   priority_array                  | 87      | :command
   relinquish_default              | 104     | :command
+  number_of_states                | 74      | :fault
+  state_text                      | 110     | :fault            | false
 }
 
 // In ReadPropertyMultiple, these ids each stand for several properties.

@@ -61,7 +61,9 @@ fn fetch(socket: net.Socket, request: Str, max_size: Int, lost: Int? = none) -> 
 fn check_object_list(socket: net.Socket) {
   var expected = hex("0c {device} 19 4c 3e c4 {device}")
   for instance in 0..damper_count {
-    expected.append(hex("c4 0040 {instance.hex(4)} c4 0000 {instance.hex(4)}"))
+    for object_type in ["0040", "0000", "04c0"] {
+      expected.append(hex("c4 {object_type} {instance.hex(4)}"))
+    }
   }
 
   expected.push(0x3f)
