@@ -2,7 +2,7 @@
 // parameters, and those that read return the results for its acknowledgment.
 import ./apdu
 import ./damper { Priority }
-import ./device { Device, Reference, decode_command }
+import ./device { Device, Reference }
 import ./refusals { Abort, Reject }
 import ./replies { max_results_size }
 import ./standard { Property, PropertyGroup }
@@ -105,8 +105,7 @@ pub spec fn has_obeyed(
 ) -> Bool {
   if parse_write(before, parameters) returns write
       and before.accepts(write.reference, write.value) {
-    decode_command(write.value) returns value
-      and after.has_written(before, write.reference.object.instance, write.priority, value, now)
+    after.has_written(before, write.reference, write.value, write.priority, now)
   } else {
     after.has_same_dampers(before)
   }

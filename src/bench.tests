@@ -106,6 +106,11 @@ pub fn Bench.write(edit self, object: Str, priority: Int, value: F32?, person: P
   expect reply == hex("20 02 0f")
 }
 
+// Writes any property, with no priority. `property` and `value` have their tags.
+pub fn Bench.set(edit self, object: Str, property: Str, value: Str, person: Person = bob) {
+  expect @ask("00 05 02 0f  0c {object} {property} 3e {value} 3f", person) == hex("20 02 0f")
+}
+
 // Lets time pass, with the ticks that main would give.
 pub fn Bench.wait(edit self, time: Duration) {
   end = @now + time

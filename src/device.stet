@@ -13,7 +13,7 @@ import ./refusals { ServiceError }
 import ./standard { ConfirmedService, Property, UnconfirmedService }
 import ./standard { analog_input_type, analog_output_type, device_type, multi_state_value_type }
 import ./subscription { Reading, Subscription, answer_timeout }
-import ./tags { Instance, ObjectId, ShortText, Value }
+import ./tags { Instance, ObjectId, ObjectType, ShortText, Value }
 import ./transfer
 
 pub const vendor_id = 555   // ASHRAE keeps this one for examples.

@@ -1,40 +1,64 @@
 // The properties that clients can write, and what each write does.
 part of device
 
-// A write is for the Present_Value of a damper's Analog Output, with a null or a percentage.
-pub spec fn Device.accepts(self, reference: Reference, encoded: [u8]) -> Bool {
-  reference.object.object_type == 1
-    and @dampers.has(reference.object.instance)
-    and reference.property == 85
-    and reference.index is none
-    and decode_command(encoded) succeeds
+table Writable | object_type: ObjectType | property: Property {
+  command      | analog_output_type      | :present_value
+  state        | multi_state_value_type  | :present_value
 }
 
-// One slot of one damper has this value. Nothing else has changed, and the flap hasn't jumped.
-pub spec fn Device.has_written(
-  self,
-  before: Device,
-  instance: Instance,
-  priority: Priority,
-  value: Percent?,
-  now: MonotonicTime,
-) -> Bool {
-  earlier = before.dampers.get(instance) else return false
-  later = @dampers.get(instance) else return false
-  @id == before.id
-    and later.damper.slots[priority - 1] == value
-    and (every index in 0..16 {
-      index == priority - 1 or later.damper.slots[index] == earlier.damper.slots[index]
-    })
-    and later.damper.relinquish_default == earlier.damper.relinquish_default
-    and later.damper.position(now) == earlier.damper.position(now)
-    and identical(later.config, earlier.config)
-    and every other: Instance {
-      other == instance or identical(@dampers.get(other), before.dampers.get(other))
+// Whether a write is valid. The numbers are the standard's, so that a slip in the table would show.
+pub spec fn Device.accepts(self, reference: Reference, encoded: [u8]) -> Bool {
+  @dampers.has(reference.object.instance)
+    and reference.index is none
+    and match (reference.object.object_type, reference.property) {
+      (1, 85) => decode_command(encoded) succeeds
+      (19, 85) => decode_state(encoded) succeeds
+      else => false
     }
 }
 
-// Commands a damper, or releases a slot. No other property can be written.
+// A valid write has been carried out. Nothing else has changed, and the flap hasn't jumped.
+pub spec fn Device.has_written(
+  self,
+  before: Device,
+  reference: Reference,
+  encoded: [u8],
+  priority: Priority,
+  now: MonotonicTime,
+) -> Bool {
+  instance = reference.object.instance
+  earlier = before.dampers.get(instance) else return false
+  later = @dampers.get(instance) else return false
+  @id == before.id
+    and later.damper.relinquish_default == earlier.damper.relinquish_default
+    and later.damper.position(now) == earlier.damper.position(now)
+    and identical(later.config, earlier.config)
+    and (every other: Instance {
+      other == instance or identical(@dampers.get(other), before.dampers.get(other))
+    })
+    and match (reference.object.object_type, reference.property) {
+      (1, 85) => decode_command(encoded) returns value and later.has_slot(earlier, priority, value)
+      (19, 85) => decode_state(encoded) returns state and later.has_state(earlier, state)
+      else => false
+    }
+}
+
+spec fn Installed.has_slot(self, before: Installed, priority: Priority, value: Percent?) -> Bool {
+  @damper.slots[priority - 1] == value
+    and (every index in 0..16 {
+      index == priority - 1 or @damper.slots[index] == before.damper.slots[index]
+    })
+    and @damper.state == before.damper.state
+}
+
+spec fn Installed.has_state(self, before: Installed, state: State) -> Bool {
+  @damper.state == state
+    and identical(@damper.slots, before.damper.slots)
+    and @damper.command() == before.damper.command()
+    and if state == before.damper.state { identical(self, before) }
+}
+
+// Only a command has any use for its priority.
 pub fn Device.write(
   edit self,
   reference: Reference,
@@ -45,26 +69,37 @@ pub fn Device.write(
   claim if fails { identical(self, old self) }
   claim identical(@subscriptions, old @subscriptions)
   claim succeeds == (old self).accepts(reference, encoded)
-  claim if succeeds {
-    @has_written(old self, reference.object.instance, priority, decode_command(encoded), now)
-  }
+  claim if succeeds { @has_written(old self, reference, encoded, priority, now) }
 
-  is_command = reference.object.object_type == analog_output_type
-    and reference.property == Property.present_value.id
-  if not is_command or reference.index is not none {
+  writable = writable_at(reference) else {
     // If it can't be read either, that's the better reason to give.
     _ = @read(reference, now)
     fail :write_access_denied
   }
 
   edit installed = @dampers.get(reference.object.instance) else fail :unknown_object
-  installed.damper.write(priority, decode_command(encoded), now)
+  match writable {
+    :command => installed.damper.write(priority, decode_command(encoded), now)
+    :state => installed.damper.set_state(decode_state(encoded), now)
+  }
+}
+
+fn writable_at(reference: Reference) -> Writable? {
+  if reference.index is not none { return none }
+  Writable.all.first_where(each => {
+    each.object_type == reference.object.object_type and each.property.id == reference.property
+  })
 }
 
 // Returns none for a null, which releases a slot.
-pub fn decode_command(encoded: [u8]) -> Percent? fails ServiceError {
+fn decode_command(encoded: [u8]) -> Percent? fails ServiceError {
   if tags.is_null(encoded) { return none }
   number = tags.real_from(encoded) else fail :invalid_data_type
   percent = Percent.of(number) else fail :value_out_of_range
   percent
+}
+
+fn decode_state(encoded: [u8]) -> State fails ServiceError {
+  number = tags.number_from(encoded, :unsigned(0))
+  State.all.first_where(state => state.number() == number) else fail :value_out_of_range
 }

@@ -1,7 +1,7 @@
 // BACnet's tagged encoding of values (ASHRAE 135, clause 20.2). An application tag says what type
 // a value has, and a context tag says which parameter of a service it is.
 import cursor { Cursor }
-import ./refusals { Reject }
+import ./refusals { Reject, ServiceError }
 
 pub type ObjectType = u16 where it < 1 << 10
 pub type Instance = Int where 0 <= it < 1 << 22
@@ -262,4 +262,15 @@ pub fn is_null(encoded: [u8]) -> Bool { encoded == application(:null) }
 pub fn real_from(encoded: [u8]) -> F32? {
   if encoded.size != 5 or encoded[0] != ((application_tag(:real(0.0)) << 4) | 4) { return none }
   F32.from_bits(try encoded.be32(1))
+}
+
+// Reads exactly one Unsigned or Enumerated, whichever `like` is, of any length.
+pub fn number_from(encoded: [u8], like: Value) -> u32 fails ServiceError {
+  var reader = Reader(encoded)
+  contents = reader.required(:application, application_tag(like)) catch _ {
+    fail :invalid_data_type
+  }
+
+  if contents.is_empty() or not reader.is_at_end() { fail :invalid_data_type }
+  unsigned_from(contents) catch _ { fail :value_out_of_range }
 }

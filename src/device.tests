@@ -1,0 +1,165 @@
+// Faults, as a client causes and clears them.
+import ./bench { Bench, Person, ann, lab }
+import ./bench { command_1, command_2, fault_1, fault_2, position_1, position_2 }
+import ./wire { hex, real }
+
+const site = Config {
+  ..lab,
+  dampers: [
+    DamperConfig { ..lab.dampers[0], fail_position: 100.0, spring_seconds: 4.0 },
+    DamperConfig { instance: 2, name: "Return air", relinquish_default: 80.0 },
+  ],
+}
+
+const present_value = "19 55"
+const status_flags = "19 6f"
+const priority_array = "19 57"
+
+// The last byte of Status_Flags.
+const no_flags: u8 = 0x00
+
+fn reads(edit bench: Bench, object: Str) -> F32 {
+  encoded = bench.read(object, present_value)
+  expect encoded.size == 5 and encoded[0] == 0x44
+  F32.from_bits(encoded.be32(1) else panic("that isn't a REAL"))
+}
+
+fn set_state(edit bench: Bench, number: Int, object: Str = fault_1) {
+  bench.set(object, present_value, "21 {number.hex(2)}")
+  expect bench.read(object, present_value) == hex("21 {number.hex(2)}")
+}
+
+// The value and the flags in each of these notifications.
+fn contents(messages: [List<u8>]) -> List<(F32, u8)> {
+  messages.map(message => {
+    expect message[message.size - 9..].starts_with(hex("2f 09 6f 2e 82 04"))
+    bits = message.be32(message.size - 13) else panic("that isn't a notification")
+    (F32.from_bits(bits), message[message.size - 3])
+  })
+}
+
+fn told(edit bench: Bench, person: Person = ann) -> List<(F32, u8)> {
+  contents(bench.received(person))
+}
+
+// Subscribes with no lifetime, and returns what the subscriber is told at once.
+fn subscribe(edit bench: Bench, object: Str, person: Person = ann) -> List<(F32, u8)> {
+  replies = bench.send("00 05 03 05  09 12 1c {object} 29 00", person)
+  expect replies[0] == hex("20 03 05")
+  contents(replies[1..])
+}
+
+test "a jammed damper takes commands, and obeys the latest once it works again" {
+  var bench = Bench(site)
+  bench.write(command_1, 8, 80.0)
+  bench.wait(2s)
+  set_state(edit bench, 2)
+  bench.wait(3s)
+  expect reads(edit bench, position_1) == 40.0 and reads(edit bench, command_1) == 80.0
+  for object in [command_1, position_1, fault_1] {
+    expect bench.read(object, status_flags) == hex("82 04 00")
+  }
+
+  expect subscribe(edit bench, command_1) == [(80.0, no_flags)]
+  bench.write(command_1, 5, 10.0)
+  expect told(edit bench) == [(10.0, no_flags)]
+  bench.wait(1s)
+  expect reads(edit bench, position_1) == 40.0
+
+  set_state(edit bench, 1)
+  for (time, position) in [(1s, F32(30.0)), (2s, F32(10.0)), (1m, F32(10.0))] {
+    bench.wait(time)
+    expect reads(edit bench, position_1) == position
+  }
+
+  expect told(edit bench).is_empty()
+}
+
+test "without power, each flap goes to its own fail position at its own spring's speed" {
+  var bench = Bench(site)
+  set_state(edit bench, 3)
+  set_state(edit bench, 3, fault_2)
+  bench.wait(1s)
+  expect reads(edit bench, position_1) == 45.0 and reads(edit bench, position_2) == 75.0
+  bench.wait(1s)
+  set_state(edit bench, 2)
+  bench.wait(2s)
+  expect reads(edit bench, position_1) == 70.0
+
+  set_state(edit bench, 3)
+  bench.wait(1s)
+  expect reads(edit bench, position_1) == 95.0
+  bench.wait(1s)
+  expect reads(edit bench, position_1) == 100.0
+
+  set_state(edit bench, 1)
+  bench.wait(1s)
+  expect reads(edit bench, position_1) == 90.0
+  bench.wait(7s)
+  expect reads(edit bench, position_1) == 20.0
+  for time in [2s, 1m] {
+    bench.wait(time)
+    expect reads(edit bench, position_1) == 20.0
+    expect reads(edit bench, position_2) == 0.0 and reads(edit bench, command_2) == 80.0
+  }
+}
+
+const denied = "91 02 91 28"
+const wrong_type = "91 02 91 09"
+const out_of_range = "91 02 91 25"
+
+// Expects an error, after which the first damper reads as it did, and nobody has been told
+// anything.
+fn expect_refusal(edit bench: Bench, object: Str, property: Str, value: Str, error: Str) {
+  read_all = "00 05 01 0e  0c {command_1} 1e 09 08 1f  0c {position_1} 1e 09 08 1f"
+    + "0c {fault_1} 1e 09 08 1f"
+  _ = subscribe(edit bench, position_1)
+  before = bench.ask(read_all)
+  expect bench.ask("00 05 01 0f  0c {object} {property} 3e {value} 3f") == hex("50 01 0f {error}")
+  bench.wait(1s)
+  expect bench.ask(read_all) == before and before[0] == 0x30
+}
+
+test "a state that isn't an Unsigned from 1 to 3 is refused" {
+  (value, error) = each(
+    ("21 00", out_of_range),
+    ("21 04", out_of_range),
+    ("22 0102", out_of_range),
+    ("25 05 0100000002", out_of_range),
+    ("44 40000000", wrong_type),  // REAL
+    ("00", wrong_type),           // null
+    ("91 02", wrong_type),        // Enumerated
+    ("31 02", wrong_type),        // Signed
+    ("29 02", wrong_type),        // a context tag
+    ("21 02 21 02", wrong_type),
+    ("20", wrong_type),
+    ("", wrong_type),
+  )
+  var bench = Bench(site)
+  expect_refusal(edit bench, fault_1, present_value, value, error)
+}
+
+test "a fault's state is the only part of it that can be written" {
+  (object, property, value, error) = each(
+    (fault_1, "19 51", "11", denied),                     // Out_Of_Service
+    (fault_1, "19 4a", "21 02", denied),                  // Number_Of_States
+    (fault_1, "19 6e 29 01", "72 0041", denied),          // State_Text
+    (fault_1, "19 55 29 01", "21 02", "91 02 91 32"),     // not an array
+    (fault_1, priority_array, "00", "91 02 91 20"),       // unknown property
+    ("04c00003", present_value, "21 02", "91 01 91 1f"),  // unknown object
+  )
+  var bench = Bench(site)
+  expect_refusal(edit bench, object, property, value, error)
+}
+
+test "a state takes no slot, so its priority is ignored" {
+  var bench = Bench(site)
+  for (state, priority) in [("22 0002", "01"), ("21 01", "10")] {
+    expect bench.ask("00 05 01 0f  0c {fault_1} 19 55 3e {state} 3f 49 {priority}")
+      == hex("20 01 0f")
+  }
+
+  expect bench.ask("00 05 01 0f  0c {fault_1} 19 55 3e 21 02 3f 49 11") == hex("60 01 06")
+  expect bench.read(fault_1, present_value) == hex("21 01")
+  expect bench.read(command_1, priority_array) == hex("00".repeat(16))
+}
