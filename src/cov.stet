@@ -5,7 +5,7 @@ import ./frame { Client }
 import ./invoke_ids { InvokeIds, Purpose, Waiter }
 import ./notification { Notification, Subscriber }
 import ./refusals { ServiceError }
-import ./standard { Property }
+import ./standard { Property, StatusFlags }
 import ./subscription { Reading, Subscription, Terms, Update, answer_limit }
 import ./tags { ObjectId }
 
@@ -164,7 +164,7 @@ pub fn Subscriptions.notify(edit self, reading: Reading, now: MonotonicTime) -> 
       if not _rest.has(done)
           and (old self).find(reading.object, done) is some(earlier)
           and earlier.is_due(reading, now) {
-        tells(notifications, reading.object, done)
+        tells(notifications, reading.object, done, reading.flags)
           or (earlier.is_confirmed and @invoke_ids.line.has(waiter_for(reading.object, done)))
       }
     }
@@ -175,9 +175,11 @@ pub fn Subscriptions.notify(edit self, reading: Reading, now: MonotonicTime) -> 
     news = report(edit subscription, subscriber, reading, edit @invoke_ids, now)
     update = news else subscription.retry(now) else continue
     notifications.push(Notification { object: reading.object, subscriber, update })
-    prove tells(notifications, reading.object, subscriber)
+    prove tells(notifications, reading.object, subscriber, update.flags)
     prove every done: Subscriber {
-      if tells(sent_before, reading.object, done) { tells(notifications, reading.object, done) }
+      if tells(sent_before, reading.object, done, reading.flags) {
+        tells(notifications, reading.object, done, reading.flags)
+      }
     }
   }
 
@@ -205,17 +207,17 @@ fn report(
     result is not none
   }
 
-  claim subscription.reported
-    == if result is none {
-      old subscription.reported
-    } else {
-      (old subscription).value_to_report(reading)
-    }
+  claim if result is not none {
+    subscription.reported is some(last)
+      and last.value == (old subscription).value_to_report(reading)
+      and last.flags == reading.flags
+  }
 
   claim subscription.has_same_terms(old subscription)
   claim if result is none { identical(subscription, old subscription) }
   claim if result is some(update) {
     update.value == F32((old subscription).value_to_report(reading))
+      and update.flags == reading.flags
       and (update.invoke_id is not none) == subscription.is_confirmed
   }
 
@@ -232,8 +234,14 @@ fn report(
   }
 
   value = subscription.value_to_report(reading)
-  update = Update { value: F32(value), seconds_left: subscription.seconds_left(now), invoke_id }
-  subscription.mark_reported(value)
+  update = Update {
+    value: F32(value),
+    flags: reading.flags,
+    seconds_left: subscription.seconds_left(now),
+    invoke_id,
+  }
+
+  subscription.mark_reported(value, reading.flags)
   if subscription.is_confirmed { subscription.await_answer(update, now) }
   update
 }

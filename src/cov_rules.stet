@@ -45,7 +45,8 @@ pub spec fn Subscriptions.allows(self, notification: Notification, now: Monotoni
     and subscription.is_live(now)
 }
 
-// Whether a notification has the value that's due, or repeats the one that was sent last.
+// Whether a notification has the value and flags that are due, or repeats those that were sent
+// last.
 spec fn Subscriptions.has_value_of(
   self,
   notification: Notification,
@@ -53,26 +54,36 @@ spec fn Subscriptions.has_value_of(
   now: MonotonicTime,
 ) -> Bool {
   before = @find(reading.object, notification.subscriber) else return false
-  value = notification.update.value
+  update = notification.update
   notification.object == reading.object
-    and (before.was_told(value)
-      or (before.is_due(reading, now) and value == F32(before.value_to_report(reading))))
+    and (before.was_told(update)
+      or (before.is_due(reading, now)
+        and update.value == F32(before.value_to_report(reading))
+        and update.flags == reading.flags))
 }
 
-pub spec fn tells(sent: [Notification], object: ObjectId, subscriber: Subscriber) -> Bool {
+pub spec fn tells(
+  sent: [Notification],
+  object: ObjectId,
+  subscriber: Subscriber,
+  flags: StatusFlags,
+) -> Bool {
   any notification in sent {
-    notification.object == object and notification.subscriber == subscriber
+    notification.object == object
+      and notification.subscriber == subscriber
+      and notification.update.flags == flags
   }
 }
 
-// No subscription has begun, ended or changed its terms, and none counts a value as reported unless
-// it was sent something.
+// No subscription has begun, ended or changed its terms, and none counts anything as reported
+// unless it was sent a notification with those flags.
 pub spec fn Subscriptions.only_reported(self, before: Subscriptions, sent: [Notification]) -> Bool {
   every object: ObjectId {
     every subscriber: Subscriber {
       match (before.find(object, subscriber), @find(object, subscriber)) {
         (some(earlier), some(later)) => later.has_same_terms(earlier)
-          and (identical(later.reported, earlier.reported) or tells(sent, object, subscriber))
+          and (identical(later.reported, earlier.reported)
+            or (later.reported is some(last) and tells(sent, object, subscriber, last.flags)))
         (none, none) => true
         else => false
       }
@@ -84,8 +95,8 @@ pub spec fn Subscriptions.keeps_line(self, before: Subscriptions) -> Bool {
   every waiter in before.invoke_ids.line { @invoke_ids.line.has(waiter) }
 }
 
-// Everyone who was due this reading is sent a notification, or else waits in line for a confirmed
-// one.
+// Everyone who was due this reading is sent a notification with its flags, or else waits in line
+// for a confirmed one.
 pub spec fn Subscriptions.has_served(
   self,
   before: Subscriptions,
@@ -95,7 +106,7 @@ pub spec fn Subscriptions.has_served(
 ) -> Bool {
   every subscriber: Subscriber {
     if before.find(reading.object, subscriber) is some(earlier) and earlier.is_due(reading, now) {
-      tells(sent, reading.object, subscriber)
+      tells(sent, reading.object, subscriber, reading.flags)
         or (earlier.is_confirmed and @is_waiting(reading.object, subscriber))
     }
   }
@@ -132,8 +143,10 @@ pub proof fn join_rounds(
 
   prove every object: ObjectId {
     every subscriber: Subscriber {
-      if tells(first, object, subscriber) or tells(second, object, subscriber) {
-        tells(first + second, object, subscriber)
+      every flags: StatusFlags {
+        if tells(first, object, subscriber, flags) or tells(second, object, subscriber, flags) {
+          tells(first + second, object, subscriber, flags)
+        }
       }
     }
   }

@@ -10,7 +10,7 @@ import ./damper { Damper, Percent, Priority, Spring, State }
 import ./frame
 import ./notification { Notification, Subscriber }
 import ./refusals { ServiceError }
-import ./standard { ConfirmedService, Property, UnconfirmedService }
+import ./standard { ConfirmedService, Property, StatusFlags, UnconfirmedService }
 import ./standard { analog_input_type, analog_output_type, device_type, multi_state_value_type }
 import ./subscription { Reading, Subscription, answer_timeout }
 import ./tags { Instance, ObjectId, ObjectType, ShortText, Value }
@@ -395,7 +395,7 @@ fn Installed.analog_value(self, property: Property) -> Value fails ServiceError 
 
 fn point_value(property: Property) -> Value fails ServiceError {
   match property {
-    :status_flags => :bits(standard.normal_status)
+    :status_flags => StatusFlags {}.encoded()
     :event_state => :enumerated(0)  // normal
     :out_of_service => :boolean(false)
     else => fail :unknown_property

@@ -13,8 +13,7 @@ pub data Notification { object: ObjectId, subscriber: Subscriber, update: Update
 pub fn Notification.outgoing(self, device: ObjectId) -> Outgoing {
   claim result.client == @subscriber.client and result.apdu.size <= 50
 
-  parameters =
-    encode_notification(device, @subscriber, @object, @update.value, @update.seconds_left)
+  parameters = encode_notification(device, @subscriber, @object, @update)
   message = match @update.invoke_id {
     some(id) => apdu.confirmed_request(id, standard.confirmed_cov_notification, parameters)
     none => apdu.unconfirmed_request(standard.unconfirmed_cov_notification, parameters)
@@ -28,18 +27,17 @@ fn encode_notification(
   device: ObjectId,
   subscriber: Subscriber,
   object: ObjectId,
-  value: F32,
-  seconds_left: u64,
+  update: Update,
 ) -> List<u8> {
   claim 4 + result.size <= 50
 
-  values = encode_property_value(:present_value, :real(value))
-    + encode_property_value(:status_flags, :bits(standard.normal_status))
+  values = encode_property_value(:present_value, :real(update.value))
+    + encode_property_value(:status_flags, update.flags.encoded())
   concat([
     tags.context(0, :unsigned(subscriber.process_id)),
     tags.context(1, :object(device)),
     tags.context(2, :object(object)),
-    tags.context(3, :unsigned(seconds_left)),
+    tags.context(3, :unsigned(update.seconds_left)),
     tags.enclosed(4, values),
   ])
 }

@@ -59,7 +59,9 @@ pub fn Server.tick(edit self, now: MonotonicTime) -> List<Datagram> {
   claim any messages: List<Outgoing> {
     carry(result, messages) and every object: ObjectId {
       every subscriber: Subscriber {
-        if (old self).is_due(object, subscriber, now) { @has_told(object, subscriber, messages) }
+        if (old self).is_due(object, subscriber, now) {
+          @has_told(object, subscriber, messages, now)
+        }
       }
     }
   }

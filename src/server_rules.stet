@@ -88,11 +88,20 @@ spec fn Server.may_resend(self, message: Outgoing) -> Bool {
   any _, pending in @replies.pending { pending.accounts_for(message) }
 }
 
-// Whether the subscriber is sent a notification of that object, or is in line for a confirmed one.
-spec fn Server.has_told(self, object: ObjectId, subscriber: Subscriber, sent: [Outgoing]) -> Bool {
+// Whether the subscriber is sent a notification with the flags that the object has now, or is in
+// line for a confirmed one.
+spec fn Server.has_told(
+  self,
+  object: ObjectId,
+  subscriber: Subscriber,
+  sent: [Outgoing],
+  now: MonotonicTime,
+) -> Bool {
+  reading = @device.reading(object, now) else return false
   (any notification: Notification {
     notification.object == object
       and notification.subscriber == subscriber
+      and notification.update.flags == reading.flags
       and any message in sent { message == notification.outgoing(@device.id) }
   })
     or (@device.subscriptions.find(object, subscriber) is some(subscription)
@@ -111,7 +120,7 @@ spec fn Server.has_told_at_once(
   every object: ObjectId {
     every subscriber: Subscriber {
       if @must_tell(before, client, request, object, subscriber, now) {
-        @has_told(object, subscriber, sent)
+        @has_told(object, subscriber, sent, now)
       }
     }
   }

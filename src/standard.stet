@@ -1,6 +1,6 @@
 // The numbers that ASHRAE 135 gives to the object types, properties and services that are used
 // here.
-import ./tags { ObjectType }
+import ./tags { ObjectType, Value }
 
 pub const analog_input_type: ObjectType = 0
 pub const analog_output_type: ObjectType = 1
@@ -10,8 +10,10 @@ pub const multi_state_value_type: ObjectType = 19
 // As a device's instance, this means whichever device receives the request.
 pub const wildcard_instance = 4_194_303
 
-// The Status_Flags of an object that isn't in alarm, faulty, overridden or out of service.
-pub const normal_status: List<Bool> = [false, false, false, false]
+pub data StatusFlags { is_faulty: Bool = false, is_out_of_service: Bool = false }
+
+// The other two bits are in-alarm and overridden, which no object here ever is.
+pub fn StatusFlags.encoded(self) -> Value { :bits([false, @is_faulty, false, @is_out_of_service]) }
 
 // Which of this device's objects have a property. A damper's three objects are its points.
 pub type FoundIn = every_object | device | every_point | analog_points | command | fault

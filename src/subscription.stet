@@ -2,14 +2,23 @@
 // clause 13.1).
 import ./apdu
 import ./damper { Percent }
+import ./standard { StatusFlags }
 import ./tags { ObjectId }
 
 // An object's present value, and how far that has to move to be worth reporting. A gradual value
 // passes through every point on its way, as a flap does and a command doesn't.
-pub data Reading { object: ObjectId, value: Percent, increment: Percent, is_gradual: Bool = false }
+pub data Reading {
+  object: ObjectId,
+  value: Percent,
+  increment: Percent,
+  is_gradual: Bool = false,
+  flags: StatusFlags = StatusFlags {},
+}
 
 // A value that was reported. It's wider than a Percent so that increments add up without drifting.
 pub type Mark = F64 where 0.0 <= it <= 100.0
+
+pub data Report { value: Mark, flags: StatusFlags }
 
 // As REALs, 0.6 and 0.7 are slightly less than 0.1 apart. This covers such rounding up to 100.
 const rounding_allowance = 0.00002
@@ -21,21 +30,21 @@ pub const answer_timeout = 3s
 pub const answer_limit = answer_timeout * (1 + apdu.max_retries)
 
 // What a notification says. Only a confirmed one has an invoke id.
-pub data Update { value: F32, seconds_left: u64, invoke_id: u8? }
+pub data Update { value: F32, flags: StatusFlags, seconds_left: u64, invoke_id: u8? }
 
 type Unanswered { update: Update, resend_at: MonotonicTime, give_up_at: MonotonicTime }
 
 pub type Subscription {
   pub readonly is_confirmed: Bool,
   pub readonly expires_at: MonotonicTime?,
-  pub readonly reported: Mark? = none,
+  pub readonly reported: Report? = none,
   unanswered: Unanswered? = none,
 }
-  // Only the latest value is ever sent again, so an old one can't follow a newer one.
-  claim if @unanswered is some(latest) { @was_told(latest.update.value) }
+  // Only the latest value and flags are ever sent again, so old ones can't follow newer ones.
+  claim if @unanswered is some(latest) { @was_told(latest.update) }
 
-pub spec fn Subscription.was_told(self, value: F32) -> Bool {
-  @reported is some(last) and value == F32(last)
+pub spec fn Subscription.was_told(self, update: Update) -> Bool {
+  @reported is some(last) and update.value == F32(last.value) and update.flags == last.flags
 }
 
 pub spec data Terms { is_confirmed: Bool, expires_at: MonotonicTime? }
@@ -80,33 +89,36 @@ pub fn Subscription.seconds_left(self, now: MonotonicTime) -> u64 {
 pub fn Subscription.is_due(self, reading: Reading, now: MonotonicTime) -> Bool {
   claim if @expires_at is some(end) and now >= end { not result }
   claim if @is_live(now) and @reported is none { result }
-  claim if @is_live(now) and @reported is some(last) {
-    distance = (F64(reading.value) - last).abs()
-    (if F64(reading.value) != last and distance >= F64(reading.increment) { result })
-      and (if F64(reading.value) == last or distance < F64(reading.increment) - 0.0001 {
+  claim if @is_live(now) and @reported is some(last) and reading.flags != last.flags { result }
+  claim if @is_live(now) and @reported is some(last) and reading.flags == last.flags {
+    distance = (F64(reading.value) - last.value).abs()
+    (if F64(reading.value) != last.value and distance >= F64(reading.increment) { result })
+      and (if F64(reading.value) == last.value or distance < F64(reading.increment) - 0.0001 {
         not result
       })
   }
 
   if not @is_live(now) { return false }
   last = @reported else return true
-  distance = (F64(reading.value) - last).abs()
-  F64(reading.value) != last and distance >= F64(reading.increment) - rounding_allowance
+  if reading.flags != last.flags { return true }
+  distance = (F64(reading.value) - last.value).abs()
+  F64(reading.value) != last.value and distance >= F64(reading.increment) - rounding_allowance
 }
 
 // A flap is only sampled, so it's usually a little past the increment when that's noticed. This
 // returns the last whole increment that it passed. Otherwise the excess would add up, and a move
-// of four increments could be reported as three.
+// of four increments could be reported as three. New flags always go with the exact value.
 pub fn Subscription.value_to_report(self, reading: Reading) -> Mark {
-  claim if @reported is some(last) and reading.is_gradual {
-    last <= result <= F64(reading.value) or F64(reading.value) <= result <= last
+  claim if @reported is some(last) and reading.is_gradual and reading.flags == last.flags {
+    last.value <= result <= F64(reading.value) or F64(reading.value) <= result <= last.value
   } else {
     result == F64(reading.value)
   }
 
   value = F64(reading.value)
   increment = F64(reading.increment)
-  last = @reported else return value
+  Report { value: last, flags } = @reported else return value
+  if reading.flags != flags { return value }
   if not reading.is_gradual or increment <= rounding_allowance { return value }
 
   distance = (value - last).abs()
@@ -115,13 +127,13 @@ pub fn Subscription.value_to_report(self, reading: Reading) -> Mark {
   if value > last { min(last + travel, value) } else { max(last - travel, value) }
 }
 
-pub fn Subscription.mark_reported(edit self, value: Mark) {
-  @reported = value
+pub fn Subscription.mark_reported(edit self, value: Mark, flags: StatusFlags) {
+  @reported = Report { value, flags }
   @unanswered = none
 }
 
 pub fn Subscription.await_answer(edit self, update: Update, now: MonotonicTime) {
-  proved require @was_told(update.value)
+  proved require @was_told(update)
 
   @unanswered = Unanswered {
     update,
@@ -138,7 +150,7 @@ pub fn Subscription.note_answer(edit self, invoke_id: u8) {
 pub fn Subscription.retry(edit self, now: MonotonicTime) -> Update? {
   claim if @expires_at is some(end) and now >= end { result is none }
   claim @has_same_terms(old self) and identical(@reported, old @reported)
-  claim if result is some(update) { @was_told(update.value) }
+  claim if result is some(update) { @was_told(update) }
 
   if not @is_live(now) { return none }
   edit unanswered = try @unanswered
