@@ -10,6 +10,7 @@ import ./damper { Damper, Percent, Priority, Spring, State }
 import ./frame
 import ./notification { Notification, Subscriber }
 import ./refusals { ServiceError }
+import ./sensor { Override, Sensor }
 import ./standard { ConfirmedService, Property, StatusFlags, UnconfirmedService }
 import ./standard { analog_input_type, analog_output_type, device_type, multi_state_value_type }
 import ./subscription { Reading, Subscription, answer_timeout }
@@ -28,7 +29,7 @@ const object_type_count = 55
 
 const percent_units = 98
 
-type Installed { config: DamperConfig, damper: Damper }
+type Installed { config: DamperConfig, damper: Damper, sensor: Sensor = Sensor {} }
 
 pub type Device {
   pub readonly id: ObjectId,
@@ -145,9 +146,7 @@ fn Device.contents(self, id: ObjectId, property_id: u32, now: MonotonicTime) -> 
     else => match object {
       :device => @own_contents(property)
       :command(installed) => installed.command_contents(property)
-      :position(installed) if property is :present_value =>
-        :single(:real(installed.damper.position(now)))
-      :position(installed) => :single(installed.analog_value(property))
+      :position(installed) => :single(installed.position_value(property, now))
       :fault(installed) => installed.fault_contents(property)
     }
   }
@@ -248,18 +247,23 @@ pub fn Device.reading(self, object: ObjectId, now: MonotonicTime) -> Reading? {
     result is some(reading)
       and reading.object == object
       and reading.increment == installed.config.cov_increment
-      and reading.value
-        == if object.object_type == 1 {
-          installed.damper.command()
-        } else {
-          installed.damper.position(now)
-        }
+      and if object.object_type == 1 {
+        shows(reading, installed.damper.command(), StatusFlags {}, is_gradual: false)
+      } else if installed.sensor.override is some(override) {
+        shows(reading, override.value, StatusFlags { is_out_of_service: true }, is_gradual: false)
+      } else {
+        shows(reading, installed.damper.position(now), StatusFlags {}, is_gradual: true)
+      }
   }
 
   installed = try @dampers.get(object.instance)
   if object.object_type == analog_output_type { return installed.command_reading() }
   if object.object_type == analog_input_type { return installed.position_reading(now) }
   none
+}
+
+spec fn shows(reading: Reading, value: Percent, flags: StatusFlags, is_gradual: Bool) -> Bool {
+  reading.value == value and reading.flags == flags and reading.is_gradual == is_gradual
 }
 
 spec fn Installed.is_served(
@@ -300,9 +304,10 @@ fn Installed.command_reading(self) -> Reading {
 fn Installed.position_reading(self, now: MonotonicTime) -> Reading {
   Reading {
     object: ObjectId { object_type: analog_input_type, instance: @config.instance },
-    value: @damper.position(now),
+    value: @sensor.value(@damper.position(now)),
     increment: @config.cov_increment,
-    is_gradual: true,
+    is_gradual: not @sensor.is_out_of_service(),
+    flags: @sensor.flags(),
   }
 }
 
@@ -372,6 +377,17 @@ fn Installed.command_contents(self, property: Property) -> Contents fails Servic
 
 fn slot_value(slot: Percent?) -> Value {
   if slot is some(value) { :real(value) } else { :null }
+}
+
+// This shares its reading with subscribers, so that they follow just what a read gives.
+fn Installed.position_value(self, property: Property, now: MonotonicTime) -> Value
+    fails ServiceError {
+  match property {
+    :present_value => :real(@position_reading(now).value)
+    :status_flags => @position_reading(now).flags.encoded()
+    :out_of_service => :boolean(@sensor.is_out_of_service())
+    else => @analog_value(property)
+  }
 }
 
 fn Installed.fault_contents(self, property: Property) -> Contents fails ServiceError {

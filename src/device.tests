@@ -1,5 +1,5 @@
 // Faults, as a client causes and clears them.
-import ./bench { Bench, Person, ann, lab }
+import ./bench { Bench, Person, lab }
 import ./bench { command_1, command_2, fault_1, fault_2, position_1, position_2 }
 import ./wire { hex, real }
 
@@ -11,12 +11,18 @@ const site = Config {
   ],
 }
 
+// Ann reads and Bob writes, so these two are sent nothing but notifications.
+const carol = Person { port: 3 }
+const dave = Person { port: 4 }
+
 const present_value = "19 55"
 const status_flags = "19 6f"
+const out_of_service = "19 51"
 const priority_array = "19 57"
 
 // The last byte of Status_Flags.
 const no_flags: u8 = 0x00
+const is_out: u8 = 0x10
 
 fn reads(edit bench: Bench, object: Str) -> F32 {
   encoded = bench.read(object, present_value)
@@ -29,6 +35,12 @@ fn set_state(edit bench: Bench, number: Int, object: Str = fault_1) {
   expect bench.read(object, present_value) == hex("21 {number.hex(2)}")
 }
 
+fn set_out_of_service(edit bench: Bench, is_wanted: Bool) {
+  value = if is_wanted { "11" } else { "10" }
+  bench.set(position_1, out_of_service, value)
+  expect bench.read(position_1, out_of_service) == hex(value)
+}
+
 // The value and the flags in each of these notifications.
 fn contents(messages: [List<u8>]) -> List<(F32, u8)> {
   messages.map(message => {
@@ -38,12 +50,12 @@ fn contents(messages: [List<u8>]) -> List<(F32, u8)> {
   })
 }
 
-fn told(edit bench: Bench, person: Person = ann) -> List<(F32, u8)> {
+fn told(edit bench: Bench, person: Person = carol) -> List<(F32, u8)> {
   contents(bench.received(person))
 }
 
 // Subscribes with no lifetime, and returns what the subscriber is told at once.
-fn subscribe(edit bench: Bench, object: Str, person: Person = ann) -> List<(F32, u8)> {
+fn subscribe(edit bench: Bench, object: Str, person: Person = carol) -> List<(F32, u8)> {
   replies = bench.send("00 05 03 05  09 12 1c {object} 29 00", person)
   expect replies[0] == hex("20 03 05")
   contents(replies[1..])
@@ -104,6 +116,51 @@ test "without power, each flap goes to its own fail position at its own spring's
   }
 }
 
+test "a sensor that's out of service is frozen, while its flap moves on" {
+  var bench = Bench(site)
+  expect subscribe(edit bench, position_1) == [(20.0, no_flags)]
+  bench.write(command_1, 8, 80.0)
+  bench.wait(200ms)
+  set_out_of_service(edit bench, true)
+  expect told(edit bench) == [(22.0, is_out)]
+
+  bench.wait(6800ms)
+  set_out_of_service(edit bench, true)
+  expect reads(edit bench, position_1) == 22.0 and told(edit bench).is_empty()
+  expect bench.read(position_1, status_flags) == hex("82 04 10")
+  for object in [command_1, fault_1, position_2] {
+    expect bench.read(object, status_flags) == hex("82 04 00")
+    expect bench.read(object, out_of_service) == hex("10")
+  }
+
+  expect subscribe(edit bench, position_1, dave) == [(22.0, is_out)]
+  set_out_of_service(edit bench, false)
+  for person in [carol, dave] { expect told(edit bench, person) == [(80.0, no_flags)] }
+
+  set_out_of_service(edit bench, false)
+  bench.wait(1m)
+  expect told(edit bench).is_empty() and told(edit bench, dave).is_empty()
+}
+
+test "a frozen sensor hides a power cut, and then movement counts from where the flap is" {
+  (time, positions) = each(
+    (1s, List.filled_by(7, step => F32(70 + 5 * step))),
+    (1080ms, List.filled_by(6, step => F32(72 + 5 * step))),
+  )
+  var bench = Bench(site)
+  _ = subscribe(edit bench, position_1)
+  set_out_of_service(edit bench, true)
+  set_state(edit bench, 3)
+  bench.wait(1s)
+  expect reads(edit bench, position_1) == 20.0
+  bench.wait(time)
+  expect told(edit bench) == [(20.0, is_out)]
+
+  set_out_of_service(edit bench, false)
+  bench.wait(1m)
+  expect told(edit bench) == positions.map(position => (position, no_flags))
+}
+
 const denied = "91 02 91 28"
 const wrong_type = "91 02 91 09"
 const out_of_range = "91 02 91 25"
@@ -117,7 +174,7 @@ fn expect_refusal(edit bench: Bench, object: Str, property: Str, value: Str, err
   before = bench.ask(read_all)
   expect bench.ask("00 05 01 0f  0c {object} {property} 3e {value} 3f") == hex("50 01 0f {error}")
   bench.wait(1s)
-  expect bench.ask(read_all) == before and before[0] == 0x30
+  expect bench.ask(read_all) == before and before[0] == 0x30 and told(edit bench).is_empty()
 }
 
 test "a state that isn't an Unsigned from 1 to 3 is refused" {
@@ -141,7 +198,7 @@ test "a state that isn't an Unsigned from 1 to 3 is refused" {
 
 test "a fault's state is the only part of it that can be written" {
   (object, property, value, error) = each(
-    (fault_1, "19 51", "11", denied),                     // Out_Of_Service
+    (fault_1, out_of_service, "11", denied),              // Out_Of_Service
     (fault_1, "19 4a", "21 02", denied),                  // Number_Of_States
     (fault_1, "19 6e 29 01", "72 0041", denied),          // State_Text
     (fault_1, "19 55 29 01", "21 02", "91 02 91 32"),     // not an array
@@ -162,4 +219,18 @@ test "a state takes no slot, so its priority is ignored" {
   expect bench.ask("00 05 01 0f  0c {fault_1} 19 55 3e 21 02 3f 49 11") == hex("60 01 06")
   expect bench.read(fault_1, present_value) == hex("21 01")
   expect bench.read(command_1, priority_array) == hex("00".repeat(16))
+}
+
+test "only an Input's Out_Of_Service can be written, and only with a Boolean" {
+  (object, value, error) = each(
+    (command_1, "11", denied),
+    (position_1, "00", wrong_type),
+    (position_1, "21 01", wrong_type),
+    (position_1, "91 01", wrong_type),
+    (position_1, "12", wrong_type),
+    (position_1, "11 11", wrong_type),
+  )
+  var bench = Bench(site)
+  if each(false, true) { set_out_of_service(edit bench, true) }
+  expect_refusal(edit bench, object, out_of_service, value, error)
 }

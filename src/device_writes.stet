@@ -1,9 +1,10 @@
 // The properties that clients can write, and what each write does.
 part of device
 
-table Writable | object_type: ObjectType | property: Property {
-  command      | analog_output_type      | :present_value
-  state        | multi_state_value_type  | :present_value
+table Writable   | object_type: ObjectType | property: Property {
+  command        | analog_output_type      | :present_value
+  state          | multi_state_value_type  | :present_value
+  out_of_service | analog_input_type       | :out_of_service
 }
 
 // Whether a write is valid. The numbers are the standard's, so that a slip in the table would show.
@@ -13,6 +14,7 @@ pub spec fn Device.accepts(self, reference: Reference, encoded: [u8]) -> Bool {
     and match (reference.object.object_type, reference.property) {
       (1, 85) => decode_command(encoded) succeeds
       (19, 85) => decode_state(encoded) succeeds
+      (0, 81) => decode_boolean(encoded) succeeds
       else => false
     }
 }
@@ -39,6 +41,7 @@ pub spec fn Device.has_written(
     and match (reference.object.object_type, reference.property) {
       (1, 85) => decode_command(encoded) returns value and later.has_slot(earlier, priority, value)
       (19, 85) => decode_state(encoded) returns state and later.has_state(earlier, state)
+      (0, 81) => decode_boolean(encoded) returns is_out and later.has_service(earlier, is_out, now)
       else => false
     }
 }
@@ -49,13 +52,26 @@ spec fn Installed.has_slot(self, before: Installed, priority: Priority, value: P
       index == priority - 1 or @damper.slots[index] == before.damper.slots[index]
     })
     and @damper.state == before.damper.state
+    and identical(@sensor, before.sensor)
 }
 
 spec fn Installed.has_state(self, before: Installed, state: State) -> Bool {
   @damper.state == state
     and identical(@damper.slots, before.damper.slots)
     and @damper.command() == before.damper.command()
+    and identical(@sensor, before.sensor)
     and if state == before.damper.state { identical(self, before) }
+}
+
+// A sensor freezes where the flap is, unless it's out of service already.
+spec fn Installed.has_service(self, before: Installed, is_out: Bool, now: MonotonicTime) -> Bool {
+  frozen = before.sensor.override else Override { value: before.damper.position(now) }
+  @has_override(before, if is_out { frozen } else { none })
+}
+
+// A write to a sensor leaves its damper exactly as it was, so the flap moves as it would have.
+spec fn Installed.has_override(self, before: Installed, override: Override?) -> Bool {
+  identical(@sensor.override, override) and identical(@damper, before.damper)
 }
 
 // Only a command has any use for its priority.
@@ -81,6 +97,8 @@ pub fn Device.write(
   match writable {
     :command => installed.damper.write(priority, decode_command(encoded), now)
     :state => installed.damper.set_state(decode_state(encoded), now)
+    :out_of_service =>
+      installed.sensor.set_out_of_service(decode_boolean(encoded), installed.damper.position(now))
   }
 }
 
@@ -102,4 +120,8 @@ fn decode_command(encoded: [u8]) -> Percent? fails ServiceError {
 fn decode_state(encoded: [u8]) -> State fails ServiceError {
   number = tags.number_from(encoded, :unsigned(0))
   State.all.first_where(state => state.number() == number) else fail :value_out_of_range
+}
+
+fn decode_boolean(encoded: [u8]) -> Bool fails ServiceError {
+  tags.boolean_from(encoded) else fail :invalid_data_type
 }

@@ -258,6 +258,13 @@ pub fn Reader.enclosed(edit self, number: u8) -> [u8] fails Reject {
 
 pub fn is_null(encoded: [u8]) -> Bool { encoded == application(:null) }
 
+// Returns none unless the bytes are exactly one Boolean.
+pub fn boolean_from(encoded: [u8]) -> Bool? {
+  if encoded == application(:boolean(true)) { return true }
+  if encoded == application(:boolean(false)) { return false }
+  none
+}
+
 // Returns none unless the bytes are exactly one REAL.
 pub fn real_from(encoded: [u8]) -> F32? {
   if encoded.size != 5 or encoded[0] != ((application_tag(:real(0.0)) << 4) | 4) { return none }

@@ -1,0 +1,23 @@
+// A damper's position sensor, which a client can take out of service.
+import ./damper { Percent }
+import ./standard { StatusFlags }
+
+// What a sensor gives while it's out of service.
+pub data Override { value: Percent }
+
+pub data Sensor { override: Override? = none }
+
+pub fn Sensor.is_out_of_service(self) -> Bool { @override is not none }
+
+// `position` is where the flap really is.
+pub fn Sensor.value(self, position: Percent) -> Percent { @override?.value else position }
+
+pub fn Sensor.flags(self) -> StatusFlags { StatusFlags { is_out_of_service: @is_out_of_service() } }
+
+pub fn Sensor.set_out_of_service(edit self, is_out: Bool, position: Percent) {
+  if not is_out {
+    @override = none
+  } else if @override is none {
+    @override = Override { value: position }
+  }
+}
