@@ -167,7 +167,7 @@ test "several properties are read at once, each with its value or its error" {
 
 test "a group stands for its properties, but never for Property_List" {
   (object, own, optional) =
-    each((position_1, "09 75", "09 45 09 41 09 16"), (fault_1, "09 4a", "09 6e"))
+    each((position_1, "09 75", "09 45 09 41 09 16 09 67"), (fault_1, "09 4a", "09 6e"))
   required = "09 4b 09 4d 09 4f 09 55 09 6f 09 24 09 51 {own}"
   (group, members) =
     each(("09 69", required), ("09 50", optional), ("09 08", "{required} {optional}"))

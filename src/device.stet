@@ -10,7 +10,7 @@ import ./damper { Damper, Percent, Priority, Spring, State }
 import ./frame
 import ./notification { Notification, Subscriber }
 import ./refusals { ServiceError }
-import ./sensor { Override, Sensor }
+import ./sensor { Override, Reliability, Sensor }
 import ./standard { ConfirmedService, Property, StatusFlags, UnconfirmedService }
 import ./standard { analog_input_type, analog_output_type, device_type, multi_state_value_type }
 import ./subscription { Reading, Subscription, answer_timeout }
@@ -108,6 +108,7 @@ fn Object.has(self, property: Property) -> Bool {
     :every_point => self is not :device
     :analog_points => self is :command(_) | :position(_)
     :command => self is :command(_)
+    :position => self is :position(_)
     :fault => self is :fault(_)
   }
 }
@@ -250,7 +251,8 @@ pub fn Device.reading(self, object: ObjectId, now: MonotonicTime) -> Reading? {
       and if object.object_type == 1 {
         shows(reading, installed.damper.command(), StatusFlags {}, is_gradual: false)
       } else if installed.sensor.override is some(override) {
-        shows(reading, override.value, StatusFlags { is_out_of_service: true }, is_gradual: false)
+        flags = StatusFlags { is_faulty: override.reliability != 0, is_out_of_service: true }
+        shows(reading, override.value, flags, is_gradual: false)
       } else {
         shows(reading, installed.damper.position(now), StatusFlags {}, is_gradual: true)
       }
@@ -386,6 +388,7 @@ fn Installed.position_value(self, property: Property, now: MonotonicTime) -> Val
     :present_value => :real(@position_reading(now).value)
     :status_flags => @position_reading(now).flags.encoded()
     :out_of_service => :boolean(@sensor.is_out_of_service())
+    :reliability => :enumerated(@sensor.reliability())
     else => @analog_value(property)
   }
 }

@@ -18,11 +18,13 @@ const dave = Person { port: 4 }
 const present_value = "19 55"
 const status_flags = "19 6f"
 const out_of_service = "19 51"
+const reliability = "19 67"
 const priority_array = "19 57"
 
 // The last byte of Status_Flags.
 const no_flags: u8 = 0x00
 const is_out: u8 = 0x10
+const is_faulty_and_out: u8 = 0x50
 
 fn reads(edit bench: Bench, object: Str) -> F32 {
   encoded = bench.read(object, present_value)
@@ -161,6 +163,89 @@ test "a frozen sensor hides a power cut, and then movement counts from where the
   expect told(edit bench) == positions.map(position => (position, no_flags))
 }
 
+test "a sensor that's out of service gives the value and the reliability that it's told to" {
+  var bench = Bench(site)
+  expect subscribe(edit bench, position_1) == [(20.0, no_flags)]
+  expect bench.read(position_1, reliability) == hex("91 00")
+  set_out_of_service(edit bench, true)
+  expect told(edit bench) == [(20.0, is_out)]
+
+  bench.set(position_1, present_value, real(23.0))
+  bench.wait(1s)
+  expect reads(edit bench, position_1) == 23.0 and told(edit bench).is_empty()
+  bench.set(position_1, present_value, real(61.5))
+  expect told(edit bench) == [(61.5, is_out)]
+  bench.set(position_1, reliability, "91 04")
+  expect told(edit bench) == [(61.5, is_faulty_and_out)]
+
+  bench.set(position_1, reliability, "91 05")
+  set_out_of_service(edit bench, true)
+  bench.wait(1s)
+  expect reads(edit bench, position_1) == 61.5 and told(edit bench).is_empty()
+  expect bench.read(position_1, reliability) == hex("91 05")
+
+  set_out_of_service(edit bench, false)
+  bench.wait(1m)
+  expect told(edit bench) == [(20.0, no_flags)]
+  expect bench.read(position_1, reliability) == hex("91 00")
+
+  // Nothing is left over for the next time.
+  set_out_of_service(edit bench, true)
+  expect told(edit bench) == [(20.0, is_out)]
+}
+
+test "the fault flag is set just while there's a fault, and there's never an event" {
+  fault = "91 0{each(1, 2, 3, 4, 5, 7)}"
+  var bench = Bench(site)
+  set_out_of_service(edit bench, true)
+  for (value, flags) in [(fault, "50"), (Text("91 00"), "10")] {
+    bench.set(position_1, reliability, value)
+    expect bench.read(position_1, reliability) == hex(value)
+    expect bench.read(position_1, status_flags) == hex("82 04 {flags}")
+    expect bench.read(position_1, "19 24") == hex("91 00")
+  }
+}
+
+test "only the latest flags are retried, and none are sent once the subscription has expired" {
+  var bench = Bench(site)
+  replies = bench.send("00 05 03 05  09 12 1c {position_1} 29 01 39 05", carol)
+  expect bench.send("20 {replies[1][2].hex(2)} 01", carol).is_empty()
+  bench.wait(500ms)
+  set_out_of_service(edit bench, true)
+  expect told(edit bench) == [(20.0, is_out)]
+  bench.wait(500ms)
+  bench.set(position_1, reliability, "91 01")
+  expect told(edit bench) == [(20.0, is_faulty_and_out)]
+
+  bench.wait(2950ms)
+  expect told(edit bench).is_empty()
+  bench.wait(50ms)
+  expect told(edit bench) == [(20.0, is_faulty_and_out)]
+  bench.wait(2s)
+  set_out_of_service(edit bench, false)
+  bench.wait(1m)
+  expect told(edit bench).is_empty()
+}
+
+test "an update that waits for room has the latest value and flags, if they're still news" {
+  var bench = Bench(site)
+  for _ in 0..256 {
+    expect bench.send("00 05 03 05  09 12 1c {position_1} 29 01", carol).size == 2
+  }
+
+  set_out_of_service(edit bench, true)
+  bench.set(position_1, reliability, "91 07")
+  bench.set(position_1, present_value, real(33.0))
+  is_undone = each(false, true)
+  if is_undone { set_out_of_service(edit bench, false) }
+  bench.wait(1s)
+  expect told(edit bench).is_empty()
+
+  _ = bench.send("20 07 01", carol)
+  bench.wait(50ms)
+  expect told(edit bench) == if is_undone { [] } else { [(33.0, is_faulty_and_out)] }
+}
+
 const denied = "91 02 91 28"
 const wrong_type = "91 02 91 09"
 const out_of_range = "91 02 91 25"
@@ -233,4 +318,48 @@ test "only an Input's Out_Of_Service can be written, and only with a Boolean" {
   var bench = Bench(site)
   if each(false, true) { set_out_of_service(edit bench, true) }
   expect_refusal(edit bench, object, out_of_service, value, error)
+}
+
+test "a sensor that's in service can't be written, whatever the value" {
+  property = each(present_value, reliability)
+  value = each(real(50.0), real(200.0), "91 01", "91 06", "00")
+  var bench = Bench(site)
+  expect_refusal(edit bench, position_1, property, value, denied)
+}
+
+test "a sensor that's out of service refuses what it couldn't give" {
+  (object, property, value, error) = each(
+    (position_1, present_value, real(100.5), out_of_range),
+    (position_1, present_value, real(-0.5), out_of_range),
+    (position_1, present_value, real(F32.nan()), out_of_range),
+    (position_1, present_value, "00", wrong_type),
+    (position_1, present_value, "21 32", wrong_type),
+    (position_1, reliability, "91 06", out_of_range),
+    (position_1, reliability, "91 08", out_of_range),
+    (position_1, reliability, "92 0101", out_of_range),
+    (position_1, reliability, "00", wrong_type),
+    (position_1, reliability, "21 01", wrong_type),
+    (position_1, status_flags, "82 04 00", denied),
+    (position_2, present_value, real(50.0), denied),
+    (command_1, reliability, "91 01", "91 02 91 20"),  // unknown property
+  )
+  var bench = Bench(site)
+  set_out_of_service(edit bench, true)
+  expect_refusal(edit bench, object, property, value, error)
+}
+
+test "a write to a sensor takes no slot, so its priority is ignored" {
+  var bench = Bench(site)
+  for (property, value, priority) in [
+    (out_of_service, Text("11"), "08"),
+    (present_value, real(0.0), "01"),
+    (present_value, real(100.0), "10"),
+    (reliability, Text("91 02"), "06"),
+  ] {
+    expect bench.ask("00 05 01 0f  0c {position_1} {property} 3e {value} 3f 49 {priority}")
+      == hex("20 01 0f")
+    expect bench.read(position_1, property) == hex(value)
+  }
+
+  expect bench.read(command_1, priority_array) == hex("00".repeat(16))
 }

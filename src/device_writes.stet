@@ -5,18 +5,21 @@ table Writable   | object_type: ObjectType | property: Property {
   command        | analog_output_type      | :present_value
   state          | multi_state_value_type  | :present_value
   out_of_service | analog_input_type       | :out_of_service
+  sensor_value   | analog_input_type       | :present_value
+  reliability    | analog_input_type       | :reliability
 }
 
 // Whether a write is valid. The numbers are the standard's, so that a slip in the table would show.
 pub spec fn Device.accepts(self, reference: Reference, encoded: [u8]) -> Bool {
-  @dampers.has(reference.object.instance)
-    and reference.index is none
-    and match (reference.object.object_type, reference.property) {
-      (1, 85) => decode_command(encoded) succeeds
-      (19, 85) => decode_state(encoded) succeeds
-      (0, 81) => decode_boolean(encoded) succeeds
-      else => false
-    }
+  installed = @dampers.get(reference.object.instance) else return false
+  reference.index is none and match (reference.object.object_type, reference.property) {
+    (1, 85) => decode_command(encoded) succeeds
+    (19, 85) => decode_state(encoded) succeeds
+    (0, 81) => decode_boolean(encoded) succeeds
+    (0, 85) => installed.sensor.override is not none and decode_percent(encoded) succeeds
+    (0, 103) => installed.sensor.override is not none and decode_reliability(encoded) succeeds
+    else => false
+  }
 }
 
 // A valid write has been carried out. Nothing else has changed, and the flap hasn't jumped.
@@ -42,6 +45,12 @@ pub spec fn Device.has_written(
       (1, 85) => decode_command(encoded) returns value and later.has_slot(earlier, priority, value)
       (19, 85) => decode_state(encoded) returns state and later.has_state(earlier, state)
       (0, 81) => decode_boolean(encoded) returns is_out and later.has_service(earlier, is_out, now)
+      (0, 85) => decode_percent(encoded) returns value
+        and earlier.sensor.override is some(override)
+        and later.has_override(earlier, Override { ..override, value })
+      (0, 103) => decode_reliability(encoded) returns reliability
+        and earlier.sensor.override is some(override)
+        and later.has_override(earlier, Override { ..override, reliability })
       else => false
     }
 }
@@ -65,7 +74,8 @@ spec fn Installed.has_state(self, before: Installed, state: State) -> Bool {
 
 // A sensor freezes where the flap is, unless it's out of service already.
 spec fn Installed.has_service(self, before: Installed, is_out: Bool, now: MonotonicTime) -> Bool {
-  frozen = before.sensor.override else Override { value: before.damper.position(now) }
+  frozen = before.sensor.override
+    else Override { value: before.damper.position(now), reliability: 0 }
   @has_override(before, if is_out { frozen } else { none })
 }
 
@@ -99,6 +109,14 @@ pub fn Device.write(
     :state => installed.damper.set_state(decode_state(encoded), now)
     :out_of_service =>
       installed.sensor.set_out_of_service(decode_boolean(encoded), installed.damper.position(now))
+    :sensor_value => {
+      edit override = installed.sensor.override else fail :write_access_denied
+      override.value = decode_percent(encoded)
+    }
+    :reliability => {
+      edit override = installed.sensor.override else fail :write_access_denied
+      override.reliability = decode_reliability(encoded)
+    }
   }
 }
 
@@ -112,9 +130,12 @@ fn writable_at(reference: Reference) -> Writable? {
 // Returns none for a null, which releases a slot.
 fn decode_command(encoded: [u8]) -> Percent? fails ServiceError {
   if tags.is_null(encoded) { return none }
+  decode_percent(encoded)
+}
+
+fn decode_percent(encoded: [u8]) -> Percent fails ServiceError {
   number = tags.real_from(encoded) else fail :invalid_data_type
-  percent = Percent.of(number) else fail :value_out_of_range
-  percent
+  Percent.of(number) else fail :value_out_of_range
 }
 
 fn decode_state(encoded: [u8]) -> State fails ServiceError {
@@ -124,4 +145,8 @@ fn decode_state(encoded: [u8]) -> State fails ServiceError {
 
 fn decode_boolean(encoded: [u8]) -> Bool fails ServiceError {
   tags.boolean_from(encoded) else fail :invalid_data_type
+}
+
+fn decode_reliability(encoded: [u8]) -> Reliability fails ServiceError {
+  Reliability.of(tags.number_from(encoded, :enumerated(0))) else fail :value_out_of_range
 }

@@ -16,7 +16,7 @@ pub data StatusFlags { is_faulty: Bool = false, is_out_of_service: Bool = false 
 pub fn StatusFlags.encoded(self) -> Value { :bits([false, @is_faulty, false, @is_out_of_service]) }
 
 // Which of this device's objects have a property. A damper's three objects are its points.
-pub type FoundIn = every_object | device | every_point | analog_points | command | fault
+pub type FoundIn = every_object | device | every_point | analog_points | command | position | fault
 
 pub table Property                | id: u32 | found_in: FoundIn | is_required: Bool = true {
   object_identifier               | 75      | :every_object
@@ -53,6 +53,7 @@ pub table Property                | id: u32 | found_in: FoundIn | is_required: B
   cov_increment                   | 22      | :analog_points    | false
   priority_array                  | 87      | :command
   relinquish_default              | 104     | :command
+  reliability                     | 103     | :position         | false
   number_of_states                | 74      | :fault
   state_text                      | 110     | :fault            | false
 }
