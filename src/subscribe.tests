@@ -1,15 +1,24 @@
 // Compares the server with a plain model of one damper and its subscribers, written from NOTES.md.
 // The model counts in half percents, which is how far the lab's first flap moves in a sample.
-import ./bench { Bench, Person, ann, bob, command_1, lab_id, position_1 }
-import ./wire { hex }
+import ./bench { Bench, Person, ann, bob, command_1, fault_1, lab, lab_id, position_1 }
+import ./config { Config, DamperConfig }
+import ./wire { hex, real }
 
 const increment = 10
 const fallback = 40
+const fail_position = 65
+const spring_step = 4
 const samples_per_second = 20
+
+const site = Config {
+  ..lab,
+  dampers: [DamperConfig { ..lab.dampers[0], fail_position: 32.5, spring_seconds: 2.5 }],
+}
 
 // Each of these has few values, so that steps often name the same subscription or slot.
 type Few = Int where 0 <= it <= 3
 type Whole = Int where 0 <= it <= 100
+type StateNumber = Int where 1 <= it <= 3
 type Samples = Int where 1 <= it <= 70
 data Name { is_ann: Bool, has_second_process: Bool, is_of_flap: Bool }
 
@@ -17,6 +26,10 @@ type Step =
   | subscribe(name: Name, is_confirmed: Bool, seconds: Few)
   | cancel(Name)
   | write(slot: Few, percent: Whole?)
+  | set_state(StateNumber)
+  | set_out_of_service(Bool)
+  | set_sensor(Whole)
+  | set_reliability(Few)
   | wait(Samples)
 
 fn Name.person(self) -> Person {
@@ -33,37 +46,72 @@ fn Name.object(self) -> Str {
 
 fn Name.request(self) -> Text { "00 05 03 05  09 {@process()} 1c {@object()}" }
 
-data Watch { name: Name, is_confirmed: Bool, samples_left: Int?, told: Int? = none }
+// A Present_Value, and the last byte of Status_Flags.
+data Seen { halves: Int, flags: u8 }
+
+data Watch { name: Name, is_confirmed: Bool, samples_left: Int?, told: Seen? = none }
 
 // A notification, with its parameters up to the value.
-data Heard { is_ann: Bool, is_confirmed: Bool, head: List<u8>, halves: Int }
+data Heard { is_ann: Bool, is_confirmed: Bool, head: List<u8>, seen: Seen }
 
-type Model { slots: [Int?; 4] = [none; 4], flap: Int = fallback, watches: List<Watch> = [] }
+type Model {
+  slots: [Int?; 4] = [none; 4],
+  flap: Int = fallback,
+  state: StateNumber = 1,
+  is_out_of_service: Bool = false,
+  sensor: Int = 0,
+  reliability: Int = 0,
+  watches: List<Watch> = [],
+}
 
 fn Model.command(self) -> Int { @slots.filter_map(slot => slot).first() else fallback }
 
+fn Model.input(self) -> Seen {
+  if not @is_out_of_service { return Seen { halves: @flap, flags: 0x00 } }
+  Seen { halves: @sensor, flags: if @reliability == 0 { 0x10 } else { 0x50 } }
+}
+
 fn Model.notify(edit self) -> List<Heard> {
-  (command, flap) = (@command(), @flap)
+  (output, input) = (Seen { halves: @command(), flags: 0x00 }, @input())
+  is_flap_seen = not @is_out_of_service
   var heard = List<Heard>()
   for edit watch in @watches {
-    halves = if watch.name.is_of_flap { flap } else { command }
-    if watch.told is some(last) and (halves - last).abs() < increment { continue }
-    watch.told = halves
+    var seen = if watch.name.is_of_flap { input } else { output }
+    if watch.told is some(last) and last.flags == seen.flags {
+      whole_increments = (seen.halves - last.halves) / increment
+      if whole_increments == 0 { continue }
+      if watch.name.is_of_flap and is_flap_seen {
+        seen.halves = last.halves + whole_increments * increment
+      }
+    }
+
+    watch.told = seen
     seconds = (watch.samples_left else 0).ceil_div(samples_per_second)
     head = hex("09 {watch.name.process()} 1c {lab_id} 2c {watch.name.object()} 39 {seconds.hex(2)}")
-    heard.push(Heard { is_ann: watch.name.is_ann, is_confirmed: watch.is_confirmed, head, halves })
+    heard.push(Heard { is_ann: watch.name.is_ann, is_confirmed: watch.is_confirmed, head, seen })
   }
 
   heard
 }
 
 fn Model.sample(edit self) {
-  @flap += (@command() - @flap).sign()
+  if @state == 1 { @flap += (@command() - @flap).sign() }
+  if @state == 3 {
+    @flap += (fail_position - @flap).clamp(-spring_step, spring_step)
+  }
+
   for edit watch in @watches {
     watch.samples_left = watch.samples_left.map(left => left - 1)
   }
 
   @watches.retain(watch => watch.samples_left != 0)
+}
+
+fn halves_at(bytes: [u8], at: Int) -> Int {
+  value = F64(F32.from_bits(bytes.be32(at) else panic("there's no REAL there")))
+  halves = (value * 2.0).round().to_int_clamped(0, 200)
+  expect value.is_near(F64(halves) / 2.0, 0.0001)
+  halves
 }
 
 fn hear(edit bench: Bench, person: Person, messages: [List<u8>]) -> List<Heard> {
@@ -73,12 +121,9 @@ fn hear(edit bench: Bench, person: Person, messages: [List<u8>]) -> List<Heard> 
       expect bench.send("20 {message[2].hex(2)} 01", person).is_empty()
     }
 
-    bits = message.be32(message.size - 13) else panic("that isn't a notification")
-    value = F64(F32.from_bits(bits))
-    halves = (value * 2.0).round().to_int_clamped(0, 200)
-    expect value.is_near(F64(halves) / 2.0, 0.0001)
+    seen = Seen { halves: halves_at(message, message.size - 13), flags: message[message.size - 3] }
     head = copy message[(if is_confirmed { 4 } else { 2 })..message.size - 18]
-    Heard { is_ann: person == ann, is_confirmed, head, halves }
+    Heard { is_ann: person == ann, is_confirmed, head, seen }
   })
 }
 
@@ -88,6 +133,20 @@ fn compare(edit bench: Bench, edit model: Model, already_heard: [Heard] = []) {
   heard = hear(edit bench, ann, to_ann) + hear(edit bench, bob, to_bob) + already_heard
   expected = model.notify()
   expect heard.size == expected.size and expected.all(notification => heard.has(notification))
+}
+
+fn compare_reads(edit bench: Bench, model: Model) {
+  halves = halves_at(bench.read(position_1, "19 55"), 1)
+  expect Seen { halves, flags: bench.read(position_1, "19 6f")[2] } == model.input()
+  expect bench.read(position_1, "19 67") == hex("91 0{model.reliability}")
+  expect halves_at(bench.read(command_1, "19 55"), 1) == model.command()
+}
+
+const engineer = Person { port: 3 }
+
+fn write_sensor(edit bench: Bench, model: Model, property: Str, value: Str) {
+  expect bench.ask("00 05 02 0f  0c {position_1} {property} 3e {value} 3f", engineer)
+    == hex(if model.is_out_of_service { "20 02 0f" } else { "50 02 0f 91 02 91 28" })
 }
 
 fn take_step(edit bench: Bench, edit model: Model, step: Step) {
@@ -108,8 +167,30 @@ fn take_step(edit bench: Bench, edit model: Model, step: Step) {
       compare(edit bench, edit model)
     }
     :write(slot, percent) => {
-      bench.write(command_1, slot + 1, percent.map(whole => F32(whole)), Person { port: 3 })
+      bench.write(command_1, slot + 1, percent.map(whole => F32(whole)), engineer)
       model.slots[slot] = percent.map(whole => whole * 2)
+      compare(edit bench, edit model)
+    }
+    :set_state(state) => {
+      bench.set(fault_1, "19 55", "21 0{state}", engineer)
+      model.state = state
+      compare(edit bench, edit model)
+    }
+    :set_out_of_service(is_out) => {
+      bench.set(position_1, "19 51", "1{Int(is_out)}", engineer)
+      if not model.is_out_of_service { model.sensor = model.flap }
+      if not is_out { model.reliability = 0 }
+      model.is_out_of_service = is_out
+      compare(edit bench, edit model)
+    }
+    :set_sensor(percent) => {
+      write_sensor(edit bench, model, "19 55", real(F32(percent)))
+      if model.is_out_of_service { model.sensor = percent * 2 }
+      compare(edit bench, edit model)
+    }
+    :set_reliability(reliability) => {
+      write_sensor(edit bench, model, "19 67", "91 0{reliability}")
+      if model.is_out_of_service { model.reliability = reliability }
       compare(edit bench, edit model)
     }
     :wait(samples) => for _ in 0..samples {
@@ -118,10 +199,12 @@ fn take_step(edit bench: Bench, edit model: Model, step: Step) {
       compare(edit bench, edit model)
     }
   }
+
+  compare_reads(edit bench, model)
 }
 
 test "subscribers hear just what a plain model says, when it says" (steps: List<Step>) {
-  var bench = Bench(), model = Model {}
+  var bench = Bench(site), model = Model {}
   for step in steps { take_step(edit bench, edit model, step) }
 
   // This outlasts every lifetime, and the time before a retry.
