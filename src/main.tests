@@ -2,7 +2,7 @@
 import json
 import tasks
 import server/scenarios { checkpoint, send_sigterm, start, udp_connect_to, write_bytes }
-import ./bench { command_1, lab, lab_id, position_1 }
+import ./bench { command_1, fault_1, lab, lab_id, position_1 }
 import ./wire { hex, real, unicast }
 
 with scenarios
@@ -130,9 +130,56 @@ test "a subscriber follows the flap until its subscription expires" {
   })
 }
 
-test "the server doesn't start if two dampers have the same instance" {
-  clashing = config.Config { ..lab, dampers: [lab.dampers[0], lab.dampers[0]] }
-  scenarios.run(main, autostart: false, files: [("dampers.json", json.encode(clashing))], () => {
+test "a command and two faults that come at once all take effect" {
+  writes = [
+    "0c {command_1} 19 55 3e {real(80.0)} 3f",
+    "0c {fault_1} 19 55 3e 21 03 3f",
+    "0c {position_1} 19 51 3e 11 3f",
+  ]
+  with_server(() => {
+    for index in 0..3 { udp_connect_to("client-{index}", 8090) }
+
+    _ = send("ann", unicast(hex("00 05 01 05  09 01 1c {position_1} 29 00")))
+    replies = simulate(only: [], () => tasks.map_index(3, index => {
+      send("client-{index}", unicast(hex("00 05 01 0f {writes[index]}")), limit: 5s)
+    }))
+
+    expect replies.all(reply => reply == unicast(hex("20 01 0f")))
+
+    // The flap may have moved before the sensor froze, but nothing follows the new flag.
+    loop {
+      update = send("ann", [])
+      if update.ends_with(hex("82 04 10 2f 4f")) { break }
+      expect update.ends_with(hex("82 04 00 2f 4f"))
+    }
+
+    expect send("ann", [], limit: 1m).is_empty()
+    for (write, position) in [
+      ("0c {position_1} 19 51 3e 10 3f", F32(0.0)),
+      ("0c {fault_1} 19 55 3e 21 01 3f", F32(80.0)),
+    ] {
+      _ = send("client-0", unicast(hex("00 05 01 0f {write}")))
+      _ = send("client-0", [], limit: 10s)
+      expect send("client-0", unicast(hex("00 05 01 0c  0c {position_1} 19 55")))
+        .ends_with(hex("3e {real(position)} 3f"))
+    }
+  })
+}
+
+test "the server doesn't start with a clash, or a setting that's out of range" {
+  (name, more) = each(
+    ("Lab", `}, {"instance": 1, "name": "Outside air"`),
+    ("Lab", `, "fail_position": 101`),
+    ("Lab", `, "spring_seconds": 0`),
+    ("Outside air fault", ""),
+  )
+  file = `{"device": {"instance": 1234, "name": "`
+    + name
+    + `"}, `
+    + `"dampers": [{"instance": 1, "name": "Outside air"`
+    + more
+    + "}]}"
+  scenarios.run(main, autostart: false, files: [("dampers.json", file)], () => {
     since = checkpoint()
     _ = start(["--listen", "127.0.0.1:8090", "--config", "dampers.json"])
     expect since.exit_codes() == [2]

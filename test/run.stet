@@ -103,11 +103,31 @@ fn check_subscriptions(subscriber: net.Socket, writer: net.Socket) {
   if listed.size < subscription_count * 31 { panic("some subscriptions aren't listed") }
 
   // Requests are still answered while every damper moves and reports.
-  for instance in 0..damper_count {
-    ask(writer, "00 05 04 0f  0c 0040 {instance.hex(4)} 19 55 3e 44 42c80000 3f", "20 04 0f")
-  }
+  for instance in 0..damper_count { write(writer, "0040 {instance.hex(4)}", "55", "44 42c80000") }
 
   if not receive(subscriber).starts_with(hex("10 02")) { panic("no update") }
+}
+
+fn write(socket: net.Socket, object: Str, property: Str, value: Str) {
+  ask(socket, "00 05 04 0f  0c {object} 19 {property} 3e {value} 3f", "20 04 0f")
+}
+
+// Every damper loses power, and every sensor fails, while all the subscriptions are there.
+fn check_faults(socket: net.Socket) {
+  for instance in 0..damper_count {
+    sensor = "0000 {instance.hex(4)}"
+    write(socket, "04c0 {instance.hex(4)}", "55", "21 03")
+    write(socket, sensor, "51", "11")
+    write(socket, sensor, "55", "44 42760000")
+    write(socket, sensor, "67", "91 04")
+    ask(
+      socket,
+      "00 05 06 0e  0c {sensor} 1e 09 55 09 6f 1f",
+      "30 06 0e  0c {sensor} 1e 29 55 4e 44 42760000 4f 29 6f 4e 82 04 50 4f 1f",
+    )
+  }
+
+  ask(socket, "10 07 3d 10 00 {codec.hex("Room 4999 fault")}", "10 01 c4 {device} c4 04c0 1387")
 }
 
 fn save_config() {
@@ -141,6 +161,7 @@ fn main() {
   check_object_list(client)
   check_timer_while_busy(connect(port))
   check_subscriptions(subscriber, client)
+  check_faults(client)
 
   if exec.stop(server, :term, 10s) is not :exited(0) { panic("the server didn't stop cleanly") }
 }
