@@ -138,6 +138,8 @@ pub fn Damper.position(self, now: MonotonicTime) -> Percent {
     :working => @is_on_way(result, @command(), @stroke_seconds, now)
     :jammed => result == F32(@origin)
     :unpowered => @is_on_way(result, @spring.fail_position, @spring.stroke_seconds, now)
+  } by {
+    cases @state
   }
 
   F32(@place(now))
