@@ -110,7 +110,7 @@ pub fn Damper.set_state(edit self, state: State, now: MonotonicTime) {
     left_origin_at: @left_origin_at,
   })
 
-  claim @position(now) == (old self).position(now) by { same_place(self, old self, now) }
+  claim @position(now) == (old self).position(now)
 
   claim if state == old @state {
     identical(self, old self)
