@@ -160,9 +160,9 @@ spec fn Damper.is_on_way(
     }
 }
 
-// The flap moves at the speed of its stroke until it arrives. The tolerance is a hundredth of what
-// the slowest flap covers in a microsecond, so even a new command at every instant can't hold it
-// up.
+// The flap moves toward its goal at the speed of its stroke until it arrives. The tolerance is a
+// hundredth of what the slowest flap covers in a microsecond, so even a new command at every
+// instant can't hold it up.
 spec fn Damper.keeps_speed(
   self,
   place: Place,
@@ -173,7 +173,9 @@ spec fn Damper.keeps_speed(
   if now <= @left_origin_at { return place == @origin }
   strokes = (now - @left_origin_at).float_seconds() / stroke_seconds
   moved = (place - @origin).abs()
-  moved <= 100.0 * strokes + 1e-12 and (place == F64(goal) or moved >= 100.0 * strokes - 1e-12)
+  (@origin <= place <= F64(goal) or F64(goal) <= place <= @origin)
+    and moved <= 100.0 * strokes + 1e-12
+    and (place == F64(goal) or moved >= 100.0 * strokes - 1e-12)
 }
 
 fn Damper.place(self, now: MonotonicTime) -> Place {
@@ -196,7 +198,6 @@ fn Damper.place_toward(
   stroke_seconds: StrokeSeconds,
   now: MonotonicTime,
 ) -> Place {
-  claim @origin <= result <= F64(goal) or F64(goal) <= result <= @origin
   claim @keeps_speed(result, goal, stroke_seconds, now)
 
   if now <= @left_origin_at { return @origin }
