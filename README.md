@@ -1,13 +1,13 @@
 # Simulated Air Damper Network
 
-A BACnet/IP server that simulates ventilation dampers, for testing control sequences. Clients discover the device, read properties, command positions at sixteen priorities, and subscribe to changes as the dampers move.
+A BACnet/IP server that simulates ventilation dampers, for testing control sequences. Clients discover the device, read properties, command positions at sixteen priorities, subscribe to changes as the dampers move, and make dampers and their sensors fail.
 
 ## Running it
 
     stet build
     tmp/main --listen 127.0.0.1:47808 --config dampers.json
 
-To hear broadcasts from other machines, listen on `0.0.0.0:47808`. BACnet/IP has no authentication, so keep it to a test network. Nothing is saved, and a restart empties every slot and subscription. SIGTERM stops it, and a bad option or configuration exits with 2.
+To hear broadcasts from other machines, listen on `0.0.0.0:47808`. BACnet/IP has no authentication, so keep it to a test network. Nothing is saved, and a restart empties every slot and subscription, and clears every fault. SIGTERM stops it, and a bad option or configuration exits with 2.
 
 Any BACnet client will do. Without one, this subscribes to damper 1's position, commands 40% at priority 8, and prints the five values that it's sent, from 20 to 40:
 
@@ -41,9 +41,21 @@ except TimeoutError:
 | `fail_position` | where its spring takes it without power, from 0 to 100% | 0 |
 | `spring_seconds` | the time of a whole stroke by spring, from 0.001 to 1,000,000 | 20 |
 
-Each damper is two objects with its instance, and both take subscriptions:
+Each damper is three objects with its instance, whose names can't be the device's. The first two take subscriptions:
 - **Analog Output**, "*name* command". Write a REAL from 0 to 100 to its Present_Value, or a null to release the slot. Reading it gives the command in force.
 - **Analog Input**, "*name* position". Its Present_Value is the flap, which moves toward that command at a constant speed.
+- **Multi-state Value**, "*name* fault". Its Present_Value is the state of the actuator.
+
+## Faults
+**To fail an actuator,** write an Unsigned to the Multi-state Value's Present_Value. As on site, no flag is set, so a sequence has to notice that the position is wrong.
+
+| State | Its text | The flap |
+|-|-|-|
+| 1 | working | follows its command |
+| 2 | jammed | stays where it is |
+| 3 | unpowered | is driven by its spring to `fail_position` |
+
+**To fail a sensor,** write true to the Analog Input's Out_Of_Service, which freezes its Present_Value. You can then write that, as a REAL from 0 to 100, and its Reliability, as an Enumerated from 0 to 5, or 7. Status_Flags shows both, and subscribers are told when it changes. Write false to bring back the real position.
 
 ## Subscribing
 - **Give each subscription a lifetime,** and renew it. One without a lifetime outlasts its client, and holds one of the 20,000 places until a restart.
@@ -55,30 +67,32 @@ Who-Is, Who-Has, ReadProperty, ReadPropertyMultiple, WriteProperty, and Subscrib
 **Left out:**
 - Receiving segmented requests, which are aborted.
 - Every other service, such as WritePropertyMultiple, SubscribeCOVProperty, ReadRange, DeviceCommunicationControl, ReinitializeDevice, time synchronization, and alarms and events. Confirmed ones are rejected.
-- Writing anything but a command. So there's no Out_Of_Service, and no simulated faults.
+- Writing anything but a command or a fault. So only an Analog Input can be taken out of service.
 - Sending broadcasts. I-Am and I-Have go only to whoever asked, and there's no I-Am at startup.
 - BBMDs. Their requests are refused, and broadcasts that they forward are ignored, so a client on another subnet has to send its Who-Is to the server's address.
 - Routing, network-layer messages, BACnet/SC, BACnet/IPv6, and character sets other than UTF-8.
 
 ## What's proved, and what's only tested
-The proofs start from a request as the server has read it, so reading its priority, value, limits and lifetime is only tested. Most go on through `Server.receive` and `Server.tick`, which main calls, to the datagrams that those return. Those about motion, a transfer's timing, a notification's value and who waits in line stop at the module that decides them, and the code that passes their answers on is only tested.
+The proofs start from a request as the server has read it, so reading its priority, value, limits and lifetime is only tested. Most go on through `Server.receive` and `Server.tick`, which main calls, to the datagrams that those return. Those about motion, a transfer's timing, a notification's value, a retry's flags and who waits in line stop at the module that decides them, and the code that passes their answers on is only tested.
 
 **Proved,** for every input:
-- **Commands.** A damper's command is its most urgent filled slot, or its relinquish default if there's none. A valid write always sets its own slot of its own damper, and no other. Nothing else changes a damper: not a refused write, a broadcast, another datagram or a timer.
-- **Motion.** The flap doesn't jump when it's commanded, moves at the speed of its stroke, and never passes its command. It's there one stroke time after the command last changed, however often it's written to.
+- **Commands.** A damper's command is its most urgent filled slot, or its relinquish default if there's none. A valid command always sets its own slot of its own damper, and no other. Only a valid write changes a damper or its sensor: not a refused write, a broadcast, another datagram or a timer.
+- **Faults.** A valid write of a state always sets it, changes no slot or command, and doesn't make the flap jump. The same state again changes nothing. A write to a sensor leaves every damper exactly as it was. A sensor freezes at its flap's position, and takes a value or a Reliability only while it's out of service.
+- **Motion.** The flap doesn't jump when it's commanded. A working one moves at the speed of its stroke, and never passes its command. It's there one stroke time after its command or state last changed, however often it's written to. An unpowered one goes to its fail position in the same way, at its spring's speed, and a jammed one stays where it is.
 - **Sizes.** A confirmed request is answered, unless it was broadcast, or repeats one whose segments are going out. No reply to it, and no segment, is larger than the client's limit. Segments are started only if the client accepts that many. At most 256 replies are kept, of at most a megabyte each.
 - **Segments.** A reply's segments join up to exactly that reply, and never change. No other reply takes its place while it's under way. An acknowledgment of a segment in flight always takes effect, no other does, and a client that acknowledges each window gets to the end. The timer resends a window three times, and aborts no sooner than eight seconds after it first went out. It always sends that Abort. A datagram touches no reply but its sender's with that invoke id, which another request ends, with or without an Abort.
 - **Subscriptions.** One begins, is renewed or is canceled only as its own client asks, and otherwise lasts until it expires. A valid request is refused only if it would add to 20,000. Every notification, and every retry, is for that very subscription while it's live.
-- **Updates.** One is due when a subscription is new or the value has moved by the increment, and not when it has moved less, to within 0.0001%. Each that's due goes out at the next sample, or at once for a new subscription or command, unless it's a confirmed one that waits in line. Its value is the current one, or for a flap, a point between that and the last one sent. A retry has the last value sent.
+- **Updates.** One is due when a subscription is new, the flags differ from those last sent or the value has moved by the increment, and not otherwise, to within 0.0001%. Each that's due goes out with the current flags at the next sample, or at once for a new subscription or a write to that object, unless it's a confirmed one that waits in line. Its value is the current one, which for a sensor that's out of service is the frozen or written one. Only for a flap whose sensor is in service, with no new flags, can it be a point between that and the last one sent. A retry has the last value and flags sent.
 - **The line.** An update joins at the back. It waits just when its own client has 256 notifications to answer, or an earlier update in the line.
 - **Staying up.** No datagram makes the server panic or loop forever. When it's idle, which is when main sleeps, it has nothing to send.
 
 **Only tested:**
 - Reading the wire format, the contents of replies, how a notification is encoded, and which error a refusal gives.
+- That a read of a sensor gives the value and flags that its subscribers follow.
 - That each damper gets its own settings from the configuration.
 - That main calls `tick` on time, even when it's busy, and sends what it's given.
 - That the line keeps its order from one sample to the next, so that every update gets its turn.
-- That a flap's updates fall on whole increments. src/subscribe.tests compares all that subscribers hear with a plain model.
+- That a flap's updates fall on whole increments. src/subscribe.tests compares all that subscribers hear with a plain model, through commands and faults.
 - That every segment of a window goes out, and not just its first.
 - Telling a repeated request from a new one, and whole transfers over a network that loses, repeats and reorders segments and acknowledgments. NOTES.md has one case in which a client can still join parts of two replies.
 - When confirmed notifications are retried, one client's quota of transfers, and that invoke ids are given out in turn and freed.
