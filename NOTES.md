@@ -14,6 +14,8 @@ None.
 8. No fault changes a slot or the command in force, or makes the flap jump. Once a damper works again, it gets to the command that's then in force.
 9. Nothing that I write to a sensor changes how any flap moves.
 10. While my subscription lasts, I'm told whenever the flags differ from those that I was last sent, and a retry never brings back older ones.
+11. Writing a relinquish default changes no slot, no fault and no other damper.
+12. A filled slot, even the least urgent, always beats the relinquish default, whatever is written there.
 
 ## Other rules that a user would notice
 **Commands**
@@ -21,6 +23,12 @@ None.
 - Priority 6 can be written like any other, though ASHRAE 135 reserves it for minimum on and off times.
 - A late copy of a write can't be told from a new one, and is obeyed again.
 - A command outside 0 to 100, or one that isn't a REAL or a null, is refused and not clamped or converted.
+
+**Writing a relinquish default**
+- It reads back exactly as it was written, and takes effect at once. If that changes the command in force, the flap and the Output's subscribers follow as they do any new command. Writing the same value again changes nothing.
+- It takes no slot, so a priority from 1 to 16 is ignored. Any other is rejected, as for a command.
+- A null or a wrong type gets invalid-data-type. A value outside 0 to 100, or NaN, gets value-out-of-range.
+- A failed damper takes it as it takes a command. The fail position stays as configured.
 
 **Actuator faults**
 - A damper starts working. A jammed flap stays where it is, and an unpowered one goes to its fail position at the spring's constant speed, and stays there.
