@@ -84,16 +84,48 @@ pub fn Damper.write(edit self, priority: Priority, value: Percent?, now: Monoton
   // The flap doesn't jump.
   claim @position(now) == (old self).position(now) by { same_place(self, old self, now) }
 
-  // A working damper starts on a new command from exactly where the flap is. Any other write leaves
-  // the move as it was.
-  claim if @state == :working and @command() != (old self).command() {
-    @origin == (old self).place(now) and @left_origin_at == now
-  } else {
-    @origin == old @origin and @left_origin_at == old @left_origin_at
-  }
+  claim @has_followed_command(old self, now)
 
   (place, command) = (@place(now), @command())
   @slots[priority - 1] = value
+  @follow_command(place, command, now)
+}
+
+pub fn Damper.set_relinquish_default(edit self, value: Percent, now: MonotonicTime) {
+  // The slots, the state and the other settings are left alone, and the flap doesn't jump.
+  claim identical(self, Damper {
+    ..old self,
+    relinquish_default: value,
+    origin: @origin,
+    left_origin_at: @left_origin_at,
+  })
+
+  claim @position(now) == (old self).position(now)
+  claim @has_followed_command(old self, now)
+  claim if identical(value, old @relinquish_default) { identical(self, old self) }
+
+  // A flap that's commanded, jammed or on its spring goes on just as it would have.
+  claim if @state != :working or (any slot in @slots { slot is not none }) {
+    every later: MonotonicTime { @position(later) == (old self).position(later) }
+  }
+
+  (place, command) = (@place(now), @command())
+  @relinquish_default = value
+  @follow_command(place, command, now)
+}
+
+// A working damper starts on a new command from exactly where the flap is. Any other write leaves
+// the move as it was.
+spec fn Damper.has_followed_command(self, before: Damper, now: MonotonicTime) -> Bool {
+  if @state == :working and @command() != before.command() {
+    @origin == before.place(now) and @left_origin_at == now
+  } else {
+    @origin == before.origin and @left_origin_at == before.left_origin_at
+  }
+}
+
+// Starts a new move if a write calls for one. `place` and `command` are from just before the write.
+fn Damper.follow_command(edit self, place: Place, command: Percent, now: MonotonicTime) {
   if @state == :working and @command() != command {
     @origin = place
     @left_origin_at = now

@@ -45,6 +45,30 @@ test "a command that isn't in force doesn't disturb the flap" {
   expect damper.position(start + 5s) == 50.0
 }
 
+test "with every slot empty, the flap sets off for a new default from where it is" {
+  start = Clock.monotonic()
+  var damper = Damper(20.0, 10.0, spring)
+  damper.set_relinquish_default(70.0, start)
+  expect damper.command() == 70.0 and damper.position(start) == 20.0
+  expect damper.position(start + 2s) == 40.0
+
+  damper.set_relinquish_default(10.0, start + 2s)
+  expect damper.position(start + 3s) == 30.0
+  expect damper.position(start + each(5s, 24h * 36_500)) == 10.0
+}
+
+test "any filled slot beats a new default, until it's released" {
+  priority = each(1..=16)
+  start = Clock.monotonic()
+  var damper = Damper(20.0, 10.0, spring)
+  damper.write(priority, 60.0, start)
+  damper.set_relinquish_default(0.0, start + 1s)
+  expect damper.command() == 60.0 and damper.position(start + 2s) == 40.0
+
+  damper.write(priority, none, start + 2s)
+  expect damper.command() == 0.0 and damper.position(start + 3s) == 30.0
+}
+
 // Returns the slowest damper there can be, which takes 100 s to move by 0.01%.
 fn slow_damper(start: MonotonicTime) -> Damper {
   var damper = Damper(70.0, 1e6, spring)
@@ -72,6 +96,17 @@ test "a command that changes on every scan doesn't slow the flap" {
   }
 
   expect damper.position(start + scan_time * 10_000).is_near(expected, 0.00001)
+}
+
+test "a default that's written on every scan doesn't slow the flap, whether or not it changes" {
+  values = each(1, 2)
+  start = Clock.monotonic()
+  var damper = Damper(70.0, 1e6, spring)
+  for scan in 0..10_000 {
+    damper.set_relinquish_default(99.0 + F32(scan % values), start + 10ms * scan)
+  }
+
+  expect damper.position(start + 100s).is_near(70.01, 0.00001)
 }
 
 test "the flap goes on from where it is, whichever state follows which" {
@@ -105,4 +140,17 @@ test "commands and the same fault, on every scan, leave a failed flap's move alo
   }
 
   expect damper.position(start + 100s) == expected
+}
+
+test "a failed flap ignores a new default, and goes there once it works again" {
+  (state, failed_at) = each((State.jammed, F32(20.0)), (State.unpowered, F32(70.0)))
+  start = Clock.monotonic()
+  var damper = Damper(20.0, 10.0, spring)
+  damper.set_state(state, start)
+  damper.set_relinquish_default(5.0, start + 1s)
+  expect damper.command() == 5.0 and damper.position(start + 2s) == failed_at
+
+  damper.set_state(:working, start + 2s)
+  expect damper.position(start + 3s) == failed_at - 10.0
+  expect damper.position(start + 12s) == 5.0
 }
