@@ -137,7 +137,7 @@ test "a refused write says why, and changes nothing" {
     ("0c {command_1} 19 55 3e 00 00 3f", "50 01 0f 91 02 91 09"),
     ("0c {command_1} 19 55 3e 3e 00 3f 3f", "50 01 0f 91 02 91 09"),
     ("0c {position_1} 19 55 3e {real(5.0)} 3f", "50 01 0f 91 02 91 28"),  // access denied
-    ("0c {command_1} 19 68 3e {real(5.0)} 3f", "50 01 0f 91 02 91 28"),
+    ("0c {command_1} 19 16 3e {real(5.0)} 3f", "50 01 0f 91 02 91 28"),
     ("0c {command_1} 19 57 29 08 3e {real(5.0)} 3f", "50 01 0f 91 02 91 28"),
     ("0c {command_1} 19 55 29 08 3e {real(5.0)} 3f", "50 01 0f 91 02 91 32"),  // not an array
     ("0c {command_1} 19 4c 3e 00 3f", "50 01 0f 91 02 91 20"),                 // unknown property

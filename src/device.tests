@@ -1,4 +1,4 @@
-// Faults, as a client causes and clears them.
+// Faults, as a client causes and clears them, and fallback positions, as it changes them.
 import ./bench { Bench, Person, lab }
 import ./bench { command_1, command_2, fault_1, fault_2, position_1, position_2 }
 import ./wire { hex, real }
@@ -20,6 +20,7 @@ const status_flags = "19 6f"
 const out_of_service = "19 51"
 const reliability = "19 67"
 const priority_array = "19 57"
+const relinquish_default = "19 68"
 
 // The last byte of Status_Flags.
 const no_flags: u8 = 0x00
@@ -362,4 +363,108 @@ test "a write to a sensor takes no slot, so its priority is ignored" {
   }
 
   expect bench.read(command_1, priority_array) == hex("00".repeat(16))
+}
+
+// The site with the default spring, which shuts the flap at 5% a second.
+const plain_site = Config { ..site, dampers: [lab.dampers[0], site.dampers[1]] }
+
+fn set_fallback(edit bench: Bench, percent: F32) {
+  bench.set(command_1, relinquish_default, real(percent))
+  expect bench.read(command_1, relinquish_default) == hex(real(percent))
+}
+
+test "a fallback that's written under a command is in force once that's released" {
+  var bench = Bench(plain_site)
+  expect subscribe(edit bench, command_1) == [(20.0, no_flags)]
+  bench.write(command_1, 8, 50.0)
+  expect told(edit bench) == [(50.0, no_flags)]
+
+  bench.wait(4s)
+  set_fallback(edit bench, 35.0)
+  expect reads(edit bench, command_1) == 50.0
+  bench.wait(1s)
+  expect told(edit bench).is_empty()
+
+  bench.write(command_1, 8, none)
+  expect told(edit bench) == [(35.0, no_flags)]
+  for (time, position) in [(1s, F32(40.0)), (500ms, F32(35.0)), (1m, F32(35.0))] {
+    bench.wait(time)
+    expect reads(edit bench, position_1) == position
+  }
+
+  expect bench.read(command_2, relinquish_default) == hex(real(80.0))
+}
+
+test "a fallback takes no slot, so its priority is ignored" {
+  write = "00 05 01 0f  0c {command_1} {relinquish_default} 3e"
+  var bench = Bench(plain_site)
+  bench.write(command_1, 16, 50.0)
+  expect bench.ask("{write} {real(0.0)} 3f 49 01") == hex("20 01 0f")
+  expect bench.read(command_1, relinquish_default) == hex(real(0.0))
+  set_fallback(edit bench, 100.0)
+  expect reads(edit bench, command_1) == 50.0
+  expect bench.read(command_1, priority_array) == hex("00".repeat(15) + real(50.0))
+
+  expect bench.ask("{write} {real(30.0)} 3f 49 {each("11", "00")}") == hex("60 01 06")
+  expect bench.read(command_1, relinquish_default) == hex(real(100.0))
+}
+
+test "a jammed damper takes a fallback as it takes a command" {
+  var bench = Bench(plain_site)
+  set_state(edit bench, 2)
+  expect subscribe(edit bench, command_1) == [(20.0, no_flags)]
+  for (percent, is_news) in [
+    (F32(60.0), true),
+    (F32(62.5), false),
+    (F32(65.0), true),
+    (F32(65.0), false),
+  ] {
+    set_fallback(edit bench, percent)
+    expect told(edit bench) == if is_news { [(percent, no_flags)] } else { [] }
+    bench.wait(1s)
+    expect reads(edit bench, command_1) == percent and told(edit bench).is_empty()
+  }
+
+  expect bench.read(fault_1, present_value) == hex("21 02")
+    and reads(edit bench, position_1) == 20.0
+  expect bench.read(command_1, priority_array) == hex("00".repeat(16))
+}
+
+test "the spring ignores the fallback" {
+  var bench = Bench(plain_site)
+  bench.write(command_1, 8, 20.0)
+  set_fallback(edit bench, 70.0)
+  set_state(edit bench, 3)
+  for (time, position) in [(2s, F32(10.0)), (2s, F32(0.0)), (1m, F32(0.0))] {
+    bench.wait(time)
+    expect reads(edit bench, position_1) == position
+  }
+}
+
+test "a fallback reads back bit for bit, even if it only changes the sign of zero" {
+  var bench = Bench(plain_site)
+  for bits in ["42055555", "00000001", "00000000", "80000000", "00000000", "42c80000"] {
+    bench.set(command_1, relinquish_default, "44 {bits}")
+    expect bench.read(command_1, relinquish_default) == hex("44 {bits}")
+    expect bench.read(command_1, present_value) == hex("44 {bits}")
+  }
+}
+
+test "only an Output has a fallback, and it takes only a REAL from 0 to 100" {
+  (object, property, value, error) = each(
+    (command_1, relinquish_default, real(-1.0), out_of_range),
+    (command_1, relinquish_default, real(100.5), out_of_range),
+    (command_1, relinquish_default, real(F32.nan()), out_of_range),
+    (command_1, relinquish_default, real(F32.infinity()), out_of_range),
+    (command_1, relinquish_default, "00", wrong_type),
+    (command_1, relinquish_default, "21 1e", wrong_type),
+    (command_1, "19 68 29 01", real(30.0), "91 02 91 32"),        // not an array
+    (position_1, relinquish_default, real(30.0), "91 02 91 20"),  // unknown property
+    (fault_1, relinquish_default, real(30.0), "91 02 91 20"),
+    ("00400003", relinquish_default, real(30.0), "91 01 91 1f"),  // unknown object
+    (command_1, "19 16", real(30.0), denied),                     // COV_Increment
+  )
+  var bench = Bench(plain_site)
+  expect_refusal(edit bench, object, property, value, error)
+  expect bench.read(command_1, relinquish_default) == hex(real(20.0))
 }

@@ -3,6 +3,7 @@ part of device
 
 table Writable   | object_type: ObjectType | property: Property {
   command        | analog_output_type      | :present_value
+  fallback       | analog_output_type      | :relinquish_default
   state          | multi_state_value_type  | :present_value
   out_of_service | analog_input_type       | :out_of_service
   sensor_value   | analog_input_type       | :present_value
@@ -14,6 +15,7 @@ pub spec fn Device.accepts(self, reference: Reference, encoded: [u8]) -> Bool {
   installed = @dampers.get(reference.object.instance) else return false
   reference.index is none and match (reference.object.object_type, reference.property) {
     (1, 85) => decode_command(encoded) succeeds
+    (1, 104) => decode_percent(encoded) succeeds
     (19, 85) => decode_state(encoded) succeeds
     (0, 81) => decode_boolean(encoded) succeeds
     (0, 85) => installed.sensor.override is not none and decode_percent(encoded) succeeds
@@ -35,7 +37,6 @@ pub spec fn Device.has_written(
   earlier = before.dampers.get(instance) else return false
   later = @dampers.get(instance) else return false
   @id == before.id
-    and later.damper.relinquish_default == earlier.damper.relinquish_default
     and later.damper.position(now) == earlier.damper.position(now)
     and identical(later.config, earlier.config)
     and (every other: Instance {
@@ -43,6 +44,7 @@ pub spec fn Device.has_written(
     })
     and match (reference.object.object_type, reference.property) {
       (1, 85) => decode_command(encoded) returns value and later.has_slot(earlier, priority, value)
+      (1, 104) => decode_percent(encoded) returns value and later.has_fallback(earlier, value)
       (19, 85) => decode_state(encoded) returns state and later.has_state(earlier, state)
       (0, 81) => decode_boolean(encoded) returns is_out and later.has_service(earlier, is_out, now)
       (0, 85) => decode_percent(encoded) returns value
@@ -60,13 +62,26 @@ spec fn Installed.has_slot(self, before: Installed, priority: Priority, value: P
     and (every index in 0..16 {
       index == priority - 1 or @damper.slots[index] == before.damper.slots[index]
     })
+    and identical(@damper.relinquish_default, before.damper.relinquish_default)
     and @damper.state == before.damper.state
     and identical(@sensor, before.sensor)
+}
+
+// A new fallback is in force at once if every slot is empty, and never beats one that's filled.
+spec fn Installed.has_fallback(self, before: Installed, value: Percent) -> Bool {
+  is_commanded = any slot in before.damper.slots { slot is not none }
+  identical(@damper.relinquish_default, value)
+    and @damper.command() == (if is_commanded { before.damper.command() } else { value })
+    and identical(@damper.slots, before.damper.slots)
+    and @damper.state == before.damper.state
+    and identical(@sensor, before.sensor)
+    and if identical(value, before.damper.relinquish_default) { identical(self, before) }
 }
 
 spec fn Installed.has_state(self, before: Installed, state: State) -> Bool {
   @damper.state == state
     and identical(@damper.slots, before.damper.slots)
+    and identical(@damper.relinquish_default, before.damper.relinquish_default)
     and @damper.command() == before.damper.command()
     and identical(@sensor, before.sensor)
     and if state == before.damper.state { identical(self, before) }
@@ -106,6 +121,7 @@ pub fn Device.write(
   edit installed = @dampers.get(reference.object.instance) else fail :unknown_object
   match writable {
     :command => installed.damper.write(priority, decode_command(encoded), now)
+    :fallback => installed.damper.set_relinquish_default(decode_percent(encoded), now)
     :state => installed.damper.set_state(decode_state(encoded), now)
     :out_of_service =>
       installed.sensor.set_out_of_service(decode_boolean(encoded), installed.damper.position(now))
