@@ -5,7 +5,7 @@ import ./config { Config, DamperConfig }
 import ./wire { hex, real }
 
 const increment = 10
-const fallback = 40
+const configured_fallback = 40
 const fail_position = 65
 const spring_step = 4
 const samples_per_second = 20
@@ -26,6 +26,7 @@ type Step =
   | subscribe(name: Name, is_confirmed: Bool, seconds: Few)
   | cancel(Name)
   | write(slot: Few, percent: Whole?)
+  | set_fallback(Whole)
   | set_state(StateNumber)
   | set_out_of_service(Bool)
   | set_sensor(Whole)
@@ -56,7 +57,8 @@ data Heard { is_ann: Bool, is_confirmed: Bool, head: List<u8>, seen: Seen }
 
 type Model {
   slots: [Int?; 4] = [none; 4],
-  flap: Int = fallback,
+  fallback: Int = configured_fallback,
+  flap: Int = configured_fallback,
   state: StateNumber = 1,
   is_out_of_service: Bool = false,
   sensor: Int = 0,
@@ -64,7 +66,7 @@ type Model {
   watches: List<Watch> = [],
 }
 
-fn Model.command(self) -> Int { @slots.filter_map(slot => slot).first() else fallback }
+fn Model.command(self) -> Int { @slots.filter_map(slot => slot).first() else @fallback }
 
 fn Model.input(self) -> Seen {
   if not @is_out_of_service { return Seen { halves: @flap, flags: 0x00 } }
@@ -140,6 +142,7 @@ fn compare_reads(edit bench: Bench, model: Model) {
   expect Seen { halves, flags: bench.read(position_1, "19 6f")[2] } == model.input()
   expect bench.read(position_1, "19 67") == hex("91 0{model.reliability}")
   expect halves_at(bench.read(command_1, "19 55"), 1) == model.command()
+  expect halves_at(bench.read(command_1, "19 68"), 1) == model.fallback
 }
 
 const engineer = Person { port: 3 }
@@ -169,6 +172,11 @@ fn take_step(edit bench: Bench, edit model: Model, step: Step) {
     :write(slot, percent) => {
       bench.write(command_1, slot + 1, percent.map(whole => F32(whole)), engineer)
       model.slots[slot] = percent.map(whole => whole * 2)
+      compare(edit bench, edit model)
+    }
+    :set_fallback(percent) => {
+      bench.set(command_1, "19 68", real(F32(percent)), engineer)
+      model.fallback = percent * 2
       compare(edit bench, edit model)
     }
     :set_state(state) => {
