@@ -166,6 +166,49 @@ test "a command and two faults that come at once all take effect" {
   })
 }
 
+fn fallback_request(percent: F32) -> List<u8> {
+  unicast(hex("00 05 01 0f  0c {command_1} 19 68 3e {real(percent)} 3f"))
+}
+
+fn reads_as(object: Str, property: Str, percent: F32) -> Bool {
+  send("ann", unicast(hex("00 05 01 0c  0c {object} {property}")))
+    .ends_with(hex("3e {real(percent)} 3f"))
+}
+
+test "a fallback, a command and a release that come at once all take effect" {
+  requests = [fallback_request(35.0), write_request(16, real(70.0)), write_request(8, "00")]
+  with_server(() => {
+    for index in 0..3 { udp_connect_to("client-{index}", 8090) }
+
+    expect send("ann", write_request(8, real(50.0))) == unicast(hex("20 01 0f"))
+    replies = simulate(only: [], () => tasks.map_index(3, index => {
+      send("client-{index}", requests[index], limit: 5s)
+    }))
+
+    expect replies.all(reply => reply == unicast(hex("20 01 0f")))
+    expect reads_as(command_1, "19 55", 70.0)
+
+    _ = send("ann", write_request(16, "00"))
+    _ = send("ann", [], limit: 10s)
+    expect reads_as(command_1, "19 55", 35.0) and reads_as(position_1, "19 55", 35.0)
+  })
+}
+
+test "a restart brings back the configured fallback" {
+  with_server(() => {
+    for request in [write_request(8, real(50.0)), fallback_request(35.0)] {
+      expect send("ann", request) == unicast(hex("20 01 0f"))
+    }
+
+    _ = send("ann", [], limit: 1s)
+    expect reads_as(command_1, "19 68", 35.0)
+
+    start([])
+    expect reads_as(command_1, "19 68", 20.0)
+    expect reads_as(command_1, "19 55", 20.0) and reads_as(position_1, "19 55", 20.0)
+  })
+}
+
 test "the server doesn't start with a clash, or a setting that's out of range" {
   (name, more) = each(
     ("Lab", `}, {"instance": 1, "name": "Outside air"`),

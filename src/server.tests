@@ -48,6 +48,7 @@ fn samples() -> List<Text> {
     "02 00 01 0e  0c {lab_id} 1e 09 08 1f",
     "40 01 00 04",
     "00 00 02 0f  0c {command_1} 19 55 3e 44 42480000 3f 49 08",
+    "00 00 02 0f  0c {command_1} 19 68 3e 44 420c0000 3f",
     "00 00 02 0f  0c {fault_1} 19 55 3e 21 03 3f",
     "00 00 02 0f  0c {position_1} 19 51 3e 11 3f",
     "00 00 02 0f  0c {position_1} 19 67 3e 91 04 3f",

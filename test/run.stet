@@ -130,6 +130,18 @@ fn check_faults(socket: net.Socket) {
   ask(socket, "10 07 3d 10 00 {codec.hex("Room 4999 fault")}", "10 01 c4 {device} c4 04c0 1387")
 }
 
+// Every damper gets a new fallback under its command, and takes it up when that's released.
+fn check_fallbacks(socket: net.Socket) {
+  for instance in 0..damper_count {
+    output = "0040 {instance.hex(4)}"
+    write(socket, output, "68", "44 420c0000")
+    read = "07 0c  0c {output} 19 55"
+    ask(socket, "00 05 {read}", "30 {read} 3e 44 42c80000 3f")
+    write(socket, output, "55", "00")
+    ask(socket, "00 05 {read}", "30 {read} 3e 44 420c0000 3f")
+  }
+}
+
 fn save_config() {
   dampers = List.filled_by(
     damper_count,
@@ -161,6 +173,7 @@ fn main() {
   check_object_list(client)
   check_timer_while_busy(connect(port))
   check_subscriptions(subscriber, client)
+  check_fallbacks(client)
   check_faults(client)
 
   if exec.stop(server, :term, 10s) is not :exited(0) { panic("the server didn't stop cleanly") }
