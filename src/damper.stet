@@ -100,7 +100,7 @@ pub fn Damper.set_relinquish_default(edit self, value: Percent, now: MonotonicTi
     left_origin_at: @left_origin_at,
   })
 
-  claim @position(now) == (old self).position(now)
+  claim @position(now) == (old self).position(now) by { same_place(self, old self, now) }
   claim @has_followed_command(old self, now)
   claim if identical(value, old @relinquish_default) { identical(self, old self) }
 
