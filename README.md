@@ -1,13 +1,13 @@
 # Simulated Air Damper Network
 
-A BACnet/IP server that simulates ventilation dampers, for testing control sequences. Clients discover the device, read properties, command positions at sixteen priorities, subscribe to changes as the dampers move, and make dampers and their sensors fail.
+A BACnet/IP server that simulates ventilation dampers, for testing control sequences. Clients discover the device, read properties, command positions at sixteen priorities, change fallback positions, subscribe to changes as the dampers move, and make dampers and their sensors fail.
 
 ## Running it
 
     stet build
     tmp/main --listen 127.0.0.1:47808 --config dampers.json
 
-To hear broadcasts from other machines, listen on `0.0.0.0:47808`. BACnet/IP has no authentication, so keep it to a test network. Nothing is saved, and a restart empties every slot and subscription, and clears every fault. SIGTERM stops it, and a bad option or configuration exits with 2.
+To hear broadcasts from other machines, listen on `0.0.0.0:47808`. BACnet/IP has no authentication, so keep it to a test network. Nothing is saved, and a restart empties every slot and subscription, clears every fault, and brings back the configured fallback positions. SIGTERM stops it, and a bad option or configuration exits with 2.
 
 Any BACnet client will do. Without one, this subscribes to damper 1's position, commands 40% at priority 8, and prints the five values that it's sent, from 20 to 40:
 
@@ -35,7 +35,7 @@ except TimeoutError:
 |-|-|-|
 | `instance` | 0 to 4194302, and different for each damper | required |
 | `name` | 1 to 400 bytes, and different for each damper | required |
-| `relinquish_default` | where it starts, and goes when all its slots are empty, from 0 to 100% | 0 |
+| `relinquish_default` | where it starts, and its fallback position until a client writes another, from 0 to 100% | 0 |
 | `stroke_seconds` | the time from shut to fully open, from 0.001 to 1,000,000 | 90 |
 | `cov_increment` | how far a value moves before subscribers are told, from 0 to 100% | 1 |
 | `fail_position` | where its spring takes it without power, from 0 to 100% | 0 |
@@ -45,6 +45,15 @@ Each damper is three objects with its instance, whose names can't be the device'
 - **Analog Output**, "*name* command". Write a REAL from 0 to 100 to its Present_Value, or a null to release the slot. Reading it gives the command in force.
 - **Analog Input**, "*name* position". Its Present_Value is the flap, which moves toward that command at a constant speed.
 - **Multi-state Value**, "*name* fault". Its Present_Value is the state of the actuator.
+
+## Fallback positions
+A damper goes to its fallback position whenever all sixteen of its slots are empty. **To change that while the server runs,** write a REAL from 0 to 100 to the Analog Output's Relinquish_Default. With the client above, this sets damper 1's to 35%:
+
+```python
+client.send(bytes.fromhex("810a0018 0104 0005030f 0c00400001 1968 3e44420c00003f"))
+```
+
+It takes no slot, so it needs no priority, and any command beats it. If there's none, it's the Output's Present_Value at once, and subscribers are told as they are of any new command. A null is refused, so to undo the change, write the old value. It has no effect on `fail_position`.
 
 ## Faults
 **To fail an actuator,** write an Unsigned to the Multi-state Value's Present_Value. As on site, no flag is set, so a sequence has to notice that the position is wrong.
@@ -67,7 +76,7 @@ Who-Is, Who-Has, ReadProperty, ReadPropertyMultiple, WriteProperty, and Subscrib
 **Left out:**
 - Receiving segmented requests, which are aborted.
 - Every other service, such as WritePropertyMultiple, SubscribeCOVProperty, ReadRange, DeviceCommunicationControl, ReinitializeDevice, time synchronization, and alarms and events. Confirmed ones are rejected.
-- Writing anything but a command or a fault. So only an Analog Input can be taken out of service.
+- Writing anything but a command, a fallback position or a fault. So only an Analog Input can be taken out of service.
 - Sending broadcasts. I-Am and I-Have go only to whoever asked, and there's no I-Am at startup.
 - BBMDs. Their requests are refused, and broadcasts that they forward are ignored, so a client on another subnet has to send its Who-Is to the server's address.
 - Routing, network-layer messages, BACnet/SC, BACnet/IPv6, and character sets other than UTF-8.
@@ -77,8 +86,9 @@ The proofs start from a request as the server has read it, so reading its priori
 
 **Proved,** for every input:
 - **Commands.** A damper's command is its most urgent filled slot, or its relinquish default if there's none. A valid command always sets its own slot of its own damper, and no other. Only a valid write changes a damper or its sensor: not a refused write, a broadcast, another datagram or a timer.
+- **Fallback positions.** A valid write always sets exactly its value, and nothing else changes that. It's the command at once if every slot is empty, and never beats a filled one. It changes no slot, fault, sensor or other damper, and doesn't make the flap jump. The same value again changes nothing.
 - **Faults.** A valid write of a state always sets it, changes no slot or command, and doesn't make the flap jump. The same state again changes nothing. A write to a sensor leaves every damper exactly as it was. A sensor freezes at its flap's position, and takes a value or a Reliability only while it's out of service.
-- **Motion.** The flap doesn't jump when it's commanded. A working one moves at the speed of its stroke, and never passes its command. It's there one stroke time after its command or state last changed, however often it's written to. An unpowered one goes to its fail position in the same way, at its spring's speed, and a jammed one stays where it is.
+- **Motion.** The flap doesn't jump when it's commanded. A working one moves at the speed of its stroke, and never passes its command. It's there one stroke time after its command or state last changed, however often it's written to. An unpowered one goes to its fail position in the same way, at its spring's speed, and a jammed one stays where it is. A new fallback position makes no difference to a flap while a slot is filled or its actuator has failed.
 - **Sizes.** A confirmed request is answered, unless it was broadcast, or repeats one whose segments are going out. No reply to it, and no segment, is larger than the client's limit. Segments are started only if the client accepts that many. At most 256 replies are kept, of at most a megabyte each.
 - **Segments.** A reply's segments join up to exactly that reply, and never change. No other reply takes its place while it's under way. An acknowledgment of a segment in flight always takes effect, no other does, and a client that acknowledges each window gets to the end. The timer resends a window three times, and aborts no sooner than eight seconds after it first went out. It always sends that Abort. A datagram touches no reply but its sender's with that invoke id, which another request ends, with or without an Abort.
 - **Subscriptions.** One begins, is renewed or is canceled only as its own client asks, and otherwise lasts until it expires. A valid request is refused only if it would add to 20,000. Every notification, and every retry, is for that very subscription while it's live.
@@ -89,10 +99,10 @@ The proofs start from a request as the server has read it, so reading its priori
 **Only tested:**
 - Reading the wire format, the contents of replies, how a notification is encoded, and which error a refusal gives.
 - That a read of a sensor gives the value and flags that its subscribers follow.
-- That each damper gets its own settings from the configuration.
+- That each damper gets its own settings from the configuration, at every start.
 - That main calls `tick` on time, even when it's busy, and sends what it's given.
 - That the line keeps its order from one sample to the next, so that every update gets its turn.
-- That a flap's updates fall on whole increments. src/subscribe.tests compares all that subscribers hear with a plain model, through commands and faults.
+- That a flap's updates fall on whole increments. src/subscribe.tests compares all that subscribers hear with a plain model, through commands, fallback positions and faults.
 - That every segment of a window goes out, and not just its first.
 - Telling a repeated request from a new one, and whole transfers over a network that loses, repeats and reorders segments and acknowledgments. NOTES.md has one case in which a client can still join parts of two replies.
 - When confirmed notifications are retried, one client's quota of transfers, and that invoke ids are given out in turn and freed.
