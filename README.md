@@ -82,27 +82,32 @@ Who-Is, Who-Has, ReadProperty, ReadPropertyMultiple, WriteProperty, and Subscrib
 - Routing, network-layer messages, BACnet/SC, BACnet/IPv6, and character sets other than UTF-8.
 
 ## What's proved, and what's only tested
-The proofs start from a request as the server has read it, so reading its priority, value, limits and lifetime is only tested. Most go on through `Server.receive` and `Server.tick`, which main calls, to the datagrams that those return. Those about motion, a transfer's timing, a notification's value, a retry's flags and who waits in line stop at the module that decides them, and the code that passes their answers on is only tested.
+The proofs have three limits:
+- **They start from a request as the server has read it.** Reading its priority, value, limits and lifetime is only tested, and so is which values count as valid.
+- **They say what the server holds and sends, but not what a read gives.** That a read shows the command, the fallback position or the flap is only tested.
+- **Some cover just the part that decides.** These are the rules on motion, on a segmented reply's timing and completion, on the values in updates and retries, and on who waits in line. The code that passes their answers on is only tested. Most others hold all the way to the datagrams that the server makes.
 
 **Proved,** for every input:
-- **Commands.** A damper's command is its most urgent filled slot, or its relinquish default if there's none. A valid command always sets its own slot of its own damper, and no other. Only a valid write changes a damper or its sensor: not a refused write, a broadcast, another datagram or a timer.
+- **Commands.** A damper's command is its most urgent filled slot, or its relinquish default if there's none. A valid command always sets its own slot of its own damper, and no other. Nothing but a valid write changes a damper's slots, settings or faults, and a broadcast changes nothing.
 - **Fallback positions.** A valid write always sets exactly its value, and nothing else changes that. It's the command at once if every slot is empty, and never beats a filled one. It changes no slot, fault, sensor or other damper, and doesn't make the flap jump. The same value again changes nothing.
 - **Faults.** A valid write of a state always sets it, changes no slot or command, and doesn't make the flap jump. The same state again changes nothing. A write to a sensor leaves every damper exactly as it was. A sensor freezes at its flap's position, and takes a value or a Reliability only while it's out of service.
 - **Motion.** The flap doesn't jump when it's commanded. A working one moves at the speed of its stroke, and never passes its command. It's there one stroke time after its command or state last changed, however often it's written to. An unpowered one goes to its fail position in the same way, at its spring's speed, and a jammed one stays where it is. A new fallback position makes no difference to a flap while a slot is filled or its actuator has failed.
-- **Sizes.** A confirmed request is answered, unless it was broadcast, or repeats one whose segments are going out. No reply to it, and no segment, is larger than the client's limit. Segments are started only if the client accepts that many. At most 256 replies are kept, of at most a megabyte each.
-- **Segments.** A reply's segments join up to exactly that reply, and never change. No other reply takes its place while it's under way. An acknowledgment of a segment in flight always takes effect, no other does, and a client that acknowledges each window gets to the end. The timer resends a window three times, and aborts no sooner than eight seconds after it first went out. It always sends that Abort. A datagram touches no reply but its sender's with that invoke id, which another request ends, with or without an Abort.
-- **Subscriptions.** One begins, is renewed or is canceled only as its own client asks, and otherwise lasts until it expires. A valid request is refused only if it would add to 20,000. Every notification, and every retry, is for that very subscription while it's live.
-- **Updates.** One is due when a subscription is new, the flags differ from those last sent or the value has moved by the increment, and not otherwise, to within 0.0001%. Each that's due goes out with the current flags at the next sample, or at once for a new subscription or a write to that object, unless it's a confirmed one that waits in line. Its value is the current one, which for a sensor that's out of service is the frozen or written one. Only for a flap whose sensor is in service, with no new flags, can it be a point between that and the last one sent. A retry has the last value and flags sent.
-- **The line.** An update joins at the back. It waits just when its own client has 256 notifications to answer, or an earlier update in the line.
-- **Staying up.** No datagram makes the server panic or loop forever. When it's idle, which is when main sleeps, it has nothing to send.
+- **Sizes.** A confirmed request gets an answer, which may be a refusal, unless it was broadcast or its reply is already going out in segments. No reply or segment is larger than the client's limit, and no reply has more segments than the client accepts. At most 256 replies are kept, of at most a megabyte each.
+- **Segments.** A reply's segments join up to exactly that reply, and never change. While it's under way, no other reply takes its place, and no other client can disturb it. Another request from its client with the same invoke id ends it, with or without an Abort.
+- **Lost segments.** An acknowledgment counts just when it names a segment that's awaiting one, and a client that acknowledges each window gets to the end. A window that isn't acknowledged is sent again three times. Then the client is sent an Abort, no sooner than eight seconds after the window first went out.
+- **Subscriptions.** One begins, is renewed or is canceled only as its own client asks, and otherwise lasts until it expires. A valid request is refused only if it would add to 20,000. No notification or retry is made for a subscription that has expired or been canceled.
+- **Updates.** One is due just when a subscription is new, its flags differ from those last sent, or its value has moved by the increment, to within 0.0001%. It goes out at once after a subscription or a write to that object, and otherwise at the next sample. Only a confirmed one may wait in line instead.
+- **Their values.** An update has the current flags and value, which for a sensor that's out of service is the frozen or written one. The exception is an update for a flap's movement alone, which may have any value from the last one sent to the current one. A retry repeats the last value and flags sent.
+- **The line.** A confirmed update waits just when its own client has 256 unanswered notifications, or an earlier update in the line. It joins at the back. An answer that's lost leaves a notification unanswered, so this doesn't prove that clients never hold each other up. REVIEWS.md has a case in which they do.
+- **Staying up.** No datagram makes the server panic or loop forever. It counts itself idle only when it has nothing to send.
 
 **Only tested:**
-- Reading the wire format, the contents of replies, how a notification is encoded, and which error a refusal gives.
+- Reading the wire format, the contents of replies, how a notification is encoded, which error a refusal gives, and that a segmented request is aborted.
 - That a read of a sensor gives the value and flags that its subscribers follow.
 - That each damper gets its own settings from the configuration, at every start.
-- That main calls `tick` on time, even when it's busy, and sends what it's given.
+- That samples and timers run on time, even when the server is busy, and that the datagrams it makes are sent.
 - That the line keeps its order from one sample to the next, so that every update gets its turn.
-- That a flap's updates fall on whole increments. src/subscribe.tests compares all that subscribers hear with a plain model, through commands, fallback positions and faults.
+- That a flap's updates keep up with it and fall on whole increments, and that no update goes out twice except as a retry. src/subscribe.tests compares all that subscribers hear with a plain model, through commands, fallback positions and faults.
 - That every segment of a window goes out, and not just its first.
 - Telling a repeated request from a new one, and whole transfers over a network that loses, repeats and reorders segments and acknowledgments. NOTES.md has one case in which a client can still join parts of two replies.
 - When confirmed notifications are retried, one client's quota of transfers, and that invoke ids are given out in turn and freed.
