@@ -52,7 +52,7 @@ pub fn Person.client(self) -> Client {
 
 pub type Bench {
   server: Server,
-  now: MonotonicTime,
+  pub now: MonotonicTime,
   inboxes: Map<net.Peer, List<List<u8>>> = Map(),
 }
 

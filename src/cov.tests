@@ -1,7 +1,7 @@
 import ./bench { Bench, Person, ann, bob, building, lab, lab_id }
 import ./bench { command_1, fault_1, position_1, position_2 }
 import ./config { Config, DamperConfig }
-import ./wire { hex, real }
+import ./wire { hex, instance_in, real, value_in }
 
 fn subscribe_request(object: Str, lifetime: Int) -> Text {
   "00 05 03 05  09 12 1c {object} 29 00 39 {lifetime.hex(2)}"
@@ -21,9 +21,7 @@ fn subscribe(edit bench: Bench, object: Str, lifetime: Int, person: Person = ann
 
 // The present value in each notification that this person has received.
 fn values(edit bench: Bench, person: Person = ann) -> List<F32> {
-  bench.received(person).map(message => {
-    F32.from_bits(message.be32(message.size - 13) else panic("that isn't a notification"))
-  })
+  bench.received(person).map(message => value_in(message))
 }
 
 test "a subscriber gets the current value, and then one for each increment" {
@@ -58,6 +56,54 @@ test "every increment is reported, though the samples fall between them" {
   for index, value in reported {
     tenths = 1000 - (999 - index).abs()
     expect value.is_near(F32(tenths) / 10.0, 0.0001)
+  }
+}
+
+// Checks that a subscriber was told every step from `first`, and then exactly `last`.
+fn expect_steps(told: [F32], first: F64, step: F64, last: F32) {
+  expect told.last() == last
+  for index, value in told {
+    expect (F64(value) - (first + F64(index) * step)).abs() <= 0.00001
+  }
+}
+
+test "a sample just beside a whole increment doesn't shift the updates" {
+  damper = DamperConfig { instance: 1, name: "A", stroke_seconds: 10.0, cov_increment: 5.0 }
+  var bench = Bench(Config { ..lab, dampers: [damper] })
+  subscribe(edit bench, position_1, 0)
+  bench.write(command_1, 8, 30.0)
+
+  // This finds the flap at 10.00002, or at 29.99998.
+  bench.wait(each(1s + 2us, 3s - 2us))
+  bench.wait(5s)
+  expect_steps(values(edit bench), first: 5.0, step: 5.0, last: 30.0)
+
+  bench.write(command_1, 8, 0.0)
+  bench.wait(5s)
+  expect_steps(values(edit bench), first: 25.0, step: -5.0, last: 0.0)
+}
+
+test "every flap of a building is told in whole increments, and then as fully open" {
+  set_time_limit(120s)
+  (count, stroke_seconds, increment) = each((100, 90.0, 0.1), (1000, 150.0, 0.5))
+  dampers = building(count).dampers
+    .map(damper => DamperConfig { ..damper, stroke_seconds, cov_increment: F32(increment) })
+
+  // Each flap starts at a different moment, so it's sampled at different positions.
+  var bench = Bench(Config { ..lab, dampers })
+  for instance in 1..=count { subscribe(edit bench, "0000 {instance.hex(4)}", 200) }
+
+  for instance in 1..=count {
+    bench.write("0040 {instance.hex(4)}", 8, 100.0)
+    bench.now += 101us
+  }
+
+  bench.wait(151s)
+  var told = List.filled(count, List<F32>())
+  for message in bench.received() { told[instance_in(message) - 1].push(value_in(message)) }
+
+  for flap in told {
+    expect_steps(flap, first: increment, step: increment, last: 100.0)
   }
 }
 
@@ -252,7 +298,7 @@ test "a client with 256 notifications to answer gets the next when it answers on
 fn answer_all(edit bench: Bench, messages: [List<u8>], person: Person = ann) -> List<Int> {
   messages.filter(message => message[0] == 0x00).map(message => {
     expect bench.send("20 {message[2].hex(2)} 01", person).is_empty()
-    Int(message.be16(14) else panic("that isn't a notification"))
+    instance_in(message)
   })
 }
 

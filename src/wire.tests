@@ -13,3 +13,14 @@ pub fn unicast(apdu: [u8]) -> List<u8> {
 
 // A REAL with its application tag, in hex.
 pub fn real(number: F32) -> Text { "44 {codec.hex(number.bits().be_bytes())}" }
+
+// The Present_Value in a notification.
+pub fn value_in(message: [u8]) -> F32 {
+  F32.from_bits(message.be32(message.size - 13) else panic("that isn't a notification"))
+}
+
+// The instance of the object that a notification is about, if its process id is one byte.
+pub fn instance_in(message: [u8]) -> Int {
+  is_confirmed = message[0] == 0x00
+  Int(message.be16(if is_confirmed { 14 } else { 12 }) else panic("that isn't a notification"))
+}
