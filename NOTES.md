@@ -16,6 +16,7 @@ None.
 10. While my subscription lasts, I'm told whenever the flags differ from those that I was last sent, and a retry never brings back older ones.
 11. Writing a relinquish default changes no slot, no fault and no other damper.
 12. A filled slot, even the least urgent, always beats the relinquish default, whatever is written there.
+13. Updates never drift from the whole increments, however long a flap moves and whenever it's sampled.
 
 ## Other rules that a user would notice
 **Commands**
@@ -55,9 +56,10 @@ None.
 - There can be 256 segmented replies at once, and 64 for one client. More are aborted with out-of-resources.
 
 **Subscriptions**
-- A new command is reported at once. A moving flap is sampled every 50 ms, and an update has the last whole increment that it passed, so that updates don't drift. A fast one skips some: with an increment of 50, a flap that goes from 0 to 99 is reported as 50, while a read gives 99.
-- Movement counts from the value that this subscriber was last sent. If the flap stops less than an increment from that, there's no update.
-- An increment of 0 reports every change.
+- A new command is reported at once. A moving flap is sampled every 50 ms, and an update has the last whole increment that it passed, to within 0.00001. A fast one skips some: with an increment of 50, a flap that goes from 0 to 99 is reported as 50, while a read gives 99.
+- A flap's increments count from the last exact value that this subscriber was sent: its first, a renewal's, or one that came with new flags. A command's or a written sensor's count from the last value sent.
+- A flap that comes to rest within 0.00001 of a whole increment is last reported exactly as a read gives it, even if that increment has been reported already. Increments still count from where they did. If it stops between two, there's no update for the part that's left.
+- An increment of 0.00002 or less reports every change, exactly.
 - Subscribers to an Input follow what a read gives, never the hidden flap. A written sensor value is reported as a command is: at once and exactly, if it has moved by the increment.
 - Flags that differ from those last sent make an update due at once, however little the value moved. It has the exact Present_Value, and movement counts from there.
 - Notifications aren't paced: a sample's all go out at once. An unconfirmed one that's lost isn't sent again, even the last. Confirmed ones are, but skip increments beyond 256 a sample for one client.

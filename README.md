@@ -96,8 +96,8 @@ The proofs have three limits:
 - **Segments.** A reply's segments join up to exactly that reply, and never change. While it's under way, no other reply takes its place, and no other client can disturb it. Another request from its client with the same invoke id ends it, with or without an Abort.
 - **Lost segments.** An acknowledgment counts just when it names a segment that's awaiting one, and a client that acknowledges each window gets to the end. A window that isn't acknowledged is sent again three times. Then the client is sent an Abort, no sooner than eight seconds after the window first went out.
 - **Subscriptions.** One begins, is renewed or is canceled only as its own client asks, and otherwise lasts until it expires. A valid request is refused only if it would add to 20,000. No notification or retry is made for a subscription that has expired or been canceled.
-- **Updates.** One is due just when a subscription is new, its flags differ from those last sent, or its value has moved by the increment, to within 0.0001%. It goes out at once after a subscription or a write to that object, and otherwise at the next sample. Only a confirmed one may wait in line instead.
-- **Their values.** An update has the current flags and value, which for a sensor that's out of service is the frozen or written one. The exception is an update for a flap's movement alone, which may have any value from the last one sent to the current one. A retry repeats the last value and flags sent.
+- **Updates.** One is due just when a subscription is new, its flags differ from those last sent, its value has moved by the increment, to within 0.0001%, or its flap has come to rest on a whole increment and wasn't last reported exactly. It goes out at once after a subscription or a write to that object, and otherwise at the next sample. Only a confirmed one may wait in line instead.
+- **Their values.** An update has the current flags and value, which for a sensor that's out of service is the frozen or written one. The exception is an update for a flap's movement alone. That's within 0.00001 of a whole number of increments from the last exact value sent, is never ahead of the flap, and is at most an increment behind it, to within 0.0001%. If the flap rests on a whole increment, it's the exact position. A retry repeats the last value and flags sent.
 - **The line.** A confirmed update waits just when its own client has 256 unanswered notifications, or an earlier update in the line. It joins at the back. An answer that's lost leaves a notification unanswered, so this doesn't prove that clients never hold each other up. REVIEWS.md has a case in which they do.
 - **Staying up.** No datagram makes the server panic or loop forever. It counts itself idle only when it has nothing to send.
 
@@ -107,7 +107,7 @@ The proofs have three limits:
 - That each damper gets its own settings from the configuration, at every start.
 - That samples and timers run on time, even when the server is busy, and that the datagrams it makes are sent.
 - That the line keeps its order from one sample to the next, so that every update gets its turn.
-- That a flap's updates keep up with it and fall on whole increments, and that no update goes out twice except as a retry. src/subscribe.tests compares all that subscribers hear with a plain model, through commands, fallback positions and faults.
+- That no update goes out twice except as a retry. src/subscribe.tests compares all that subscribers hear with a plain model, through commands, fallback positions and faults.
 - That every segment of a window goes out, and not just its first.
 - Telling a repeated request from a new one, and whole transfers over a network that loses, repeats and reorders segments and acknowledgments. NOTES.md has one case in which a client can still join parts of two replies.
 - When confirmed notifications are retried, one client's quota of transfers, and that invoke ids are given out in turn and freed.

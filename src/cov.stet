@@ -208,15 +208,13 @@ fn report(
   }
 
   claim if result is not none {
-    subscription.reported is some(last)
-      and last.value == (old subscription).value_to_report(reading)
-      and last.flags == reading.flags
+    subscription.reported == (old subscription).next_report(reading)
   }
 
   claim subscription.has_same_terms(old subscription)
   claim if result is none { identical(subscription, old subscription) }
   claim if result is some(update) {
-    update.value == F32((old subscription).value_to_report(reading))
+    update.value == (old subscription).next_report(reading).value
       and update.flags == reading.flags
       and (update.invoke_id is not none) == subscription.is_confirmed
   }
@@ -233,15 +231,15 @@ fn report(
     none
   }
 
-  value = subscription.value_to_report(reading)
+  next = subscription.next_report(reading)
   update = Update {
-    value: F32(value),
-    flags: reading.flags,
+    value: next.value,
+    flags: next.flags,
     seconds_left: subscription.seconds_left(now),
     invoke_id,
   }
 
-  subscription.mark_reported(value, reading.flags)
+  subscription.mark_reported(next)
   if subscription.is_confirmed { subscription.await_answer(update, now) }
   update
 }

@@ -1,5 +1,5 @@
 import ./bench { Bench, Person, ann, bob, building, lab, lab_id }
-import ./bench { command_1, fault_1, position_1, position_2 }
+import ./bench { command_1, command_2, fault_1, position_1, position_2 }
 import ./config { Config, DamperConfig }
 import ./wire { hex, instance_in, real, value_in }
 
@@ -81,6 +81,32 @@ test "a sample just beside a whole increment doesn't shift the updates" {
   bench.write(command_1, 8, 0.0)
   bench.wait(5s)
   expect_steps(values(edit bench), first: 25.0, step: -5.0, last: 0.0)
+}
+
+test "a flap that comes back to rest on the last increment is told exactly where" {
+  var bench = Bench()
+  subscribe(edit bench, position_2, 0)
+  bench.write(command_2, 8, 0.95)
+  bench.wait(1s)
+  expect values(edit bench).last() == 0.90000004
+
+  bench.write(command_2, 8, 0.9)
+  bench.wait(1s)
+  expect values(edit bench) == [0.9]
+
+  bench.write(command_2, 8, 1.0)
+  bench.wait(1s)
+  expect values(edit bench) == [1.0]
+}
+
+test "a flap is told as exactly shut at the moment that it gets there" {
+  var bench = Bench()
+  subscribe(edit bench, position_1, 0)
+  bench.write(command_1, 8, 1.0)
+  bench.wait(350ms)
+  bench.write(command_1, 8, 0.0)
+  bench.wait(1650ms)
+  expect values(edit bench) == [15.0, 10.0, 5.0, 0.0]
 }
 
 test "every flap of a building is told in whole increments, and then as fully open" {

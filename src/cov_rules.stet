@@ -58,7 +58,7 @@ spec fn Subscriptions.has_value_of(
   notification.object == reading.object
     and (before.was_told(update)
       or (before.is_due(reading, now)
-        and update.value == F32(before.value_to_report(reading))
+        and update.value == before.next_report(reading).value
         and update.flags == reading.flags))
 }
 

@@ -162,6 +162,15 @@ proof fn same_place(one: Damper, other: Damper, now: MonotonicTime) {
   claim one.position(now) == other.position(now)
 }
 
+// Returns where the flap will come to rest, unless something is written first.
+pub fn Damper.goal(self) -> Percent {
+  match @state {
+    :working => @command()
+    :jammed => F32(@origin)
+    :unpowered => @spring.fail_position
+  }
+}
+
 // Returns where the flap is, as a sensor that's in service gives it.
 pub fn Damper.position(self, now: MonotonicTime) -> Percent {
   claim (F64(result) - @place(now)).abs() <= 0.00001
@@ -239,6 +248,9 @@ fn Damper.place_toward(
 
   travel = 100.0 * (seconds / stroke_seconds)
   prove 0.0 <= travel <= 100.0
+
+  // Rounding mustn't leave it a hair short of 0, which a REAL would show.
+  if (target - @origin).abs() <= travel + 5e-13 { return target }
   prove @origin <= @origin + travel and @origin - travel <= @origin
   if target > @origin { min(@origin + travel, target) } else { max(@origin - travel, target) }
 }

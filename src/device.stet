@@ -249,12 +249,17 @@ pub fn Device.reading(self, object: ObjectId, now: MonotonicTime) -> Reading? {
       and reading.object == object
       and reading.increment == installed.config.cov_increment
       and if object.object_type == 1 {
-        shows(reading, installed.damper.command(), StatusFlags {}, is_gradual: false)
+        shows(reading, installed.damper.command(), StatusFlags {}, goal: none)
       } else if installed.sensor.override is some(override) {
         flags = StatusFlags { is_faulty: override.reliability != 0, is_out_of_service: true }
-        shows(reading, override.value, flags, is_gradual: false)
+        shows(reading, override.value, flags, goal: none)
       } else {
-        shows(reading, installed.damper.position(now), StatusFlags {}, is_gradual: true)
+        shows(
+          reading,
+          installed.damper.position(now),
+          StatusFlags {},
+          goal: installed.damper.goal(),
+        )
       }
   }
 
@@ -264,8 +269,8 @@ pub fn Device.reading(self, object: ObjectId, now: MonotonicTime) -> Reading? {
   none
 }
 
-spec fn shows(reading: Reading, value: Percent, flags: StatusFlags, is_gradual: Bool) -> Bool {
-  reading.value == value and reading.flags == flags and reading.is_gradual == is_gradual
+spec fn shows(reading: Reading, value: Percent, flags: StatusFlags, goal: Percent?) -> Bool {
+  reading.value == value and reading.flags == flags and reading.goal == goal
 }
 
 spec fn Installed.is_served(
@@ -308,7 +313,7 @@ fn Installed.position_reading(self, now: MonotonicTime) -> Reading {
     object: ObjectId { object_type: analog_input_type, instance: @config.instance },
     value: @sensor.value(@damper.position(now)),
     increment: @config.cov_increment,
-    is_gradual: not @sensor.is_out_of_service(),
+    goal: if @sensor.is_out_of_service() { none } else { @damper.goal() },
     flags: @sensor.flags(),
   }
 }

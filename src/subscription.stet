@@ -3,22 +3,27 @@
 import ./apdu
 import ./damper { Percent }
 import ./standard { StatusFlags }
+import ./steps { Steps, same_position }
 import ./tags { ObjectId }
 
-// An object's present value, and how far that has to move to be worth reporting. A gradual value
-// passes through every point on its way, as a flap does and a command doesn't.
+// An object's present value, and how far that has to move to be worth reporting. Only a flap has a
+// `goal`, which is where it will come to rest. It passes through every point on its way there, as a
+// command doesn't.
 pub data Reading {
   object: ObjectId,
   value: Percent,
   increment: Percent,
-  is_gradual: Bool = false,
+  goal: Percent? = none,
   flags: StatusFlags = StatusFlags {},
 }
 
-// A value that was reported. It's wider than a Percent so that increments add up without drifting.
-pub type Mark = F64 where 0.0 <= it <= 100.0
+// What a subscriber is told. `origin` is the last exact value that it was sent, from which a flap's
+// increments are counted. Counting from each update in turn would let their errors add up.
+pub data Report { value: Percent, flags: StatusFlags, origin: Percent }
 
-pub data Report { value: Mark, flags: StatusFlags }
+pub fn Report.exact(value: Percent, flags: StatusFlags) -> Report {
+  Report { value, flags, origin: value }
+}
 
 // As REALs, 0.6 and 0.7 are slightly less than 0.1 apart. This covers such rounding up to 100.
 const rounding_allowance = 0.00002
@@ -44,7 +49,7 @@ pub type Subscription {
   claim if @unanswered is some(latest) { @was_told(latest.update) }
 
 pub spec fn Subscription.was_told(self, update: Update) -> Bool {
-  @reported is some(last) and update.value == F32(last.value) and update.flags == last.flags
+  @reported is some(last) and update.value == last.value and update.flags == last.flags
 }
 
 pub spec data Terms { is_confirmed: Bool, expires_at: MonotonicTime? }
@@ -89,46 +94,69 @@ pub fn Subscription.seconds_left(self, now: MonotonicTime) -> u64 {
 pub fn Subscription.is_due(self, reading: Reading, now: MonotonicTime) -> Bool {
   claim if @expires_at is some(end) and now >= end { not result }
   claim if @is_live(now) and @reported is none { result }
-  claim if @is_live(now) and @reported is some(last) and reading.flags != last.flags { result }
-  claim if @is_live(now) and @reported is some(last) and reading.flags == last.flags {
-    distance = (F64(reading.value) - last.value).abs()
-    (if F64(reading.value) != last.value and distance >= F64(reading.increment) { result })
-      and (if F64(reading.value) == last.value or distance < F64(reading.increment) - 0.0001 {
-        not result
-      })
-  }
+  claim if @is_live(now) and @reported is some(last) { result == last.is_outdated_by(reading) }
 
   if not @is_live(now) { return false }
   last = @reported else return true
-  if reading.flags != last.flags { return true }
-  distance = (F64(reading.value) - last.value).abs()
-  F64(reading.value) != last.value and distance >= F64(reading.increment) - rounding_allowance
+  last.is_outdated_by(reading)
 }
 
-// A flap is only sampled, so it's usually a little past the increment when that's noticed. This
-// returns the last whole increment that it passed. Otherwise the excess would add up, and a move
-// of four increments could be reported as three. New flags always go with the exact value.
-pub fn Subscription.value_to_report(self, reading: Reading) -> Mark {
-  claim if @reported is some(last) and reading.is_gradual and reading.flags == last.flags {
-    last.value <= result <= F64(reading.value) or F64(reading.value) <= result <= last.value
-  } else {
-    result == F64(reading.value)
+pub fn Subscription.next_report(self, reading: Reading) -> Report {
+  last = @reported else return Report.exact(reading.value, reading.flags)
+  last.next(reading)
+}
+
+fn Report.is_outdated_by(self, reading: Reading) -> Bool {
+  spec moved = (F64(reading.value) - F64(@value)).abs()
+  spec increment = F64(reading.increment)
+  claim if reading.flags != @flags or moved >= increment + 0.0001 { result }
+  claim if reading.value != @value and reading.goal is none and moved >= increment { result }
+  claim if reading.value != @value and @is_settled(reading) { result }
+  claim if reading.flags == @flags and reading.value == @value { not result }
+  claim if reading.flags == @flags and moved < increment - 0.0001 and not @is_settled(reading) {
+    not result
   }
 
-  value = F64(reading.value)
-  increment = F64(reading.increment)
-  Report { value: last, flags } = @reported else return value
-  if reading.flags != flags { return value }
-  if not reading.is_gradual or increment <= rounding_allowance { return value }
-
-  distance = (value - last).abs()
-  travel = ((distance + rounding_allowance) / increment).floor() * increment
-  if travel >= distance - rounding_allowance { return value }
-  if value > last { min(last + travel, value) } else { max(last - travel, value) }
+  if reading.flags != @flags { return true }
+  value = @next(reading).value
+  if value == @value { return false }
+  distance = (F64(reading.value) - F64(@value)).abs()
+  proof same_position(@steps(reading), value, reading.value)
+  prove 0.0 <= F64(reading.increment) <= 100.0
+  distance >= F64(reading.increment) - rounding_allowance
+    or (value == reading.value and reading.goal == value)
 }
 
-pub fn Subscription.mark_reported(edit self, value: Mark, flags: StatusFlags) {
-  @reported = Report { value, flags }
+// Whether a flap has come to rest on a whole increment.
+spec fn Report.is_settled(self, reading: Reading) -> Bool {
+  reading.goal == reading.value and @steps(reading).has(reading.value)
+}
+
+fn Report.steps(self, reading: Reading) -> Steps {
+  Steps { origin: @origin, increment: reading.increment }
+}
+
+// A flap is only sampled, so it's usually a little past the increment when that's noticed. It's
+// reported as the last whole increment that it passed. Otherwise the excess would add up, and a
+// move of four increments could be reported as three. New flags always go with the exact value.
+fn Report.next(self, reading: Reading) -> Report {
+  claim result.flags == reading.flags
+  claim if reading.goal is some(goal)
+      and reading.flags == @flags
+      and F64(reading.increment) > 0.00002 {
+    result.origin == @origin and @steps(reading).follows(result.value, @value, reading.value, goal)
+  } else {
+    result == Report.exact(reading.value, reading.flags)
+  }
+
+  exact = Report.exact(reading.value, reading.flags)
+  goal = reading.goal else return exact
+  if reading.flags != @flags or F64(reading.increment) <= rounding_allowance { return exact }
+  Report { ..self, value: @steps(reading).next(@value, reading.value, goal) }
+}
+
+pub fn Subscription.mark_reported(edit self, report: Report) {
+  @reported = report
   @unanswered = none
 }
 

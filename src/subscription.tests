@@ -10,7 +10,7 @@ test "a step of exactly the increment is reported, however the decimals round" {
   now = Clock.monotonic()
   var subscription = Subscription(0, now)
   for hundredths in 0..9990 {
-    subscription.mark_reported(F32(F64(hundredths) / 100.0), StatusFlags {})
+    subscription.mark_reported(Report.exact(F32(F64(hundredths) / 100.0), StatusFlags {}))
     expect subscription.is_due(reading(F32(F64(hundredths + 10) / 100.0), 0.1), now)
     expect not subscription.is_due(reading(F32(F64(hundredths + 9) / 100.0), 0.1), now)
   }
@@ -19,7 +19,7 @@ test "a step of exactly the increment is reported, however the decimals round" {
 test "with an increment of 0, every change is reported and nothing else is" {
   now = Clock.monotonic()
   var subscription = Subscription(0, now)
-  subscription.mark_reported(1.0, StatusFlags {})
+  subscription.mark_reported(Report.exact(1.0, StatusFlags {}))
   expect subscription.is_due(reading(1.000001, 0.0), now)
   expect not subscription.is_due(reading(1.0, 0.0), now)
 }
@@ -28,13 +28,13 @@ test "new flags are reported with the exact value, however little it has moved" 
   now = Clock.monotonic()
   flags = StatusFlags { is_faulty: each(false, true), is_out_of_service: true }
   (before, after) = each((StatusFlags {}, flags), (flags, StatusFlags {}))
-  flap = Reading { ..reading(each(20.0, 22.0, 33.0), 5.0), is_gradual: true, flags: after }
+  flap = Reading { ..reading(each(20.0, 22.0, 33.0), 5.0), goal: 50.0, flags: after }
   var subscription = Subscription(1, now)
-  subscription.mark_reported(20.0, before)
+  subscription.mark_reported(Report.exact(20.0, before))
   expect subscription.is_due(flap, now) and not subscription.is_due(flap, now + 1s)
-  expect subscription.value_to_report(flap) == F64(flap.value)
+  expect subscription.next_report(flap) == Report.exact(flap.value, after)
 
-  subscription.mark_reported(flap.value, after)
+  subscription.mark_reported(Report.exact(flap.value, after))
   expect not subscription.is_due(flap, now)
 }
 
@@ -49,14 +49,14 @@ test "a subscription ends at the very moment that its lifetime does" {
 // Positions and increments are drawn as the decimals that a person would write.
 type Thousandths = Int where 0 <= it <= 100_000
 type Increment = Int where 1 <= it <= 20_000
-type Steps = Int where -12 <= it <= 12
+type StepCount = Int where -12 <= it <= 12
 
 // With a stroke of 10 s, a flap moves 0.00001 in a microsecond.
 type Nudge = Int where -3 <= it <= 3
 
 // Each of these begins with a sample that finds a moving flap at a whole increment, or beside one.
 data Event { nudge: Nudge, action: Action }
-type Action = look | command(steps: Steps, nudge: Nudge) | jam | mend | renew | rest
+type Action = look | command(steps: StepCount, nudge: Nudge) | jam | mend | renew | rest
 
 // Follows the first flap, and checks each update against the last exact value.
 type Follower { bench: Bench, increment: F64, origin: F64 = 0.0, last: F32 = 0.0 }
