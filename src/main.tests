@@ -1,8 +1,11 @@
 // These tests run the real main on a simulated network and clock.
 import json
+import sim
 import tasks
 import server/scenarios { checkpoint, send_sigterm, start, udp_connect_to, write_bytes }
-import ./bench { command_1, fault_1, lab, lab_id, position_1 }
+import ./bench { building, command_1, fault_1, lab, lab_id, position_1 }
+import ./config { Config, DamperConfig }
+import ./crowd { Crowd }
 import ./wire { hex, real, unicast }
 
 with scenarios
@@ -235,4 +238,40 @@ test "SIGTERM stops the server at once" {
     send_sigterm()
     expect since.exit_codes() == [0] and checkpoint().at - since.at < 1000
   })
+}
+
+// Runs the server's own loop on a `Crowd`'s socket, with dampers that have a stroke of 10 s.
+fn serve_crowd(edit crowd: Crowd, damper_count: Int, time: Duration) {
+  dampers =
+    building(damper_count).dampers.map(damper => DamperConfig { ..damper, stroke_seconds: 10.0 })
+  var server = Server(Config { ..lab, dampers })
+  socket = net.listen_udp("127.0.0.1", 0)
+
+  // Otherwise each datagram would take 2 ms, and no server could keep up.
+  sim.set_max_delay(0s)
+  with Udp = edit crowd { tasks.limit_waits(time, () => serve(socket, edit server)) }
+}
+
+test "each of many confirmed subscribers is told every increment" {
+  set_time_limit(120s)
+  (client_count, damper_count) = each((12, 250), (8, 100))
+  silent_count = each(0, 1)
+  var crowd = Crowd()
+  crowd.silence(u16(client_count + 1))
+  for port in 1..=client_count + silent_count {
+    for instance in 1..=damper_count {
+      crowd.request(u16(port), "00 05 01 05  09 01 1c 0000 {instance.hex(4)} 29 01 3a 012c")
+    }
+  }
+
+  for instance in 1..=damper_count {
+    crowd.request(999, "00 05 01 0f  0c 0040 {instance.hex(4)} 19 55 3e {real(100.0)} 3f")
+  }
+
+  serve_crowd(edit crowd, damper_count, 14s)
+  for port in 1..=client_count {
+    for instance in 1..=damper_count {
+      expect crowd.values(u16(port), instance) == List.filled_by(101, index => F32(index))
+    }
+  }
 }
