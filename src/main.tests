@@ -275,3 +275,38 @@ test "each of many confirmed subscribers is told every increment" {
     }
   }
 }
+
+type ClientCount = Int where 1 <= it <= 600
+type DamperCount = Int where 1 <= it <= 256
+
+// A command's updates go out with the reply to its write, and a flap's at a sample.
+test "whatever sets off a burst of notifications, no answer is dropped and no update is missed" (
+  client_count: ClientCount,
+  most_dampers: DamperCount,
+  silent_ports: List<ClientCount>,
+  is_of_flap: Bool,
+) {
+  damper_count = min(most_dampers, 1200 / client_count)
+  object_type = if is_of_flap { "0000" } else { "0040" }
+  var crowd = Crowd()
+  for port in silent_ports { crowd.silence(u16(port)) }
+
+  for instance in 1..=damper_count {
+    for port in 1..=client_count {
+      crowd.request(u16(port), "00 05 01 05  09 01 1c {object_type} {instance.hex(4)} 29 01")
+    }
+  }
+
+  for instance in 1..=damper_count {
+    crowd.request(999, "00 05 01 0f  0c 0040 {instance.hex(4)} 19 55 3e {real(3.0)} 3f")
+  }
+
+  // This outlasts the time before a retry.
+  serve_crowd(edit crowd, damper_count, 3500ms)
+  expect crowd.drop_count() == 0
+  expected: List<F32> = if is_of_flap { [0.0, 1.0, 2.0, 3.0] } else { [0.0, 3.0] }
+  for port in 1..=client_count {
+    if silent_ports.has(port) { continue }
+    for instance in 1..=damper_count { expect crowd.values(u16(port), instance) == expected }
+  }
+}
