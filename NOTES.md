@@ -9,7 +9,7 @@ None.
 3. A working damper moves gradually toward its command, never passes it, and gets there, however often it's written to.
 4. I'm never sent a reply that's larger, or in more segments, than I said I accept.
 5. A segmented reply reaches me whole even if packets are lost, or else it's abandoned. No other reply takes its place while it's under way, so I never get a mix of two, short of the one limit under "Segmented replies" below.
-6. When I subscribe I get the current value, then an update whenever it moves by the increment, and nothing once my subscription has expired or I've canceled it. An update that has to wait for room gets its turn, and never waits for another client.
+6. When I subscribe I get the current value, then an update whenever it moves by the increment, and nothing once my subscription has expired or I've canceled it. An update that has to wait for room gets its turn, and never waits for another client. Nor does another client make me miss one, so long as the machine keeps up.
 7. No datagram, however malformed, stops the server.
 8. No fault changes a slot or the command in force, or makes the flap jump. Once a damper works again, it gets to the command that's then in force.
 9. Nothing that I write to a sensor changes how any flap moves.
@@ -62,7 +62,8 @@ None.
 - An increment of 0.00002 or less reports every change, exactly.
 - Subscribers to an Input follow what a read gives, never the hidden flap. A written sensor value is reported as a command is: at once and exactly, if it has moved by the increment.
 - Flags that differ from those last sent make an update due at once, however little the value moved. It has the exact Present_Value, and movement counts from there.
-- Notifications aren't paced: a sample's all go out at once. An unconfirmed one that's lost isn't sent again, even the last. Confirmed ones are, but skip increments beyond 256 a sample for one client.
+- A sample's notifications go out as fast as the machine can send them, and what arrives meanwhile is handled afterward, in order. If that takes over 33 ms, the next sample waits half as long again, or 50 ms at most, so that requests are still served.
+- An unconfirmed notification that's lost isn't sent again, even the last. Confirmed ones are, but skip increments beyond 256 a sample for one client.
 - A lifetime of 0, or none, never expires, even if its client is gone. Subscribing again renews the lifetime and sends the current value. Canceling a subscription that doesn't exist succeeds.
 - Expiry is judged when a notification is made, so one that was made just before may arrive just after.
 - A confirmed notification is sent again after 3 seconds, three times, unless a newer one has replaced it. If it's never answered, the subscription still goes on.

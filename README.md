@@ -98,14 +98,14 @@ The proofs have three limits:
 - **Subscriptions.** One begins, is renewed or is canceled only as its own client asks, and otherwise lasts until it expires. A valid request is refused only if it would add to 20,000. No notification or retry is made for a subscription that has expired or been canceled.
 - **Updates.** One is due just when a subscription is new, its flags differ from those last sent, its value has moved by the increment, to within 0.0001%, or its flap has come to rest on a whole increment and wasn't last reported exactly. It goes out at once after a subscription or a write to that object, and otherwise at the next sample. Only a confirmed one may wait in line instead.
 - **Their values.** An update has the current flags and value, which for a sensor that's out of service is the frozen or written one. The exception is an update for a flap's movement alone. That's within 0.00001 of a whole number of increments from the last exact value sent, is never ahead of the flap, and is at most an increment behind it, to within 0.0001%. If the flap rests on a whole increment, it's the exact position. A retry repeats the last value and flags sent.
-- **The line.** A confirmed update waits just when its own client has 256 unanswered notifications, or an earlier update in the line. It joins at the back. An answer that's lost leaves a notification unanswered, so this doesn't prove that clients never hold each other up. REVIEWS.md has a case in which they do.
+- **The line.** A confirmed update waits just when its own client has 256 unanswered notifications, or an earlier update in the line. It joins at the back. An answer that's lost leaves a notification unanswered, so this doesn't prove that clients never hold each other up.
 - **Staying up.** No datagram makes the server panic or loop forever. It counts itself idle only when it has nothing to send.
 
 **Only tested:**
 - Reading the wire format, the contents of replies, how a notification is encoded, which error a refusal gives, and that a segmented request is aborted.
 - That a read of a sensor gives the value and flags that its subscribers follow.
 - That each damper gets its own settings from the configuration, at every start.
-- That samples and timers run on time, even when the server is busy, and that the datagrams it makes are sent.
+- That samples and timers run on time, even when the server is busy, that the datagrams it makes are sent, and that the answers to a burst of notifications aren't dropped.
 - That the line keeps its order from one sample to the next, so that every update gets its turn.
 - That no update goes out twice except as a retry. src/subscribe.tests compares all that subscribers hear with a plain model, through commands, fallback positions and faults.
 - That every segment of a window goes out, and not just its first.

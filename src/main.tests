@@ -310,3 +310,16 @@ test "whatever sets off a burst of notifications, no answer is dropped and no up
     for instance in 1..=damper_count { expect crowd.values(u16(port), instance) == expected }
   }
 }
+
+test "a sample that's slow to send leaves time for requests, and no more than it has to" {
+  (took, next) = each((0s, 50ms), (30ms, 50ms), (60ms, 90ms), (100ms, 150ms), (1s, 1050ms))
+  now = Clock.monotonic()
+  expect tick_after(now, now + took) == now + next
+}
+
+test "on port 0, the server asks for the receive buffer of a fixed port" {
+  scenarios.run(main, autostart: false, files: [("dampers.json", json.encode(lab))], () => {
+    _ = start(["--listen", "127.0.0.1:0", "--config", "dampers.json"])
+    expect Datagrams.set_option(what: :receive_buffer, value: :number(1 << 20)) returned :done
+  })
+}
