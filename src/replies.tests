@@ -1,5 +1,5 @@
 import ./bench { Bench, Person, bob, building, command_1, lab_id }
-import ./wire { hex }
+import ./wire { hex, real }
 
 // Asks for the object list in segments of 50 bytes.
 const read_object_list = "02 00 01 0c  0c {lab_id} 19 4c"
@@ -150,6 +150,75 @@ test "a stray copy of an earlier request doesn't splice its reply into another" 
   // A client that missed the Abort gets no more segments, and one that did mean it can ask again.
   expect bench.send("40 01 00 01").is_empty() and bench.is_idle()
   expect bench.ask(earlier)[0] == 0x3c
+}
+
+// Acknowledges each window until the receiver has this many segments, and loses the acknowledgment
+// of the last of them.
+fn Receiver.fetch_until(edit self, edit bench: Bench, request: Str, count: Int) {
+  var window = bench.send(request)
+  loop {
+    var ack: Text? = none
+    for message in window {
+      ack = @accept(message)
+      if @count == count { return }
+    }
+
+    window = bench.send(ack else panic("the window wasn't whole"))
+  }
+}
+
+// Asks as a client that starts afresh, and once more if that's aborted. Returns the results.
+fn ask_again(edit bench: Bench, request: Str, window_size: Int) -> List<u8> {
+  var receiver = Receiver { max_size: 50, window_size }
+  receiver.fetch(edit bench, request, [])
+  if receiver.state == :aborted {
+    receiver = Receiver { max_size: 50, window_size }
+    receiver.fetch(edit bench, request, [])
+  }
+
+  expect receiver.state == :complete
+  receiver.results
+}
+
+test "the last objects of an old reply don't pass for a new one" {
+  var bench = Bench(building(130)), request = "02 00 01 0e", expected = List<u8>()
+  for instance in 1..=130 {
+    output = "0040 {instance.hex(4)}"
+    request.add(" 0c {output} 1e 09 57 1f")
+    if instance >= 3 {
+      for priority in 1..=16 { bench.write(output, priority, 50.0) }
+    }
+
+    slots = if instance < 3 {
+      "00".repeat(16)
+    } else {
+      real(if instance == 130 { 70.0 } else { 50.0 }) + real(50.0).repeat(15)
+    }
+
+    expected.append(hex("0c {output} 1e 29 57 4e {slots} 4f 1f"))
+  }
+
+  var first = Receiver { max_size: 50, window_size: 15 }
+  first.fetch_until(edit bench, request, 261)
+  expect first.state == :complete and first.results.size == 11_702
+
+  bench.write("0040 0082", 1, 70.0)
+  expect ask_again(edit bench, request, window_size: 15) == expected
+}
+
+test "the 257th segment of an old reply doesn't pass for a new one" {
+  var bench = Bench(building(768)), first = Receiver { max_size: 50, window_size: 1 }
+  first.fetch_until(edit bench, read_object_list, 257)
+  expect first.state == :complete and first.results.size == 11_534
+  expect ask_again(edit bench, read_object_list, window_size: 1) == object_list_results(768)
+}
+
+test "a 257th segment that's lost is sent again" {
+  // Each segment before it took one packet, and so did its acknowledgment.
+  fates = List.filled(2 * 256, Fate.delivered) + [Fate.lost]
+  var bench = Bench(building(768)), receiver = Receiver { max_size: 50, window_size: 1 }
+  receiver.fetch(edit bench, read_object_list, fates)
+  expect receiver.state == :complete and receiver.results == object_list_results(768)
 }
 
 test "an abort, or another request with the same invoke id, ends a transfer" {
