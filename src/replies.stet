@@ -81,6 +81,14 @@ pub spec fn Replies.swaps_none(self, earlier: Replies) -> Bool {
   }
 }
 
+// Whether the rest of a reply has a segment that a client who has just asked would take for the
+// first, though it isn't.
+pub spec fn Replies.could_mislead(self, client: Client, invoke_id: u8) -> Bool {
+  Pending { transfer, .. } = @pending.get(Transaction { client, invoke_id }) else return false
+  transfer.acknowledged > 0
+    and any index in transfer.acknowledged..transfer.count() { transfer.segment(index)[2] == 0 }
+}
+
 pub fn Replies.new() -> Replies { Replies {} }
 
 pub fn Replies.is_idle(self) -> Bool { @pending.is_empty() }

@@ -213,6 +213,27 @@ test "the 257th segment of an old reply doesn't pass for a new one" {
   expect ask_again(edit bench, read_object_list, window_size: 1) == object_list_results(768)
 }
 
+// This makes replies of 251 to 534 segments, whose numbers may wrap once or twice.
+type ManyDampers = Int where 750 <= it <= 1600
+type AnyWindow = Int where 1 <= it <= 127
+
+// The client leaves near the start, near a wrap, or at the end.
+type Wraps = Int where 0 <= it <= 2
+type Offset = Int where -3 <= it <= 127
+
+test "wherever a client leaves a long reply, asking again gets all of it" (
+  damper_count: ManyDampers,
+  window_size: AnyWindow,
+  wraps: Wraps,
+  offset: Offset,
+) {
+  expected = object_list_results(damper_count)
+  count = expected.size.ceil_div(45)
+  var bench = Bench(building(damper_count)), first = Receiver { max_size: 50, window_size }
+  first.fetch_until(edit bench, read_object_list, (256 * wraps + offset).clamp(1, count))
+  expect ask_again(edit bench, read_object_list, window_size) == expected
+}
+
 test "a 257th segment that's lost is sent again" {
   // Each segment before it took one packet, and so did its acknowledgment.
   fates = List.filled(2 * 256, Fate.delivered) + [Fate.lost]

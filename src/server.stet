@@ -150,6 +150,11 @@ pub fn Server.receive(
     }
   }
 
+  // Once it has a request, the end of an earlier reply can't pass for the answer.
+  claim if message_in(sender, bytes) is some((caller, :request(request))) {
+    not @replies.could_mislead(caller.client, request.invoke_id)
+  }
+
   // A reply that's under way may end, but no other takes its place.
   claim @replies.swaps_none(old @replies)
 
@@ -213,6 +218,10 @@ fn Server.handle(
     } else {
       is_answer(result, caller.client, request)
     }
+  }
+
+  claim if message is :request(request) {
+    not @replies.could_mislead(caller.client, request.invoke_id)
   }
 
   claim if message is :segment_ack(ack) {
