@@ -8,7 +8,7 @@ None.
 2. My command or release changes only my slot of that damper, and a refused write changes nothing.
 3. A working damper moves gradually toward its command, never passes it, and gets there, however often it's written to.
 4. I'm never sent a reply that's larger, or in more segments, than I said I accept.
-5. A segmented reply reaches me whole even if packets are lost, or else it's abandoned. No other reply takes its place while it's under way, so I never get a mix of two, short of the one limit under "Segmented replies" below.
+5. A segmented reply reaches me whole even if packets are lost, or else it's abandoned. No other reply takes its place while it's under way, so I never get a mix of two, short of the limits under "Long replies" in README.md.
 6. When I subscribe I get the current value, then an update whenever it moves by the increment, and nothing once my subscription has expired or I've canceled it. An update that has to wait for room gets its turn, and never waits for another client. Nor does another client make me miss one, so long as the machine keeps up.
 7. No datagram, however malformed, stops the server.
 8. No fault changes a slot or the command in force, or makes the flap jump. Once a damper works again, it gets to the command that's then in force.
@@ -17,6 +17,7 @@ None.
 11. Writing a relinquish default changes no slot, no fault and no other damper.
 12. A filled slot, even the least urgent, always beats the relinquish default, whatever is written there.
 13. Updates never drift from the whole increments, however long a flap moves and whenever it's sampled.
+14. Once the server has my request, it never sends the end of an earlier reply that could pass for the whole answer.
 
 ## Other rules that a user would notice
 **Commands**
@@ -52,7 +53,8 @@ None.
 - A window is sent again after 2 seconds, three times. Then the client is sent an Abort with tsm-timeout, so that it needn't wait for its own timeout. A repeated acknowledgment doesn't extend that time.
 - A reply is aborted with segmentation-not-supported if it's too large and the client takes no segments, and with buffer-overflow if it needs more segments than the client takes, or would be over a megabyte.
 - While a reply's segments are going out, a repeat of its request is ignored. A different request with the same invoke id ends it. That request is answered, unless its own reply needs segments: then it's aborted with invalid-apdu-in-this-state, and can be sent again.
-- An invoke id is free as soon as its reply ends, and a segment is matched to its request only by that id. So if a client doesn't learn that its reply has ended, as when the Abort is lost, a stray copy of a request starts a new reply, and the client can join the two.
+- If a reply has over 256 segments and its first has been acknowledged, a repeat of its request counts as a different one, even if it's only a stray copy.
+- An invoke id is free as soon as its reply ends.
 - There can be 256 segmented replies at once, and 64 for one client. More are aborted with out-of-resources.
 
 **Subscriptions**

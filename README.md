@@ -70,6 +70,12 @@ It takes no slot, so it needs no priority, and any command beats it. If there's 
 - **Give each subscription a lifetime,** and renew it. One without a lifetime outlasts its client, and holds one of the 20,000 places until a restart.
 - **Use confirmed subscriptions to follow over 250 moving flaps.** Updates go out in bursts, and an unconfirmed one that's lost isn't sent again. With a default socket buffer, some were lost at 300.
 
+## Long replies
+**Use a new invoke id for each request,** since a segment is matched to its request only by that id, and segment numbers wrap to 0 after 256. If you repeat a request while its reply of over 256 segments is partway out, you get an Abort, and asking again works. Three limits remain for a client that reuses an id:
+- If its request is lost, or crosses an old segment on the way, a segment numbered 0 from the end of the earlier reply can still pass for the start of a new one. That takes a reply of over 256 segments, which larger segments avoid.
+- If a reply has 256 segments or fewer, or its first isn't acknowledged yet, a repeat is ignored. The client then gets the earlier reply whole, with the values that it had then, or the rest of it and an Abort.
+- If a client doesn't learn that its reply has ended, as when the Abort is lost, a stray copy of a request starts a new reply, and the client can join the two.
+
 ## What it speaks
 Who-Is, Who-Has, ReadProperty, ReadPropertyMultiple, WriteProperty, and SubscribeCOV with confirmed or unconfirmed notifications, at protocol revision 14. It sends segmented replies, and serves clients that are behind BACnet routers. NOTES.md has the timeouts and limits.
 
@@ -93,7 +99,7 @@ The proofs have three limits:
 - **Faults.** A valid write of a state always sets it, changes no slot or command, and doesn't make the flap jump. The same state again changes nothing. A write to a sensor leaves every damper exactly as it was. A sensor freezes at its flap's position, and takes a value or a Reliability only while it's out of service.
 - **Motion.** The flap doesn't jump when it's commanded. A working one moves at the speed of its stroke, and never passes its command. It's there one stroke time after its command or state last changed, however often it's written to. An unpowered one goes to its fail position in the same way, at its spring's speed, and a jammed one stays where it is. A new fallback position makes no difference to a flap while a slot is filled or its actuator has failed.
 - **Sizes.** A confirmed request gets an answer, which may be a refusal, unless it was broadcast or its reply is already going out in segments. No reply or segment is larger than the client's limit, and no reply has more segments than the client accepts. At most 256 replies are kept, of at most a megabyte each.
-- **Segments.** A reply's segments join up to exactly that reply, and never change. While it's under way, no other reply takes its place, and no other client can disturb it. Another request from its client with the same invoke id ends it, with or without an Abort.
+- **Segments.** A reply's segments join up to exactly that reply, and never change. While it's under way, no other reply takes its place, and no other client can disturb it. Another request from its client with the same invoke id ends it, with or without an Abort. Once the server has handled a request, no earlier reply with that invoke id has a later segment numbered 0 left to send.
 - **Lost segments.** An acknowledgment counts just when it names a segment that's awaiting one, and a client that acknowledges each window gets to the end. A window that isn't acknowledged is sent again three times. Then the client is sent an Abort, no sooner than eight seconds after the window first went out.
 - **Subscriptions.** One begins, is renewed or is canceled only as its own client asks, and otherwise lasts until it expires. A valid request is refused only if it would add to 20,000. No notification or retry is made for a subscription that has expired or been canceled.
 - **Updates.** One is due just when a subscription is new, its flags differ from those last sent, its value has moved by the increment, to within 0.0001%, or its flap has come to rest on a whole increment and wasn't last reported exactly. It goes out at once after a subscription or a write to that object, and otherwise at the next sample. Only a confirmed one may wait in line instead.
@@ -109,7 +115,7 @@ The proofs have three limits:
 - That the line keeps its order from one sample to the next, so that every update gets its turn.
 - That no update goes out twice except as a retry. src/subscribe.tests compares all that subscribers hear with a plain model, through commands, fallback positions and faults.
 - That every segment of a window goes out, and not just its first.
-- Telling a repeated request from a new one, and whole transfers over a network that loses, repeats and reorders segments and acknowledgments. NOTES.md has one case in which a client can still join parts of two replies.
+- Telling a repeated request from a new one, and whole transfers over a network that loses, repeats and reorders segments and acknowledgments. "Long replies" above has the cases in which a client can still be misled.
 - When confirmed notifications are retried, one client's quota of transfers, and that invoke ids are given out in turn and freed.
 - Its largest sizes. test/run.stet tries the built server with 5,000 dampers and 20,000 subscriptions.
 

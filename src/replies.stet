@@ -162,7 +162,13 @@ pub fn Replies.is_using(self, client: Client, invoke_id: u8) -> Bool {
 // Whether segments are already going out for this very request. Answering it afresh could leave
 // the client with the start of one reply and the end of another.
 pub fn Replies.is_answering(self, client: Client, request: Request) -> Bool {
+  claim if result { not @could_mislead(client, request.invoke_id) }
+
   pending = @pending.get(Transaction { client, invoke_id: request.invoke_id }) else return false
+
+  // The client may have started afresh, and would take a segment whose number has wrapped to 0 for
+  // the first. So once such a reply is past its start, a repeat counts as a different request.
+  if pending.transfer.count() > 256 and pending.transfer.acknowledged > 0 { return false }
   pending.limits == request.limits
     and pending.service == request.service
     and pending.parameters == request.parameters

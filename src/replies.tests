@@ -234,6 +234,15 @@ test "wherever a client leaves a long reply, asking again gets all of it" (
   expect ask_again(edit bench, read_object_list, window_size) == expected
 }
 
+test "a repeated request ends only a reply of over 256 segments that's past its start" {
+  (damper_count, count, is_ended) =
+    each((767, 2, false), (767, 256, false), (768, 1, false), (768, 2, true))
+  var bench = Bench(building(damper_count)), receiver = Receiver { max_size: 50, window_size: 1 }
+  receiver.fetch_until(edit bench, read_object_list, count)
+  expect bench.send(read_object_list) == if is_ended { [hex("71 01 02")] } else { [] }
+  expect bench.is_idle() == is_ended
+}
+
 test "a 257th segment that's lost is sent again" {
   // Each segment before it took one packet, and so did its acknowledgment.
   fates = List.filled(2 * 256, Fate.delivered) + [Fate.lost]
