@@ -306,6 +306,65 @@ test "retries stop when the subscription expires or is canceled" {
   expect canceled.received().is_empty() and canceled.is_idle()
 }
 
+// Ann answers her first notification, and then 70 is commanded.
+fn begin_outage(edit bench: Bench, lifetime: Int) {
+  first = bench.send("00 05 03 05  09 12 1c {command_1} 29 01 3a {lifetime.hex(4)}")
+  _ = answer_all(edit bench, first)
+  bench.write(command_1, 8, 70.0)
+}
+
+// Answers nothing for this long, and returns what Ann is sent and how soon.
+fn listen(edit bench: Bench, time: Duration) -> List<(Duration, List<u8>)> {
+  start = bench.now
+  var heard = List<(Duration, List<u8>)>()
+  loop {
+    for message in bench.received() { heard.push((bench.now - start, message)) }
+
+    if bench.now >= start + time { return heard }
+    bench.wait(50ms)
+  }
+}
+
+fn times(heard: [(Duration, List<u8>)]) -> List<Duration> { heard.map(((time, _)) => time) }
+
+test "an update that's missed in an outage is offered until it's answered" {
+  var bench = Bench(building(1))
+  begin_outage(edit bench, lifetime: 300)
+  heard = listen(edit bench, 78s)
+  expect times(heard) == [0s, 3s, 6s, 9s, 39s, 42s, 45s, 48s, 78s]
+
+  // Each round is a new notification, with its own invoke id and the time that's then left.
+  for index, (_, message) in heard {
+    round = index / 4
+    expect value_in(message) == 70.0 and message[2] == round + 1
+    expect message.contains(hex("2c {command_1} {["3a 012c", "3a 0105", "39 de"][round]} 4e"))
+  }
+
+  _ = bench.send(each("20 03 01", "50 03 01 91 05 91 4f", "60 03 09", "71 03 00"))
+  expect listen(edit bench, 2m).is_empty()
+}
+
+type Ending = replaced | canceled | expired
+
+test "a newer update, a cancellation or expiry ends the offer" {
+  ending = each(Ending.all)
+  var bench = Bench(building(1))
+  begin_outage(edit bench, lifetime: if ending == :expired { 30 } else { 300 })
+  expect times(listen(edit bench, 15s)) == [0s, 3s, 6s, 9s]
+  match ending {
+    :replaced => {
+      bench.write(command_1, 8, 20.0)
+      update = bench.received()
+      expect update.map(message => value_in(message)) == [20.0]
+      _ = answer_all(edit bench, update)
+    }
+    :canceled => expect bench.ask("00 05 03 05  09 12 1c {command_1}") == acknowledged
+    :expired => {}
+  }
+
+  expect listen(edit bench, 2m).is_empty()
+}
+
 test "a client with 256 notifications to answer gets the next when it answers one" {
   var bench = Bench()
   _ = subscribe_confirmed(edit bench, 0)
@@ -402,6 +461,21 @@ test "an update that's waiting isn't sent once its subscription has ended" {
   _ = bench.send("20 07 01")
   bench.wait(1s)
   expect bench.received().is_empty()
+}
+
+test "an update takes no room during its pause, and then waits for room like any other" {
+  var bench = Bench()
+  expect bench.send(confirmed_request(position_2)).size == 2
+  expect times(listen(edit bench, 38s)) == [3s, 6s, 9s]
+  use_every_id(edit bench)
+  expect bench.ask(confirmed_request(position_1)) == acknowledged
+  expect listen(edit bench, 2s).is_empty()
+
+  _ = bench.send("20 07 01")
+  bench.wait(50ms)
+  expect answer_all(edit bench, bench.received()) == [1]
+  bench.wait(50ms)
+  expect answer_all(edit bench, bench.received()) == [2]
 }
 
 test "a client that doesn't answer holds up nobody else, and is told when its ids expire" {
