@@ -10,6 +10,10 @@ const fail_position = 65
 const spring_step = 4
 const samples_per_second = 20
 
+// How many samples after a confirmed notification it's retried, and then offered afresh.
+const retry_ages = [60, 120, 180]
+const offer_age = 780
+
 const site = Config {
   ..lab,
   dampers: [DamperConfig { ..lab.dampers[0], fail_position: 32.5, spring_seconds: 2.5 }],
@@ -23,7 +27,7 @@ type Samples = Int where 1 <= it <= 70
 data Name { is_ann: Bool, has_second_process: Bool, is_of_flap: Bool }
 
 type Step =
-  | subscribe(name: Name, is_confirmed: Bool, seconds: Few)
+  | subscribe(name: Name, is_confirmed: Bool, seconds: Few, is_long: Bool)
   | cancel(Name)
   | write(slot: Few, percent: Whole?)
   | set_fallback(Whole)
@@ -31,7 +35,9 @@ type Step =
   | set_out_of_service(Bool)
   | set_sensor(Whole)
   | set_reliability(Few)
+  | set_answering(is_ann: Bool, does_answer: Bool)
   | wait(Samples)
+  | wait_long(tens_of_seconds: Few)
 
 fn Name.person(self) -> Person {
   if @is_ann { ann } else { bob }
@@ -50,7 +56,15 @@ fn Name.request(self) -> Text { "00 05 03 05  09 {@process()} 1c {@object()}" }
 // A Present_Value, and the last byte of Status_Flags.
 data Seen { halves: Int, flags: u8 }
 
-data Watch { name: Name, is_confirmed: Bool, samples_left: Int?, told: Seen? = none }
+data Watch {
+  name: Name,
+  is_confirmed: Bool,
+  samples_left: Int?,
+  told: Seen? = none,
+  unanswered: Unanswered? = none,
+}
+
+data Unanswered { heard: Heard, age: Int = 0, is_retry_due: Bool = false }
 
 // A notification, with its parameters up to the value.
 data Heard { is_ann: Bool, is_confirmed: Bool, head: List<u8>, seen: Seen }
@@ -64,6 +78,7 @@ type Model {
   sensor: Int = 0,
   reliability: Int = 0,
   watches: List<Watch> = [],
+  silent: Set<Person> = Set(),
 }
 
 fn Model.command(self) -> Int { @slots.filter_map(slot => slot).first() else @fallback }
@@ -78,22 +93,43 @@ fn Model.notify(edit self) -> List<Heard> {
   is_flap_seen = not @is_out_of_service
   var heard = List<Heard>()
   for edit watch in @watches {
-    var seen = if watch.name.is_of_flap { input } else { output }
-    if watch.told is some(last) and last.flags == seen.flags {
-      whole_increments = (seen.halves - last.halves) / increment
-      if whole_increments == 0 { continue }
-      if watch.name.is_of_flap and is_flap_seen {
-        seen.halves = last.halves + whole_increments * increment
-      }
+    current = if watch.name.is_of_flap { input } else { output }
+    news = news_for(watch.told, current, is_flap: watch.name.is_of_flap and is_flap_seen)
+    is_offered_again = watch.unanswered?.age == offer_age
+    if (if is_offered_again { news else watch.told } else { news }) is some(seen) {
+      watch.told = seen
+      notification = watch.notification(seen)
+      heard.push(notification)
+      watch.unanswered = if watch.is_confirmed { Unanswered { heard: notification } } else { none }
+    } else if edit watch.unanswered is some(unanswered) and unanswered.is_retry_due {
+      heard.push(unanswered.heard)
+      unanswered.is_retry_due = false
+    } else {
+      continue
     }
 
-    watch.told = seen
-    seconds = (watch.samples_left else 0).ceil_div(samples_per_second)
-    head = hex("09 {watch.name.process()} 1c {lab_id} 2c {watch.name.object()} 39 {seconds.hex(2)}")
-    heard.push(Heard { is_ann: watch.name.is_ann, is_confirmed: watch.is_confirmed, head, seen })
+    if not @silent.has(watch.name.person()) { watch.unanswered = none }
   }
 
   heard
+}
+
+fn news_for(told: Seen?, current: Seen, is_flap: Bool) -> Seen? {
+  last = told else return current
+  if last.flags != current.flags { return current }
+  whole_increments = (current.halves - last.halves) / increment
+  if whole_increments == 0 { return none }
+  if is_flap {
+    Seen { ..current, halves: last.halves + whole_increments * increment }
+  } else {
+    current
+  }
+}
+
+fn Watch.notification(self, seen: Seen) -> Heard {
+  seconds = (@samples_left else 0).ceil_div(samples_per_second)
+  head = hex("09 {@name.process()} 1c {lab_id} 2c {@name.object()} 39 {seconds.hex(2)}")
+  Heard { is_ann: @name.is_ann, is_confirmed: @is_confirmed, head, seen }
 }
 
 fn Model.sample(edit self) {
@@ -104,6 +140,10 @@ fn Model.sample(edit self) {
 
   for edit watch in @watches {
     watch.samples_left = watch.samples_left.map(left => left - 1)
+    if edit watch.unanswered is some(unanswered) {
+      unanswered.age += 1
+      unanswered.is_retry_due = retry_ages.has(unanswered.age)
+    }
   }
 
   @watches.retain(watch => watch.samples_left != 0)
@@ -116,10 +156,10 @@ fn halves_at(bytes: [u8], at: Int) -> Int {
   halves
 }
 
-fn hear(edit bench: Bench, person: Person, messages: [List<u8>]) -> List<Heard> {
+fn hear(edit bench: Bench, model: Model, person: Person, messages: [List<u8>]) -> List<Heard> {
   messages.map(message => {
     is_confirmed = message[0] == 0x00
-    if is_confirmed {
+    if is_confirmed and not model.silent.has(person) {
       expect bench.send("20 {message[2].hex(2)} 01", person).is_empty()
     }
 
@@ -132,7 +172,8 @@ fn hear(edit bench: Bench, person: Person, messages: [List<u8>]) -> List<Heard> 
 // The order of different subscriptions' notifications is left open.
 fn compare(edit bench: Bench, edit model: Model, already_heard: [Heard] = []) {
   (to_ann, to_bob) = (bench.received(ann), bench.received(bob))
-  heard = hear(edit bench, ann, to_ann) + hear(edit bench, bob, to_bob) + already_heard
+  heard =
+    hear(edit bench, model, ann, to_ann) + hear(edit bench, model, bob, to_bob) + already_heard
   expected = model.notify()
   expect heard.size == expected.size and expected.all(notification => heard.has(notification))
 }
@@ -152,16 +193,26 @@ fn write_sensor(edit bench: Bench, model: Model, property: Str, value: Str) {
     == hex(if model.is_out_of_service { "20 02 0f" } else { "50 02 0f 91 02 91 28" })
 }
 
+fn wait(edit bench: Bench, edit model: Model, samples: Int) {
+  for _ in 0..samples {
+    bench.wait(50ms)
+    model.sample()
+    compare(edit bench, edit model)
+  }
+}
+
 fn take_step(edit bench: Bench, edit model: Model, step: Step) {
   match step {
-    :subscribe(name, is_confirmed, seconds) => {
-      request = "{name.request()} 29 0{Int(is_confirmed)} 39 0{seconds}"
+    :subscribe(name, is_confirmed, few, is_long) => {
+      // A long one ends just before or after its first notification would be offered again.
+      seconds = if is_long { 38 + few } else { few }
+      request = "{name.request()} 29 0{Int(is_confirmed)} 39 {seconds.hex(2)}"
       replies = bench.send(request, name.person())
       expect replies[0] == hex("20 03 05")
       model.watches.retain(watch => watch.name != name)
       samples_left: Int? = if seconds == 0 { none } else { seconds * samples_per_second }
       model.watches.push(Watch { name, is_confirmed, samples_left })
-      heard = hear(edit bench, name.person(), replies[1..])
+      heard = hear(edit bench, model, name.person(), replies[1..])
       compare(edit bench, edit model, heard)
     }
     :cancel(name) => {
@@ -201,11 +252,12 @@ fn take_step(edit bench: Bench, edit model: Model, step: Step) {
       if model.is_out_of_service { model.reliability = reliability }
       compare(edit bench, edit model)
     }
-    :wait(samples) => for _ in 0..samples {
-      bench.wait(50ms)
-      model.sample()
-      compare(edit bench, edit model)
+    :set_answering(is_ann, does_answer) => {
+      person = if is_ann { ann } else { bob }
+      _ = if does_answer { model.silent.swap_remove(person) } else { model.silent.add(person) }
     }
+    :wait(samples) => wait(edit bench, edit model, samples)
+    :wait_long(tens) => wait(edit bench, edit model, tens * 10 * samples_per_second)
   }
 
   compare_reads(edit bench, model)
@@ -215,6 +267,9 @@ test "subscribers hear just what a plain model says, when it says" (steps: List<
   var bench = Bench(site), model = Model {}
   for step in steps { take_step(edit bench, edit model, step) }
 
-  // This outlasts every lifetime, and the time before a retry.
+  // This outlasts every short lifetime, and the time before a retry.
   take_step(edit bench, edit model, :wait(70))
+  if model.watches.any(watch => watch.unanswered is not none) {
+    wait(edit bench, edit model, offer_age)
+  }
 }
