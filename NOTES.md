@@ -18,6 +18,7 @@ None.
 12. A filled slot, even the least urgent, always beats the relinquish default, whatever is written there.
 13. Updates never drift from the whole increments, however long a flap moves and whenever it's sampled.
 14. Once the server has my request, it never sends the end of an earlier reply that could pass for the whole answer.
+15. While my confirmed subscription lasts, its latest update is offered until I answer, and never after the subscription has expired or been canceled.
 
 ## Other rules that a user would notice
 **Commands**
@@ -68,7 +69,9 @@ None.
 - An unconfirmed notification that's lost isn't sent again, even the last. Confirmed ones are, but skip increments beyond 256 a sample for one client.
 - A lifetime of 0, or none, never expires, even if its client is gone. Subscribing again renews the lifetime and sends the current value. Canceling a subscription that doesn't exist succeeds.
 - Expiry is judged when a notification is made, so one that was made just before may arrive just after.
-- A confirmed notification is sent again after 3 seconds, three times, unless a newer one has replaced it. If it's never answered, the subscription still goes on.
+- A confirmed notification is sent again after 3 seconds, three times, unless a newer one has replaced it. An Error, a Reject or an Abort is an answer.
+- If the third retry isn't answered either, the same value and flags go out 30 seconds after it, as a new notification with its own invoke id and retries. That goes on for as long as the subscription does, even if its client is gone.
+- A notification stops counting among its client's 256 after 12 seconds, and an answer that comes later is ignored. When it's offered again, it waits for room like any update.
 - A client can have 256 confirmed notifications to answer. Beyond that, an update waits in line for room, and then has the latest value and flags. So flags that change and change back meanwhile aren't reported. The last notification is still retried while an update waits.
 - A client's invoke ids are given out in turn, skipping those it has yet to answer. With nearly 256 to answer, an id is soon used again, and a second copy of its last answer would end the new notification's retries.
 - The line moves at each sample, in order of arrival, and a renewal keeps its place. A client with 256 to answer holds up only itself.

@@ -140,7 +140,7 @@ pub fn Subscriptions.serve(
   Notification { object: reading.object, subscriber, update }
 }
 
-// Any answer to a confirmed notification ends its retries, even a refusal.
+// Any answer to a confirmed notification ends its retries and offers, even a refusal.
 pub fn Subscriptions.note_answer(edit self, client: Client, invoke_id: u8) {
   claim @only_reported(old self, []) and identical(@invoke_ids.line, old @invoke_ids.line)
 
@@ -193,7 +193,8 @@ fn waiter_for(object: ObjectId, subscriber: Subscriber) -> Waiter {
   }
 }
 
-// Returns a new update if one is due. A confirmed one waits in line for an invoke id.
+// Returns a new update if one is due, which may offer an unanswered value again. A confirmed one
+// waits in line for an invoke id.
 fn report(
   edit subscription: Subscription,
   subscriber: Subscriber,
@@ -209,6 +210,10 @@ fn report(
 
   claim if result is not none {
     subscription.reported == (old subscription).next_report(reading)
+  }
+
+  claim if result is not none and subscription.is_confirmed {
+    subscription.unanswered_since() == now
   }
 
   claim subscription.has_same_terms(old subscription)

@@ -264,7 +264,7 @@ test "a confirmed notification is retried three times, and the subscription outl
 
   bench.wait(1m)
   bench.write(command_1, 8, 50.0)
-  expect values(edit bench) == [50.0]
+  expect values(edit bench) == [20.0, 20.0, 20.0, 20.0, 50.0]
 }
 
 test "any answer from the subscriber ends the retries" {
@@ -281,7 +281,7 @@ test "an answer from someone else, or to something else, doesn't" {
   (answer, person) = each(("20 00 01", bob), ("20 01 01", ann), ("70 00 00", ann))
   _ = bench.send(answer, person)
   bench.wait(1m)
-  expect values(edit bench) == [20.0, 20.0, 20.0]
+  expect values(edit bench) == List.filled(3 + 4, F32(20.0))
 }
 
 test "only the latest value is retried, even if an earlier one is answered late" {
@@ -291,7 +291,7 @@ test "only the latest value is retried, even if an earlier one is answered late"
   expect values(edit bench) == [50.0]
   _ = bench.send("20 00 01")
   bench.wait(1m)
-  expect values(edit bench) == [50.0, 50.0, 50.0]
+  expect values(edit bench) == List.filled(3 + 4, F32(50.0))
 }
 
 test "retries stop when the subscription expires or is canceled" {

@@ -1,6 +1,6 @@
 // The invoke ids of confirmed notifications, and the line of updates that are waiting for one. A
 // client's answer names only the id, so an id stays reserved until it's answered or the
-// notification is given up on.
+// notification's retries have run out.
 import ./frame { Client }
 import ./tags { ObjectId }
 

@@ -34,10 +34,13 @@ pub const answer_timeout = 3s
 // How long it has in all, through every retry.
 pub const answer_limit = answer_timeout * (1 + apdu.max_retries)
 
+// If the last retry isn't answered, this is how long after it the update is offered afresh.
+const offer_pause = 30s
+
 // What a notification says. Only a confirmed one has an invoke id.
 pub data Update { value: F32, flags: StatusFlags, seconds_left: u64, invoke_id: u8? }
 
-type Unanswered { update: Update, resend_at: MonotonicTime, give_up_at: MonotonicTime }
+type Unanswered { update: Update, last_sent_at: MonotonicTime, retries_end_at: MonotonicTime }
 
 pub type Subscription {
   pub readonly is_confirmed: Bool,
@@ -51,6 +54,9 @@ pub type Subscription {
 pub spec fn Subscription.was_told(self, update: Update) -> Bool {
   @reported is some(last) and update.value == last.value and update.flags == last.flags
 }
+
+// When the latest update last went out, unless it has been answered or needs no answer.
+pub spec fn Subscription.unanswered_since(self) -> MonotonicTime? { @unanswered?.last_sent_at }
 
 pub spec data Terms { is_confirmed: Bool, expires_at: MonotonicTime? }
 
@@ -94,16 +100,23 @@ pub fn Subscription.seconds_left(self, now: MonotonicTime) -> u64 {
 pub fn Subscription.is_due(self, reading: Reading, now: MonotonicTime) -> Bool {
   claim if @expires_at is some(end) and now >= end { not result }
   claim if @is_live(now) and @reported is none { result }
-  claim if @is_live(now) and @reported is some(last) { result == last.is_outdated_by(reading) }
+  claim if @is_live(now) and @reported is some(last) {
+    result
+      == (last.is_outdated_by(reading) or (@unanswered_since() is some(sent) and now >= sent + 30s))
+  }
 
   if not @is_live(now) { return false }
   last = @reported else return true
-  last.is_outdated_by(reading)
+  if last.is_outdated_by(reading) { return true }
+  @unanswered is some(unanswered) and now >= unanswered.last_sent_at + offer_pause
 }
 
+// Unless there's news, this is the last report again.
 pub fn Subscription.next_report(self, reading: Reading) -> Report {
+  claim result.flags == reading.flags
+
   last = @reported else return Report.exact(reading.value, reading.flags)
-  last.next(reading)
+  if last.is_outdated_by(reading) { last.next(reading) } else { last }
 }
 
 fn Report.is_outdated_by(self, reading: Reading) -> Bool {
@@ -163,11 +176,7 @@ pub fn Subscription.mark_reported(edit self, report: Report) {
 pub fn Subscription.await_answer(edit self, update: Update, now: MonotonicTime) {
   proved require @was_told(update)
 
-  @unanswered = Unanswered {
-    update,
-    resend_at: now + answer_timeout,
-    give_up_at: now + answer_limit,
-  }
+  @unanswered = Unanswered { update, last_sent_at: now, retries_end_at: now + answer_limit }
 }
 
 pub fn Subscription.note_answer(edit self, invoke_id: u8) {
@@ -180,9 +189,15 @@ pub fn Subscription.retry(edit self, now: MonotonicTime) -> Update? {
   claim @has_same_terms(old self) and identical(@reported, old @reported)
   claim if result is some(update) { @was_told(update) }
 
+  // Running out of retries doesn't end the offer.
+  claim @unanswered_since() == if result is none { (old self).unanswered_since() } else { now }
+
   if not @is_live(now) { return none }
   edit unanswered = try @unanswered
-  if now < unanswered.resend_at or now >= unanswered.give_up_at { return none }
-  unanswered.resend_at = now + answer_timeout
+  if now < unanswered.last_sent_at + answer_timeout or now >= unanswered.retries_end_at {
+    return none
+  }
+
+  unanswered.last_sent_at = now
   unanswered.update
 }
