@@ -91,6 +91,19 @@ pub spec fn Subscriptions.only_reported(self, before: Subscriptions, sent: [Noti
   }
 }
 
+// An update that's unanswered stays so, and its pause runs on, unless its subscriber is sent more.
+pub spec fn Subscriptions.keeps_offers(self, before: Subscriptions, sent: [Notification]) -> Bool {
+  every object: ObjectId {
+    every subscriber: Subscriber {
+      if before.find(object, subscriber) is some(earlier)
+          and @find(object, subscriber) is some(later) {
+        later.unanswered_since() == earlier.unanswered_since()
+          or (later.reported is some(last) and tells(sent, object, subscriber, last.flags))
+      }
+    }
+  }
+}
+
 pub spec fn Subscriptions.keeps_line(self, before: Subscriptions) -> Bool {
   every waiter in before.invoke_ids.line { @invoke_ids.line.has(waiter) }
 }
@@ -119,7 +132,9 @@ pub spec fn Subscriptions.follows(
   sent: [Notification],
   now: MonotonicTime,
 ) -> Bool {
-  @only_reported(before, sent) and every notification in sent { before.allows(notification, now) }
+  @only_reported(before, sent)
+    and @keeps_offers(before, sent)
+    and every notification in sent { before.allows(notification, now) }
 }
 
 // Two rounds of notifications make one.

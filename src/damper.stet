@@ -248,9 +248,9 @@ fn Damper.place_toward(
 
   travel = 100.0 * (seconds / stroke_seconds)
   prove 0.0 <= travel <= 100.0
+  prove @origin <= @origin + travel and @origin - travel <= @origin
+  if target > @origin { return min(@origin + travel, target) }
 
   // Rounding mustn't leave it a hair short of 0, which a REAL would show.
-  if (target - @origin).abs() <= travel + 5e-13 { return target }
-  prove @origin <= @origin + travel and @origin - travel <= @origin
-  if target > @origin { min(@origin + travel, target) } else { max(@origin - travel, target) }
+  if @origin - travel <= 5e-13 { target } else { max(@origin - travel, target) }
 }
