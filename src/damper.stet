@@ -164,6 +164,14 @@ proof fn same_place(one: Damper, other: Damper, now: MonotonicTime) {
 
 // Returns where the flap will come to rest, unless something is written first.
 pub fn Damper.goal(self) -> Percent {
+  claim every now: MonotonicTime {
+    if now > @left_origin_at
+        and (now - @left_origin_at).float_seconds() >= @stroke_seconds
+        and (now - @left_origin_at).float_seconds() >= @spring.stroke_seconds {
+      @position(now) == result
+    }
+  }
+
   match @state {
     :working => @command()
     :jammed => F32(@origin)

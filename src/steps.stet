@@ -16,7 +16,7 @@ pub spec fn Steps.has(self, position: F32) -> Bool {
 }
 
 spec fn Steps.is_at(self, position: F32, count: Count) -> Bool {
-  (F64(position) - @place(count)).abs() <= 0.00001
+  (F64(position) - (F64(@origin) + F64(count) * F64(@increment))).abs() <= 0.00001
 }
 
 // Whether `next` may be told of a flap that was last told as `last`. It's a step that the flap has

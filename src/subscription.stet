@@ -114,6 +114,11 @@ pub fn Subscription.is_due(self, reading: Reading, now: MonotonicTime) -> Bool {
 // Unless there's news, this is the last report again.
 pub fn Subscription.next_report(self, reading: Reading) -> Report {
   claim result.flags == reading.flags
+  claim if @reported is some(last) and not last.is_outdated_by(reading) {
+    result == last
+  } else {
+    reading.is_told_by(result, @reported)
+  }
 
   last = @reported else return Report.exact(reading.value, reading.flags)
   if last.is_outdated_by(reading) { last.next(reading) } else { last }
@@ -149,18 +154,28 @@ fn Report.steps(self, reading: Reading) -> Steps {
   Steps { origin: @origin, increment: reading.increment }
 }
 
+// Whether a report is right for a subscriber who was last sent `earlier`. It's exact, unless it's
+// for a flap's movement alone. Then it's a whole increment from the same origin as ever.
+spec fn Reading.is_told_by(self, report: Report, earlier: Report?) -> Bool {
+  if earlier is some(last)
+      and last.flags == @flags
+      and @goal is some(goal)
+      and F64(@increment) > 0.00002 {
+    report.flags == @flags
+      and report.origin == last.origin
+      and Steps { origin: last.origin, increment: @increment }.follows(
+        report.value, last.value, @value, goal,
+      )
+  } else {
+    report == Report { value: @value, flags: @flags, origin: @value }
+  }
+}
+
 // A flap is only sampled, so it's usually a little past the increment when that's noticed. It's
 // reported as the last whole increment that it passed. Otherwise the excess would add up, and a
 // move of four increments could be reported as three. New flags always go with the exact value.
 fn Report.next(self, reading: Reading) -> Report {
-  claim result.flags == reading.flags
-  claim if reading.goal is some(goal)
-      and reading.flags == @flags
-      and F64(reading.increment) > 0.00002 {
-    result.origin == @origin and @steps(reading).follows(result.value, @value, reading.value, goal)
-  } else {
-    result == Report.exact(reading.value, reading.flags)
-  }
+  claim reading.is_told_by(result, self)
 
   exact = Report.exact(reading.value, reading.flags)
   goal = reading.goal else return exact
