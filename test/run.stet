@@ -6,39 +6,11 @@ import io
 import net
 import settings
 import tasks
+import ./client { ask, connect, hex, receive, send }
 
 const damper_count = 5000
 const subscription_count = 20_000
 const device = "020004d2"
-
-fn hex(text: Str) -> List<u8> {
-  codec.from_hex(text.replace(" ", "")) else panic("that isn't hex")
-}
-
-fn connect(port: net.Port) -> net.Socket {
-  :ok(socket) = Udp.connect("127.0.0.1", port) else panic("couldn't open a socket")
-  socket
-}
-
-fn send(socket: net.Socket, apdu_in_hex: Str) {
-  apdu = hex(apdu_in_hex)
-  datagram = concat([hex("81 0a"), u16(apdu.size + 6).be_bytes(), hex("01 00"), apdu])
-  if Udp.write(socket, datagram) is not :sent { panic("couldn't send") }
-}
-
-// Returns the next APDU.
-fn receive(socket: net.Socket) -> List<u8> {
-  var datagram = List<u8>()
-  arrival = tasks.limit_waits(20s, () => Udp.receive(socket, edit datagram, 2048))
-  if arrival is not :ok(_, _) { panic("nothing arrived") }
-  copy datagram[6..]
-}
-
-fn ask(socket: net.Socket, request: Str, reply_start: Str) {
-  send(socket, request)
-  reply = receive(socket)
-  if not reply.starts_with(hex(reply_start)) { panic("{request} got {codec.hex(reply)}") }
-}
 
 // Reads a segmented reply one segment at a time, and drops the first copy of segment `lost`.
 fn fetch(socket: net.Socket, request: Str, max_size: Int, lost: Int? = none) -> List<u8> {

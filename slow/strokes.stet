@@ -1,0 +1,126 @@
+// Follows whole strokes on the built server, over real sockets and in real time, and checks every
+// update. It takes five minutes and a machine that's otherwise idle, so the gate leaves it out.
+// README.md says how to run it.
+import exec
+import io
+import net
+import settings
+import sockets { Datagrams }
+import tasks
+import /test/client { ask, connect, receive, send }
+
+data Trial {
+  dampers: Int,
+  stroke_seconds: Int,
+  increment: F64,
+  clients: Int = 1,
+  silent_clients: Int = 0,
+  is_confirmed: Bool = false,
+  is_on_port_0: Bool = false,
+}
+
+const crowd = Trial {
+  dampers: 250,
+  stroke_seconds: 10,
+  increment: 1.0,
+  clients: 12,
+  is_confirmed: true,
+}
+
+const small_crowd = Trial { ..crowd, dampers: 100, clients: 8, is_on_port_0: true }
+
+const trials = [
+  crowd,
+  Trial { ..crowd, silent_clients: 1 },
+  Trial { ..crowd, silent_clients: 1, is_on_port_0: true },
+  small_crowd,
+  Trial { ..small_crowd, silent_clients: 1 },
+  Trial { dampers: 100, stroke_seconds: 90, increment: 0.1 },
+  Trial { dampers: 1000, stroke_seconds: 150, increment: 0.5 },
+]
+
+fn save_config(trial: Trial) {
+  motion =
+    `"stroke_seconds": ` + "{trial.stroke_seconds}, " + `"cov_increment": ` + "{trial.increment}"
+  dampers = List.filled_by(trial.dampers, instance => {
+    (`{"instance": N, "name": "Room N", ` + motion + "}").replace("N", "{instance}")
+  })
+
+  io.save(
+    "dampers.json",
+    `{"device": {"instance": 1234, "name": "Lab"}, "dampers": [` + dampers.join(",") + "]}",
+  )
+}
+
+// Returns a notification's instance and value, and answers it if it's confirmed.
+fn hear(socket: net.Socket) -> (Int, F64) {
+  message = receive(socket)
+  is_confirmed = message[0] == 0x00
+  if is_confirmed { send(socket, "20 {message[2].hex(2)} 01") }
+  instance = message.be16(if is_confirmed { 14 } else { 12 }) else panic("that's too short")
+  bits = message.be32(message.size - 13) else panic("that's too short")
+  (Int(instance), F64(F32.from_bits(bits)))
+}
+
+fn subscribe(port: net.Port, trial: Trial, is_silent: Bool) -> net.Socket {
+  socket = connect(port)
+  _ = Datagrams.set_option(socket, :receive_buffer, :number(4 << 20))
+  for instance in 0..trial.dampers {
+    terms = "29 0{Int(trial.is_confirmed)} 3a 0258"
+    ask(socket, "00 05 01 05  09 01 1c 0000 {instance.hex(4)} {terms}", "20 01 05")
+    if is_silent { _ = receive(socket) } else { _ = hear(socket) }
+  }
+
+  socket
+}
+
+fn follow(socket: net.Socket, trial: Trial) {
+  step_count = (100.0 / trial.increment).round().to_int() else panic("the increment is 0")
+  var steps = List.filled(trial.dampers, 0)
+  for _ in 0..trial.dampers * step_count {
+    (instance, value) = hear(socket)
+    steps[instance] += 1
+    expected = F64(steps[instance]) * trial.increment
+    is_right = if steps[instance] == step_count {
+      value == 100.0
+    } else {
+      (value - expected).abs() <= 0.00001
+    }
+
+    if not is_right {
+      panic("flap {instance} was told as {value} in place of {expected}")
+    }
+  }
+}
+
+fn run(program: Str, fixed_port: net.Port, trial: Trial) {
+  save_config(trial)
+  address = if trial.is_on_port_0 { "127.0.0.1:0" } else { "127.0.0.1:{fixed_port}" }
+  command = exec.any_program(program, ["--listen", address, "--config", "dampers.json"])
+  :started(server) = exec.start(command, exec.Start { output: :pipe, error: :inherit })
+    else panic("the server didn't start")
+  line = Exec.stream(server, :output)?.next() else panic("the server didn't start")
+  number = line.cut_last(':').1?.trim().to_int() else panic("the server didn't give its port")
+  port = net.Port.of(number) else panic("that isn't a port")
+
+  clients = List.filled_by(trial.clients, _ => subscribe(port, trial, is_silent: false))
+  _silent = List.filled_by(trial.silent_clients, _ => subscribe(port, trial, is_silent: true))
+  writer = connect(port)
+  tasks.all(
+    () => for instance in 0..trial.dampers {
+      ask(writer, "00 05 04 0f  0c 0040 {instance.hex(4)} 19 55 3e 44 42c80000 3f", "20 04 0f")
+    },
+    () => { _ = tasks.map(clients, socket => follow(socket, trial)) },
+  )
+
+  if exec.stop(server, :term, 10s) is not :exited(0) { panic("the server didn't stop cleanly") }
+}
+
+fn main() {
+  program = Env.get("PROGRAM") else panic("PROGRAM isn't set")
+  port = settings.port("PORT") else panic("PORT isn't set")
+  for index, trial in trials {
+    run(program, port, trial)
+    Console.line("trial {index + 1} of {trials.size} passed")
+  }
+}
