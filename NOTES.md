@@ -65,7 +65,7 @@ None.
 - An increment of 0.00002 or less reports every change, exactly.
 - Subscribers to an Input follow what a read gives, never the hidden flap. A written sensor value is reported as a command is: at once and exactly, if it has moved by the increment.
 - Flags that differ from those last sent make an update due at once, however little the value moved. It has the exact Present_Value, and movement counts from there.
-- A sample's notifications go out as fast as the machine can send them, and what arrives meanwhile is handled afterward, in order. If that takes over 33 ms, the next sample waits half as long again, or 50 ms at most, so that requests are still served.
+- A sample's notifications go out as fast as the machine can send them, and what arrives meanwhile is handled afterward, in order. If samples are slow, the next is put off to leave 10 to 50 ms for requests.
 - An unconfirmed notification that's lost isn't sent again, even the last. Confirmed ones are, but skip increments beyond 256 a sample for one client.
 - A lifetime of 0, or none, never expires, even if its client is gone. Subscribing again renews the lifetime and sends the current value. Canceling a subscription that doesn't exist succeeds.
 - Expiry is judged when a notification is made, so one that was made just before may arrive just after.

@@ -36,12 +36,14 @@ data Options is cli.Cli {
 // One task does everything, so a client's messages leave in the order that they were made. Returns
 // when it's canceled, or if the socket fails.
 fn serve(socket: net.Socket, edit server: Server) {
-  var next_tick = Clock.monotonic(), inbox = Deque<Datagram>()
+  var next_tick = Clock.monotonic(), last_tick_took = 0s, inbox = Deque<Datagram>()
   while not tasks.is_canceled() {
     now = Clock.monotonic()
     if now >= next_tick {
       send_all(socket, server.tick(now), edit inbox)
-      next_tick = tick_after(now, Clock.monotonic())
+      ended = Clock.monotonic()
+      next_tick = max(now + tick_interval, ended + time_for_requests(last_tick_took))
+      last_tick_took = ended - now
       continue
     }
 
@@ -61,10 +63,11 @@ fn serve(socket: net.Socket, edit server: Server) {
   }
 }
 
-// The time that a sample takes to send doesn't put off the next one, which would skip increments.
-// But a slow tick still leaves time for requests.
-fn tick_after(began: MonotonicTime, ended: MonotonicTime) -> MonotonicTime {
-  max(began + tick_interval, ended + min((ended - began) / 2, tick_interval))
+// The least time between two ticks. It goes by how long the tick before those took, so that steady
+// overload leaves time for requests, but one slow tick is caught up on before increments are
+// skipped.
+fn time_for_requests(earlier_tick_took: Duration) -> Duration {
+  min(max(earlier_tick_took / 2, 10ms), tick_interval)
 }
 
 // A datagram that can't be sent is one more lost packet, which the protocol allows for. What

@@ -311,10 +311,9 @@ test "whatever sets off a burst of notifications, no answer is dropped and no up
   }
 }
 
-test "a sample that's slow to send leaves time for requests, and no more than it has to" {
-  (took, next) = each((0s, 50ms), (30ms, 50ms), (60ms, 90ms), (100ms, 150ms), (1s, 1050ms))
-  now = Clock.monotonic()
-  expect tick_after(now, now + took) == now + next
+test "slow samples leave time for requests, and no more than they have to" {
+  (took, time) = each((0s, 10ms), (30ms, 15ms), (60ms, 30ms), (100ms, 50ms), (1s, 50ms))
+  expect time_for_requests(took) == time
 }
 
 test "on port 0, the server asks for the receive buffer of a fixed port" {
