@@ -69,6 +69,9 @@ It takes no slot, so it needs no priority, and any command beats it. If there's 
 ## Subscribing
 - **Give each subscription a lifetime,** and renew it. One without a lifetime outlasts its client, and holds one of the 20,000 places until a restart.
 - **Use confirmed subscriptions to follow over 250 moving flaps.** Updates go out in bursts, and an unconfirmed one that's lost isn't sent again. With a default socket buffer, some were lost at 300.
+- **A confirmed update outlasts an outage.** It's retried after 3, 6 and 9 seconds, and offered afresh 30 seconds after that, until it's answered or replaced or the subscription ends.
+- **Increments are skipped above about 40,000 confirmed updates a second,** for all clients together, as measured on four cores that the clients shared. With 250 flaps and a 10 s stroke, 16 clients each got every update, beside one that never answered. At 20 and 24 clients, some runs skipped up to 1%. The final position still arrives. One client can have 256 updates in each 50 ms sample.
+- **Let the server have its 1 MiB receive buffer,** which it asks for on any port. Those figures had it. Linux caps it at `net.core.rmem_max`. At that setting's usual 212,992, twelve such clients got every update on four cores, but lost nearly half on two.
 
 ## Long replies
 **Use a new invoke id for each request,** since a segment is matched to its request only by that id, and segment numbers wrap to 0 after 256. If you repeat a request while its reply of over 256 segments is partway out, you get an Abort, and asking again works. Three limits remain for a client that reuses an id:
@@ -91,7 +94,7 @@ Who-Is, Who-Has, ReadProperty, ReadPropertyMultiple, WriteProperty, and Subscrib
 The proofs have three limits:
 - **They start from a request as the server has read it.** Reading its priority, value, limits and lifetime is only tested, and so is which values count as valid.
 - **They say what the server holds and sends, but not what a read gives.** That a read shows the command, the fallback position or the flap is only tested.
-- **Some cover just the part that decides.** These are the rules on motion, on a segmented reply's timing and completion, on the values in updates and retries, and on who waits in line. The code that passes their answers on is only tested. Most others hold all the way to the datagrams that the server makes.
+- **Some cover just the part that decides.** These are the rules on motion, on a segmented reply's timing and completion, on the values in updates and retries, on keeping an update unanswered, and on who waits in line. The code that passes their answers on is only tested. Most others hold all the way to the datagrams that the server makes.
 
 **Proved,** for every input:
 - **Commands.** A damper's command is its most urgent filled slot, or its relinquish default if there's none. A valid command always sets its own slot of its own damper, and no other. Nothing but a valid write changes a damper's slots, settings or faults, and a broadcast changes nothing.
@@ -101,9 +104,9 @@ The proofs have three limits:
 - **Sizes.** A confirmed request gets an answer, which may be a refusal, unless it was broadcast or its reply is already going out in segments. No reply or segment is larger than the client's limit, and no reply has more segments than the client accepts. At most 256 replies are kept, of at most a megabyte each.
 - **Segments.** A reply's segments join up to exactly that reply, and never change. While it's under way, no other reply takes its place, and no other client can disturb it. Another request from its client with the same invoke id ends it, with or without an Abort. Once the server has handled a request, no earlier reply with that invoke id has a later segment numbered 0 left to send.
 - **Lost segments.** An acknowledgment counts just when it names a segment that's awaiting one, and a client that acknowledges each window gets to the end. A window that isn't acknowledged is sent again three times. Then the client is sent an Abort, no sooner than eight seconds after the window first went out.
-- **Subscriptions.** One begins, is renewed or is canceled only as its own client asks, and otherwise lasts until it expires. A valid request is refused only if it would add to 20,000. No notification or retry is made for a subscription that has expired or been canceled.
-- **Updates.** One is due just when a subscription is new, its flags differ from those last sent, its value has moved by the increment, to within 0.0001%, or its flap has come to rest on a whole increment and wasn't last reported exactly. It goes out at once after a subscription or a write to that object, and otherwise at the next sample. Only a confirmed one may wait in line instead.
-- **Their values.** An update has the current flags and value, which for a sensor that's out of service is the frozen or written one. The exception is an update for a flap's movement alone. That's within 0.00001 of a whole number of increments from the last exact value sent, is never ahead of the flap, and is at most an increment behind it, to within 0.0001%. If the flap rests on a whole increment, it's the exact position. A retry repeats the last value and flags sent.
+- **Subscriptions.** One begins, is renewed or is canceled only as its own client asks, and otherwise lasts until it expires. A valid request is refused only if it would add to 20,000. No notification, retry or fresh offer is made for a subscription that has expired or been canceled.
+- **Updates.** One is due just when a subscription is new, its flags differ from those last sent, its value has moved by the increment, to within 0.0001%, its flap has come to rest on a whole increment and wasn't last reported exactly, or its last update has gone unanswered for 30 seconds since it last went out. Running out of retries leaves an update unanswered. It goes out at once after a subscription or a write to that object, and otherwise at the next sample. Only a confirmed one may wait in line instead.
+- **Their values.** An update has the current flags and value, which for a sensor that's out of service is the frozen or written one. The exception is an update for a flap's movement alone. That's within 0.00001 of a whole number of increments from the last exact value sent, is never ahead of the flap, and is at most an increment behind it, to within 0.0001%. If the flap rests on a whole increment, or the increment is 0.00002 or less, it's the exact position. A retry repeats the last value and flags sent, and so does a fresh offer when there's no news.
 - **The line.** A confirmed update waits just when its own client has 256 unanswered notifications, or an earlier update in the line. It joins at the back. An answer that's lost leaves a notification unanswered, so this doesn't prove that clients never hold each other up.
 - **Staying up.** No datagram makes the server panic or loop forever. It counts itself idle only when it has nothing to send.
 
@@ -113,10 +116,11 @@ The proofs have three limits:
 - That each damper gets its own settings from the configuration, at every start.
 - That samples and timers run on time, even when the server is busy, that the datagrams it makes are sent, and that the answers to a burst of notifications aren't dropped.
 - That the line keeps its order from one sample to the next, so that every update gets its turn.
-- That no update goes out twice except as a retry. src/subscribe.tests compares all that subscribers hear with a plain model, through commands, fallback positions and faults.
+- That no update goes out twice except as a retry. src/subscribe.tests compares all that subscribers hear with a plain model, through commands, fallback positions, faults and outages.
 - That every segment of a window goes out, and not just its first.
 - Telling a repeated request from a new one, and whole transfers over a network that loses, repeats and reorders segments and acknowledgments. "Long replies" above has the cases in which a client can still be misled.
-- When confirmed notifications are retried, one client's quota of transfers, and that invoke ids are given out in turn and freed.
+- When confirmed notifications are retried, that only their own answer ends their offers, one client's quota of transfers, and that invoke ids are given out in turn and freed.
 - Its largest sizes. test/run.stet tries the built server with 5,000 dampers and 20,000 subscriptions.
+- Whole strokes in real time, with many clients. slow/strokes.stet takes five minutes, so run it by hand: `stet build && stet build slow/strokes.stet -o tmp/strokes && cd tmp && PROGRAM=$PWD/main PORT=47809 ./strokes`.
 
 **Not tried:** another vendor's BACnet client, or real broadcasts. The tests' bytes were written by hand, from knowledge of the standard.
