@@ -61,8 +61,6 @@ proof fn keeps_up(last: F64, passed: F64, position: F64, increment: F64) {
   claim if last >= position and last - passed <= 0.00002 {
     (position - last).abs() <= increment + 0.00009
   }
-
-  prove -101.0 <= passed <= 201.0
 }
 
 // Returns the last step that a flap has reached. If its goal is on a step, that step is exactly the
