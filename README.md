@@ -102,10 +102,10 @@ The proofs have three limits:
 - **Faults.** A valid write of a state always sets it, changes no slot or command, and doesn't make the flap jump. The same state again changes nothing. A write to a sensor leaves every damper exactly as it was. A sensor freezes at its flap's position, and takes a value or a Reliability only while it's out of service.
 - **Motion.** The flap doesn't jump when it's commanded. A working one moves at the speed of its stroke, and never passes its command. It's there one stroke time after its command or state last changed, however often it's written to. An unpowered one goes to its fail position in the same way, at its spring's speed, and a jammed one stays where it is. A new fallback position makes no difference to a flap while a slot is filled or its actuator has failed.
 - **Sizes.** A confirmed request gets an answer, which may be a refusal, unless it was broadcast or its reply is already going out in segments. No reply or segment is larger than the client's limit, and no reply has more segments than the client accepts. At most 256 replies are kept, of at most a megabyte each.
-- **Segments.** A reply's segments join up to exactly that reply, and never change. While it's under way, no other reply takes its place, and no other client can disturb it. Another request from its client with the same invoke id ends it, with or without an Abort. Once the server has handled a request, no earlier reply with that invoke id has a later segment numbered 0 left to send.
+- **Segments.** A reply's segments join up to exactly that reply, and never change. While it's under way, no other reply takes its place, and no other client can disturb it. Another request from its client with the same invoke id ends it, with or without an Abort. Once the server has handled a request, no reply with that invoke id is left past its first segment with one numbered 0 still to send.
 - **Lost segments.** An acknowledgment counts just when it names a segment that's awaiting one, and a client that acknowledges each window gets to the end. A window that isn't acknowledged is sent again three times. Then the client is sent an Abort, no sooner than eight seconds after the window first went out.
 - **Subscriptions.** One begins, is renewed or is canceled only as its own client asks, and otherwise lasts until it expires. A valid request is refused only if it would add to 20,000. No notification, retry or fresh offer is made for a subscription that has expired or been canceled.
-- **Updates.** One is due just when a subscription is new, its flags differ from those last sent, its value has moved by the increment, to within 0.0001%, its flap has come to rest on a whole increment and wasn't last reported exactly, or its last update has gone unanswered for 30 seconds since it last went out. Running out of retries leaves an update unanswered. It goes out at once after a subscription or a write to that object, and otherwise at the next sample. Only a confirmed one may wait in line instead.
+- **Updates.** One is due just when a subscription is new, its flags differ from those last sent, its value has moved by the increment, to within 0.0001%, its flap has come to rest on a whole increment and wasn't last reported exactly, or its last update has gone unanswered for 30 seconds since it last went out. It goes out at once after a subscription or a write to that object, and otherwise at the next sample. Only a confirmed one may wait in line instead. Running out of retries leaves it unanswered.
 - **Their values.** An update has the current flags and value, which for a sensor that's out of service is the frozen or written one. The exception is an update for a flap's movement alone. That's within 0.00001 of a whole number of increments from the last exact value sent, is never ahead of the flap, and is at most an increment behind it, to within 0.0001%. If the flap rests on a whole increment, or the increment is 0.00002 or less, it's the exact position. A retry repeats the last value and flags sent, and so does a fresh offer when there's no news.
 - **The line.** A confirmed update waits just when its own client has 256 unanswered notifications, or an earlier update in the line. It joins at the back. An answer that's lost leaves a notification unanswered, so this doesn't prove that clients never hold each other up.
 - **Staying up.** No datagram makes the server panic or loop forever. It counts itself idle only when it has nothing to send.
@@ -116,7 +116,7 @@ The proofs have three limits:
 - That each damper gets its own settings from the configuration, at every start.
 - That samples and timers run on time, even when the server is busy, that the datagrams it makes are sent, and that the answers to a burst of notifications aren't dropped.
 - That the line keeps its order from one sample to the next, so that every update gets its turn.
-- That no update goes out twice except as a retry. src/subscribe.tests compares all that subscribers hear with a plain model, through commands, fallback positions, faults and outages.
+- That no update goes out twice except as a retry or a fresh offer. src/subscribe.tests compares all that subscribers hear with a plain model, through commands, fallback positions, faults and outages.
 - That every segment of a window goes out, and not just its first.
 - Telling a repeated request from a new one, and whole transfers over a network that loses, repeats and reorders segments and acknowledgments. "Long replies" above has the cases in which a client can still be misled.
 - When confirmed notifications are retried, that only their own answer ends their offers, one client's quota of transfers, and that invoke ids are given out in turn and freed.

@@ -34,6 +34,7 @@ pub spec fn Steps.follows(
     and if position == goal and @has(position) { next == position }
 }
 
+// Returns what to tell of a flap, which is `last` if there's no news.
 pub fn Steps.next(self, last: Percent, position: Percent, goal: Percent) -> Percent {
   proved require F64(@increment) > 0.00002
 
