@@ -8,6 +8,7 @@ import settings
 import sockets { Datagrams }
 import tasks
 import /test/client { ask, connect, receive, send }
+import /test/wire { answer_to, notice_in }
 
 data Trial {
   dampers: Int,
@@ -55,11 +56,9 @@ fn save_config(trial: Trial) {
 // Returns a notification's instance and value, and answers it if it's confirmed.
 fn hear(socket: net.Socket) -> (Int, F64) {
   message = receive(socket)
-  is_confirmed = message[0] == 0x00
-  if is_confirmed { send(socket, "20 {message[2].hex(2)} 01") }
-  instance = message.be16(if is_confirmed { 14 } else { 12 }) else panic("that's too short")
-  bits = message.be32(message.size - 13) else panic("that's too short")
-  (Int(instance), F64(F32.from_bits(bits)))
+  notice = notice_in(message)
+  if notice.invoke_id is some(id) { send(socket, answer_to(id)) }
+  (notice.instance, F64(notice.value))
 }
 
 fn subscribe(port: net.Port, trial: Trial, is_silent: Bool) -> net.Socket {

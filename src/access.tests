@@ -1,6 +1,6 @@
 import ./bench { Bench, building, lab_id }
 import ./bench { command_1, command_2, fault_1, fault_2, position_1, position_2 }
-import ./wire { hex, real }
+import /test/wire { hex, real }
 
 test "the device describes itself" {
   var bench = Bench()

@@ -3,7 +3,7 @@ import net
 import ./config { Config, DamperConfig, DeviceConfig }
 import ./frame { Client }
 import ./server { Datagram, Server, tick_interval }
-import ./wire { hex, real, unicast }
+import /test/wire { hex, real, unicast }
 
 pub const lab = Config {
   device: DeviceConfig { instance: 1234, name: "Lab" },

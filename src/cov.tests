@@ -1,7 +1,7 @@
 import ./bench { Bench, Person, ann, bob, building, lab, lab_id }
 import ./bench { command_1, command_2, fault_1, position_1, position_2 }
 import ./config { Config, DamperConfig }
-import ./wire { hex, instance_in, real, value_in }
+import /test/wire { answer_to, hex, is_confirmed_notification, notice_in, real }
 
 fn subscribe_request(object: Str, lifetime: Int) -> Text {
   "00 05 03 05  09 12 1c {object} 29 00 39 {lifetime.hex(2)}"
@@ -21,7 +21,7 @@ fn subscribe(edit bench: Bench, object: Str, lifetime: Int, person: Person = ann
 
 // The present value in each notification that this person has received.
 fn values(edit bench: Bench, person: Person = ann) -> List<F32> {
-  bench.received(person).map(message => value_in(message))
+  bench.received(person).map(message => notice_in(message).value)
 }
 
 test "a subscriber gets the current value, and then one for each increment" {
@@ -126,7 +126,10 @@ test "every flap of a building is told in whole increments, and then as fully op
 
   bench.wait(151s)
   var told = List.filled(count, List<F32>())
-  for message in bench.received() { told[instance_in(message) - 1].push(value_in(message)) }
+  for message in bench.received() {
+    notice = notice_in(message)
+    told[notice.instance - 1].push(notice.value)
+  }
 
   for flap in told {
     expect_steps(flap, first: increment, step: increment, last: 100.0)
@@ -336,7 +339,7 @@ test "an update that's missed in an outage is offered until it's answered" {
   // Each round is a new notification, with its own invoke id and the time that's then left.
   for index, (_, message) in heard {
     round = index / 4
-    expect value_in(message) == 70.0 and message[2] == round + 1
+    expect notice_in(message).value == 70.0 and message[2] == round + 1
     expect message.contains(hex("2c {command_1} {["3a 012c", "3a 0105", "39 de"][round]} 4e"))
   }
 
@@ -355,7 +358,7 @@ test "a newer update, a cancellation or expiry ends the offer" {
     :replaced => {
       bench.write(command_1, 8, 20.0)
       update = bench.received()
-      expect update.map(message => value_in(message)) == [20.0]
+      expect update.map(message => notice_in(message).value) == [20.0]
       _ = answer_all(edit bench, update)
     }
     :canceled => expect bench.ask("00 05 03 05  09 12 1c {command_1}") == acknowledged
@@ -381,9 +384,9 @@ test "a client with 256 notifications to answer gets the next when it answers on
 
 // Answers every confirmed notification among these, and returns the instance that each was about.
 fn answer_all(edit bench: Bench, messages: [List<u8>], person: Person = ann) -> List<Int> {
-  messages.filter(message => message[0] == 0x00).map(message => {
-    expect bench.send("20 {message[2].hex(2)} 01", person).is_empty()
-    instance_in(message)
+  messages.filter(message => is_confirmed_notification(message)).map(message => {
+    expect bench.send(answer_to(message[2]), person).is_empty()
+    notice_in(message).instance
   })
 }
 

@@ -2,7 +2,7 @@
 // no such limit, so it can't show answers being dropped.
 import net
 import tasks
-import ./wire { hex, instance_in, unicast, value_in }
+import /test/wire { hex, is_confirmed_notification, notice_in, unicast }
 
 // Linux's default buffer, which is what port 0 gets, holds this many small datagrams.
 const buffer_size = 256
@@ -63,10 +63,10 @@ pub Crowd is Udp {
   fn reply(edit self, _socket: net.Socket, to: net.Peer, bytes: [u8]) -> Udp.reply {
     port = to.endpoint()?.port else panic("it has an IP address")
     message = bytes[6..]
-    is_notification = message[0] == 0x00
-    if not is_notification or @silent.has(port) { return :sent }
+    if not is_confirmed_notification(message) or @silent.has(port) { return :sent }
 
-    @told.get_or_insert((port, instance_in(message)), []).push(value_in(message))
+    notice = notice_in(message)
+    @told.get_or_insert((port, notice.instance), []).push(notice.value)
     if @buffer.size < buffer_size {
       @buffer.push_back(Arrival { port, bytes: unicast([0x20, message[2], 0x01]) })
     } else {

@@ -1,7 +1,7 @@
 // Faults, as a client causes and clears them, and fallback positions, as it changes them.
 import ./bench { Bench, Person, lab }
 import ./bench { command_1, command_2, fault_1, fault_2, position_1, position_2 }
-import ./wire { hex, real }
+import /test/wire { answer_to, hex, notice_in, real, real_in }
 
 const site = Config {
   ..lab,
@@ -27,11 +27,7 @@ const no_flags: u8 = 0x00
 const is_out: u8 = 0x10
 const is_faulty_and_out: u8 = 0x50
 
-fn reads(edit bench: Bench, object: Str) -> F32 {
-  encoded = bench.read(object, present_value)
-  expect encoded.size == 5 and encoded[0] == 0x44
-  F32.from_bits(encoded.be32(1) else panic("that isn't a REAL"))
-}
+fn reads(edit bench: Bench, object: Str) -> F32 { real_in(bench.read(object, present_value)) }
 
 fn set_state(edit bench: Bench, number: Int, object: Str = fault_1) {
   bench.set(object, present_value, "21 {number.hex(2)}")
@@ -47,9 +43,8 @@ fn set_out_of_service(edit bench: Bench, is_wanted: Bool) {
 // The value and the flags in each of these notifications.
 fn contents(messages: [List<u8>]) -> List<(F32, u8)> {
   messages.map(message => {
-    expect message[message.size - 9..].starts_with(hex("2f 09 6f 2e 82 04"))
-    bits = message.be32(message.size - 13) else panic("that isn't a notification")
-    (F32.from_bits(bits), message[message.size - 3])
+    notice = notice_in(message)
+    (notice.value, notice.flags)
   })
 }
 
@@ -210,7 +205,7 @@ test "the fault flag is set just while there's a fault, and there's never an eve
 test "only the latest flags are retried, and none are sent once the subscription has expired" {
   var bench = Bench(site)
   replies = bench.send("00 05 03 05  09 12 1c {position_1} 29 01 39 05", carol)
-  expect bench.send("20 {replies[1][2].hex(2)} 01", carol).is_empty()
+  expect bench.send(answer_to(replies[1][2]), carol).is_empty()
   bench.wait(500ms)
   set_out_of_service(edit bench, true)
   expect told(edit bench) == [(20.0, is_out)]

@@ -1,6 +1,6 @@
 import codec
 import ./bench { Bench, fault_1, lab_id, position_2 }
-import ./wire { hex }
+import /test/wire { hex }
 
 // In UTF-8, with its length and character set.
 fn exhaust_position() -> Text { "11 00 {codec.hex("Exhaust position")}" }

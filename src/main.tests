@@ -6,7 +6,7 @@ import server/scenarios { checkpoint, send_sigterm, start, udp_connect_to, write
 import ./bench { building, command_1, fault_1, lab, lab_id, position_1 }
 import ./config { Config, DamperConfig }
 import ./crowd { Crowd }
-import ./wire { hex, real, unicast }
+import /test/wire { hex, real, unicast }
 
 with scenarios
 

@@ -1,5 +1,5 @@
 import ./bench { Bench, Person, bob, building, command_1, lab_id }
-import ./wire { hex, real }
+import /test/wire { hex, real }
 
 // Asks for the object list in segments of 50 bytes.
 const read_object_list = "02 00 01 0c  0c {lab_id} 19 4c"

@@ -1,7 +1,7 @@
 import codec
 import ./bench { Bench, bob, command_1, fault_1, lab, lab_id, position_1 }
 import ./config { DeviceConfig }
-import ./wire { hex }
+import /test/wire { hex }
 
 test "a request that can't be taken is rejected or aborted" {
   var bench = Bench()

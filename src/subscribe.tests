@@ -2,7 +2,7 @@
 // The model counts in half percents, which is how far the lab's first flap moves in a sample.
 import ./bench { Bench, Person, ann, bob, command_1, fault_1, lab, lab_id, position_1 }
 import ./config { Config, DamperConfig }
-import ./wire { hex, real }
+import /test/wire { answer_to, hex, notice_in, real, real_in }
 
 const increment = 10
 const configured_fallback = 40
@@ -149,8 +149,7 @@ fn Model.sample(edit self) {
   @watches.retain(watch => watch.samples_left != 0)
 }
 
-fn halves_at(bytes: [u8], at: Int) -> Int {
-  value = F64(F32.from_bits(bytes.be32(at) else panic("there's no REAL there")))
+fn in_halves(value: F64) -> Int {
   halves = (value * 2.0).round().to_int_clamped(0, 200)
   expect value.is_near(F64(halves) / 2.0, 0.0001)
   halves
@@ -158,14 +157,17 @@ fn halves_at(bytes: [u8], at: Int) -> Int {
 
 fn hear(edit bench: Bench, model: Model, person: Person, messages: [List<u8>]) -> List<Heard> {
   messages.map(message => {
-    is_confirmed = message[0] == 0x00
-    if is_confirmed and not model.silent.has(person) {
-      expect bench.send("20 {message[2].hex(2)} 01", person).is_empty()
+    notice = notice_in(message)
+    if notice.invoke_id is some(id) and not model.silent.has(person) {
+      expect bench.send(answer_to(id), person).is_empty()
     }
 
-    seen = Seen { halves: halves_at(message, message.size - 13), flags: message[message.size - 3] }
-    head = copy message[(if is_confirmed { 4 } else { 2 })..message.size - 18]
-    Heard { is_ann: person == ann, is_confirmed, head, seen }
+    Heard {
+      is_ann: person == ann,
+      is_confirmed: notice.invoke_id is not none,
+      head: notice.head,
+      seen: Seen { halves: in_halves(notice.value), flags: notice.flags },
+    }
   })
 }
 
@@ -179,11 +181,11 @@ fn compare(edit bench: Bench, edit model: Model, already_heard: [Heard] = []) {
 }
 
 fn compare_reads(edit bench: Bench, model: Model) {
-  halves = halves_at(bench.read(position_1, "19 55"), 1)
+  halves = in_halves(real_in(bench.read(position_1, "19 55")))
   expect Seen { halves, flags: bench.read(position_1, "19 6f")[2] } == model.input()
   expect bench.read(position_1, "19 67") == hex("91 0{model.reliability}")
-  expect halves_at(bench.read(command_1, "19 55"), 1) == model.command()
-  expect halves_at(bench.read(command_1, "19 68"), 1) == model.fallback
+  expect in_halves(real_in(bench.read(command_1, "19 55"))) == model.command()
+  expect in_halves(real_in(bench.read(command_1, "19 68"))) == model.fallback
 }
 
 const engineer = Person { port: 3 }

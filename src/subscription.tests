@@ -1,6 +1,6 @@
 import ./bench { Bench, command_1, fault_1, lab, position_1 }
 import ./config { Config, DamperConfig }
-import ./wire { value_in }
+import /test/wire { notice_in, real_in }
 
 fn reading(value: Percent, increment: Percent) -> Reading {
   Reading { object: ObjectId { object_type: 0, instance: 1 }, value, increment }
@@ -62,13 +62,11 @@ type Action = look | command(steps: StepCount, nudge: Nudge) | jam | mend | rene
 type Follower { bench: Bench, increment: F64, origin: F64 = 0.0, last: F32 = 0.0 }
 
 fn Follower.subscribe(edit self) {
-  @last = value_in(@bench.send("00 05 03 05  09 12 1c {position_1} 29 00")[1])
+  @last = notice_in(@bench.send("00 05 03 05  09 12 1c {position_1} 29 00")[1]).value
   @origin = F64(@last)
 }
 
-fn Follower.position(edit self) -> F32 {
-  F32.from_bits(@bench.read(position_1, "19 55").be32(1) else panic("that isn't a REAL"))
-}
+fn Follower.position(edit self) -> F32 { real_in(@bench.read(position_1, "19 55")) }
 
 fn Follower.steps_to(self, value: F32) -> F64 { ((F64(value) - @origin) / @increment).round() }
 
@@ -79,7 +77,7 @@ fn Follower.is_whole(self, value: F32) -> Bool {
 fn Follower.wait(edit self, time: Duration) {
   @bench.wait(time)
   for message in @bench.received() {
-    value = value_in(message)
+    value = notice_in(message).value
     expect @is_whole(value) and value != @last
 
     // The only reason to hear of one increment twice is that the flap has stopped there.

@@ -1,4 +1,4 @@
-import ./wire { hex }
+import /test/wire { hex }
 
 // These examples are from clause 20.2.
 expect application(:null) == hex("00")

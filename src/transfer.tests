@@ -1,5 +1,5 @@
 import ./apdu { Limits }
-import ./wire { hex }
+import /test/wire { hex }
 
 // At the smallest size, a segment has room for 45 bytes.
 fn start(size: Int, max_segments: Int? = none, accepts_segments: Bool = true) -> Transfer {

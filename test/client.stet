@@ -2,10 +2,7 @@
 import codec
 import net
 import tasks
-
-pub fn hex(text: Str) -> List<u8> {
-  codec.from_hex(text.replace(" ", "")) else panic("that isn't hex")
-}
+import ./wire { hex, unicast }
 
 pub fn connect(port: net.Port) -> net.Socket {
   :ok(socket) = Udp.connect("127.0.0.1", port) else panic("couldn't open a socket")
@@ -13,9 +10,7 @@ pub fn connect(port: net.Port) -> net.Socket {
 }
 
 pub fn send(socket: net.Socket, apdu_in_hex: Str) {
-  apdu = hex(apdu_in_hex)
-  datagram = concat([hex("81 0a"), u16(apdu.size + 6).be_bytes(), hex("01 00"), apdu])
-  if Udp.write(socket, datagram) is not :sent { panic("couldn't send") }
+  if Udp.write(socket, unicast(hex(apdu_in_hex))) is not :sent { panic("couldn't send") }
 }
 
 // Returns the next APDU.

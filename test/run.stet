@@ -6,7 +6,8 @@ import io
 import net
 import settings
 import tasks
-import ./client { ask, connect, hex, receive, send }
+import ./client { ask, connect, receive, send }
+import ./wire { hex }
 
 const damper_count = 5000
 const subscription_count = 20_000
