@@ -8,7 +8,7 @@ import settings
 import sockets { Datagrams }
 import tasks
 import /test/client { ask, connect, receive, send }
-import /test/wire { answer_to, notice_in }
+import /test/wire { answer_to, notice_in, subscribe_ack, subscribe_request }
 
 data Trial {
   dampers: Int,
@@ -65,8 +65,9 @@ fn subscribe(port: net.Port, trial: Trial, is_silent: Bool) -> net.Socket {
   socket = connect(port)
   _ = Datagrams.set_option(socket, :receive_buffer, :number(4 << 20))
   for instance in 0..trial.dampers {
-    terms = "29 0{Int(trial.is_confirmed)} 3a 0258"
-    ask(socket, "00 05 01 05  09 01 1c 0000 {instance.hex(4)} {terms}", "20 01 05")
+    request =
+      subscribe_request("0000 {instance.hex(4)}", lifetime: 600, is_confirmed: trial.is_confirmed)
+    ask(socket, request, subscribe_ack)
     if is_silent { _ = receive(socket) } else { _ = hear(socket) }
   }
 

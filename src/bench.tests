@@ -3,7 +3,8 @@ import net
 import ./config { Config, DamperConfig, DeviceConfig }
 import ./frame { Client }
 import ./server { Datagram, Server, tick_interval }
-import /test/wire { hex, real, unicast }
+import /test/wire { answer_to, hex, notice_in, real, unicast }
+import /test/wire { cancel_request, subscribe_ack, subscribe_request, usual_process_id }
 
 pub const lab = Config {
   device: DeviceConfig { instance: 1234, name: "Lab" },
@@ -109,6 +110,47 @@ pub fn Bench.write(edit self, object: Str, priority: Int, value: F32?, person: P
 // Writes any property, with no priority. `property` and `value` have their tags.
 pub fn Bench.set(edit self, object: Str, property: Str, value: Str, person: Person = bob) {
   expect @ask("00 05 02 0f  0c {object} {property} 3e {value} 3f", person) == hex("20 02 0f")
+}
+
+// Subscribes or renews, and returns the notification that has to come at once.
+pub fn Bench.subscribe(
+  edit self,
+  object: Str,
+  person: Person = ann,
+  lifetime: Int? = none,
+  is_confirmed: Bool = false,
+  process_id: Int = usual_process_id,
+) -> List<u8> {
+  replies = @send(subscribe_request(object, lifetime, is_confirmed, process_id), person)
+  expect replies.size == 2 and replies[0] == hex(subscribe_ack)
+  replies[1]
+}
+
+pub fn Bench.cancel(
+  edit self,
+  object: Str,
+  person: Person = ann,
+  process_id: Int = usual_process_id,
+) {
+  expect @ask(cancel_request(object, process_id), person) == hex(subscribe_ack)
+}
+
+// The present value in each notification that this person has received.
+pub fn Bench.values(edit self, person: Person = ann) -> List<F32> {
+  @received(person).map(message => notice_in(message).value)
+}
+
+// Answers a confirmed notification, and returns the instance that it was about.
+pub fn Bench.answer(edit self, message: [u8], person: Person = ann) -> Int {
+  notice = notice_in(message)
+  expect @send(answer_to(notice.invoke_id else panic("it isn't confirmed")), person).is_empty()
+  notice.instance
+}
+
+// Does that for all that Ann has received.
+pub fn Bench.answer_all(edit self) -> List<Int> {
+  messages = @received()
+  messages.map(message => @answer(message))
 }
 
 // Lets time pass, with the ticks that main would give.

@@ -1,7 +1,7 @@
 // Faults, as a client causes and clears them, and fallback positions, as it changes them.
 import ./bench { Bench, Person, lab }
 import ./bench { command_1, command_2, fault_1, fault_2, position_1, position_2 }
-import /test/wire { answer_to, hex, notice_in, real, real_in }
+import /test/wire { hex, notice_in, real, real_in }
 
 const site = Config {
   ..lab,
@@ -40,23 +40,13 @@ fn set_out_of_service(edit bench: Bench, is_wanted: Bool) {
   expect bench.read(position_1, out_of_service) == hex(value)
 }
 
-// The value and the flags in each of these notifications.
-fn contents(messages: [List<u8>]) -> List<(F32, u8)> {
-  messages.map(message => {
-    notice = notice_in(message)
-    (notice.value, notice.flags)
-  })
+fn value_and_flags(message: [u8]) -> (F32, u8) {
+  notice = notice_in(message)
+  (notice.value, notice.flags)
 }
 
 fn told(edit bench: Bench, person: Person = carol) -> List<(F32, u8)> {
-  contents(bench.received(person))
-}
-
-// Subscribes with no lifetime, and returns what the subscriber is told at once.
-fn subscribe(edit bench: Bench, object: Str, person: Person = carol) -> List<(F32, u8)> {
-  replies = bench.send("00 05 03 05  09 12 1c {object} 29 00", person)
-  expect replies[0] == hex("20 03 05")
-  contents(replies[1..])
+  bench.received(person).map(message => value_and_flags(message))
 }
 
 test "a jammed damper takes commands, and obeys the latest once it works again" {
@@ -70,7 +60,7 @@ test "a jammed damper takes commands, and obeys the latest once it works again" 
     expect bench.read(object, status_flags) == hex("82 04 00")
   }
 
-  expect subscribe(edit bench, command_1) == [(80.0, no_flags)]
+  expect value_and_flags(bench.subscribe(command_1, carol)) == (80.0, no_flags)
   bench.write(command_1, 5, 10.0)
   expect told(edit bench) == [(10.0, no_flags)]
   bench.wait(1s)
@@ -116,7 +106,7 @@ test "without power, each flap goes to its own fail position at its own spring's
 
 test "a sensor that's out of service is frozen, while its flap moves on" {
   var bench = Bench(site)
-  expect subscribe(edit bench, position_1) == [(20.0, no_flags)]
+  expect value_and_flags(bench.subscribe(position_1, carol)) == (20.0, no_flags)
   bench.write(command_1, 8, 80.0)
   bench.wait(200ms)
   set_out_of_service(edit bench, true)
@@ -131,7 +121,7 @@ test "a sensor that's out of service is frozen, while its flap moves on" {
     expect bench.read(object, out_of_service) == hex("10")
   }
 
-  expect subscribe(edit bench, position_1, dave) == [(22.0, is_out)]
+  expect value_and_flags(bench.subscribe(position_1, dave)) == (22.0, is_out)
   set_out_of_service(edit bench, false)
   for person in [carol, dave] { expect told(edit bench, person) == [(80.0, no_flags)] }
 
@@ -146,7 +136,7 @@ test "a frozen sensor hides a power cut, and then movement counts from where the
     (1080ms, List.filled_by(6, step => F32(72 + 5 * step))),
   )
   var bench = Bench(site)
-  _ = subscribe(edit bench, position_1)
+  _ = bench.subscribe(position_1, carol)
   set_out_of_service(edit bench, true)
   set_state(edit bench, 3)
   bench.wait(1s)
@@ -161,7 +151,7 @@ test "a frozen sensor hides a power cut, and then movement counts from where the
 
 test "a sensor that's out of service gives the value and the reliability that it's told to" {
   var bench = Bench(site)
-  expect subscribe(edit bench, position_1) == [(20.0, no_flags)]
+  expect value_and_flags(bench.subscribe(position_1, carol)) == (20.0, no_flags)
   expect bench.read(position_1, reliability) == hex("91 00")
   set_out_of_service(edit bench, true)
   expect told(edit bench) == [(20.0, is_out)]
@@ -204,8 +194,7 @@ test "the fault flag is set just while there's a fault, and there's never an eve
 
 test "only the latest flags are retried, and none are sent once the subscription has expired" {
   var bench = Bench(site)
-  replies = bench.send("00 05 03 05  09 12 1c {position_1} 29 01 39 05", carol)
-  expect bench.send(answer_to(replies[1][2]), carol).is_empty()
+  _ = bench.answer(bench.subscribe(position_1, carol, lifetime: 5, is_confirmed: true), carol)
   bench.wait(500ms)
   set_out_of_service(edit bench, true)
   expect told(edit bench) == [(20.0, is_out)]
@@ -225,9 +214,7 @@ test "only the latest flags are retried, and none are sent once the subscription
 
 test "an update that waits for room has the latest value and flags, if they're still news" {
   var bench = Bench(site)
-  for _ in 0..256 {
-    expect bench.send("00 05 03 05  09 12 1c {position_1} 29 01", carol).size == 2
-  }
+  for _ in 0..256 { _ = bench.subscribe(position_1, carol, is_confirmed: true) }
 
   set_out_of_service(edit bench, true)
   bench.set(position_1, reliability, "91 07")
@@ -251,7 +238,7 @@ const out_of_range = "91 02 91 25"
 fn expect_refusal(edit bench: Bench, object: Str, property: Str, value: Str, error: Str) {
   read_all = "00 05 01 0e  0c {command_1} 1e 09 08 1f  0c {position_1} 1e 09 08 1f"
     + "0c {fault_1} 1e 09 08 1f"
-  _ = subscribe(edit bench, position_1)
+  _ = bench.subscribe(position_1, carol)
   before = bench.ask(read_all)
   expect bench.ask("00 05 01 0f  0c {object} {property} 3e {value} 3f") == hex("50 01 0f {error}")
   bench.wait(1s)
@@ -370,7 +357,7 @@ fn set_fallback(edit bench: Bench, percent: F32) {
 
 test "a fallback that's written under a command is in force once that's released" {
   var bench = Bench(plain_site)
-  expect subscribe(edit bench, command_1) == [(20.0, no_flags)]
+  expect value_and_flags(bench.subscribe(command_1, carol)) == (20.0, no_flags)
   bench.write(command_1, 8, 50.0)
   expect told(edit bench) == [(50.0, no_flags)]
 
@@ -407,7 +394,7 @@ test "a fallback takes no slot, so its priority is ignored" {
 test "a jammed damper takes a fallback as it takes a command" {
   var bench = Bench(plain_site)
   set_state(edit bench, 2)
-  expect subscribe(edit bench, command_1) == [(20.0, no_flags)]
+  expect value_and_flags(bench.subscribe(command_1, carol)) == (20.0, no_flags)
   for (percent, is_news) in [
     (F32(60.0), true),
     (F32(62.5), false),

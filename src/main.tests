@@ -6,7 +6,7 @@ import server/scenarios { checkpoint, send_sigterm, start, udp_connect_to, write
 import ./bench { building, command_1, fault_1, lab, lab_id, position_1 }
 import ./config { Config, DamperConfig }
 import ./crowd { Crowd }
-import /test/wire { hex, real, unicast }
+import /test/wire { hex, real, subscribe_ack, subscribe_request, unicast }
 
 with scenarios
 
@@ -121,8 +121,8 @@ test "of several clients that command a damper at once, the most urgent wins" {
 test "a subscriber follows the flap until its subscription expires" {
   with_server(() => {
     udp_connect_to("bob", 8090)
-    expect send("ann", unicast(hex("00 05 01 05  09 01 1c {position_1} 29 00 39 02")))
-      == unicast(hex("20 01 05"))
+    expect send("ann", unicast(hex(subscribe_request(position_1, lifetime: 2))))
+      == unicast(hex(subscribe_ack))
     _ = send("bob", write_request(8, real(100.0)))
 
     for value in [F32(20.0), 25.0, 30.0, 35.0] {
@@ -142,7 +142,7 @@ test "a command and two faults that come at once all take effect" {
   with_server(() => {
     for index in 0..3 { udp_connect_to("client-{index}", 8090) }
 
-    _ = send("ann", unicast(hex("00 05 01 05  09 01 1c {position_1} 29 00")))
+    _ = send("ann", unicast(hex(subscribe_request(position_1))))
     replies = simulate(only: [], () => tasks.map_index(3, index => {
       send("client-{index}", unicast(hex("00 05 01 0f {writes[index]}")), limit: 5s)
     }))
@@ -260,7 +260,8 @@ test "each of many confirmed subscribers is told every increment" {
   crowd.silence(u16(client_count + 1))
   for port in 1..=client_count + silent_count {
     for instance in 1..=damper_count {
-      crowd.request(u16(port), "00 05 01 05  09 01 1c 0000 {instance.hex(4)} 29 01 3a 012c")
+      request = subscribe_request("0000 {instance.hex(4)}", lifetime: 300, is_confirmed: true)
+      crowd.request(u16(port), request)
     }
   }
 
@@ -293,7 +294,8 @@ test "whatever sets off a burst of notifications, no answer is dropped and no up
 
   for instance in 1..=damper_count {
     for port in 1..=client_count {
-      crowd.request(u16(port), "00 05 01 05  09 01 1c {object_type} {instance.hex(4)} 29 01")
+      request = subscribe_request("{object_type} {instance.hex(4)}", is_confirmed: true)
+      crowd.request(u16(port), request)
     }
   }
 

@@ -1,5 +1,5 @@
 import ./bench { Bench, Person, bob, building, command_1, lab_id }
-import /test/wire { hex, real }
+import /test/wire { hex, real, subscribe_request }
 
 // Asks for the object list in segments of 50 bytes.
 const read_object_list = "02 00 01 0c  0c {lab_id} 19 4c"
@@ -288,8 +288,9 @@ fn list_subscriptions(count: Int, mac_size: Int) -> List<u8> {
   var bench = Bench(building(1000))
   header = "01 0c fffe {mac_size.hex(2)} {"aa".repeat(mac_size)}"
   for index in 0..count {
-    request = "0c ffff{index.hex(4)} 1c 0000 {(index % 1000 + 1).hex(4)} 29 00 3c ffffffff"
-    expect bench.send_datagram("0a", "{header}  00 05 03 05  {request}").size == 2
+    object = "0000 {(index % 1000 + 1).hex(4)}"
+    request = subscribe_request(object, lifetime: 0xffff_ffff, process_id: 0xffff_0000 + index)
+    expect bench.send_datagram("0a", "{header}  {request}").size == 2
   }
 
   bench.ask("02 75 01 0c  0c {lab_id} 19 98")

@@ -1,7 +1,7 @@
 import codec
 import ./bench { Bench, bob, command_1, fault_1, lab, lab_id, position_1 }
 import ./config { DeviceConfig }
-import /test/wire { hex }
+import /test/wire { hex, subscribe_request }
 
 test "a request that can't be taken is rejected or aborted" {
   var bench = Bench()
@@ -19,7 +19,7 @@ test "a confirmed request that was broadcast is ignored" {
   (function, header) = each(("0b", "01 04"), ("0a", "01 24 ffff 00 ff"), ("0b", "01 24 ffff 00 ff"))
   request = each(
     "00 05 02 0f  0c {command_1} 19 55 3e 44 42480000 3f 49 08",
-    "00 05 03 05  09 12 1c {command_1} 29 00",
+    subscribe_request(command_1),
     "02 00 01 0e  0c {lab_id} 1e 09 08 1f",
     "00 05 01 14",
   )

@@ -2,7 +2,7 @@
 // The model counts in half percents, which is how far the lab's first flap moves in a sample.
 import ./bench { Bench, Person, ann, bob, command_1, fault_1, lab, lab_id, position_1 }
 import ./config { Config, DamperConfig }
-import /test/wire { answer_to, hex, notice_in, real, real_in }
+import /test/wire { hex, notice_in, real, real_in }
 
 const increment = 10
 const configured_fallback = 40
@@ -43,15 +43,13 @@ fn Name.person(self) -> Person {
   if @is_ann { ann } else { bob }
 }
 
-fn Name.process(self) -> Str {
-  if @has_second_process { "02" } else { "01" }
+fn Name.process_id(self) -> Int {
+  if @has_second_process { 2 } else { 1 }
 }
 
 fn Name.object(self) -> Str {
   if @is_of_flap { position_1 } else { command_1 }
 }
-
-fn Name.request(self) -> Text { "00 05 03 05  09 {@process()} 1c {@object()}" }
 
 // A Present_Value, and the last byte of Status_Flags.
 data Seen { halves: Int, flags: u8 }
@@ -128,7 +126,7 @@ fn news_for(told: Seen?, current: Seen, is_flap: Bool) -> Seen? {
 
 fn Watch.notification(self, seen: Seen) -> Heard {
   seconds = (@samples_left else 0).ceil_div(samples_per_second)
-  head = hex("09 {@name.process()} 1c {lab_id} 2c {@name.object()} 39 {seconds.hex(2)}")
+  head = hex("09 0{@name.process_id()} 1c {lab_id} 2c {@name.object()} 39 {seconds.hex(2)}")
   Heard { is_ann: @name.is_ann, is_confirmed: @is_confirmed, head, seen }
 }
 
@@ -158,13 +156,12 @@ fn in_halves(value: F64) -> Int {
 fn hear(edit bench: Bench, model: Model, person: Person, messages: [List<u8>]) -> List<Heard> {
   messages.map(message => {
     notice = notice_in(message)
-    if notice.invoke_id is some(id) and not model.silent.has(person) {
-      expect bench.send(answer_to(id), person).is_empty()
-    }
+    is_confirmed = notice.invoke_id is not none
+    if is_confirmed and not model.silent.has(person) { _ = bench.answer(message, person) }
 
     Heard {
       is_ann: person == ann,
-      is_confirmed: notice.invoke_id is not none,
+      is_confirmed,
       head: notice.head,
       seen: Seen { halves: in_halves(notice.value), flags: notice.flags },
     }
@@ -208,17 +205,16 @@ fn take_step(edit bench: Bench, edit model: Model, step: Step) {
     :subscribe(name, is_confirmed, few, is_long) => {
       // A long one ends just before or after its first notification would be offered again.
       seconds = if is_long { 38 + few } else { few }
-      request = "{name.request()} 29 0{Int(is_confirmed)} 39 {seconds.hex(2)}"
-      replies = bench.send(request, name.person())
-      expect replies[0] == hex("20 03 05")
+      first =
+        bench.subscribe(name.object(), name.person(), seconds, is_confirmed, name.process_id())
       model.watches.retain(watch => watch.name != name)
       samples_left: Int? = if seconds == 0 { none } else { seconds * samples_per_second }
       model.watches.push(Watch { name, is_confirmed, samples_left })
-      heard = hear(edit bench, model, name.person(), replies[1..])
+      heard = hear(edit bench, model, name.person(), [first])
       compare(edit bench, edit model, heard)
     }
     :cancel(name) => {
-      expect bench.ask(name.request(), name.person()) == hex("20 03 05")
+      bench.cancel(name.object(), name.person(), name.process_id())
       model.watches.retain(watch => watch.name != name)
       compare(edit bench, edit model)
     }

@@ -62,7 +62,7 @@ type Action = look | command(steps: StepCount, nudge: Nudge) | jam | mend | rene
 type Follower { bench: Bench, increment: F64, origin: F64 = 0.0, last: F32 = 0.0 }
 
 fn Follower.subscribe(edit self) {
-  @last = notice_in(@bench.send("00 05 03 05  09 12 1c {position_1} 29 00")[1]).value
+  @last = notice_in(@bench.subscribe(position_1)).value
   @origin = F64(@last)
 }
 
@@ -76,8 +76,7 @@ fn Follower.is_whole(self, value: F32) -> Bool {
 
 fn Follower.wait(edit self, time: Duration) {
   @bench.wait(time)
-  for message in @bench.received() {
-    value = notice_in(message).value
+  for value in @bench.values() {
     expect @is_whole(value) and value != @last
 
     // The only reason to hear of one increment twice is that the flap has stopped there.

@@ -7,7 +7,7 @@ import net
 import settings
 import tasks
 import ./client { ask, connect, receive, send }
-import ./wire { hex }
+import ./wire { hex, subscribe_ack, subscribe_request }
 
 const damper_count = 5000
 const subscription_count = 20_000
@@ -61,17 +61,17 @@ fn check_timer_while_busy(socket: net.Socket) {
   send(socket, "70 05 00")
 }
 
-fn subscribe_request(process_id: Int) -> Text {
-  "00 05 01 05  0a {process_id.hex(4)} 1c 0000 {(process_id % damper_count).hex(4)} 29 00"
+fn nth_subscription(process_id: Int) -> Text {
+  subscribe_request("0000 {(process_id % damper_count).hex(4)}", process_id: process_id)
 }
 
 fn check_subscriptions(subscriber: net.Socket, writer: net.Socket) {
   for process_id in 0..subscription_count {
-    ask(subscriber, subscribe_request(process_id), "20 01 05")
+    ask(subscriber, nth_subscription(process_id), subscribe_ack)
     if not receive(subscriber).starts_with(hex("10 02")) { panic("no current value") }
   }
 
-  ask(subscriber, subscribe_request(subscription_count), "50 01 05 91 03 91 13")
+  ask(subscriber, nth_subscription(subscription_count), "50 03 05 91 03 91 13")
   listed = fetch(writer, "02 75 03 0c  0c {device} 19 98", 1476)
   if listed.size < subscription_count * 31 { panic("some subscriptions aren't listed") }
 

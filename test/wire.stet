@@ -20,6 +20,35 @@ pub fn real_in(encoded: [u8]) -> F32 {
   F32.from_bits(encoded.be32(1) else panic("it has five bytes"))
 }
 
+// A SubscribeCOV with any parameters, in hex.
+pub fn subscribe_cov_with(parameters: Str) -> Text { "00 05 03 05  {parameters}" }
+
+// The reply to one that's carried out.
+pub const subscribe_ack = "20 03 05"
+
+pub const usual_process_id = 0x12
+
+pub fn subscribe_request(
+  object: Str,
+  lifetime: Int? = none,
+  is_confirmed: Bool = false,
+  process_id: Int = usual_process_id,
+) -> Text {
+  ending = if lifetime is some(seconds) { unsigned(3, seconds) } else { "" }
+  "{cancel_request(object, process_id)} 29 0{Int(is_confirmed)} {ending}"
+}
+
+// A SubscribeCOV cancels if it names a subscription and gives no terms.
+pub fn cancel_request(object: Str, process_id: Int = usual_process_id) -> Text {
+  subscribe_cov_with("{unsigned(0, process_id)} 1c {object}")
+}
+
+// An Unsigned with its context tag, in hex.
+fn unsigned(tag: Int, number: Int) -> Text {
+  size = number.hex(1).size.ceil_div(2)
+  "{tag}{(8 + size).hex(1)} {number.hex(2 * size)}"
+}
+
 // A notification, as its subscriber reads it.
 pub data Notice {
   invoke_id: u8?,  // only if it's confirmed
