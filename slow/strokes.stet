@@ -1,13 +1,11 @@
 // Follows whole strokes on the built server, over real sockets and in real time, and checks every
 // update. It takes five minutes and a machine that's otherwise idle, so the gate leaves it out.
 // README.md says how to run it.
-import exec
-import io
 import net
-import settings
 import sockets { Datagrams }
 import tasks
 import /test/client { ask, connect, receive, send }
+import /test/launch { start_server }
 import /test/wire { answer_to, notice_in, subscribe_ack, subscribe_request }
 
 data Trial {
@@ -39,19 +37,6 @@ const trials = [
   Trial { dampers: 100, stroke_seconds: 90, increment: 0.1 },
   Trial { dampers: 1000, stroke_seconds: 150, increment: 0.5 },
 ]
-
-fn save_config(trial: Trial) {
-  motion =
-    `"stroke_seconds": ` + "{trial.stroke_seconds}, " + `"cov_increment": ` + "{trial.increment}"
-  dampers = List.filled_by(trial.dampers, instance => {
-    (`{"instance": N, "name": "Room N", ` + motion + "}").replace("N", "{instance}")
-  })
-
-  io.save(
-    "dampers.json",
-    `{"device": {"instance": 1234, "name": "Lab"}, "dampers": [` + dampers.join(",") + "]}",
-  )
-}
 
 // Returns a notification's instance and value, and answers it if it's confirmed.
 fn hear(socket: net.Socket) -> (Int, F64) {
@@ -93,15 +78,10 @@ fn follow(socket: net.Socket, trial: Trial) {
   }
 }
 
-fn run(program: Str, fixed_port: net.Port, trial: Trial) {
-  save_config(trial)
-  address = if trial.is_on_port_0 { "127.0.0.1:0" } else { "127.0.0.1:{fixed_port}" }
-  command = exec.any_program(program, ["--listen", address, "--config", "dampers.json"])
-  :started(server) = exec.start(command, exec.Start { output: :pipe, error: :inherit })
-    else panic("the server didn't start")
-  line = Exec.stream(server, :output)?.next() else panic("the server didn't start")
-  number = line.cut_last(':').1?.trim().to_int() else panic("the server didn't give its port")
-  port = net.Port.of(number) else panic("that isn't a port")
+fn run(trial: Trial) {
+  motion = [("stroke_seconds", F64(trial.stroke_seconds)), ("cov_increment", trial.increment)]
+  server = start_server(trial.dampers, motion, trial.is_on_port_0)
+  port = server.port
 
   clients = List.filled_by(trial.clients, _ => subscribe(port, trial, is_silent: false))
   _silent = List.filled_by(trial.silent_clients, _ => subscribe(port, trial, is_silent: true))
@@ -113,14 +93,12 @@ fn run(program: Str, fixed_port: net.Port, trial: Trial) {
     () => { _ = tasks.map(clients, socket => follow(socket, trial)) },
   )
 
-  if exec.stop(server, :term, 10s) is not :exited(0) { panic("the server didn't stop cleanly") }
+  server.stop()
 }
 
 fn main() {
-  program = Env.get("PROGRAM") else panic("PROGRAM isn't set")
-  port = settings.port("PORT") else panic("PORT isn't set")
   for index, trial in trials {
-    run(program, port, trial)
+    run(trial)
     Console.line("trial {index + 1} of {trials.size} passed")
   }
 }

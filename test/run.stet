@@ -1,12 +1,9 @@
-// Tries the built server over real sockets, with as many dampers and subscriptions as it allows. It
-// runs in an empty folder, with the program's path in PROGRAM and a free port in PORT.
+// Tries the built server over real sockets, with as many dampers and subscriptions as it allows.
 import codec
-import exec
-import io
 import net
-import settings
 import tasks
 import ./client { ask, connect, receive, send }
+import ./launch { start_server }
 import ./wire { hex, subscribe_ack, subscribe_request }
 
 const damper_count = 5000
@@ -115,39 +112,20 @@ fn check_fallbacks(socket: net.Socket) {
   }
 }
 
-fn save_config() {
-  dampers = List.filled_by(
-    damper_count,
-    instance => `{"instance": N, "name": "Room N"}`.replace("N", "{instance}"),
-  )
-  io.save(
-    "dampers.json",
-    `{"device": {"instance": 1234, "name": "Lab"}, "dampers": [` + dampers.join(",") + "]}",
-  )
-}
-
 fn main() {
-  program = Env.get("PROGRAM") else panic("PROGRAM isn't set")
-  port = settings.port("PORT") else panic("PORT isn't set")
-  save_config()
-
-  command = exec.any_program(program, ["--listen", "127.0.0.1:{port}", "--config", "dampers.json"])
-  :started(server) = exec.start(command, exec.Start { output: :pipe, error: :inherit })
-    else panic("the server didn't start")
-  if Exec.stream(server, :output)?.next() is none { panic("the server didn't start") }
-
-  client = connect(port)
-  subscriber = connect(port)
+  server = start_server(damper_count)
+  client = connect(server.port)
+  subscriber = connect(server.port)
   for size in [0, 2049, 9000] {
     if Udp.write(client, List.filled(size, u8(0x81))) is not :sent { panic("couldn't send") }
   }
 
   ask(client, "10 08", "10 00 c4 {device}")
   check_object_list(client)
-  check_timer_while_busy(connect(port))
+  check_timer_while_busy(connect(server.port))
   check_subscriptions(subscriber, client)
   check_fallbacks(client)
   check_faults(client)
 
-  if exec.stop(server, :term, 10s) is not :exited(0) { panic("the server didn't stop cleanly") }
+  server.stop()
 }
