@@ -39,6 +39,12 @@ pub const command_2 = "00400002"
 pub const position_2 = "00000002"
 pub const fault_2 = "04c00002"
 
+// An unconfirmed notification from the lab, for the usual process id and with no flag set.
+pub fn notification(object: Str, seconds_left: Int, value: F32) -> List<u8> {
+  hex("10 02  09 12 1c {lab_id} 2c {object} 39 {seconds_left.hex(2)}")
+    + hex("4e 09 55 2e {real(value)} 2f 09 6f 2e 82 04 00 2f 4f")
+}
+
 // Each client has a UDP port of its own.
 pub data Person { port: u16 }
 
@@ -153,6 +159,11 @@ pub fn Bench.answer_all(edit self) -> List<Int> {
   messages.map(message => @answer(message))
 }
 
+// Takes a confirmed subscription and answers its first notification, whose instance it returns.
+pub fn Bench.subscribe_and_answer(edit self, object: Str, person: Person = ann) -> Int {
+  @answer(@subscribe(object, person, is_confirmed: true), person)
+}
+
 // Lets time pass, with the ticks that main would give.
 pub fn Bench.wait(edit self, time: Duration) {
   end = @now + time
@@ -161,5 +172,19 @@ pub fn Bench.wait(edit self, time: Duration) {
     @deliver(@server.tick(@now))
   }
 }
+
+// Answers nothing for this long, and returns what Ann is sent and how soon.
+pub fn Bench.listen(edit self, time: Duration) -> List<(Duration, List<u8>)> {
+  start = @now
+  var heard = List<(Duration, List<u8>)>()
+  loop {
+    for message in @received() { heard.push((@now - start, message)) }
+
+    if @now >= start + time { return heard }
+    @wait(50ms)
+  }
+}
+
+pub fn times(heard: [(Duration, List<u8>)]) -> List<Duration> { heard.map(((time, _)) => time) }
 
 pub fn Bench.is_idle(self) -> Bool { @server.is_idle() }

@@ -1,5 +1,6 @@
-// Compares the server with a plain model of one damper and its subscribers, written from NOTES.md.
-// The model counts in half percents, which is how far the lab's first flap moves in a sample.
+// Compares the server with a plain model of one damper and its subscribers, written from README.md
+// and NOTES.md. The model counts in half percents, which is how far the lab's first flap moves in a
+// sample.
 import ./bench { Bench, Person, ann, bob, command_1, fault_1, lab, lab_id, position_1 }
 import ./config { Config, DamperConfig }
 import /test/wire { hex, notice_in, real, real_in }

@@ -1,6 +1,7 @@
-// Faults, as a client causes and clears them, and fallback positions, as it changes them.
+// The writes that cause and clear faults, and change fallback positions. access.tests has commands.
 import ./bench { Bench, Person, lab }
 import ./bench { command_1, command_2, fault_1, fault_2, position_1, position_2 }
+import ./config { Config, DamperConfig }
 import /test/wire { hex, notice_in, real, real_in }
 
 const site = Config {

@@ -1,0 +1,58 @@
+// When a confirmed notification is sent again, and what stops that.
+import ./bench { Bench, ann, bob, command_1, notification }
+import /test/wire { hex }
+
+test "a confirmed notification is retried three times, and the subscription outlasts it" {
+  var bench = Bench()
+  first = bench.subscribe(command_1, lifetime: 0, is_confirmed: true)
+  expect first == hex("00 05 00 01") + notification(command_1, 0, 20.0)[2..]
+  for _ in 0..3 {
+    bench.wait(2950ms)
+    expect bench.received().is_empty()
+    bench.wait(50ms)
+    expect bench.received() == [first]
+  }
+
+  bench.wait(1m)
+  bench.write(command_1, 8, 50.0)
+  expect bench.values() == [20.0, 20.0, 20.0, 20.0, 50.0]
+}
+
+test "any answer from the subscriber ends the retries" {
+  var bench = Bench()
+  _ = bench.subscribe(command_1, lifetime: 0, is_confirmed: true)
+  _ = bench.send(each("20 00 01", "50 00 01 91 05 91 4f", "60 00 09", "71 00 00"))
+  bench.wait(1m)
+  expect bench.received().is_empty()
+}
+
+test "an answer from someone else, or to something else, doesn't" {
+  var bench = Bench()
+  _ = bench.subscribe(command_1, lifetime: 0, is_confirmed: true)
+  (answer, person) = each(("20 00 01", bob), ("20 01 01", ann), ("70 00 00", ann))
+  _ = bench.send(answer, person)
+  bench.wait(1m)
+  expect bench.values() == List.filled(3 + 4, F32(20.0))
+}
+
+test "only the latest value is retried, even if an earlier one is answered late" {
+  var bench = Bench()
+  _ = bench.subscribe(command_1, lifetime: 0, is_confirmed: true)
+  bench.write(command_1, 8, 50.0)
+  expect bench.values() == [50.0]
+  _ = bench.send("20 00 01")
+  bench.wait(1m)
+  expect bench.values() == List.filled(3 + 4, F32(50.0))
+}
+
+test "retries stop when the subscription expires or is canceled" {
+  var expired = Bench(), canceled = Bench()
+  _ = expired.subscribe(command_1, lifetime: 6, is_confirmed: true)
+  expired.wait(1m)
+  expect expired.values() == [20.0] and expired.is_idle()
+
+  _ = canceled.subscribe(command_1, lifetime: 0, is_confirmed: true)
+  canceled.cancel(command_1)
+  canceled.wait(1m)
+  expect canceled.received().is_empty() and canceled.is_idle()
+}
