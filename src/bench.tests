@@ -3,7 +3,7 @@ import net
 import ./config { Config, DamperConfig, DeviceConfig }
 import ./frame { Client }
 import ./server { Datagram, Server, tick_interval }
-import /test/wire { answer_to, hex, notice_in, real, unicast }
+import /test/wire { answer_to, hex, notice_in, real, routed, unicast }
 import /test/wire { cancel_request, subscribe_ack, subscribe_request, usual_process_id }
 
 pub const lab = Config {
@@ -45,11 +45,13 @@ pub fn notification(object: Str, seconds_left: Int, value: F32) -> List<u8> {
     + hex("4e 09 55 2e {real(value)} 2f 09 6f 2e 82 04 00 2f 4f")
 }
 
-// Each client has a UDP port of its own.
-pub data Person { port: u16 }
+// A client has a UDP port of its own, or is a station of network 7 behind the router at that port.
+pub data Person { port: u16, station: u8? = none }
 
 pub const ann = Person { port: 1001 }
 pub const bob = Person { port: 1002 }
+pub const station_2a = Person { port: 1003, station: 0x2a }
+pub const station_2b = Person { port: 1003, station: 0x2b }
 
 fn Person.peer(self) -> net.Peer { net.fake_sender([10, 0, 0, 1], @port) }
 
@@ -60,7 +62,7 @@ pub fn Person.client(self) -> Client {
 pub type Bench {
   server: Server,
   pub now: MonotonicTime,
-  inboxes: Map<net.Peer, List<List<u8>>> = Map(),
+  inboxes: Map<(net.Peer, u8?), List<List<u8>>> = Map(),
 }
 
 pub fn Bench.new(config: Config = lab) -> Bench {
@@ -69,18 +71,30 @@ pub fn Bench.new(config: Config = lab) -> Bench {
 
 fn Bench.deliver(edit self, datagrams: [Datagram]) {
   for datagram in datagrams {
-    @inboxes.get_or_insert(datagram.peer, []).push(copy datagram.bytes[6..])
+    bytes = datagram.bytes
+    is_routed = (bytes[5] & 0x20) != 0
+    if is_routed {
+      expect bytes[6..9] == hex("0007 01")
+      @inboxes.get_or_insert((datagram.peer, bytes[9]), []).push(copy bytes[11..])
+    } else {
+      @inboxes.get_or_insert((datagram.peer, none), []).push(copy bytes[6..])
+    }
   }
 }
 
 // Returns the APDUs that have been sent to this person since the last call.
 pub fn Bench.received(edit self, person: Person = ann) -> List<List<u8>> {
-  @inboxes.swap_remove(person.peer()) else []
+  @inboxes.swap_remove((person.peer(), person.station)) else []
 }
 
 // Sends an APDU, and returns what its sender has then received.
 pub fn Bench.send(edit self, apdu: Str, person: Person = ann) -> List<List<u8>> {
-  @deliver(@server.receive(person.peer(), unicast(hex(apdu)), @now))
+  datagram = match person.station {
+    some(station) => routed(station, hex(apdu))
+    none => unicast(hex(apdu))
+  }
+
+  @deliver(@server.receive(person.peer(), datagram, @now))
   @received(person)
 }
 

@@ -1,8 +1,8 @@
 // Which values a subscriber is told, as a command changes and a flap moves.
-import ./bench { Bench, Person, building, lab, notification }
+import ./bench { Bench, Person, building, fault_1, lab, notification }
 import ./bench { command_1, command_2, position_1, position_2 }
 import ./config { Config, DamperConfig }
-import /test/wire { hex, notice_in }
+import /test/wire { hex, notice_in, real_in }
 
 test "a subscriber gets the current value, and then one for each increment" {
   var bench = Bench()
@@ -78,6 +78,25 @@ test "a flap that comes back to rest on the last increment is told exactly where
   expect bench.values() == [1.0]
 }
 
+test "a spring that stops on an increment is last told just as a read gives it" {
+  damper = DamperConfig {
+    instance: 1,
+    name: "A",
+    cov_increment: 0.1,
+    fail_position: 0.9,
+    spring_seconds: 100.0,
+  }
+
+  var bench = Bench(Config { ..lab, dampers: [damper] })
+  first = notice_in(bench.subscribe(position_1)).value
+  bench.set(fault_1, "19 55", "21 03")
+  bench.wait(2s)
+
+  told = [first] + bench.values()
+  expect told.size == 10 and real_in(bench.read(position_1, "19 55")) == 0.9
+  expect_steps(told, first: 0.0, step: 0.1, last: 0.9)
+}
+
 test "a flap is told as exactly shut at the moment that it gets there" {
   var bench = Bench()
   _ = bench.subscribe(position_1, lifetime: 0)
@@ -122,6 +141,19 @@ test "a flap that passes several increments between samples reports the last of 
   bench.write(command_1, 8, 100.0)
   bench.wait(1s)
   expect bench.values() == [15.0, 30.0, 50.0, 65.0, 80.0, 100.0]
+}
+
+test "a flap that makes each move between two samples is still told in whole increments" {
+  damper = DamperConfig { instance: 1, name: "A", stroke_seconds: 0.001, cov_increment: 50.0 }
+  var bench = Bench(Config { ..lab, dampers: [damper] })
+  expect notice_in(bench.subscribe(position_1)).value == 0.0
+  told = [F32(99.0), 1.0, 100.0, 0.0].map(command => {
+    bench.write(command_1, 8, command)
+    bench.wait(1s)
+    bench.values()
+  })
+
+  expect told == [[50.0], [], [100.0], [0.0]]
 }
 
 test "each new command is reported at once, and small changes add up" {

@@ -1,8 +1,8 @@
 // How confirmed updates wait in line when a client has 256 to answer.
-import ./bench { Bench, Person, bob, building, lab, notification, times }
+import ./bench { Bench, Person, bob, building, lab, lab_id, notification, times }
 import ./bench { command_1, position_1, position_2 }
 import ./config { Config, DamperConfig }
-import /test/wire { hex, subscribe_ack, subscribe_request }
+import /test/wire { hex, notice_in, subscribe_ack, subscribe_request, usual_process_id }
 
 test "a client with 256 notifications to answer gets the next when it answers one" {
   var bench = Bench()
@@ -19,8 +19,14 @@ test "a client with 256 notifications to answer gets the next when it answers on
 }
 
 // Gives Ann a confirmed subscription whose first notification has to wait.
-fn subscribe_into_line(edit bench: Bench, object: Str, lifetime: Int? = none) {
-  expect bench.ask(subscribe_request(object, lifetime, is_confirmed: true)) == hex(subscribe_ack)
+fn subscribe_into_line(
+  edit bench: Bench,
+  object: Str,
+  lifetime: Int? = none,
+  process_id: Int = usual_process_id,
+) {
+  request = subscribe_request(object, lifetime, is_confirmed: true, process_id: process_id)
+  expect bench.ask(request) == hex(subscribe_ack)
 }
 
 test "updates that wait for room take turns, however many dampers move" {
@@ -93,6 +99,29 @@ test "an update that's waiting isn't sent once its subscription has ended" {
   _ = bench.send("20 07 01")
   bench.wait(1s)
   expect bench.received().is_empty()
+}
+
+test "each process and object has a place of its own in the line" {
+  var bench = Bench(building(1))
+  unanswered = List.filled_by(256, index => {
+    bench.subscribe(command_1, is_confirmed: true, process_id: index + 1)
+  })
+
+  subscribe_into_line(edit bench, position_1, process_id: 301)
+  subscribe_into_line(edit bench, command_1, process_id: 300)
+  subscribe_into_line(edit bench, position_1, process_id: 300)
+  bench.cancel(command_1, process_id: 300)
+  for turn, process_id in [301, 300] {
+    _ = bench.answer(unanswered[turn])
+    bench.wait(200ms)
+    told = bench.received()
+    expect told.size == 1
+    expect notice_in(told[0]).head
+      == hex("0a {process_id.hex(4)} 1c {lab_id} 2c {position_1} 39 00")
+  }
+
+  _ = bench.answer(unanswered[2])
+  expect bench.listen(200ms).is_empty()
 }
 
 test "an update takes no room during its pause, and then waits for room like any other" {

@@ -1,5 +1,5 @@
 // How an update is offered afresh to a subscriber that missed all its retries.
-import ./bench { Bench, ann, building, command_1, times }
+import ./bench { Bench, ann, bob, building, command_1, times }
 import /test/wire { hex, notice_in }
 
 // Ann answers her first notification, and then 70 is commanded.
@@ -23,6 +23,22 @@ test "an update that's missed in an outage is offered until it's answered" {
 
   _ = bench.send(each("20 03 01", "50 03 01 91 05 91 4f", "60 03 09", "71 03 00"))
   expect bench.listen(2m).is_empty()
+}
+
+test "an answer that's over 12 seconds late is ignored" {
+  var bench = Bench(building(1))
+  to_ann = bench.subscribe(command_1, ann, lifetime: 300, is_confirmed: true)
+  to_bob = bench.subscribe(command_1, bob, lifetime: 300, is_confirmed: true)
+  expect times(bench.listen(11s)) == [3s, 6s, 9s]
+  expect bench.received(bob) == [to_bob, to_bob, to_bob]
+  _ = bench.answer(to_bob, bob)
+  bench.wait(2s)
+  _ = bench.answer(to_ann, ann)
+
+  heard = bench.listen(26s)
+  expect times(heard) == [39s - 13s] and notice_in(heard[0].1).value == 0.0
+  bench.wait(2m)
+  expect bench.received(bob).is_empty()
 }
 
 type Ending = replaced | canceled | expired

@@ -1,5 +1,5 @@
 // When a confirmed notification is sent again, and what stops that.
-import ./bench { Bench, ann, bob, command_1, notification }
+import ./bench { Bench, ann, bob, building, command_1, notification, station_2a, station_2b }
 import /test/wire { hex }
 
 test "a confirmed notification is retried three times, and the subscription outlasts it" {
@@ -33,6 +33,17 @@ test "an answer from someone else, or to something else, doesn't" {
   _ = bench.send(answer, person)
   bench.wait(1m)
   expect bench.values() == List.filled(3 + 4, F32(20.0))
+}
+
+test "a station can't answer for another that's behind the same router" {
+  var bench = Bench(building(1))
+  to_2a = bench.subscribe(command_1, station_2a, lifetime: 60, is_confirmed: true, process_id: 1)
+  to_2b = bench.subscribe(command_1, station_2b, lifetime: 60, is_confirmed: true, process_id: 1)
+  _ = bench.answer(to_2b, station_2a)
+  _ = bench.answer(to_2a, station_2a)
+  bench.wait(10s)
+  expect bench.received(station_2b) == [to_2b, to_2b, to_2b]
+  expect bench.received(station_2a).is_empty()
 }
 
 test "only the latest value is retried, even if an earlier one is answered late" {

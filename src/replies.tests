@@ -1,4 +1,4 @@
-import ./bench { Bench, Person, bob, building, command_1, lab_id }
+import ./bench { Bench, Person, bob, building, command_1, lab_id, station_2a, station_2b }
 import /test/wire { hex, real, subscribe_request }
 
 // Asks for the object list in segments of 50 bytes.
@@ -266,6 +266,23 @@ test "only the client that asked can acknowledge or abort a transfer" {
   // These are about requests that the client is serving.
   expect bench.send("41 01 00 04").is_empty() and bench.send("71 01 00").is_empty()
   expect bench.send("40 01 00 04").size == 4
+}
+
+test "an abort ends only that station's reply with that invoke id" {
+  var bench = Bench(building(5))
+  readers = [(station_2a, "01"), (station_2a, "02"), (station_2b, "01")]
+  firsts = readers.map(((person, id)) => bench.ask("02 00 {id} 0c  0c {lab_id} 19 4c", person))
+  for index, (_, id) in readers { expect firsts[index].starts_with(hex("3c {id} 00")) }
+
+  expect bench.send("70 01 00", station_2a).is_empty()
+  expect bench.send("40 01 00 01", station_2a).is_empty()
+  for index in [1, 2] {
+    (person, id) = readers[index]
+    last = bench.ask("40 {id} 00 01", person)
+    results = concat([firsts[index][5..], last[5..]])
+    expect last.starts_with(hex("38 {id} 01"))
+    expect results.size == 89 and results == object_list_results(5)
+  }
 }
 
 test "the transfers are limited for each client and in all, and abandoned ones free their room" {

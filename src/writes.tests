@@ -332,6 +332,24 @@ test "a sensor that's out of service refuses what it couldn't give" {
   expect_refusal(edit bench, object, property, value, error)
 }
 
+test "a number may have leading zeros, but has to have a byte and fit in 32 bits" {
+  var bench = Bench(site)
+  bench.set(fault_1, present_value, "25 05 0000000002")
+  expect bench.read(fault_1, present_value) == hex("21 02")
+
+  set_out_of_service(edit bench, true)
+  bench.set(position_1, reliability, "94 00000004")
+  expect bench.read(position_1, reliability) == hex("91 04")
+  for (value, error) in [
+    ("90", wrong_type),
+    ("95 05 0100000004", out_of_range),
+    ("95 09 010000000000000004", out_of_range),
+  ] {
+    expect_refusal(edit bench, position_1, reliability, value, error)
+    expect bench.read(position_1, reliability) == hex("91 04")
+  }
+}
+
 test "a write to a sensor takes no slot, so its priority is ignored" {
   var bench = Bench(site)
   for (property, value, priority) in [

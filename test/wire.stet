@@ -12,6 +12,11 @@ pub fn unicast(apdu: [u8]) -> List<u8> {
   concat([hex("81 0a"), u16(apdu.size + 6).be_bytes(), hex("01 00"), apdu])
 }
 
+// The same for a message that a router passes on from a station of network 7.
+pub fn routed(station: u8, apdu: [u8]) -> List<u8> {
+  concat([hex("81 0a"), u16(apdu.size + 10).be_bytes(), hex("01 08 0007 01"), [station], apdu])
+}
+
 // A REAL with its application tag, in hex.
 pub fn real(number: F32) -> Text { "44 {codec.hex(number.bits().be_bytes())}" }
 
