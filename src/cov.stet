@@ -2,11 +2,13 @@
 part cov_rules
 
 import ./frame { Client }
-import ./invoke_ids { InvokeIds, Purpose, Waiter }
-import ./notification { Notification, Subscriber }
+import ./invoke_ids { InvokeIds }
+import ./notification { Notification }
 import ./refusals { ServiceError }
 import ./standard { Property, StatusFlags }
-import ./subscription { Reading, Subscription, Terms, Update, answer_limit }
+import ./subscription {
+  Reading, Subscriber, Subscription, SubscriptionKey, Terms, Update, answer_limit,
+}
 import ./tags { ObjectId }
 
 pub const max_subscriptions = 20_000
@@ -20,31 +22,26 @@ pub fn Subscriptions.new() -> Subscriptions { Subscriptions { invoke_ids: Invoke
 
 pub fn Subscriptions.is_idle(self) -> Bool {
   claim if result {
-    every object: ObjectId {
-      every subscriber: Subscriber { @find(object, subscriber) is none }
-    }
+    every key: SubscriptionKey { @find(key) is none }
   }
 
   @by_object.is_empty() and @invoke_ids.is_idle()
 }
 
 // Adds a subscription, or renews one.
-pub fn Subscriptions.put(
-  edit self,
-  object: ObjectId,
-  subscriber: Subscriber,
-  subscription: Subscription,
-) fails ServiceError {
-  claim if succeeds { @find(object, subscriber) == subscription }
-  claim @is_same_except(old self, object, subscriber)
+pub fn Subscriptions.put(edit self, key: SubscriptionKey, subscription: Subscription)
+    fails ServiceError {
+  claim if succeeds { @find(key) == subscription }
+  claim @is_same_except(old self, key)
 
   // Only a new one is refused, and only when there are 20,000.
-  claim fails == ((old self).find(object, subscriber) is none and (old self).count() >= 20_000)
+  claim fails == ((old self).find(key) is none and (old self).count() >= 20_000)
   claim if fails { identical(self, old self) }
 
-  is_renewal = @by_object.get(object) is some(subscriptions) and subscriptions.has(subscriber)
+  is_renewal =
+    @by_object.get(key.object) is some(subscriptions) and subscriptions.has(key.subscriber)
   if not is_renewal and @is_full() { fail :no_space_to_add_list_element }
-  @by_object.get_or_insert(object, Map()).put(subscriber, subscription)
+  @by_object.get_or_insert(key.object, Map()).put(key.subscriber, subscription)
 }
 
 fn Subscriptions.is_full(self) -> Bool {
@@ -59,24 +56,22 @@ fn Subscriptions.is_full(self) -> Bool {
   false
 }
 
-pub fn Subscriptions.cancel(edit self, object: ObjectId, subscriber: Subscriber) {
-  claim @find(object, subscriber) is none
-  claim @is_same_except(old self, object, subscriber)
+pub fn Subscriptions.cancel(edit self, key: SubscriptionKey) {
+  claim @find(key) is none
+  claim @is_same_except(old self, key)
 
-  edit subscriptions = @by_object.get(object) else return
-  subscriptions.swap_remove(subscriber)
+  edit subscriptions = @by_object.get(key.object) else return
+  subscriptions.swap_remove(key.subscriber)
 }
 
 // This only frees memory. An expired subscription is silent whether or not it has been dropped.
 pub fn Subscriptions.drop_expired(edit self, now: MonotonicTime) {
   claim identical(@invoke_ids, old @invoke_ids)
-  claim every object: ObjectId {
-    every subscriber: Subscriber {
-      if (old self).find(object, subscriber) is some(before) and before.is_live(now) {
-        @find(object, subscriber) is some(after) and identical(after, before)
-      } else {
-        @find(object, subscriber) is none
-      }
+  claim every key: SubscriptionKey {
+    if (old self).find(key) is some(before) and before.is_live(now) {
+      @find(key) is some(after) and identical(after, before)
+    } else {
+      @find(key) is none
     }
   }
 
@@ -87,8 +82,8 @@ pub fn Subscriptions.drop_expired(edit self, now: MonotonicTime) {
   @by_object.retain((_, subscriptions) => not subscriptions.is_empty())
 }
 
-// Returns the updates that have been waiting for room. Pass each to `serve`, in order.
-pub fn Subscriptions.call_line(edit self, now: MonotonicTime) -> List<Waiter> {
+// Returns the subscriptions that have been waiting for room. Pass each to `serve`, in order.
+pub fn Subscriptions.call_line(edit self, now: MonotonicTime) -> List<SubscriptionKey> {
   claim identical(@by_object, old @by_object)
 
   // Ids outlast their subscriptions, so a flood of brief ones could otherwise fill the memory.
@@ -105,48 +100,48 @@ fn Subscriptions.clients(self) -> Set<Client> {
   clients
 }
 
-// Returns a waiter's notification if its turn has come. Until then it keeps its place even if it's
-// no longer due, or a value that swings to and fro would never reach the front.
+// Returns a waiting subscription's notification if its turn has come. Until then it keeps its place
+// even if it's no longer due, or a value that swings to and fro would never reach the front.
 pub fn Subscriptions.serve(
   edit self,
-  waiter: Waiter,
+  key: SubscriptionKey,
   reading: Reading,
   now: MonotonicTime,
 ) -> Notification? {
+  proved require reading.object == key.object
+
   claim if result is some(notification) {
     @follows(old self, [notification], now)
   } else {
     @follows(old self, [], now)
   }
 
-  spec whose = Subscriber { client: waiter.client, process_id: waiter.purpose.process_id }
-  claim if (old self).find(reading.object, whose) is some(before) {
-    if (old @invoke_ids).has_turn(waiter.client) {
+  claim if (old self).find(key) is some(before) {
+    if (old @invoke_ids).has_turn(key.subscriber.client) {
       (result is not none) == before.is_due(reading, now)
     } else {
-      result is none and @invoke_ids.line.has(waiter)
+      result is none and @invoke_ids.line.has(key)
     }
   }
 
-  subscriber = Subscriber { client: waiter.client, process_id: waiter.purpose.process_id }
-  edit subscriptions = try @by_object.get(reading.object)
-  edit subscription = try subscriptions.get(subscriber)
-  if not @invoke_ids.has_turn(waiter.client) {
-    @invoke_ids.join_line(waiter)
+  edit subscriptions = try @by_object.get(key.object)
+  edit subscription = try subscriptions.get(key.subscriber)
+  if not @invoke_ids.has_turn(key.subscriber.client) {
+    @invoke_ids.join_line(key)
     return none
   }
 
-  update = try report(edit subscription, subscriber, reading, edit @invoke_ids, now)
-  Notification { object: reading.object, subscriber, update }
+  update = try report(edit subscription, key.subscriber, reading, edit @invoke_ids, now)
+  Notification { key, update }
 }
 
 // Any answer to a confirmed notification ends its retries and offers, even a refusal.
 pub fn Subscriptions.note_answer(edit self, client: Client, invoke_id: u8) {
   claim @only_reported(old self, []) and identical(@invoke_ids.line, old @invoke_ids.line)
 
-  Purpose { object, process_id } = @invoke_ids.release(client, invoke_id) else return
-  edit subscriptions = @by_object.get(object) else return
-  edit subscription = subscriptions.get(Subscriber { client, process_id }) else return
+  key = @invoke_ids.release(client, invoke_id) else return
+  edit subscriptions = @by_object.get(key.object) else return
+  edit subscription = subscriptions.get(key.subscriber) else return
   subscription.note_answer(invoke_id)
 }
 
@@ -162,35 +157,28 @@ pub fn Subscriptions.notify(edit self, reading: Reading, now: MonotonicTime) -> 
   for subscriber, edit subscription in subscriptions {
     invariant every done: Subscriber {
       if not _rest.has(done)
-          and (old self).find(reading.object, done) is some(earlier)
+          and (old self).find(reading.key_of(done)) is some(earlier)
           and earlier.is_due(reading, now) {
-        tells(notifications, reading.object, done, reading.flags)
-          or (earlier.is_confirmed and @invoke_ids.line.has(waiter_for(reading.object, done)))
+        tells(notifications, reading.key_of(done), reading.flags)
+          or (earlier.is_confirmed and @invoke_ids.line.has(reading.key_of(done)))
       }
     }
 
-    prove (old self).find(reading.object, subscriber) is some(earlier)
+    prove (old self).find(reading.key_of(subscriber)) is some(earlier)
       and identical(earlier, subscription)
     spec sent_before = notifications
     news = report(edit subscription, subscriber, reading, edit @invoke_ids, now)
     update = news else subscription.retry(now) else continue
-    notifications.push(Notification { object: reading.object, subscriber, update })
-    prove tells(notifications, reading.object, subscriber, update.flags)
+    notifications.push(Notification { key: reading.key_of(subscriber), update })
+    prove tells(notifications, reading.key_of(subscriber), update.flags)
     prove every done: Subscriber {
-      if tells(sent_before, reading.object, done, reading.flags) {
-        tells(notifications, reading.object, done, reading.flags)
+      if tells(sent_before, reading.key_of(done), reading.flags) {
+        tells(notifications, reading.key_of(done), reading.flags)
       }
     }
   }
 
   notifications
-}
-
-fn waiter_for(object: ObjectId, subscriber: Subscriber) -> Waiter {
-  Waiter {
-    client: subscriber.client,
-    purpose: Purpose { object, process_id: subscriber.process_id },
-  }
 }
 
 // Returns a new update if one is due, which may offer an unanswered value again. A confirmed one
@@ -224,14 +212,14 @@ fn report(
       and (update.invoke_id is not none) == subscription.is_confirmed
   }
 
-  claim every waiter in (old ids).line { ids.line.has(waiter) }
+  claim every key in (old ids).line { ids.line.has(key) }
   claim if (old subscription).is_due(reading, now) and result is none {
-    ids.line.has(waiter_for(reading.object, subscriber))
+    ids.line.has(reading.key_of(subscriber))
   }
 
   if not subscription.is_due(reading, now) { return none }
   invoke_id: u8? = if subscription.is_confirmed {
-    try ids.reserve(waiter_for(reading.object, subscriber), now + answer_limit)
+    try ids.reserve(reading.key_of(subscriber), now + answer_limit)
   } else {
     none
   }

@@ -8,12 +8,12 @@ import ./config { Config, DamperConfig, Name }
 import ./cov { Subscriptions, join_rounds }
 import ./damper { Damper, Percent, Priority, Spring, State }
 import ./frame
-import ./notification { Notification, Subscriber }
+import ./notification { Notification }
 import ./refusals { ServiceError }
 import ./sensor { Override, Reliability, Sensor }
 import ./standard { ConfirmedService, Property, StatusFlags, UnconfirmedService }
 import ./standard { analog_input_type, analog_output_type, device_type, multi_state_value_type }
-import ./subscription { Reading, Subscription, answer_timeout }
+import ./subscription { Reading, Subscription, SubscriptionKey, answer_timeout }
 import ./tags { Instance, ObjectId, ObjectType, ShortText, Value }
 import ./transfer
 
@@ -155,20 +155,20 @@ fn Device.contents(self, id: ObjectId, property_id: u32, now: MonotonicTime) -> 
 
 // Whether the object is a damper's command or position, and the subscription is a renewal or has
 // room.
-pub spec fn Device.admits(self, id: ObjectId, subscriber: Subscriber) -> Bool {
-  id.object_type <= 1
-    and @dampers.has(id.instance)
-    and (@subscriptions.find(id, subscriber) is not none or @subscriptions.count() < 20_000)
+pub spec fn Device.admits(self, key: SubscriptionKey) -> Bool {
+  key.object.object_type <= 1
+    and @dampers.has(key.object.instance)
+    and (@subscriptions.find(key) is not none or @subscriptions.count() < 20_000)
 }
 
-pub fn Device.subscribe(edit self, id: ObjectId, subscriber: Subscriber, subscription: Subscription)
+pub fn Device.subscribe(edit self, key: SubscriptionKey, subscription: Subscription)
     fails ServiceError {
   claim @has_same_dampers(old self)
-  claim succeeds == (old self).admits(id, subscriber)
+  claim succeeds == (old self).admits(key)
   claim if fails { identical(self, old self) }
 
-  if @find(id) is :device | :fault(_) { fail :optional_functionality_not_supported }
-  @subscriptions.put(id, subscriber, subscription)
+  if @find(key.object) is :device | :fault(_) { fail :optional_functionality_not_supported }
+  @subscriptions.put(key, subscription)
 }
 
 // Whether everyone who was due to hear of this object is sent a notification, or waits in line.
@@ -222,12 +222,12 @@ fn Device.serve_line(edit self, now: MonotonicTime) -> List<Notification> {
   claim @subscriptions.follows(old @subscriptions, result, now)
 
   var notifications = List<Notification>()
-  for waiter in @subscriptions.call_line(now) {
+  for key in @subscriptions.call_line(now) {
     invariant @subscriptions.follows(old @subscriptions, notifications, now)
 
-    reading = @reading(waiter.purpose.object, now) else continue
+    reading = @reading(key.object, now) else continue
     spec before = @subscriptions
-    served = @subscriptions.serve(waiter, reading, now)
+    served = @subscriptions.serve(key, reading, now)
     proof join_rounds(
       old @subscriptions,
       notifications,

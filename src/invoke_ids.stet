@@ -2,14 +2,11 @@
 // client's answer names only the id, so an id stays reserved until it's answered or the
 // notification's retries have run out.
 import ./frame { Client }
+import ./subscription { Subscriber, SubscriptionKey }
 import ./tags { ObjectId }
 
-// Which of a client's subscriptions a notification was for.
-pub data Purpose { object: ObjectId, process_id: u32 }
-
-pub data Waiter { client: Client, purpose: Purpose }
-
-type Reservation { purpose: Purpose, until: MonotonicTime }
+// The client is left out of the subscription's key, so that its address isn't stored 256 times.
+type Reservation { object: ObjectId, process_id: u32, until: MonotonicTime }
 
 // One client's ids. They're given out in turn, so that a second copy of an answer isn't taken for
 // the answer to a later notification. That's why this is kept while such a copy could still come.
@@ -18,13 +15,13 @@ type Ledger { next: u8, kept_until: MonotonicTime, reserved: Map<u8, Reservation
 pub type InvokeIds {
   first_id: u8 = 0,  // where a new ledger starts, which varies
   by_client: Map<Client, Ledger> = Map(),
-  pub readonly line: Set<Waiter> = Set(),  // in order of arrival
+  pub readonly line: Set<SubscriptionKey> = Set(),  // in order of arrival
   waiting_clients: Set<Client> = Set(),
 }
   // The last field only sums up the line.
-  claim every waiter in @line { @waiting_clients.has(waiter.client) }
+  claim every key in @line { @waiting_clients.has(key.subscriber.client) }
   claim every client in @waiting_clients {
-    any waiter in @line { waiter.client == client }
+    any key in @line { key.subscriber.client == client }
   }
 
 pub fn InvokeIds.new() -> InvokeIds { InvokeIds {} }
@@ -34,7 +31,7 @@ pub fn InvokeIds.is_idle(self) -> Bool { @by_client.is_empty() and @line.is_empt
 // Whether this very client has used every id, or has an earlier update in the line.
 spec fn InvokeIds.is_behind(self, client: Client) -> Bool {
   (@by_client.get(client) is some(ledger) and ledger.reserved.size >= 256)
-    or any waiter in @line { waiter.client == client }
+    or any key in @line { key.subscriber.client == client }
 }
 
 pub fn InvokeIds.has_turn(self, client: Client) -> Bool {
@@ -47,28 +44,28 @@ pub fn InvokeIds.has_turn(self, client: Client) -> Bool {
 }
 
 // Returns none if the update has to wait, and then it's in the line.
-pub fn InvokeIds.reserve(edit self, waiter: Waiter, until: MonotonicTime) -> u8? {
-  claim (result is none) == (old self).is_behind(waiter.client)
+pub fn InvokeIds.reserve(edit self, key: SubscriptionKey, until: MonotonicTime) -> u8? {
+  claim (result is none) == (old self).is_behind(key.subscriber.client)
 
   // It waits at the back, unless it has a place already.
-  claim if result is none and not (old @line).has(waiter) {
-    @line.keys() == (old @line).keys() + [waiter]
+  claim if result is none and not (old @line).has(key) {
+    @line.keys() == (old @line).keys() + [key]
   } else {
     identical(@line, old @line)
   }
 
   // One id never stands for two notifications.
-  claim if result is some(id) and (old @by_client).get(waiter.client) is some(ledger) {
+  claim if result is some(id) and (old @by_client).get(key.subscriber.client) is some(ledger) {
     not ledger.reserved.has(id)
   }
 
-  if not @has_turn(waiter.client) {
-    @join_line(waiter)
+  if not @has_turn(key.subscriber.client) {
+    @join_line(key)
     return none
   }
 
   edit ledger =
-    @by_client.get_or_insert(waiter.client, Ledger { next: @first_id, kept_until: until })
+    @by_client.get_or_insert(key.subscriber.client, Ledger { next: @first_id, kept_until: until })
   @first_id +%= 1
   spec free = free_id(ledger.reserved)
   var id = ledger.next
@@ -80,7 +77,12 @@ pub fn InvokeIds.reserve(edit self, waiter: Waiter, until: MonotonicTime) -> u8?
 
   ledger.next = id +% 1
   ledger.kept_until = until
-  ledger.reserved[id] = Reservation { purpose: waiter.purpose, until }
+  ledger.reserved[id] = Reservation {
+    object: key.object,
+    process_id: key.subscriber.process_id,
+    until,
+  }
+
   id
 }
 
@@ -97,17 +99,18 @@ spec fn free_id(reserved: Map<u8, Reservation>) -> u8 {
   u8.wrap(ids[index])
 }
 
-pub fn InvokeIds.join_line(edit self, waiter: Waiter) {
-  if not @line.add(waiter) { return }
-  @waiting_clients.add(waiter.client)
+pub fn InvokeIds.join_line(edit self, key: SubscriptionKey) {
+  if not @line.add(key) { return }
+  @waiting_clients.add(key.subscriber.client)
 }
 
-// Frees an id, and returns what it was reserved for.
-pub fn InvokeIds.release(edit self, client: Client, id: u8) -> Purpose? {
+// Frees an id, and returns the subscription that it was reserved for.
+pub fn InvokeIds.release(edit self, client: Client, id: u8) -> SubscriptionKey? {
   claim identical(@line, old @line)
 
   edit ledger = try @by_client.get(client)
-  ledger.reserved.swap_remove(id)?.purpose
+  Reservation { object, process_id, .. } = try ledger.reserved.swap_remove(id)
+  SubscriptionKey { object, subscriber: Subscriber { client, process_id } }
 }
 
 pub fn InvokeIds.client_count(self) -> Size { @by_client.size }
@@ -117,9 +120,9 @@ pub fn InvokeIds.keep_only(edit self, clients: Set<Client>) {
   @by_client.retain((client, _) => clients.has(client))
 }
 
-// Frees the ids that have expired, and empties the line. Each waiter that's returned has to ask
-// again, in that order and before anyone else does.
-pub fn InvokeIds.call_line(edit self, now: MonotonicTime) -> List<Waiter> {
+// Frees the ids that have expired, and empties the line. Each subscription that's returned has to
+// ask again, in that order and before anyone else does.
+pub fn InvokeIds.call_line(edit self, now: MonotonicTime) -> List<SubscriptionKey> {
   claim result == (old @line).keys() and @line.is_empty()
 
   @by_client.retain((_, ledger) => now < ledger.kept_until)

@@ -10,11 +10,12 @@ import ./cov { tells }
 import ./device { Device }
 import ./discovery
 import ./frame { Apdu, Caller, Client, Outgoing }
-import ./notification { Notification, Subscriber }
+import ./notification { Notification }
 import ./refusals { Abort, Reject, ServiceError }
 import ./replies { Replies, is_read }
 import ./standard { ConfirmedService, UnconfirmedService }
 import ./subscribe { has_subscribed, parse_subscribe, subscribe_cov }
+import ./subscription { SubscriptionKey }
 import ./tags { ObjectId }
 
 // How often `tick` should be called, unless the server is idle.
@@ -31,9 +32,8 @@ pub fn Server.new(config: Config) -> Server {
 // Whether there's nothing to send until a datagram arrives.
 pub fn Server.is_idle(self) -> Bool {
   claim if result {
-    @replies.pending.is_empty() and every object: ObjectId {
-      every subscriber: Subscriber { @device.subscriptions.find(object, subscriber) is none }
-    }
+    @replies.pending.is_empty()
+      and every key: SubscriptionKey { @device.subscriptions.find(key) is none }
   }
 
   @replies.is_idle() and @device.subscriptions.is_idle()
@@ -57,25 +57,17 @@ pub fn Server.tick(edit self, now: MonotonicTime) -> List<Datagram> {
 
   // Every update that's due goes out, or waits in line.
   claim any messages: List<Outgoing> {
-    carry(result, messages) and every object: ObjectId {
-      every subscriber: Subscriber {
-        if (old self).is_due(object, subscriber, now) {
-          @has_told(object, subscriber, messages, now)
-        }
-      }
+    carry(result, messages) and every key: SubscriptionKey {
+      if (old self).is_due(key, now) { @has_told(key, messages, now) }
     }
   }
 
   // A subscription lasts, on the same terms, until it expires. None begins.
-  claim every object: ObjectId {
-    every subscriber: Subscriber {
-      if (old @device).subscriptions.find(object, subscriber) is some(before)
-          and before.is_live(now) {
-        @device.subscriptions.find(object, subscriber) is some(after)
-          and after.has_same_terms(before)
-      } else {
-        @device.subscriptions.find(object, subscriber) is none
-      }
+  claim every key: SubscriptionKey {
+    if (old @device).subscriptions.find(key) is some(before) and before.is_live(now) {
+      @device.subscriptions.find(key) is some(after) and after.has_same_terms(before)
+    } else {
+      @device.subscriptions.find(key) is none
     }
   }
 
@@ -309,14 +301,9 @@ type Outcome = results(List<u8>) | changed(ObjectId)
 fn Server.execute(edit self, client: Client, request: Request, now: MonotonicTime) -> Outcome {
   claim @has_obeyed(old self, request, now)
   claim @has_subscribed(old self, client, request, now)
-  claim every object: ObjectId {
-    every subscriber: Subscriber {
-      if @must_tell(old self, client, request, object, subscriber, now) {
-        succeeds
-          and result is :changed(changed)
-          and changed == object
-          and @is_due(object, subscriber, now)
-      }
+  claim every key: SubscriptionKey {
+    if @must_tell(old self, client, request, key, now) {
+      succeeds and result is :changed(changed) and changed == key.object and @is_due(key, now)
     }
   }
 

@@ -39,24 +39,22 @@ spec fn Server.must_tell(
   before: Server,
   client: Client,
   request: Request,
-  object: ObjectId,
-  subscriber: Subscriber,
+  key: SubscriptionKey,
   now: MonotonicTime,
 ) -> Bool {
   if request.service == 5 {
     parse_subscribe(before.device, client, request.parameters) returns asked
-      and asked.object == object
-      and asked.subscriber == subscriber
+      and asked.key == key
       and asked.wish is :subscribe(_, _)
-      and before.device.admits(object, subscriber)
+      and before.device.admits(key)
       and now < MonotonicTime.distant_future()
   } else {
     request.service == 15
       and access.parse_write(before.device, request.parameters) returns write
       and before.device.accepts(write.reference, write.value)
-      and write.reference.object == object
-      and @device.reading(object, now) is some(reading)
-      and before.device.subscriptions.find(object, subscriber) is some(subscription)
+      and write.reference.object == key.object
+      and @device.reading(key.object, now) is some(reading)
+      and before.device.subscriptions.find(key) is some(subscription)
       and subscription.is_due(reading, now)
   }
 }
@@ -90,23 +88,16 @@ spec fn Server.may_resend(self, message: Outgoing) -> Bool {
 
 // Whether the subscriber is sent a notification with the flags that the object has now, or is in
 // line for a confirmed one.
-spec fn Server.has_told(
-  self,
-  object: ObjectId,
-  subscriber: Subscriber,
-  sent: [Outgoing],
-  now: MonotonicTime,
-) -> Bool {
-  reading = @device.reading(object, now) else return false
+spec fn Server.has_told(self, key: SubscriptionKey, sent: [Outgoing], now: MonotonicTime) -> Bool {
+  reading = @device.reading(key.object, now) else return false
   (any notification: Notification {
-    notification.object == object
-      and notification.subscriber == subscriber
+    notification.key == key
       and notification.update.flags == reading.flags
       and any message in sent { message == notification.outgoing(@device.id) }
   })
-    or (@device.subscriptions.find(object, subscriber) is some(subscription)
+    or (@device.subscriptions.find(key) is some(subscription)
       and subscription.is_confirmed
-      and @device.subscriptions.is_waiting(object, subscriber))
+      and @device.subscriptions.is_waiting(key))
 }
 
 spec fn Server.has_told_at_once(
@@ -117,18 +108,14 @@ spec fn Server.has_told_at_once(
   sent: [Outgoing],
   now: MonotonicTime,
 ) -> Bool {
-  every object: ObjectId {
-    every subscriber: Subscriber {
-      if @must_tell(before, client, request, object, subscriber, now) {
-        @has_told(object, subscriber, sent, now)
-      }
-    }
+  every key: SubscriptionKey {
+    if @must_tell(before, client, request, key, now) { @has_told(key, sent, now) }
   }
 }
 
-spec fn Server.is_due(self, object: ObjectId, subscriber: Subscriber, now: MonotonicTime) -> Bool {
-  @device.reading(object, now) is some(reading)
-    and @device.subscriptions.find(object, subscriber) is some(subscription)
+spec fn Server.is_due(self, key: SubscriptionKey, now: MonotonicTime) -> Bool {
+  @device.reading(key.object, now) is some(reading)
+    and @device.subscriptions.find(key) is some(subscription)
     and subscription.is_due(reading, now)
 }
 

@@ -1,19 +1,18 @@
 // The SubscribeCOV service (ASHRAE 135, clause 13.14).
 import ./device { Device }
 import ./frame { Client }
-import ./notification { Subscriber }
 import ./refusals { Reject }
-import ./subscription { Subscription, Terms }
+import ./subscription { Subscriber, Subscription, SubscriptionKey, Terms }
 import ./tags { ObjectId, Reader }
 
 pub type Wish = subscribe(is_confirmed: Bool, lifetime_seconds: u32) | cancel
 
-pub data SubscribeRequest { object: ObjectId, subscriber: Subscriber, wish: Wish }
+pub data SubscribeRequest { key: SubscriptionKey, wish: Wish }
 
 pub fn parse_subscribe(device: Device, client: Client, parameters: [u8]) -> SubscribeRequest {
   claim never panics
   claim terminates
-  claim if succeeds { result.subscriber.client == client }
+  claim if succeeds { result.key.subscriber.client == client }
 
   var reader = Reader(parameters)
   subscriber = Subscriber { client, process_id: reader.unsigned(0) }
@@ -28,21 +27,20 @@ pub fn parse_subscribe(device: Device, client: Client, parameters: [u8]) -> Subs
     (some(is_confirmed), _) => :subscribe(is_confirmed, lifetime else 0)
   }
 
-  SubscribeRequest { object, subscriber, wish }
+  SubscribeRequest { key: SubscriptionKey { object, subscriber }, wish }
 }
 
 // The terms that a subscription has to have once this request is carried out.
 pub spec fn SubscribeRequest.terms_after(
   self,
   before: Device,
-  object: ObjectId,
-  subscriber: Subscriber,
+  key: SubscriptionKey,
   now: MonotonicTime,
 ) -> Terms? {
-  unchanged = before.subscriptions.terms(object, subscriber)
-  if object != @object or subscriber != @subscriber { return unchanged }
+  unchanged = before.subscriptions.terms(key)
+  if key != @key { return unchanged }
   :subscribe(is_confirmed, seconds) = @wish else return none
-  if not before.admits(object, subscriber) { return unchanged }
+  if not before.admits(key) { return unchanged }
   if seconds == 0 { return Terms { is_confirmed, expires_at: none } }
   Terms { is_confirmed, expires_at: now + Duration.from_seconds(seconds) }
 }
@@ -55,11 +53,8 @@ pub spec fn has_subscribed(
   now: MonotonicTime,
 ) -> Bool {
   if parse_subscribe(before, client, parameters) returns request {
-    every object: ObjectId {
-      every subscriber: Subscriber {
-        after.subscriptions.terms(object, subscriber)
-          == request.terms_after(before, object, subscriber, now)
-      }
+    every key: SubscriptionKey {
+      after.subscriptions.terms(key) == request.terms_after(before, key, now)
     }
   } else {
     after.subscriptions.keeps_terms(before.subscriptions)
@@ -75,12 +70,12 @@ pub fn subscribe_cov(
 ) -> ObjectId {
   claim has_subscribed(device, old device, client, parameters, now)
 
-  SubscribeRequest { object, subscriber, wish } = parse_subscribe(device, client, parameters)
+  SubscribeRequest { key, wish } = parse_subscribe(device, client, parameters)
   match wish {
-    :cancel => device.subscriptions.cancel(object, subscriber)
+    :cancel => device.subscriptions.cancel(key)
     :subscribe(is_confirmed, lifetime) =>
-      device.subscribe(object, subscriber, Subscription(lifetime, now, is_confirmed))
+      device.subscribe(key, Subscription(lifetime, now, is_confirmed))
   }
 
-  object
+  key.object
 }

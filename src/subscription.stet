@@ -2,9 +2,16 @@
 // clause 13.1).
 import ./apdu
 import ./damper { Percent }
+import ./frame { Client }
 import ./standard { StatusFlags }
 import ./steps { Steps, same_position }
 import ./tags { ObjectId }
+
+// A client can subscribe to one object several times, with different process ids.
+pub data Subscriber { client: Client, process_id: u32 }
+
+// Names one subscription.
+pub data SubscriptionKey { object: ObjectId, subscriber: Subscriber }
 
 // An object's present value, and how far that has to move to be worth reporting. Only a flap has a
 // `goal`, which is where it will come to rest. It passes through every point on its way there, as a
@@ -15,6 +22,12 @@ pub data Reading {
   increment: Percent,
   goal: Percent? = none,
   flags: StatusFlags = StatusFlags {},
+}
+
+pub fn Reading.key_of(self, subscriber: Subscriber) -> SubscriptionKey {
+  claim result.object == @object and identical(result.subscriber, subscriber)
+
+  SubscriptionKey { object: @object, subscriber }
 }
 
 // What a subscriber is told. `origin` is the last exact value that it was sent, from which a flap's
