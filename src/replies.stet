@@ -9,7 +9,14 @@ pub const max_transfers = 256
 pub const max_transfers_per_client = 64
 pub const max_results_size = 1 << 20
 
+// Names one request and its reply.
 pub data Transaction { client: Client, invoke_id: u8 }
+
+pub fn Transaction.new(caller: Caller, invoke_id: u8) -> Transaction {
+  claim identical(result.client, caller.client) and result.invoke_id == invoke_id
+
+  Transaction { client: caller.client, invoke_id }
+}
 
 // The request is kept so that a repeat of it can be recognized.
 pub type Pending {
@@ -67,10 +74,9 @@ pub spec fn Pending.is_same_reply(self, other: Pending) -> Bool {
     and @transfer.has_same_reply(other.transfer)
 }
 
-pub spec fn Replies.is_same_except(self, other: Replies, client: Client, invoke_id: u8) -> Bool {
-  every transaction: Transaction {
-    (transaction.client == client and transaction.invoke_id == invoke_id)
-      or identical(@pending.get(transaction), other.pending.get(transaction))
+pub spec fn Replies.is_same_except(self, other: Replies, transaction: Transaction) -> Bool {
+  every key: Transaction {
+    key == transaction or identical(@pending.get(key), other.pending.get(key))
   }
 }
 
@@ -83,8 +89,8 @@ pub spec fn Replies.swaps_none(self, earlier: Replies) -> Bool {
 
 // Whether the rest of a reply has a segment that a client who has just asked would take for the
 // first, though it isn't.
-pub spec fn Replies.could_mislead(self, client: Client, invoke_id: u8) -> Bool {
-  Pending { transfer, .. } = @pending.get(Transaction { client, invoke_id }) else return false
+pub spec fn Replies.could_mislead(self, transaction: Transaction) -> Bool {
+  Pending { transfer, .. } = @pending.get(transaction) else return false
   transfer.acknowledged > 0
     and any index in transfer.acknowledged..transfer.count() { transfer.segment(index)[2] == 0 }
 }
@@ -103,19 +109,20 @@ pub fn Replies.send(
 ) -> Apdu fails Abort {
   proved require is_read(request.service)
 
+  spec asked = Transaction { client: caller.client, invoke_id: request.invoke_id }
   claim if succeeds { result.size <= request.limits.max_size and result[0] >= 0x30 }
-  claim @is_same_except(old self, caller.client, request.invoke_id)
+  claim @is_same_except(old self, asked)
   claim @swaps_none(old self)
   claim if fails { identical(self, old self) }
 
   claim if 3 + (old results).size <= request.limits.max_size {
     succeeds and result[3..] == old results and identical(self, old self)
   } else if succeeds {
-    @pending.get(Transaction { client: caller.client, invoke_id: request.invoke_id }) is some(kept)
+    @pending.get(asked) is some(kept)
       and kept.limits == request.limits
       and kept.transfer.results == old results
       and kept.transfer.is_segment(0, result)
-      and @is_answering(caller.client, request)
+      and @is_answering(asked, request)
   }
 
   // A reply that the client can take is refused only when it's over a megabyte, there are many
@@ -124,7 +131,7 @@ pub fn Replies.send(
       and request.limits.accepts_segments
       and (old results).size <= 1 << 20
       and (old @pending).size < 64
-      and not (old self).is_using(caller.client, request.invoke_id) {
+      and not (old self).is_using(asked) {
     request.limits.max_segments is some(most)
       and (old results).size > most * (request.limits.max_size - 5)
   }
@@ -133,13 +140,14 @@ pub fn Replies.send(
     return apdu.complex_ack(request, results)
   }
 
+  transaction = Transaction(caller, request.invoke_id)
   transfer = Transfer(request, results, now)
   if transfer.results.size > max_results_size { fail :buffer_overflow }
-  if @is_using(caller.client, request.invoke_id) { fail :invalid_apdu_in_this_state }
+  if @is_using(transaction) { fail :invalid_apdu_in_this_state }
   if not @has_room_for(caller.client) { fail :out_of_resources }
 
   first = transfer.segment(0)
-  @pending[Transaction { client: caller.client, invoke_id: request.invoke_id }] = Pending {
+  @pending[transaction] = Pending {
     caller,
     limits: request.limits,
     service: request.service,
@@ -155,16 +163,14 @@ fn Replies.has_room_for(self, client: Client) -> Bool {
     and @pending.count((transaction, _) => transaction.client == client) < max_transfers_per_client
 }
 
-pub fn Replies.is_using(self, client: Client, invoke_id: u8) -> Bool {
-  @pending.has(Transaction { client, invoke_id })
-}
+pub fn Replies.is_using(self, transaction: Transaction) -> Bool { @pending.has(transaction) }
 
 // Whether segments are already going out for this very request. Answering it afresh could leave
 // the client with the start of one reply and the end of another.
-pub fn Replies.is_answering(self, client: Client, request: Request) -> Bool {
-  claim if result { not @could_mislead(client, request.invoke_id) }
+pub fn Replies.is_answering(self, transaction: Transaction, request: Request) -> Bool {
+  claim if result { not @could_mislead(transaction) }
 
-  pending = @pending.get(Transaction { client, invoke_id: request.invoke_id }) else return false
+  pending = @pending.get(transaction) else return false
 
   // The client may have started afresh, and would take a segment whose number has wrapped to 0 for
   // the first. So once such a reply is past its start, a repeat counts as a different request.
@@ -175,22 +181,21 @@ pub fn Replies.is_answering(self, client: Client, request: Request) -> Bool {
 }
 
 // Drops the transfer, if there is one.
-pub fn Replies.forget(edit self, client: Client, invoke_id: u8) {
-  claim not @pending.has(Transaction { client, invoke_id })
-  claim @is_same_except(old self, client, invoke_id)
+pub fn Replies.forget(edit self, transaction: Transaction) {
+  claim not @pending.has(transaction)
+  claim @is_same_except(old self, transaction)
 
-  @pending.swap_remove(Transaction { client, invoke_id })
+  @pending.swap_remove(transaction)
 }
 
 // An acknowledgment of a segment in flight moves the same reply on, completes it or has it aborted.
 pub spec fn Replies.has_heeded(
   self,
   earlier: Replies,
-  client: Client,
+  transaction: Transaction,
   ack: apdu.SegmentAck,
   sent: [Outgoing],
 ) -> Bool {
-  transaction = Transaction { client, invoke_id: ack.invoke_id }
   if earlier.pending.get(transaction) is some(before) and before.transfer.awaits(ack.sequence) {
     (every message in sent { before.accounts_for(message) })
       and if @pending.get(transaction) is some(after) {
@@ -211,17 +216,17 @@ pub spec fn Replies.has_heeded(
 
 pub fn Replies.acknowledge(
   edit self,
-  client: Client,
+  transaction: Transaction,
   ack: apdu.SegmentAck,
   now: MonotonicTime,
 ) -> List<Outgoing> {
-  claim @is_same_except(old self, client, ack.invoke_id)
-  claim @has_heeded(old self, client, ack, result)
+  claim @is_same_except(old self, transaction)
+  claim @has_heeded(old self, transaction, ack, result)
 
-  edit pending = @pending.get(Transaction { client, invoke_id: ack.invoke_id }) else return []
+  edit pending = @pending.get(transaction) else return []
   step = pending.acknowledge(ack, now)
   messages = pending.messages_for(step)
-  if is_final(step) { @forget(client, ack.invoke_id) }
+  if is_final(step) { @forget(transaction) }
   messages
 }
 

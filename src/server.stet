@@ -12,7 +12,7 @@ import ./discovery
 import ./frame { Apdu, Caller, Client, Outgoing }
 import ./notification { Notification }
 import ./refusals { Abort, Reject, ServiceError }
-import ./replies { Replies, is_read }
+import ./replies { Replies, Transaction, is_read }
 import ./standard { ConfirmedService, UnconfirmedService }
 import ./subscribe { has_subscribed, parse_subscribe, subscribe_cov }
 import ./subscription { SubscriptionKey }
@@ -127,7 +127,7 @@ pub fn Server.receive(
 
   // A request is answered within its limit, unless it repeats one whose segments are going out.
   claim if message_in(sender, bytes) is some((caller, :request(request))) {
-    if (old @replies).is_answering(caller.client, request) {
+    if (old @replies).is_answering(Transaction(caller, request.invoke_id), request) {
       result.is_empty() and identical(self, old self)
     } else {
       result.size >= 1 and result[0].peer == sender and every datagram in result {
@@ -138,13 +138,14 @@ pub fn Server.receive(
 
   claim if message_in(sender, bytes) is some((caller, :segment_ack(ack))) {
     any messages: List<Outgoing> {
-      carry(result, messages) and @replies.has_heeded(old @replies, caller.client, ack, messages)
+      carry(result, messages)
+        and @replies.has_heeded(old @replies, Transaction(caller, ack.invoke_id), ack, messages)
     }
   }
 
   // Once it has a request, the end of an earlier reply can't pass for the answer.
   claim if message_in(sender, bytes) is some((caller, :request(request))) {
-    not @replies.could_mislead(caller.client, request.invoke_id)
+    not @replies.could_mislead(Transaction(caller, request.invoke_id))
   }
 
   // A reply that's under way may end, but no other takes its place.
@@ -205,7 +206,7 @@ fn Server.handle(
   claim @keeps_other_replies(old self, caller.client, message)
   claim @replies.swaps_none(old @replies)
   claim if message is :request(request) {
-    if (old @replies).is_answering(caller.client, request) {
+    if (old @replies).is_answering(Transaction(caller, request.invoke_id), request) {
       result.is_empty() and identical(self, old self)
     } else {
       is_answer(result, caller.client, request)
@@ -213,26 +214,27 @@ fn Server.handle(
   }
 
   claim if message is :request(request) {
-    not @replies.could_mislead(caller.client, request.invoke_id)
+    not @replies.could_mislead(Transaction(caller, request.invoke_id))
   }
 
   claim if message is :segment_ack(ack) {
-    @replies.has_heeded(old @replies, caller.client, ack, result)
+    @replies.has_heeded(old @replies, Transaction(caller, ack.invoke_id), ack, result)
   }
 
   match message {
     :request(request) => {
-      if @replies.is_answering(caller.client, request) { return [] }
+      transaction = Transaction(caller, request.invoke_id)
+      if @replies.is_answering(transaction, request) { return [] }
 
       // Any other request with a reply's invoke id ends that reply, but can't start one in its
       // place.
-      was_in_use = @replies.is_using(caller.client, request.invoke_id)
+      was_in_use = @replies.is_using(transaction)
       messages = @answer(caller, request, now)
-      if was_in_use { @replies.forget(caller.client, request.invoke_id) }
+      if was_in_use { @replies.forget(transaction) }
       messages
     }
     :unacceptable_request(invoke_id, reason) => {
-      @replies.forget(caller.client, invoke_id)
+      @replies.forget(Transaction(caller, invoke_id))
       [caller.reply(apdu.abort(invoke_id, reason))]
     }
     :unconfirmed_request(service, parameters) => {
@@ -240,9 +242,9 @@ fn Server.handle(
       reply = @answer_unconfirmed(service, parameters) catch _ { return [] }
       [caller.reply(reply else return [])]
     }
-    :segment_ack(ack) => @replies.acknowledge(caller.client, ack, now)
+    :segment_ack(ack) => @replies.acknowledge(Transaction(caller, ack.invoke_id), ack, now)
     :request_aborted(invoke_id) => {
-      @replies.forget(caller.client, invoke_id)
+      @replies.forget(Transaction(caller, invoke_id))
       []
     }
     :answer(invoke_id) => {
@@ -272,7 +274,7 @@ fn Server.answer(
   claim @has_subscribed(old self, caller.client, request, now)
   claim @has_told_at_once(old self, caller.client, request, result, now)
   claim every sent in result { @may_answer(caller.client, sent, now) }
-  claim @replies.is_same_except(old @replies, caller.client, request.invoke_id)
+  claim @replies.is_same_except(old @replies, Transaction(caller, request.invoke_id))
   claim @replies.swaps_none(old @replies)
   claim @has_obeyed(old self, request, now)
 

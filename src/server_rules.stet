@@ -134,7 +134,7 @@ spec fn is_answer(sent: [Outgoing], client: Client, request: Request) -> Bool {
 }
 
 // The invoke id of the one segmented reply that a message may start, move on or end.
-spec fn transaction_of(message: Message) -> u8? {
+spec fn invoke_id_of(message: Message) -> u8? {
   match message {
     :request(request) => request.invoke_id
     :segment_ack(ack) => ack.invoke_id
@@ -144,6 +144,6 @@ spec fn transaction_of(message: Message) -> u8? {
 }
 
 spec fn Server.keeps_other_replies(self, before: Server, client: Client, message: Message) -> Bool {
-  invoke_id = transaction_of(message) else return identical(@replies, before.replies)
-  @replies.is_same_except(before.replies, client, invoke_id)
+  invoke_id = invoke_id_of(message) else return identical(@replies, before.replies)
+  @replies.is_same_except(before.replies, Transaction { client, invoke_id })
 }
