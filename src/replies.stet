@@ -122,7 +122,7 @@ pub fn Replies.send(
       and kept.limits == request.limits
       and kept.transfer.results == old results
       and kept.transfer.is_segment(0, result)
-      and @is_answering(asked, request)
+      and @should_ignore(asked, request)
   }
 
   // A reply that the client can take is refused only when it's over a megabyte, there are many
@@ -165,19 +165,21 @@ fn Replies.has_room_for(self, client: Client) -> Bool {
 
 pub fn Replies.is_using(self, transaction: Transaction) -> Bool { @pending.has(transaction) }
 
-// Whether segments are already going out for this very request. Answering it afresh could leave
-// the client with the start of one reply and the end of another.
-pub fn Replies.is_answering(self, transaction: Transaction, request: Request) -> Bool {
+// Whether a request is a repeat that should be ignored, so that its reply goes on. Answering it
+// afresh could leave the client with the start of one reply and the end of another.
+pub fn Replies.should_ignore(self, transaction: Transaction, request: Request) -> Bool {
   claim if result { not @could_mislead(transaction) }
 
   pending = @pending.get(transaction) else return false
 
   // The client may have started afresh, and would take a segment whose number has wrapped to 0 for
-  // the first. So once such a reply is past its start, a repeat counts as a different request.
-  if pending.transfer.count() > 256 and pending.transfer.acknowledged > 0 { return false }
-  pending.limits == request.limits
-    and pending.service == request.service
-    and pending.parameters == request.parameters
+  // the first. So once such a reply is past its start, it mustn't go on.
+  could_pass_for_new = pending.transfer.count() > 256 and pending.transfer.acknowledged > 0
+  not could_pass_for_new and pending.is_reply_to(request)
+}
+
+fn Pending.is_reply_to(self, request: Request) -> Bool {
+  @limits == request.limits and @service == request.service and @parameters == request.parameters
 }
 
 // Drops the transfer, if there is one.

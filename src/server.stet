@@ -125,9 +125,9 @@ pub fn Server.receive(
       or any message: Outgoing { datagram.carries(message) and @may_notify(message, now) }
   }
 
-  // A request is answered within its limit, unless it repeats one whose segments are going out.
+  // A request is answered within its limit, unless it's a repeat that should be ignored.
   claim if message_in(sender, bytes) is some((caller, :request(request))) {
-    if (old @replies).is_answering(Transaction(caller, request.invoke_id), request) {
+    if (old @replies).should_ignore(Transaction(caller, request.invoke_id), request) {
       result.is_empty() and identical(self, old self)
     } else {
       result.size >= 1 and result[0].peer == sender and every datagram in result {
@@ -206,7 +206,7 @@ fn Server.handle(
   claim @keeps_other_replies(old self, caller.client, message)
   claim @replies.swaps_none(old @replies)
   claim if message is :request(request) {
-    if (old @replies).is_answering(Transaction(caller, request.invoke_id), request) {
+    if (old @replies).should_ignore(Transaction(caller, request.invoke_id), request) {
       result.is_empty() and identical(self, old self)
     } else {
       is_answer(result, caller.client, request)
@@ -224,7 +224,7 @@ fn Server.handle(
   match message {
     :request(request) => {
       transaction = Transaction(caller, request.invoke_id)
-      if @replies.is_answering(transaction, request) { return [] }
+      if @replies.should_ignore(transaction, request) { return [] }
 
       // Any other request with a reply's invoke id ends that reply, but can't start one in its
       // place.
