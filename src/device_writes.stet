@@ -155,7 +155,8 @@ fn decode_percent(encoded: [u8]) -> Percent fails ServiceError {
 }
 
 fn decode_state(encoded: [u8]) -> State fails ServiceError {
-  number = tags.number_from(encoded, :unsigned(0))
+  unsigned = tags.unsigned_from(encoded) else fail :invalid_data_type
+  :fits(number) = unsigned else fail :value_out_of_range
   State.all.first_where(state => state.number() == number) else fail :value_out_of_range
 }
 
@@ -164,5 +165,7 @@ fn decode_boolean(encoded: [u8]) -> Bool fails ServiceError {
 }
 
 fn decode_reliability(encoded: [u8]) -> Reliability fails ServiceError {
-  Reliability.of(tags.number_from(encoded, :enumerated(0))) else fail :value_out_of_range
+  enumerated = tags.enumerated_from(encoded) else fail :invalid_data_type
+  :fits(number) = enumerated else fail :value_out_of_range
+  Reliability.of(number) else fail :value_out_of_range
 }

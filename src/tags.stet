@@ -1,7 +1,7 @@
 // BACnet's tagged encoding of values (ASHRAE 135, clause 20.2). An application tag says what type
 // a value has, and a context tag says which parameter of a service it is.
 import cursor { Cursor }
-import ./refusals { Reject, ServiceError }
+import ./refusals { Reject }
 
 pub type ObjectType = u16 where it < 1 << 10
 pub type Instance = Int where 0 <= it < 1 << 22
@@ -34,15 +34,21 @@ const closing: u8 = 7
 // The character set, which is the first byte of a text.
 const utf8: u8 = 0
 
+// The application tags of the types that are read as well as written.
+const boolean_tag: TagNumber = 1
+const unsigned_tag: TagNumber = 2
+const real_tag: TagNumber = 4
+const enumerated_tag: TagNumber = 9
+
 table application_tag(value: Value) -> TagNumber {
   :null          => 0
-  :boolean(_)    => 1
-  :unsigned(_)   => 2
-  :real(_)       => 4
+  :boolean(_)    => boolean_tag
+  :unsigned(_)   => unsigned_tag
+  :real(_)       => real_tag
   :octets(_)     => 6
   :text(_)       => 7
   :bits(_)       => 8
-  :enumerated(_) => 9
+  :enumerated(_) => enumerated_tag
   :object(_)     => 12
 }
 
@@ -159,7 +165,7 @@ fn read_tag(edit input: Cursor) -> Tag {
   if is_context and short_length == closing { return Tag { form: :closing, number, contents: [] } }
   if short_length > extended_length { fail Reject.invalid_tag }
 
-  is_boolean = not is_context and number == application_tag(:boolean(true))
+  is_boolean = not is_context and number == boolean_tag
   length = if is_boolean { 0 } else { read_length(edit input, short_length) }
   Tag {
     form: if is_context { :context } else { :application },
@@ -168,7 +174,7 @@ fn read_tag(edit input: Cursor) -> Tag {
   }
 }
 
-fn unsigned_from(contents: [u8]) -> u32 fails Reject {
+fn big_endian_u32(contents: [u8]) -> u32 fails Reject {
   if contents.is_empty() { fail :invalid_tag }
   var number = u32(0)
   for byte in contents {
@@ -208,7 +214,7 @@ fn Reader.is_at(self, form: Form, number: u8) -> Bool {
 }
 
 pub fn Reader.unsigned(edit self, number: u8) -> u32 fails Reject {
-  unsigned_from(@required(:context, number))
+  big_endian_u32(@required(:context, number))
 }
 
 pub fn Reader.optional_unsigned(edit self, number: u8) -> u32? fails Reject {
@@ -233,7 +239,7 @@ pub fn Reader.text(edit self, number: u8) -> Str? fails Reject {
 pub fn Reader.object(edit self, number: u8) -> ObjectId fails Reject {
   contents = @required(:context, number)
   if contents.size != 4 { fail :invalid_tag }
-  id = Int(unsigned_from(contents))
+  id = Int(big_endian_u32(contents))
   ObjectId { object_type: u16(id / (1 << 22)), instance: id % (1 << 22) }
 }
 
@@ -267,17 +273,23 @@ pub fn boolean_from(encoded: [u8]) -> Bool? {
 
 // Returns none unless the bytes are exactly one REAL.
 pub fn real_from(encoded: [u8]) -> F32? {
-  if encoded.size != 5 or encoded[0] != ((application_tag(:real(0.0)) << 4) | 4) { return none }
+  if encoded.size != 5 or encoded[0] != ((real_tag << 4) | 4) { return none }
   F32.from_bits(try encoded.be32(1))
 }
 
-// Reads exactly one Unsigned or Enumerated, whichever `like` is, of any length.
-pub fn number_from(encoded: [u8], like: Value) -> u32 fails ServiceError {
-  var reader = Reader(encoded)
-  contents = reader.required(:application, application_tag(like)) catch _ {
-    fail :invalid_data_type
-  }
+// An Unsigned or an Enumerated can have any length, so it may not fit in 32 bits.
+pub type Number = fits(u32) | too_large
 
-  if contents.is_empty() or not reader.is_at_end() { fail :invalid_data_type }
-  unsigned_from(contents) catch _ { fail :value_out_of_range }
+// Returns none unless the bytes are exactly one Unsigned.
+pub fn unsigned_from(encoded: [u8]) -> Number? { number_from(encoded, unsigned_tag) }
+
+// Returns none unless the bytes are exactly one Enumerated.
+pub fn enumerated_from(encoded: [u8]) -> Number? { number_from(encoded, enumerated_tag) }
+
+fn number_from(encoded: [u8], tag: TagNumber) -> Number? {
+  var reader = Reader(encoded)
+  contents = reader.required(:application, tag) catch _ { return none }
+  if contents.is_empty() or not reader.is_at_end() { return none }
+  number = big_endian_u32(contents) catch _ { return :too_large }
+  :fits(number)
 }
