@@ -131,7 +131,7 @@ pub fn Subscriptions.serve(
     return none
   }
 
-  update = try report(edit subscription, key.subscriber, reading, edit @invoke_ids, now)
+  update = try issue_update(edit subscription, key.subscriber, reading, edit @invoke_ids, now)
   Notification { key, update }
 }
 
@@ -167,7 +167,7 @@ pub fn Subscriptions.notify(edit self, reading: Reading, now: MonotonicTime) -> 
     prove (old self).find(reading.key_of(subscriber)) is some(earlier)
       and identical(earlier, subscription)
     spec sent_before = notifications
-    news = report(edit subscription, subscriber, reading, edit @invoke_ids, now)
+    news = issue_update(edit subscription, subscriber, reading, edit @invoke_ids, now)
     update = news else subscription.retry(now) else continue
     notifications.push(Notification { key: reading.key_of(subscriber), update })
     prove tells(notifications, reading.key_of(subscriber), update.flags)
@@ -183,7 +183,7 @@ pub fn Subscriptions.notify(edit self, reading: Reading, now: MonotonicTime) -> 
 
 // Returns a new update if one is due, which may offer an unanswered value again. A confirmed one
 // waits in line for an invoke id.
-fn report(
+fn issue_update(
   edit subscription: Subscription,
   subscriber: Subscriber,
   reading: Reading,
@@ -197,7 +197,7 @@ fn report(
   }
 
   claim if result is not none {
-    subscription.reported == (old subscription).next_report(reading)
+    subscription.baseline == (old subscription).next_baseline(reading)
   }
 
   claim if result is not none and subscription.is_confirmed {
@@ -207,7 +207,7 @@ fn report(
   claim subscription.has_same_terms(old subscription)
   claim if result is none { identical(subscription, old subscription) }
   claim if result is some(update) {
-    update.value == (old subscription).next_report(reading).value
+    update.value == (old subscription).next_baseline(reading).value
       and update.flags == reading.flags
       and (update.invoke_id is not none) == subscription.is_confirmed
   }
@@ -224,7 +224,7 @@ fn report(
     none
   }
 
-  next = subscription.next_report(reading)
+  next = subscription.next_baseline(reading)
   update = Update {
     value: next.value,
     flags: next.flags,
@@ -232,7 +232,7 @@ fn report(
     invoke_id,
   }
 
-  subscription.mark_reported(next)
+  subscription.set_baseline(next)
   if subscription.is_confirmed { subscription.await_answer(update, now) }
   update
 }

@@ -46,7 +46,7 @@ spec fn Subscriptions.has_value_of(
   notification.key.object == reading.object
     and (before.was_told(update)
       or (before.is_due(reading, now)
-        and update.value == before.next_report(reading).value
+        and update.value == before.next_baseline(reading).value
         and update.flags == reading.flags))
 }
 
@@ -62,8 +62,8 @@ pub spec fn Subscriptions.only_reported(self, before: Subscriptions, sent: [Noti
   every key: SubscriptionKey {
     match (before.find(key), @find(key)) {
       (some(earlier), some(later)) => later.has_same_terms(earlier)
-        and (identical(later.reported, earlier.reported)
-          or (later.reported is some(last) and tells(sent, key, last.flags)))
+        and (identical(later.baseline, earlier.baseline)
+          or (later.baseline is some(last) and tells(sent, key, last.flags)))
       (none, none) => true
       else => false
     }
@@ -75,7 +75,7 @@ pub spec fn Subscriptions.keeps_offers(self, before: Subscriptions, sent: [Notif
   every key: SubscriptionKey {
     if before.find(key) is some(earlier) and @find(key) is some(later) {
       later.unanswered_since() == earlier.unanswered_since()
-        or (later.reported is some(last) and tells(sent, key, last.flags))
+        or (later.baseline is some(last) and tells(sent, key, last.flags))
     }
   }
 }

@@ -1,5 +1,5 @@
 // One change-of-value subscription, and the rule for when its subscriber is told (ASHRAE 135,
-// clause 13.1).
+// clause 13.1). When a `Reading` has outdated its `Baseline`, the subscriber is sent an `Update`.
 import ./apdu
 import ./damper { Percent }
 import ./frame { Client }
@@ -30,12 +30,13 @@ pub fn Reading.key_of(self, subscriber: Subscriber) -> SubscriptionKey {
   SubscriptionKey { object: @object, subscriber }
 }
 
-// What a subscriber is told. `origin` is the last exact value that it was sent, from which a flap's
-// increments are counted. Counting from each update in turn would let their errors add up.
-pub data Report { value: Percent, flags: StatusFlags, origin: Percent }
+// What a subscriber was last told, which each reading is compared with. A flap's increments count
+// from `origin`, since counting from each update in turn would let their errors add up. So an
+// update for a whole increment keeps the origin, even when it's exact because the flap rests there.
+pub data Baseline { value: Percent, flags: StatusFlags, origin: Percent }
 
-pub fn Report.exact(value: Percent, flags: StatusFlags) -> Report {
-  Report { value, flags, origin: value }
+pub fn Baseline.exact(value: Percent, flags: StatusFlags) -> Baseline {
+  Baseline { value, flags, origin: value }
 }
 
 // As REALs, 0.6 and 0.7 are slightly less than 0.1 apart. This covers such rounding up to 100.
@@ -58,14 +59,14 @@ type Unanswered { update: Update, last_sent_at: MonotonicTime, retries_end_at: M
 pub type Subscription {
   pub readonly is_confirmed: Bool,
   pub readonly expires_at: MonotonicTime?,
-  pub readonly reported: Report? = none,
+  pub readonly baseline: Baseline? = none,
   unanswered: Unanswered? = none,
 }
   // Only the latest value and flags are ever sent again, so old ones can't follow newer ones.
   claim if @unanswered is some(latest) { @was_told(latest.update) }
 
 pub spec fn Subscription.was_told(self, update: Update) -> Bool {
-  @reported is some(last) and update.value == last.value and update.flags == last.flags
+  @baseline is some(last) and update.value == last.value and update.flags == last.flags
 }
 
 // When the latest update last went out, unless it has been answered or needs no answer.
@@ -87,7 +88,7 @@ pub fn Subscription.new(
   now: MonotonicTime,
   is_confirmed: Bool = false,
 ) -> Subscription {
-  claim result.reported is none and result.is_confirmed == is_confirmed
+  claim result.baseline is none and result.is_confirmed == is_confirmed
   claim result.expires_at
     == if lifetime_seconds == 0 { none } else { now + Duration.from_seconds(lifetime_seconds) }
 
@@ -112,32 +113,32 @@ pub fn Subscription.seconds_left(self, now: MonotonicTime) -> u64 {
 
 pub fn Subscription.is_due(self, reading: Reading, now: MonotonicTime) -> Bool {
   claim if @expires_at is some(end) and now >= end { not result }
-  claim if @is_live(now) and @reported is none { result }
-  claim if @is_live(now) and @reported is some(last) {
+  claim if @is_live(now) and @baseline is none { result }
+  claim if @is_live(now) and @baseline is some(last) {
     result
       == (last.is_outdated_by(reading) or (@unanswered_since() is some(sent) and now >= sent + 30s))
   }
 
   if not @is_live(now) { return false }
-  last = @reported else return true
+  last = @baseline else return true
   if last.is_outdated_by(reading) { return true }
   @unanswered is some(unanswered) and now >= unanswered.last_sent_at + offer_pause
 }
 
-// Unless there's news, this is the last report again.
-pub fn Subscription.next_report(self, reading: Reading) -> Report {
+// Returns what the next update has to tell. Unless there's news, that's what the last one told.
+pub fn Subscription.next_baseline(self, reading: Reading) -> Baseline {
   claim result.flags == reading.flags
-  claim if @reported is some(last) and not last.is_outdated_by(reading) {
+  claim if @baseline is some(last) and not last.is_outdated_by(reading) {
     result == last
   } else {
-    reading.is_told_by(result, @reported)
+    reading.is_told_by(result, @baseline)
   }
 
-  last = @reported else return Report.exact(reading.value, reading.flags)
+  last = @baseline else return Baseline.exact(reading.value, reading.flags)
   if last.is_outdated_by(reading) { last.next(reading) } else { last }
 }
 
-fn Report.is_outdated_by(self, reading: Reading) -> Bool {
+fn Baseline.is_outdated_by(self, reading: Reading) -> Bool {
   spec moved = (F64(reading.value) - F64(@value)).abs()
   spec increment = F64(reading.increment)
   claim if reading.flags != @flags or moved >= increment + 0.0001 { result }
@@ -159,45 +160,45 @@ fn Report.is_outdated_by(self, reading: Reading) -> Bool {
 }
 
 // Whether a flap has come to rest on a whole increment.
-spec fn Report.is_settled(self, reading: Reading) -> Bool {
+spec fn Baseline.is_settled(self, reading: Reading) -> Bool {
   reading.goal == reading.value and @steps(reading).has(reading.value)
 }
 
-fn Report.steps(self, reading: Reading) -> Steps {
+fn Baseline.steps(self, reading: Reading) -> Steps {
   Steps { origin: @origin, increment: reading.increment }
 }
 
-// Whether a report is right for a subscriber who was last sent `earlier`. It's exact, unless it's
+// Whether a baseline is right for a subscriber who was last sent `earlier`. It's exact, unless it's
 // for a flap's movement alone. Then it's a whole increment from the same origin as ever.
-spec fn Reading.is_told_by(self, report: Report, earlier: Report?) -> Bool {
+spec fn Reading.is_told_by(self, baseline: Baseline, earlier: Baseline?) -> Bool {
   if earlier is some(last)
       and last.flags == @flags
       and @goal is some(goal)
       and F64(@increment) > 0.00002 {
-    report.flags == @flags
-      and report.origin == last.origin
+    baseline.flags == @flags
+      and baseline.origin == last.origin
       and Steps { origin: last.origin, increment: @increment }.follows(
-        report.value, last.value, @value, goal,
+        baseline.value, last.value, @value, goal,
       )
   } else {
-    report == Report { value: @value, flags: @flags, origin: @value }
+    baseline == Baseline { value: @value, flags: @flags, origin: @value }
   }
 }
 
 // A flap is only sampled, so it's usually a little past the increment when that's noticed. It's
 // reported as the last whole increment that it passed. Otherwise the excess would add up, and a
 // move of four increments could be reported as three. New flags always go with the exact value.
-fn Report.next(self, reading: Reading) -> Report {
+fn Baseline.next(self, reading: Reading) -> Baseline {
   claim reading.is_told_by(result, self)
 
-  exact = Report.exact(reading.value, reading.flags)
+  exact = Baseline.exact(reading.value, reading.flags)
   goal = reading.goal else return exact
   if reading.flags != @flags or F64(reading.increment) <= rounding_allowance { return exact }
-  Report { ..self, value: @steps(reading).next(@value, reading.value, goal) }
+  Baseline { ..self, value: @steps(reading).next(@value, reading.value, goal) }
 }
 
-pub fn Subscription.mark_reported(edit self, report: Report) {
-  @reported = report
+pub fn Subscription.set_baseline(edit self, baseline: Baseline) {
+  @baseline = baseline
   @unanswered = none
 }
 
@@ -214,7 +215,7 @@ pub fn Subscription.note_answer(edit self, invoke_id: u8) {
 // Returns the latest update, if it's time to send it again.
 pub fn Subscription.retry(edit self, now: MonotonicTime) -> Update? {
   claim if @expires_at is some(end) and now >= end { result is none }
-  claim @has_same_terms(old self) and identical(@reported, old @reported)
+  claim @has_same_terms(old self) and identical(@baseline, old @baseline)
   claim if result is some(update) { @was_told(update) }
 
   // Running out of retries doesn't end the offer.

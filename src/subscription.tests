@@ -10,7 +10,7 @@ test "a step of exactly the increment is reported, however the decimals round" {
   now = Clock.monotonic()
   var subscription = Subscription(0, now)
   for hundredths in 0..9990 {
-    subscription.mark_reported(Report.exact(F32(F64(hundredths) / 100.0), StatusFlags {}))
+    subscription.set_baseline(Baseline.exact(F32(F64(hundredths) / 100.0), StatusFlags {}))
     expect subscription.is_due(reading(F32(F64(hundredths + 10) / 100.0), 0.1), now)
     expect not subscription.is_due(reading(F32(F64(hundredths + 9) / 100.0), 0.1), now)
   }
@@ -19,7 +19,7 @@ test "a step of exactly the increment is reported, however the decimals round" {
 test "with an increment of 0, every change is reported and nothing else is" {
   now = Clock.monotonic()
   var subscription = Subscription(0, now)
-  subscription.mark_reported(Report.exact(1.0, StatusFlags {}))
+  subscription.set_baseline(Baseline.exact(1.0, StatusFlags {}))
   expect subscription.is_due(reading(1.000001, 0.0), now)
   expect not subscription.is_due(reading(1.0, 0.0), now)
 }
@@ -30,11 +30,11 @@ test "new flags are reported with the exact value, however little it has moved" 
   (before, after) = each((StatusFlags {}, flags), (flags, StatusFlags {}))
   flap = Reading { ..reading(each(20.0, 22.0, 33.0), 5.0), goal: 50.0, flags: after }
   var subscription = Subscription(1, now)
-  subscription.mark_reported(Report.exact(20.0, before))
+  subscription.set_baseline(Baseline.exact(20.0, before))
   expect subscription.is_due(flap, now) and not subscription.is_due(flap, now + 1s)
-  expect subscription.next_report(flap) == Report.exact(flap.value, after)
+  expect subscription.next_baseline(flap) == Baseline.exact(flap.value, after)
 
-  subscription.mark_reported(Report.exact(flap.value, after))
+  subscription.set_baseline(Baseline.exact(flap.value, after))
   expect not subscription.is_due(flap, now)
 }
 
