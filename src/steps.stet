@@ -4,11 +4,18 @@ import ./damper { Percent }
 
 // A position this near to a step is on it. That covers the rounding of a position, an origin and an
 // increment that were all written as decimals.
-const tolerance = 0.00001
+pub const tolerance = 0.00001
+
+// A step takes in that much on either side, so two positions this near may be the same step. The
+// claims spell out both numbers, so that a slip in either would show.
+const step_width = 2.0 * tolerance
 
 pub data Steps { origin: Percent, increment: Percent }
 
-// The smallest increment goes into a whole stroke five million times.
+// Steps that touch or overlap can't be counted, since a position could be on two of them.
+pub fn Steps.are_countable(self) -> Bool { F64(@increment) > step_width }
+
+// The smallest countable increment goes into a whole stroke five million times.
 type Count = Int where -6_000_000 <= it <= 6_000_000
 
 pub spec fn Steps.has(self, position: F32) -> Bool {
@@ -47,7 +54,7 @@ pub fn Steps.next(self, last: Percent, position: Percent, goal: Percent) -> Perc
 
   // A step that was told as a goal may now be rounded differently, and is still the same step.
   gain = if is_rising { F64(passed) - F64(last) } else { F64(last) - F64(passed) }
-  if gain > 0.00002 { passed } else { last }
+  if gain > step_width { passed } else { last }
 }
 
 proof fn keeps_up(last: F64, passed: F64, position: F64, increment: F64) {

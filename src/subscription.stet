@@ -4,7 +4,7 @@ import ./apdu
 import ./damper { Percent }
 import ./frame { Client }
 import ./standard { StatusFlags }
-import ./steps { Steps, same_position }
+import ./steps { Steps, same_position, tolerance }
 import ./tags { ObjectId }
 
 // A client can subscribe to one object several times, with different process ids.
@@ -39,8 +39,9 @@ pub fn Baseline.exact(value: Percent, flags: StatusFlags) -> Baseline {
   Baseline { value, flags, origin: value }
 }
 
-// As REALs, 0.6 and 0.7 are slightly less than 0.1 apart. This covers such rounding up to 100.
-const rounding_allowance = 0.00002
+// A distance may fall this far short of the increment and still count, since each of its two ends
+// was rounded. As REALs, 0.6 and 0.7 are slightly less than 0.1 apart.
+const distance_slack = 2.0 * tolerance
 
 // How long a subscriber has to answer a confirmed notification before it's sent again.
 pub const answer_timeout = 3s
@@ -150,13 +151,17 @@ fn Baseline.is_outdated_by(self, reading: Reading) -> Bool {
   }
 
   if reading.flags != @flags { return true }
-  value = @next(reading).value
-  if value == @value { return false }
+  next = @next(reading).value
+  if next == @value { return false }
+
   distance = (F64(reading.value) - F64(@value)).abs()
-  proof same_position(@steps(reading), value, reading.value)
+  proof same_position(@steps(reading), next, reading.value)
   prove 0.0 <= F64(reading.increment) <= 100.0
-  distance >= F64(reading.increment) - rounding_allowance
-    or (value == reading.value and reading.goal == value)
+  if distance >= F64(reading.increment) - distance_slack { return true }
+
+  // A flap that has come to rest on a whole increment is told exactly, however little it has moved.
+  is_at_rest = reading.goal == reading.value
+  is_at_rest and next == reading.value
 }
 
 // Whether a flap has come to rest on a whole increment.
@@ -193,8 +198,9 @@ fn Baseline.next(self, reading: Reading) -> Baseline {
 
   exact = Baseline.exact(reading.value, reading.flags)
   goal = reading.goal else return exact
-  if reading.flags != @flags or F64(reading.increment) <= rounding_allowance { return exact }
-  Baseline { ..self, value: @steps(reading).next(@value, reading.value, goal) }
+  increments = @steps(reading)
+  if reading.flags != @flags or not increments.are_countable() { return exact }
+  Baseline { ..self, value: increments.next(@value, reading.value, goal) }
 }
 
 pub fn Subscription.set_baseline(edit self, baseline: Baseline) {
