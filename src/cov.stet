@@ -64,7 +64,8 @@ pub fn Subscriptions.cancel(edit self, key: SubscriptionKey) {
   subscriptions.swap_remove(key.subscriber)
 }
 
-// This only frees memory. An expired subscription is silent whether or not it has been dropped.
+// Frees the memory of expired subscriptions, and their places among the 20,000. They're silent
+// whether or not they've been dropped.
 pub fn Subscriptions.drop_expired(edit self, now: MonotonicTime) {
   claim identical(@invoke_ids, old @invoke_ids)
   claim every key: SubscriptionKey {

@@ -4,7 +4,8 @@ import net
 import tasks
 import /test/wire { hex, is_confirmed_notification, notice_in, unicast }
 
-// Linux's default buffer, which is what port 0 gets, holds this many small datagrams.
+// Linux's default buffer holds this many small datagrams. The server asks for a larger one, but
+// mustn't depend on getting it.
 const buffer_size = 256
 
 data Arrival { port: u16, bytes: List<u8> }

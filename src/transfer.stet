@@ -49,7 +49,7 @@ pub spec fn Transfer.has_same_reply(self, other: Transfer) -> Bool {
     and @max_size == other.max_size
 }
 
-// The caller sends the first `window()`, which is one segment.
+// The caller sends `segment(0)`, which is the whole of the first window.
 pub fn Transfer.new(request: Request, take results: List<u8>, now: MonotonicTime) -> Transfer
     fails Abort {
   require not results.is_empty()
