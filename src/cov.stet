@@ -156,12 +156,17 @@ pub fn Subscriptions.notify(edit self, reading: Reading, now: MonotonicTime) -> 
   edit subscriptions = @by_object.get(reading.object) else return []
   var notifications = List<Notification>()
   for subscriber, edit subscription in subscriptions {
-    invariant every done: Subscriber {
-      if not _rest.has(done)
-          and (old self).find(reading.key_of(done)) is some(earlier)
+    invariant every later, _ in _rest {
+      identical(subscriptions.get(later), (old self).find(reading.key_of(later)))
+    }
+
+    invariant every done: SubscriptionKey {
+      if done.object == reading.object
+          and not _rest.has(done.subscriber)
+          and (old self).find(done) is some(earlier)
           and earlier.is_due(reading, now) {
-        tells(notifications, reading.key_of(done), reading.flags)
-          or (earlier.is_confirmed and @invoke_ids.line.has(reading.key_of(done)))
+        tells(notifications, done, reading.flags)
+          or (earlier.is_confirmed and @invoke_ids.line.has(done))
       }
     }
 
@@ -172,10 +177,8 @@ pub fn Subscriptions.notify(edit self, reading: Reading, now: MonotonicTime) -> 
     update = news else subscription.retry(now) else continue
     notifications.push(Notification { key: reading.key_of(subscriber), update })
     prove tells(notifications, reading.key_of(subscriber), update.flags)
-    prove every done: Subscriber {
-      if tells(sent_before, reading.key_of(done), reading.flags) {
-        tells(notifications, reading.key_of(done), reading.flags)
-      }
+    prove every done: SubscriptionKey {
+      if tells(sent_before, done, reading.flags) { tells(notifications, done, reading.flags) }
     }
   }
 

@@ -93,10 +93,11 @@ pub spec fn Subscriptions.has_served(
   sent: [Notification],
   now: MonotonicTime,
 ) -> Bool {
-  every subscriber: Subscriber {
-    if before.find(reading.key_of(subscriber)) is some(earlier) and earlier.is_due(reading, now) {
-      tells(sent, reading.key_of(subscriber), reading.flags)
-        or (earlier.is_confirmed and @is_waiting(reading.key_of(subscriber)))
+  every key: SubscriptionKey {
+    if key.object == reading.object
+        and before.find(key) is some(earlier)
+        and earlier.is_due(reading, now) {
+      tells(sent, key, reading.flags) or (earlier.is_confirmed and @is_waiting(key))
     }
   }
 }
