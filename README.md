@@ -1,15 +1,18 @@
 # Simulated Air Damper Network
 
-A BACnet/IP server that simulates ventilation dampers, for testing control sequences. Clients discover the device, read properties, command positions at sixteen priorities, change fallback positions, subscribe to changes as the dampers move, and make dampers and their sensors fail.
+This server simulates ventilation dampers, so that you can test a building's control sequences without the building. A **damper** is a motorized flap that regulates the airflow in a duct, from 0% (shut) to 100% (fully open). Clients talk to the server over UDP in BACnet/IP, the building automation protocol of ASHRAE 135.
+
+A client commands a position, and the flap moves there gradually. Several controllers may want the same damper, so each damper has sixteen **priority slots**, which each hold one command or are empty. The damper obeys the most urgent slot that's filled, and slot 1 is the most urgent. When all are empty, it goes to its fallback position, which BACnet calls its relinquish default.
+
+A client can read a value at any time, or take a **subscription**, which is a standing request to be told about it. The server then sends the current value, and an update whenever that moves by a configured increment, until the subscription's lifetime runs out. Clients can also make dampers and their sensors fail, to see how a sequence copes.
 
 ## Running it
+Build the server, and start it with the three dampers of [dampers.json](dampers.json):
 
     stet build
     tmp/main --listen 127.0.0.1:47808 --config dampers.json
 
-To hear broadcasts from other machines, listen on `0.0.0.0:47808`. BACnet/IP has no authentication, so keep it to a test network. Nothing is saved, and a restart empties every slot and subscription, clears every fault, and brings back the configured fallback positions. SIGTERM stops it, and a bad option or configuration exits with 2.
-
-Any BACnet client will do. Without one, this subscribes to damper 1's position, commands 40% at priority 8, and prints the five values that it's sent, from 20 to 40:
+It prints `listening on 127.0.0.1:47808`. Any BACnet client should do, but you can try it with just Python 3. Damper 1 starts at 20%, and has an increment of 5. Save this as try.py, and run `python3 try.py` in another terminal:
 
 ```python
 import socket, struct
@@ -17,16 +20,34 @@ import socket, struct
 client = socket.socket(type=socket.SOCK_DGRAM)
 client.connect(("127.0.0.1", 47808))
 client.settimeout(2)
+
+# Subscribe to damper 1's position for 60 seconds, with updates that need no answer.
 client.send(bytes.fromhex("810a0015 0104 00050105 0901 1c00000001 2900 393c"))
+
+# Command damper 1 to 40%, in priority slot 8.
 client.send(bytes.fromhex("810a001a 0104 0005020f 0c00400001 1955 3e44422000003f 4908"))
+
+# Print the position in each update, until none has come for two seconds.
 try:
     while True:
         message = client.recv(1500)
         if message[6:8] == b"\x10\x02":
             print(round(struct.unpack(">f", message[-13:-9])[0], 1))
-except TimeoutError:
+except socket.timeout:
     pass
 ```
+
+It prints these over two seconds, as the flap opens:
+
+    20.0
+    25.0
+    30.0
+    35.0
+    40.0
+
+The flap then stays at 40%, so restart the server to see it move again. Nothing is saved: a restart empties every slot, ends every subscription, clears every fault, and brings back the configured fallback positions. SIGTERM stops the server, and a bad option or configuration makes it exit with 2.
+
+To hear broadcasts from other machines, listen on `0.0.0.0:47808`. BACnet/IP has no authentication, so keep it to a test network.
 
 ## Configuration
 [dampers.json](dampers.json) is an example. The `device` has an `instance` and a `name`, and each of up to 5,000 `dampers` has these:
@@ -41,15 +62,16 @@ except TimeoutError:
 | `fail_position` | where its spring takes it without power, from 0 to 100% | 0 |
 | `spring_seconds` | the time of a whole stroke by spring, from 0.001 to 1,000,000 | 20 |
 
-Each damper is three objects with its instance, whose names can't be the device's. The first two take subscriptions:
-- **Analog Output**, "*name* command". Write a REAL from 0 to 100 to its Present_Value, or a null to release the slot. Reading it gives the command in force.
-- **Analog Input**, "*name* position". Its Present_Value is the flap, which moves toward that command at a constant speed.
-- **Multi-state Value**, "*name* fault". Its Present_Value is the state of the actuator.
+A BACnet client sees a device as a list of objects, each with a type, an instance number and properties to read or write. Each damper is three objects with its instance, whose names can't be the device's. The first two take subscriptions:
+- The **Analog Output** is named "*name* command". Write a REAL (a 32-bit float) from 0 to 100 to its Present_Value, or a null to release the slot. Reading it gives the command in force.
+- The **Analog Input** is named "*name* position". Its Present_Value is what a sensor says of the flap, which moves toward that command at a constant speed.
+- The **Multi-state Value** is named "*name* fault". Its Present_Value is the state of the actuator, which is the motor that moves the flap.
 
 ## Fallback positions
-A damper goes to its fallback position whenever all sixteen of its slots are empty. **To change that while the server runs,** write a REAL from 0 to 100 to the Analog Output's Relinquish_Default. With the client above, this sets damper 1's to 35%:
+**To change a damper's fallback position while the server runs,** write a REAL from 0 to 100 to the Analog Output's Relinquish_Default. With the client above, that looks like this:
 
 ```python
+# Set damper 1's fallback position to 35%.
 client.send(bytes.fromhex("810a0018 0104 0005030f 0c00400001 1968 3e44420c00003f"))
 ```
 
@@ -67,60 +89,52 @@ It takes no slot, so it needs no priority, and any command beats it. If there's 
 **To fail a sensor,** write true to the Analog Input's Out_Of_Service, which freezes its Present_Value. You can then write that, as a REAL from 0 to 100, and its Reliability, as an Enumerated from 0 to 5, or 7. Status_Flags shows both, and subscribers are told when it changes. Write false to bring back the real position.
 
 ## Subscribing
-- **Give each subscription a lifetime,** and renew it. One without a lifetime outlasts its client, and holds one of the 20,000 places until a restart.
+Each update is sent in a message called a notification. If a subscription is *confirmed*, its client has to answer each one.
+- **Give each subscription a lifetime,** and renew it. One without a lifetime never expires, so if its client goes away, it holds one of the server's 20,000 places until a restart.
 - **Use confirmed subscriptions to follow over 250 moving flaps.** Updates go out in bursts, and an unconfirmed one that's lost isn't sent again. With a default socket buffer, some were lost at 300.
 - **A confirmed update outlasts an outage.** It's retried after 3, 6 and 9 seconds, and offered afresh 30 seconds after that, until it's answered or replaced or the subscription ends.
 - **Increments are skipped above about 40,000 confirmed updates a second,** for all clients together, as measured on four cores that the clients shared. With 250 flaps and a 10 s stroke, 16 clients each got every update, beside one that never answered. At 20 and 24 clients, some runs skipped up to 1%. The final position still arrives. One client can have 256 updates in each 50 ms sample.
 - **Let the server have its 1 MiB receive buffer,** which it asks for on any port. Those figures had it. Linux caps it at `net.core.rmem_max`. At that setting's usual 212,992, twelve such clients got every update on four cores, but lost nearly half on two.
+- **Lost answers cost updates,** since a client can have only 256 notifications to answer, and one that's unanswered counts for 12 seconds. One client followed 100 flaps with a 10 s stroke. It got all 10,000 confirmed updates with 1% of its answers lost, and about half with 5%.
 
 ## Long replies
+A reply that's too large for one message goes out in numbered segments, which the client acknowledges. Each has the invoke id, which is the number that the client gave its request.
+
 **Use a new invoke id for each request,** since a segment is matched to its request only by that id, and segment numbers wrap to 0 after 256. If you repeat a request while its reply of over 256 segments is partway out, you get an Abort, and asking again works. Three limits remain for a client that reuses an id:
 - If its request is lost, or crosses an old segment on the way, a segment numbered 0 from the end of the earlier reply can still pass for the start of a new one. That takes a reply of over 256 segments, which larger segments avoid.
 - If a reply has 256 segments or fewer, or its first isn't acknowledged yet, a repeat is ignored. The client then gets the earlier reply whole, with the values that it had then, or the rest of it and an Abort.
 - If a client doesn't learn that its reply has ended, as when the Abort is lost, a stray copy of a request starts a new reply, and the client can join the two.
 
 ## What it speaks
-Who-Is, Who-Has, ReadProperty, ReadPropertyMultiple, WriteProperty, and SubscribeCOV with confirmed or unconfirmed notifications, at protocol revision 14. It sends segmented replies, and serves clients that are behind BACnet routers. NOTES.md has the timeouts and limits.
+The server answers Who-Is, Who-Has, ReadProperty, ReadPropertyMultiple, WriteProperty, and SubscribeCOV with confirmed or unconfirmed notifications, at protocol revision 14. It sends segmented replies, and serves clients that are behind BACnet routers. NOTES.md has the timeouts and limits.
 
-**Left out:**
+**These parts of the standard are left out:**
 - Receiving segmented requests, which are aborted.
 - Every other service, such as WritePropertyMultiple, SubscribeCOVProperty, ReadRange, DeviceCommunicationControl, ReinitializeDevice, time synchronization, and alarms and events. Confirmed ones are rejected.
 - Writing anything but a command, a fallback position or a fault. So only an Analog Input can be taken out of service.
 - Sending broadcasts. I-Am and I-Have go only to whoever asked, and there's no I-Am at startup.
-- BBMDs. Their requests are refused, and broadcasts that they forward are ignored, so a client on another subnet has to send its Who-Is to the server's address.
+- Working with broadcast management devices (BBMDs). Their requests are refused, and broadcasts that they forward are ignored, so a client on another subnet has to send its Who-Is to the server's address.
 - Routing, network-layer messages, BACnet/SC, BACnet/IPv6, and character sets other than UTF-8.
 
 ## What's proved, and what's only tested
-The proofs have three limits:
-- **They start from a request as the server has read it.** Reading its priority, value, limits and lifetime is only tested, and so is which values count as valid.
-- **They say what the server holds and sends, but not what a read gives.** That a read shows the command, the fallback position or the flap is only tested.
-- **Some cover just the part that decides.** These are the rules on motion, on a segmented reply's timing and completion, on the values in updates and retries, on keeping an update unanswered, and on who waits in line. The code that passes their answers on is only tested. Most others hold all the way to the datagrams that the server makes.
+`stet prove` checks the proofs, and `stet test --scripts` runs the tests. `stet prove --list-claims` gives the exact wording of all that's proved.
 
-**Proved,** for every input:
-- **Commands.** A damper's command is its most urgent filled slot, or its relinquish default if there's none. A valid command always sets its own slot of its own damper, and no other. Nothing but a valid write changes a damper's slots, settings or faults, and a broadcast changes nothing.
-- **Fallback positions.** A valid write always sets exactly its value, and nothing else changes that. It's the command at once if every slot is empty, and never beats a filled one. It changes no slot, fault, sensor or other damper, and doesn't make the flap jump. The same value again changes nothing.
-- **Faults.** A valid write of a state always sets it, changes no slot or command, and doesn't make the flap jump. The same state again changes nothing. A write to a sensor leaves every damper exactly as it was. A sensor freezes at its flap's position, and takes a value or a Reliability only while it's out of service.
-- **Motion.** The flap doesn't jump when it's commanded. A working one moves at the speed of its stroke, and never passes its command. It's there one stroke time after its command or state last changed, however often it's written to. An unpowered one goes to its fail position in the same way, at its spring's speed, and a jammed one stays where it is. A new fallback position makes no difference to a flap while a slot is filled or its actuator has failed.
-- **Sizes.** A confirmed request gets an answer, which may be a refusal, unless it was broadcast or its reply is already going out in segments. No reply or segment is larger than the client's limit, and no reply has more segments than the client accepts. At most 256 replies are kept, of at most a megabyte each.
-- **Segments.** A reply's segments join up to exactly that reply, and never change. While it's under way, no other reply takes its place, and no other client can disturb it. Another request from its client with the same invoke id ends it, with or without an Abort. Once the server has handled a request, no reply with that invoke id is left past its first segment with one numbered 0 still to send.
-- **Lost segments.** An acknowledgment counts just when it names a segment that's awaiting one, and a client that acknowledges each window gets to the end. A window that isn't acknowledged is sent again three times. Then the client is sent an Abort, no sooner than eight seconds after the window first went out.
-- **Subscriptions.** One begins, is renewed or is canceled only as its own client asks, and otherwise lasts until it expires. A valid request is refused only if it would add to 20,000. No notification, retry or fresh offer is made for a subscription that has expired or been canceled.
-- **Updates.** One is due just when a subscription is new, its flags differ from those last sent, its value has moved by the increment, to within 0.0001%, its flap has come to rest on a whole increment and wasn't last reported exactly, or its last update has gone unanswered for 30 seconds since it last went out. It goes out at once after a subscription or a write to that object, and otherwise at the next sample. Only a confirmed one may wait in line instead. Running out of retries leaves it unanswered.
-- **Their values.** An update has the current flags and value, which for a sensor that's out of service is the frozen or written one. The exception is an update for a flap's movement alone. That's within 0.00001 of a whole number of increments from the last exact value sent, is never ahead of the flap, and is at most an increment behind it, to within 0.0001%. If the flap rests on a whole increment, or the increment is 0.00002 or less, it's the exact position. A retry repeats the last value and flags sent, and so does a fresh offer when there's no news.
-- **The line.** A confirmed update waits just when its own client has 256 unanswered notifications, or an earlier update in the line. It joins at the back. An answer that's lost leaves a notification unanswered, so this doesn't prove that clients never hold each other up.
-- **Staying up.** No datagram makes the server panic or loop forever. It counts itself idle only when it has nothing to send.
+**These are proved for every input,** starting from a request as the server has read it:
+- **Commands.** A damper's command is its most urgent filled slot, or else its fallback position. A valid write sets just the slot, fallback position or fault that it names, and nothing else changes those.
+- **Motion.** No write makes a flap jump. A working flap moves toward its command at the speed of its stroke, never passes it, and gets there. An unpowered one does the same toward its fail position, at its spring's speed, and a jammed one stays still.
+- **Replies.** No reply is larger, or in more segments, than its client accepts. A reply's segments join up to exactly that reply, and no other reply takes its place while it's under way. One that isn't acknowledged is tried three more times, and then aborted.
+- **Subscriptions.** A subscription begins or changes only as its own client asks, and no notification is made for one that has expired or been canceled. An update that's due is made by the next sample, unless it's confirmed and waits in line.
+- **Updates.** An update is due when a subscription is new, its flags have changed, or its value has moved by the increment, to within 0.0001. A moving flap's updates don't drift from the whole increments.
+- **Staying up.** No datagram makes the server panic or loop forever.
 
-**Only tested:**
-- Reading the wire format, the contents of replies, how a notification is encoded, which error a refusal gives, and that a segmented request is aborted.
-- That a read of a sensor gives the value and flags that its subscribers follow.
-- That each damper gets its own settings from the configuration, at every start.
-- That samples and timers run on time, even when the server is busy, that the datagrams it makes are sent, and that the answers to a burst of notifications aren't dropped.
-- That the line keeps its order from one sample to the next, so that every update gets its turn.
-- That no update goes out twice except as a retry or a fresh offer. src/subscribe.tests compares all that subscribers hear with a plain model, through commands, fallback positions, faults and outages.
-- That every segment of a window goes out, and not just its first.
-- Telling a repeated request from a new one, and whole transfers over a network that loses, repeats and reorders segments and acknowledgments. "Long replies" above has the cases in which a client can still be misled.
-- When confirmed notifications are retried, that only their own answer ends their offers, one client's quota of transfers, and that invoke ids are given out in turn and freed.
-- Its largest sizes. test/run.stet tries the built server with 5,000 dampers and 20,000 subscriptions.
-- Whole strokes in real time, with many clients. slow/strokes.stet takes five minutes, so run it by hand: `stet build && stet build slow/strokes.stet -o tmp/strokes && cd tmp && PROGRAM=$PWD/main PORT=47809 ./strokes`.
+The proofs of motion, and of the values in updates, cover just the code that works those out. The code that passes them on to a client is only tested.
 
-**Not tried:** another vendor's BACnet client, or real broadcasts. The tests' bytes were written by hand, from knowledge of the standard.
+**These are only tested:**
+- **Messages.** Tests check how requests are read, which values count as valid, which error a refusal gives, and what's in each reply and notification. That includes every value that a read gives.
+- **Setup and timing.** Tests check that each damper gets its configured settings, that samples and retries run on time, and that the datagrams that the server makes are sent.
+- **Delivery.** Tests check whole replies over a network that loses, repeats and reorders packets, and how a repeated request is told from a new one. They also check that every waiting update gets its turn, and that one client doesn't make another miss updates.
+- **All that a subscriber hears.** src/model.tests compares it with a plain model, through commands, fallback positions, faults and outages.
+- **The largest sizes.** test/run.stet tries the built server with 5,000 dampers and 20,000 subscriptions.
+- **Whole strokes in real time.** slow/strokes.stet follows them with many clients. It takes five minutes, so run it by hand: `stet build && stet build slow/strokes.stet -o tmp/strokes && cd tmp && PROGRAM=$PWD/main PORT=47809 ./strokes`.
+
+The server hasn't been tried with another vendor's BACnet client, or with real broadcasts. The tests' bytes were written by hand, from knowledge of the standard.
