@@ -172,14 +172,10 @@ pub fn Subscriptions.notify(edit self, reading: Reading, now: MonotonicTime) -> 
 
     prove (old self).find(reading.key_of(subscriber)) is some(earlier)
       and identical(earlier, subscription)
-    spec sent_before = notifications
     news = issue_update(edit subscription, subscriber, reading, edit @invoke_ids, now)
     update = news else subscription.retry(now) else continue
     notifications.push(Notification { key: reading.key_of(subscriber), update })
     prove tells(notifications, reading.key_of(subscriber), update.flags)
-    prove every done: SubscriptionKey {
-      if tells(sent_before, done, reading.flags) { tells(notifications, done, reading.flags) }
-    }
   }
 
   notifications

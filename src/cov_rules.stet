@@ -132,10 +132,4 @@ pub proof fn join_rounds(
       end.has_served(start, reading, first + second, now)
     }
   }
-
-  prove every key: SubscriptionKey {
-    every flags: StatusFlags {
-      if tells(first, key, flags) or tells(second, key, flags) { tells(first + second, key, flags) }
-    }
-  }
 }

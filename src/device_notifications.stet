@@ -71,6 +71,7 @@ fn Device.serve_line(edit self, now: MonotonicTime) -> List<Notification> {
 
   var notifications = List<Notification>()
   for key in @subscriptions.call_line(now) {
+    // Each turn is a round of its own, which joins those before it.
     invariant @subscriptions.follows(old @subscriptions, notifications, now)
 
     reading = @reading(key.object, now) else continue
