@@ -127,7 +127,7 @@ The server answers Who-Is, Who-Has, ReadProperty, ReadPropertyMultiple, WritePro
 - **Updates.** An update is due when a subscription is new, its flags have changed, or its value has moved by the increment, to within 0.0001. A moving flap's updates don't drift from the whole increments.
 - **Staying up.** No datagram makes the server panic or loop forever.
 
-The proofs of motion, and of the values in updates, cover just the code that works those out. The code that passes them on to a client is only tested.
+The proofs of motion, of a reply's retries and of the values in updates cover just the code that works those out. The code that passes them on to a client is only tested.
 
 **These are only tested:**
 - **Messages.** Tests check how requests are read, which values count as valid, which error a refusal gives, and what's in each reply and notification. That includes every value that a read gives.
